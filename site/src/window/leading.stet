@@ -1,0 +1,91 @@
+// All the lead in a window, and what it's charged.
+import ./grid { Point, share_a_frame_side }
+import ./strip { Strip }
+
+// Rounding a joint to the grid nudges its strips, which may then need joints of their own. That
+// dies out quickly in practice, but nothing proves that it must.
+const max_steps_to_settle = 5000
+
+pub type Leading { pub readonly strips: List<Strip> }
+  // No stretch of lead is listed twice, and no strip crosses another without a joint.
+  claim every i, a in @strips {
+    every j, b in @strips { i == j or not (a.overlaps(b) or a.crosses(b)) }
+  }
+  // The frame comes free, so no lead lies along it.
+  claim every strip in @strips { not share_a_frame_side(strip.from, strip.to) }
+
+pub fn Leading.new() -> Leading { Leading { strips: [] } }
+
+pub fn Leading.of(lines: [Strip]) -> Leading { Leading().plus(lines) }
+
+// The lead that's charged, to the nearest millimeter.
+pub fn Leading.millimeters(self) -> Int {
+  @strips.sum(strip => strip.length()).round().to_int_clamped()
+}
+
+// Lays more lead, with a joint wherever it meets what's there. A line that won't settle isn't laid.
+pub fn Leading.plus(self, lines: [Strip]) -> Leading {
+  var laid = self
+  for line in lines {
+    if laid.settled_with(line) is some(settled) { laid = settled }
+  }
+
+  laid
+}
+
+fn Leading.settled_with(self, line: Strip) -> Leading? {
+  var laid = self, waiting: List<Strip> = [line]
+  for _ in 0..max_steps_to_settle {
+    piece = waiting.pop() else return laid
+    waiting.append(laid.fit(piece))
+  }
+
+  none
+}
+
+// Lays the piece if nothing is in its way. Otherwise it lifts the strip that's in the way, and
+// returns the parts of both, to be laid again.
+fn Leading.fit(edit self, piece: Strip) -> List<Strip> {
+  if share_a_frame_side(piece.from, piece.to) { return [] }
+  in_the_way = @strips.find_where(strip => clash(strip, piece)) else {
+    @strips.push(piece)
+    return []
+  }
+
+  if @strips[in_the_way] == piece { return [] }
+  lifted = @strips.swap_remove(in_the_way)
+  joint = joint_between(lifted, piece)
+  piece.by_way_of(joint) + lifted.by_way_of(joint)
+}
+
+fn clash(a: Strip, b: Strip) -> Bool {
+  if a.to.x + 1 < b.from.x or b.to.x + 1 < a.from.x { return false }
+  a.overlaps(b)
+    or a.crosses(b)
+    or a.grazes(b.from)
+    or a.grazes(b.to)
+    or b.grazes(a.from)
+    or b.grazes(a.to)
+}
+
+// Two different strips that overlap always graze, so those that clash and don't graze must cross.
+fn joint_between(a: Strip, b: Strip) -> Point {
+  [a.from, a.to, b.from, b.to].first_where(end => a.grazes(end) or b.grazes(end)) else a.crossing(b)
+}
+
+pub fn Leading.minus(self, lifted: [Strip]) -> Leading {
+  claim result.strips == @strips.filter(strip => not lifted.has(strip))
+
+  Leading { strips: @strips.filter(strip => not lifted.has(strip)) }
+}
+
+// Each joint, with the joints that are one strip away from it.
+pub fn Leading.joints(self) -> Map<Point, List<Point>> {
+  var neighbors = Map<Point, List<Point>>()
+  for strip in @strips {
+    neighbors.get_or_insert(strip.from, []).push(strip.to)
+    neighbors.get_or_insert(strip.to, []).push(strip.from)
+  }
+
+  neighbors
+}

@@ -1,0 +1,65 @@
+import ./grid { Point, turn }
+
+// A straight piece of lead. Its ends are kept in order, so it's the same strip whichever way it was
+// drawn, and whichever of its two panes you see it from.
+pub data Strip { from: Point, to: Point } where from.is_before(to)
+
+// This is none if the two points are the same.
+pub fn Strip.between(a: Point, b: Point) -> Strip? {
+  if a.is_before(b) { return Strip { from: a, to: b } }
+  if b.is_before(a) { return Strip { from: b, to: a } }
+  none
+}
+
+pub fn Strip.length(self) -> F64 { @from.distance(@to) }
+
+pub fn Strip.ends_at(self, point: Point) -> Bool { @from == point or @to == point }
+
+// Whether the two run along each other for any distance at all.
+pub fn Strip.overlaps(self, other: Strip) -> Bool {
+  @from.is_before(other.to)
+    and other.from.is_before(@to)
+    and (@is_in_line_with(other) or other.is_in_line_with(self))
+}
+
+fn Strip.is_in_line_with(self, other: Strip) -> Bool {
+  turn(@from, @to, other.from) == 0 and turn(@from, @to, other.to) == 0
+}
+
+// Whether the two make an X. Meeting at an end doesn't count.
+pub fn Strip.crosses(self, other: Strip) -> Bool {
+  @separates(other.from, other.to) and other.separates(@from, @to)
+}
+
+fn Strip.separates(self, a: Point, b: Point) -> Bool {
+  (first, second) = (turn(@from, @to, a), turn(@from, @to, b))
+  (first < 0 and second > 0) or (first > 0 and second < 0)
+}
+
+// Whether the strip passes within a millimeter of the point, somewhere between its ends. A point
+// that's meant to be on a strip has been rounded to the grid, so it's seldom exactly on it.
+pub fn Strip.grazes(self, point: Point) -> Bool {
+  offset = turn(@from, @to, point)
+  span = @from.distance_squared(@to)
+  offset * offset <= span
+    and point.distance_squared(@from) < span
+    and point.distance_squared(@to) < span
+}
+
+// The grid point nearest to where two strips cross.
+pub fn Strip.crossing(self, other: Strip) -> Point {
+  require @crosses(other)
+
+  before = turn(other.from, other.to, @from).abs()
+  after = turn(other.from, other.to, @to).abs()
+  whole = before + after
+  Point {
+    x: (@from.x * after + @to.x * before + whole / 2) / whole,
+    y: (@from.y * after + @to.y * before + whole / 2) / whole,
+  }
+}
+
+// What the strip becomes if it has to go by way of this point.
+pub fn Strip.by_way_of(self, point: Point) -> List<Strip> {
+  [@from, @to].filter_map(end => Strip.between(end, point))
+}
