@@ -1,0 +1,54 @@
+// The whole window as triangles. There are only two ways to change a mesh, and both are proved to
+// keep it an exact cover, so the code that decides which changes to make can't spoil that.
+import ./cover { Spot, a_flat_triangle_covers_nothing, is_in_window, layers, winding }
+import ./grid { Point, turn, window_height, window_width }
+import ./triangle { Side, Triangle }
+
+pub type Mesh { pub readonly triangles: List<Triangle> }
+  claim every spot: Spot {
+    layers(@triangles, spot) == if is_in_window(spot) { 1 } else { 0 }
+  }
+
+pub fn Mesh.new() -> Mesh {
+  top_left = Point { x: 0, y: 0 }
+  top_right = Point { x: window_width, y: 0 }
+  bottom_right = Point { x: window_width, y: window_height }
+  bottom_left = Point { x: 0, y: window_height }
+  Mesh {
+    triangles: [
+      Triangle { a: top_left, b: top_right, c: bottom_right },
+      Triangle { a: top_left, b: bottom_right, c: bottom_left },
+    ],
+  }
+}
+
+// Breaks a triangle into three at a point inside it, or into two at a point on its side. The parts
+// go at the end of the list, and the triangle that was last fills the gap.
+pub fn Mesh.split(edit self, index: Size, point: Point) {
+  require index < @triangles.size and @triangles[index].holds(point)
+
+  Triangle { a, b, c } = @triangles.swap_remove(index)
+  @triangles.append(unless_flat(a, b, point))
+  @triangles.append(unless_flat(b, c, point))
+  @triangles.append(unless_flat(c, a, point))
+}
+
+fn unless_flat(a: Point, b: Point, c: Point) -> List<Triangle> {
+  require turn(a, b, c) >= 0
+  claim every spot: Spot { layers(result, spot) == winding(a, b, c, spot) } by {
+    a_flat_triangle_covers_nothing(a, b, c, spot)
+  }
+
+  if turn(a, b, c) > 0 { [Triangle { a, b, c }] } else { [] }
+}
+
+// Swaps the side that two triangles share for their other diagonal, and returns that. It's none if
+// they don't share this side, or if the other diagonal would run outside them.
+pub fn Mesh.flip(edit self, side: Side, right: Size, left: Size) -> Side? {
+  near = try @triangles[right].apex(side)
+  far = try @triangles[left].apex(side.reversed())
+  if turn(side.from, far, near) <= 0 or turn(far, side.to, near) <= 0 { return none }
+  @triangles[right] = Triangle { a: side.from, b: far, c: near }
+  @triangles[left] = Triangle { a: far, b: side.to, c: near }
+  Side { from: far, to: near }
+}
