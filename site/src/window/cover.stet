@@ -45,8 +45,22 @@ pub spec fn layers(triangles: [Triangle], spot: Spot) -> Int {
   triangles.sum(t => winding(t.a, t.b, t.c, spot))
 }
 
-// This shows that `layers` deserves its name: a triangle adds one inside it, and none outside.
-pub proof fn a_triangle_is_one_layer(t: Triangle, spot: Spot) {
+// `layers` deserves its name: it counts glass where the triangles are, and nowhere else.
+pub spec fn is_counted_fairly(triangles: [Triangle], spot: Spot) -> Bool {
+  layers(triangles, spot) >= (if triangles.any(t => surrounds(t, spot)) { 1 } else { 0 })
+    and (layers(triangles, spot) == 0 or triangles.any(t => touches(t, spot)))
+}
+
+pub proof fn triangles_are_counted_fairly(triangles: [Triangle], spot: Spot) {
+  claim is_counted_fairly(triangles, spot)
+
+  if triangles.last() is some(last) {
+    a_triangle_is_one_layer(last, spot)
+    triangles_are_counted_fairly(triangles[..triangles.size - 1], spot)
+  }
+}
+
+proof fn a_triangle_is_one_layer(t: Triangle, spot: Spot) {
   claim 0 <= winding(t.a, t.b, t.c, spot) <= 1
   claim if surrounds(t, spot) { winding(t.a, t.b, t.c, spot) == 1 }
   claim if not touches(t, spot) { winding(t.a, t.b, t.c, spot) == 0 }

@@ -8,6 +8,9 @@ pub data Side { from: Point, to: Point }
 
 pub fn Side.reversed(self) -> Side { Side { from: @to, to: @from } }
 
+// A number that no other side has, which makes a quick key.
+pub fn Side.id(self) -> Int { ((@from.x * 1000 + @from.y) * 1000 + @to.x) * 1000 + @to.y }
+
 pub fn Triangle.sides(self) -> [Side; 3] {
   [Side { from: @a, to: @b }, Side { from: @b, to: @c }, Side { from: @c, to: @a }]
 }
