@@ -24,3 +24,5 @@ pub fn leaded(lines: [List<(Across, Down)>]) -> Leading {
 pub fn crowded(places: [(Across, Down)]) -> List<(Across, Down)> {
   places.map(((x, y)) => (x % 13, y % 13))
 }
+
+pub fn ring(places: [(Across, Down)]) -> List<Point> { places.map(((x, y)) => at(x, y)) }
