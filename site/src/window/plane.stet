@@ -60,3 +60,31 @@ pub fn is_inside(place: Vec, polygon: [Vec]) -> Bool {
 
   is_odd
 }
+
+pub fn area_of(polygon: [Vec]) -> F64 {
+  var doubled = 0.0
+  for i in 2..polygon.size { doubled += polygon[i].offset(polygon[0], polygon[i - 1]) }
+  doubled.abs() / 2.0
+}
+
+// The part of a polygon that's inside a convex, clockwise one, by Sutherland and Hodgman's method.
+pub fn clip(polygon: [Vec], convex: [Vec]) -> List<Vec> {
+  var kept = polygon.list()
+  for i, from in convex {
+    kept = keep_right_of(kept, from, convex[(i + 1) % convex.size])
+  }
+
+  kept
+}
+
+fn keep_right_of(polygon: [Vec], from: Vec, to: Vec) -> List<Vec> {
+  var kept = List<Vec>()
+  for i, corner in polygon {
+    next = polygon[(i + 1) % polygon.size]
+    (here, there) = (corner.offset(from, to), next.offset(from, to))
+    if here >= 0.0 { kept.push(corner) }
+    if here * there < 0.0 { kept.push(corner.toward(next, here / (here - there))) }
+  }
+
+  kept
+}

@@ -1,0 +1,82 @@
+// The glazier's verdict on a whole window.
+import ../window/glass { Glass }
+import ../window/grid { Point }
+import ../window/leading { Leading }
+import ../window/outline { Outline }
+import ../window/panes { Pane, cut_panes }
+import ../window/picture { Patch }
+import ../window/triangle { Side }
+import ./colors { Coloring }
+import ./limits { deepest_notch, thinnest_neck }
+import ./necks { Neck, find_neck }
+import ./notches { Notch, find_notches }
+import ./seams { Seam, find_seams }
+
+// Each flaw carries its evidence. A hole and a slit are notches that no cutter could get into at
+// all.
+pub type Flaw = mixed(Coloring) | notch(Notch) | hole(List<Point>) | slit(List<Side>) | neck(Neck)
+
+pub data Piece { pane: Pane, outline: Outline, glass: Glass, flaws: List<Flaw> }
+
+pub data Inspection { pieces: List<Piece>, seams: List<Seam> }
+
+// There's no other way to reject a piece, so one that's rejected always has something to show.
+pub fn Piece.is_rejected(self) -> Bool { not @flaws.is_empty() }
+
+pub fn Inspection.is_sound(self) -> Bool {
+  @seams.is_empty() and not @pieces.any(piece => piece.is_rejected())
+}
+
+pub fn inspect(leading: Leading, picture: [Patch]) -> Inspection {
+  // No part of the window escapes the glazier, and none is judged twice.
+  claim result.pieces.map(piece => piece.pane) == cut_panes(leading)
+
+  Inspection {
+    pieces: cut_panes(leading).map(pane => judge(pane, picture)),
+    seams: find_seams(leading),
+  }
+}
+
+fn judge(pane: Pane, picture: [Patch]) -> Piece {
+  claim result.pane == pane
+
+  // Nothing is rejected for a measure that's within its limit.
+  claim every flaw in result.flaws { is_over_its_limit(flaw) }
+
+  // Nothing that was found is overlooked.
+  claim result.is_rejected()
+    == (Coloring.of(pane, picture).is_mixed() or not can_be_cut(Outline.of(pane)))
+
+  outline = Outline.of(pane)
+  coloring = Coloring.of(pane, picture)
+  var flaws = cutting_flaws(outline)
+  if coloring.is_mixed() { flaws.insert(0, :mixed(coloring)) }
+  Piece { pane, outline, glass: coloring.glass, flaws }
+}
+
+fn cutting_flaws(outline: Outline) -> List<Flaw> {
+  claim every flaw in result { is_over_its_limit(flaw) }
+  claim result.is_empty() == can_be_cut(outline)
+
+  var flaws = find_notches(outline.rim).map(notch => Flaw.notch(notch))
+  flaws.append(outline.holes.map(hole => Flaw.hole(hole)))
+  if not outline.slits.is_empty() { flaws.push(:slit(outline.slits)) }
+  if find_neck(outline.rim) is some(neck) { flaws.push(:neck(neck)) }
+  flaws
+}
+
+spec fn can_be_cut(outline: Outline) -> Bool {
+  outline.holes.is_empty()
+    and outline.slits.is_empty()
+    and find_notches(outline.rim).is_empty()
+    and find_neck(outline.rim) is none
+}
+
+spec fn is_over_its_limit(flaw: Flaw) -> Bool {
+  match flaw {
+    :mixed(coloring) => coloring.stray_area > coloring.allowance()
+    :notch(notch) => notch.depth > deepest_notch
+    :neck(neck) => neck.width < thinnest_neck
+    :hole(_) | :slit(_) => true
+  }
+}
