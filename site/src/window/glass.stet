@@ -14,6 +14,7 @@ pub table Glass | label: Str      | hue: Int | saturation: Int | lightness: Int 
   ruby          | "Ruby"          | 352      | 84              | 46
   rose          | "Rose"          | 342      | 78              | 70
   plum          | "Plum"          | 300      | 52              | 35
+  mulberry      | "Mulberry"      | 322      | 58              | 50
   violet        | "Violet"        | 264      | 56              | 58
   umber         | "Umber"         | 22       | 62              | 31
   opal          | "Opal"          | 46       | 90              | 88

@@ -2,7 +2,9 @@
 import ./cover {
   Spot, is_counted_fairly, is_in_window, layers, surrounds, touches, triangles_are_counted_fairly,
 }
+import ./grid { turn }
 import ./leading { Leading }
+import ./plane { Vec }
 import ./triangle { Side, Triangle }
 import ./triangulate { Triangulation, triangulate }
 
@@ -11,6 +13,12 @@ pub data Pane { triangles: List<Triangle>, edge: List<Side> }
 
 // In square millimeters.
 pub fn Pane.area(self) -> F64 { @triangles.sum(triangle => triangle.area()) }
+
+// A place that's well inside the pane, whatever its shape.
+pub fn Pane.middle(self) -> Vec {
+  largest = @triangles.max_by(t => turn(t.a, t.b, t.c)) else panic("a pane has no glass")
+  Vec.of(largest.a).plus(Vec.of(largest.b)).plus(Vec.of(largest.c)).times(1.0 / 3.0)
+}
 
 pub fn cut_panes(leading: Leading) -> List<Pane> {
   // There's one layer of glass everywhere in the window, and none outside it.
