@@ -1,0 +1,10 @@
+.paint path { fill: none; stroke: #2a1710; stroke-width: 2.2; opacity: 0.8; }
+.paint circle { fill: #150d0a; stroke: #fff6e0; stroke-width: 1.2; }
+.paint .glint { fill: white; stroke: none; }
+
+.leadwork path { fill: none; transition: stroke 1.2s; }
+.lead { stroke: var(--lead); stroke-width: 5; }
+.solder { stroke: var(--lead); stroke-width: 8; }
+.sheen { stroke: var(--lead-sheen); stroke-width: 1.2; translate: -0.5px -0.6px; }
+
+.glass { filter: var(--daylight); transition: filter 1.4s; }

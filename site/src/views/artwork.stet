@@ -1,0 +1,91 @@
+// The window itself: the paper pattern, the glass that has been cut for it, the paint and the lead.
+import ../designs/design { Design }
+import ../designs/sketch { Paint }
+import ../glazier/inspection { Piece }
+import ../window/glass { Glass }
+import ../window/leading { Leading }
+import ../window/outline { Outline }
+import ./svg { curve_path, dots_path, outline_path, strips_path }
+
+const grain_count = 5
+
+// The gradients and patterns that the other drawings refer to.
+pub view Materials() {
+  <defs>
+    for glass in Glass.all {
+      <radialGradient id="glass-{Int(glass)}" cx="0.42" cy="0.36" r="0.8">
+        <stop
+          offset="0"
+          stop-color="hsl({glass.hue} {glass.saturation + 12}% {glass.lightness + 9}%)"
+        />
+        <stop offset="0.55" stop-color="hsl({glass.hue} {glass.saturation}% {glass.lightness}%)"/>
+        <stop offset="1" stop-color="hsl({glass.hue} {glass.saturation}% {glass.lightness - 13}%)"/>
+      </radialGradient>
+    }
+    for grain in 0..grain_count {
+      <pattern
+        id="grain-{grain}"
+        width="320"
+        height="320"
+        patternUnits="userSpaceOnUse"
+        patternTransform="rotate({grain * 37 + 12})"
+      >
+        <image href="/streaks.svg" width="320" height="320"/>
+      </pattern>
+    }
+  </defs>
+}
+
+pub view Artwork(design: Design, pieces: List<Piece>, leading: Leading) {
+  <g class="cartoon">
+    for i, patch in design.picture key i {
+      glass = patch.glass
+      <path
+        d={outline_path(Outline.of(patch.shape))}
+        fill="hsl({glass.hue} {glass.saturation * 3 / 4}% {40 + glass.lightness * 3 / 5}%)"
+      />
+    }
+  </g>
+  <g class="glass">
+    for i, piece in pieces key i {
+      if not piece.is_rejected() { <GlassPane piece={piece}/> }
+    }
+  </g>
+  <Paintwork paint={design.paint}/>
+  <Lead leading={leading}/>
+}
+
+view GlassPane(piece: Piece) {
+  live shape = outline_path(piece.outline)
+
+  // The grain follows from the pane's own shape, so it stays put while other panes change.
+  live grain = piece.outline.rim.sum(corner => corner.x + corner.y) % grain_count
+
+  <path class="pane" d={@shape} fill="url(#glass-{Int(piece.glass)})"/>
+  <path d={@shape} fill="url(#grain-{@grain})"/>
+}
+
+view Paintwork(paint: List<Paint>) {
+  <g class="paint">
+    for i, detail in paint key i {
+      match detail {
+        :stroke(line) => <path d={curve_path(line)}/>
+        :dot(center) => {
+          <circle cx={center.x} cy={center.y} r="6.5"/>
+          <circle class="glint" cx={center.x + 1.5} cy={center.y - 2.0} r="1.8"/>
+        }
+      }
+    }
+  </g>
+}
+
+view Lead(leading: Leading) {
+  live lines = strips_path(leading.strips)
+  live soldered = leading.joints().filter((_, neighbors) => neighbors.size > 2).keys()
+
+  <g class="leadwork">
+    <path class="lead" d={@lines}/>
+    <path class="solder" d={dots_path(@soldered)}/>
+    <path class="sheen" d={@lines}/>
+  </g>
+}

@@ -1,0 +1,28 @@
+// The text of SVG attributes.
+import ../window/grid { Point, window_height, window_width }
+import ../window/outline { Outline }
+import ../window/plane { Vec }
+import ../window/strip { Strip }
+
+pub const view_box = "0 0 {window_width} {window_height}"
+
+pub fn line_path(points: [Point]) -> Text {
+  "M" + points.map(point => "{point.x} {point.y}").join("L")
+}
+
+pub fn outline_path(outline: Outline) -> Text {
+  "{line_path(outline.rim)}Z" + outline.holes.map(hole => "{line_path(hole)}Z").join("")
+}
+
+pub fn strips_path(strips: [Strip]) -> Text {
+  strips.map(strip => line_path([strip.from, strip.to])).join("")
+}
+
+// With round caps, a line of no length is a dot.
+pub fn dots_path(points: [Point]) -> Text {
+  points.map(point => line_path([point, point])).join("")
+}
+
+pub fn curve_path(places: [Vec]) -> Text {
+  "M" + places.map(place => "{place.x.round_to(1)} {place.y.round_to(1)}").join("L")
+}
