@@ -1,6 +1,6 @@
 // Turns a sketch into a design: patches of color that fit together, and the borders between them.
 import ../window/glass { Glass }
-import ../window/grid { window_height, window_width }
+import ../window/grid { frame_corners }
 import ../window/leading { Leading }
 import ../window/panes { Pane, cut_panes }
 import ../window/picture { Patch }
@@ -30,9 +30,7 @@ pub fn Design.of(sketch: Sketch) -> Design {
 }
 
 fn edges_in_window(shape: [Vec]) -> List<Strip> {
-  (width, height) = (F64(window_width), F64(window_height))
-  frame = [Vec(0.0, 0.0), Vec(width, 0.0), Vec(width, height), Vec(0.0, height)]
-  corners = clip(shape, frame).map(corner => corner.rounded())
+  corners = clip(shape, frame_corners.map(Vec.of)).map(corner => corner.rounded())
   sides_of(corners).filter_map(side => Strip.between(side.from, side.to))
 }
 

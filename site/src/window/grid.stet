@@ -10,6 +10,14 @@ pub type Down = Int where 0 <= it <= window_height
 // A place in the window, or on its frame.
 pub data Point { x: Across, y: Down }
 
+// Clockwise, from the top left.
+pub const frame_corners = [
+  Point { x: 0, y: 0 },
+  Point { x: window_width, y: 0 },
+  Point { x: window_width, y: window_height },
+  Point { x: 0, y: window_height },
+]
+
 // Twice the area of the triangle, which is positive if its corners run clockwise on the screen, and
 // zero if they're in a line.
 pub fn turn(a: Point, b: Point, c: Point) -> Int {

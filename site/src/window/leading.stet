@@ -76,7 +76,11 @@ fn joint_between(a: Strip, b: Strip) -> Point {
 pub fn Leading.minus(self, lifted: [Strip]) -> Leading {
   claim result.strips == @strips.filter(strip => not lifted.has(strip))
 
-  Leading { strips: @strips.filter(strip => not lifted.has(strip)) }
+  @only(strip => not lifted.has(strip))
+}
+
+pub fn Leading.only(self, is_kept: fn(Strip) -> Bool) -> Leading {
+  Leading { strips: @strips.filter(is_kept) }
 }
 
 // Each joint, with the joints that are one strip away from it.

@@ -1,7 +1,7 @@
 // The whole window as triangles. There are only two ways to change a mesh, and both are proved to
 // keep it an exact cover, so the code that decides which changes to make can't spoil that.
 import ./cover { Spot, a_flat_triangle_covers_nothing, is_in_window, layers, winding }
-import ./grid { Point, turn, window_height, window_width }
+import ./grid { Point, frame_corners, turn }
 import ./triangle { Side, Triangle }
 
 pub type Mesh { pub readonly triangles: List<Triangle> }
@@ -10,10 +10,7 @@ pub type Mesh { pub readonly triangles: List<Triangle> }
   }
 
 pub fn Mesh.new() -> Mesh {
-  top_left = Point { x: 0, y: 0 }
-  top_right = Point { x: window_width, y: 0 }
-  bottom_right = Point { x: window_width, y: window_height }
-  bottom_left = Point { x: 0, y: window_height }
+  [top_left, top_right, bottom_right, bottom_left] = frame_corners
   Mesh {
     triangles: [
       Triangle { a: top_left, b: top_right, c: bottom_right },

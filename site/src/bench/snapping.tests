@@ -1,0 +1,23 @@
+import ../window/samples { at, leaded }
+
+fn snapped(x: F64, y: F64) -> Point {
+  lead = leaded([[(100, 100), (200, 100), (200, 200)]])
+  snap(Vec(x, y), 10.0, lead, leaded([[(100, 108), (400, 108)]]))
+}
+
+test "a place in the open stays where it is" { expect snapped(300.4, 299.6) == at(300, 300) }
+
+test "a corner pulls harder than the lines that lead to it" {
+  expect snapped(194.0, 101.0) == at(200, 100)
+  expect snapped(185.0, 101.0) == at(185, 100)
+}
+
+test "lead is preferred to a border that's nearer" {
+  expect snapped(150.0, 107.0) == at(150, 100)
+  expect snapped(350.0, 103.0) == at(350, 108)
+}
+
+test "a place that's near the frame, or far outside it, goes on the frame" {
+  expect snapped(473.0, 300.0) == at(480, 300)
+  expect snapped(-90.0, 300.0) == at(0, 300)
+}
