@@ -45,7 +45,7 @@ pub fn sketch_bird(number: Int, edit rng: Rng) -> Sketch {
 }
 
 // Where leaves may grow on the branch, and which way they point.
-const buds = [(126.0, 84.0, -62.0), (110.0, 92.0, 58.0), (10.0, 110.0, 72.0), (-196.0, 98.0, -88.0)]
+const buds = [(140.0, 87.0, -50.0), (110.0, 95.0, 58.0), (10.0, 108.0, 72.0), (-196.0, 98.0, -88.0)]
 
 // The branch is posed with the bird, so that it stays under its feet.
 fn add_branch(edit sketch: Sketch, edit rng: Rng, pose: Pose) {
@@ -57,8 +57,8 @@ fn add_branch(edit sketch: Sketch, edit rng: Rng, pose: Pose) {
 
   overhang = Vec(-8.0, about(edit rng, 50.0, 14.0))
   add_leaf(edit sketch, Pose { at: overhang, scale: 1.1, degrees: about(edit rng, 20.0, 12.0) })
-  top = "M -320 60 C -180 90 -20 124 290 36"
-  sketch.fill(:umber, pose.path("{top} L 290 56 C -20 150 -180 120 -320 94"))
+  top = "M -320 65 C -180 95 -20 129 290 41"
+  sketch.fill(:umber, pose.path("{top} L 290 61 C -20 155 -180 125 -320 99"))
 }
 
 fn add_bird(edit sketch: Sketch, bird: Bird, pose: Pose) {

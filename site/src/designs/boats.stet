@@ -51,7 +51,7 @@ fn add_sails(edit sketch: Sketch, edit rng: Rng, rig: Rig, weather: Weather, pos
     sketch.fill(weather.stripe, pose.path(band), within: mainsail)
   }
 
-  sketch.fill(weather.jib, pose.path("M 0 -40 L 0 -270 C 84 -216 148 -120 156 -30 Q 76 -56 0 -40"))
+  sketch.fill(weather.jib, pose.path("M 0 -14 L 0 -270 C 84 -216 148 -120 156 -30 Q 76 -44 0 -14"))
   sketch.fill(:emerald, pose.path("M 0 -304 L 0 -340 Q 30 -338 62 -320 Q 30 -304 0 -304"))
   sketch.stroke(pose.path("M 0 6 L 0 -344"))
   sketch.stroke(pose.path("M 156 -30 L 172 -16"))

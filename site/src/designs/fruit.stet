@@ -38,13 +38,13 @@ pub fn sketch_fruit(number: Int, edit rng: Rng) -> Sketch {
   fruits = rng.sample(Fruit.all, 4)
   var sketch = Sketch { title: "{fruits[0].label}, {fruits[3].name} and grapes", ground: room.wall }
   sketch.fill(room.niche, path(in_turn(number, Arch.all).outline))
-  sketch.fill(room.halo, disc(Vec(240.0, 244.0), about(edit rng, 146.0, 5.0)))
+  sketch.fill(room.halo, disc(Vec(240.0, 244.0), about(edit rng, 128.0, 5.0)))
   add_table(edit sketch, edit rng, room)
   bowl = Pose { at: Vec(about(edit rng, 240.0, 10.0), about(edit rng, 346.0, 6.0)) }
   add_pile(edit sketch, edit rng, fruits, bowl)
   add_bowl(edit sketch, room, bowl)
   add_grapes(edit sketch, Pose {
-    at: bowl.place(Vec(about(edit rng, 112.0, 8.0), 4.0)),
+    at: bowl.place(Vec(about(edit rng, 124.0, 4.0), 4.0)),
     degrees: about(edit rng, -8.0, 8.0),
   })
 
@@ -75,7 +75,7 @@ fn add_pile(edit sketch: Sketch, edit rng: Rng, fruits: [Fruit], bowl: Pose) {
 
     if i == 0 {
       stalk = pose.place(Vec(3.0, fruit.top - 16.0))
-      add_leaf(edit sketch, Pose { at: stalk, scale: 0.9, degrees: about(edit rng, -24.0, 10.0) })
+      add_leaf(edit sketch, Pose { at: stalk, scale: 0.95, degrees: about(edit rng, -42.0, 8.0) })
     }
 
     sketch.fill(fruit.glass, pose.path(outline(fruit)))

@@ -23,24 +23,24 @@ pub fn Leading.millimeters(self) -> Int {
   @strips.sum(strip => strip.length()).round().to_int_clamped()
 }
 
-// Lays more lead, with a joint wherever it meets what's there. A line that won't settle isn't laid.
+// Lays more lead, with a joint wherever it meets what's there. If it won't settle, none is laid.
 pub fn Leading.plus(self, lines: [Strip]) -> Leading {
-  var laid = self
+  var laid = copy self
   for line in lines {
-    if laid.settled_with(line) is some(settled) { laid = settled }
+    if not laid.settle(line) { return copy self }
   }
 
   laid
 }
 
-fn Leading.settled_with(self, line: Strip) -> Leading? {
-  var laid = self, waiting: List<Strip> = [line]
+fn Leading.settle(edit self, line: Strip) -> Bool {
+  var waiting: List<Strip> = [line]
   for _ in 0..max_steps_to_settle {
-    piece = waiting.pop() else return laid
-    waiting.append(laid.fit(piece))
+    piece = waiting.pop() else return true
+    waiting.append(@fit(piece))
   }
 
-  none
+  false
 }
 
 // Lays the piece if nothing is in its way. Otherwise it lifts the strip that's in the way, and

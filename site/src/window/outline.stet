@@ -1,6 +1,7 @@
 // Puts a pane's edge in order.
 import ./grid { Point, turn }
 import ./panes { Pane }
+import ./plane { Vec }
 import ./triangle { Side }
 
 // `rim` runs clockwise round the outside. A slit is lead that has this pane on both of its sides.
@@ -37,4 +38,19 @@ fn rings_of(sides: [Side]) -> List<List<Point>> {
   }
 
   rings
+}
+
+// Where a straight line from inside a pane, or from its edge, next comes to that edge.
+pub fn cast_ray(from: Vec, degrees: F64, edge: [Side]) -> (Side, Vec)? {
+  heading = Vec.heading(degrees)
+  ahead = from.plus(heading)
+  hits = edge.filter_map(side => {
+    (start, end) = (Vec.of(side.from), Vec.of(side.to))
+    (before, after) = (start.offset(from, ahead), end.offset(from, ahead))
+    if (before > 0.0) == (after > 0.0) { return none }
+    hit = start.toward(end, before / (before - after))
+    if hit.minus(from).dot(heading) > 0.01 { some((side, hit)) } else { none }
+  })
+
+  hits.min_by(((_, hit)) => hit.distance(from))
 }

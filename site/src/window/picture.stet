@@ -5,8 +5,8 @@ import ./panes { Pane }
 import ./plane { Vec, area_of, clip }
 import ./triangle { Triangle }
 
-// A part of the picture that's all one color.
-pub data Patch { glass: Glass, shape: Pane, bounds: Bounds }
+// A part of the picture that's all one color. The bounds only make it quicker to search.
+pub data Patch { glass: Glass, shape: Pane, bounds: Bounds, triangle_bounds: List<Bounds> }
 
 // A convex scrap of one color.
 pub data Scrap { glass: Glass, corners: List<Vec>, area: F64 }
@@ -14,7 +14,9 @@ pub data Scrap { glass: Glass, corners: List<Vec>, area: F64 }
 pub data Bounds { least: Point, most: Point }
 
 pub fn Patch.new(glass: Glass, take shape: Pane) -> Patch {
-  Patch { glass, bounds: Bounds.of(shape.edge.map(side => side.from)), shape }
+  bounds = Bounds.of(shape.edge.map(side => side.from))
+  triangle_bounds = shape.triangles.map(t => Bounds.of([t.a, t.b, t.c]))
+  Patch { glass, shape, bounds, triangle_bounds }
 }
 
 pub fn scraps_under(pane: Pane, picture: [Patch]) -> List<Scrap> {
@@ -23,7 +25,8 @@ pub fn scraps_under(pane: Pane, picture: [Patch]) -> List<Scrap> {
     bounds = Bounds.of([triangle.a, triangle.b, triangle.c])
     for patch in picture {
       if not bounds.overlaps(patch.bounds) { continue }
-      for part in patch.shape.triangles {
+      for i, part in patch.shape.triangles {
+        if not bounds.overlaps(patch.triangle_bounds[i]) { continue }
         if is_outside(part, triangle) or is_outside(triangle, part) { continue }
         corners = clip(corners_of(part), corners_of(triangle))
         scraps.push(Scrap { glass: patch.glass, area: area_of(corners), corners })
