@@ -14,6 +14,10 @@ pub fn snap(place: Vec, reach: F64, leading: Leading, borders: Leading) -> Point
   (on_lead else strongest(place, reach, magnets_on(borders, place, reach)) else place).rounded()
 }
 
+pub fn snap_to_lead(place: Vec, reach: F64, leading: Leading) -> Point? {
+  strongest(place, reach, magnets_on(leading, place, reach))?.rounded()
+}
+
 fn strongest(place: Vec, reach: F64, magnets: [Magnet]) -> Vec? {
   in_reach = magnets.filter(magnet => magnet.place.distance(place) <= reach)
   in_reach.min_by(magnet => magnet.place.distance(place) - magnet.pull * reach)?.place

@@ -1,0 +1,121 @@
+// Turns presses, moves and releases into changes to the lead. Nothing changes until a release, so a
+// gesture that's interrupted can simply be forgotten.
+import ../window/grid { Point }
+import ../window/leading { Leading }
+import ../window/plane { Vec }
+import ../window/reworking { bend, run_through, strips_held_at }
+import ../window/strip { Strip }
+import ./snapping { snap, snap_to_lead, strip_near }
+
+pub type Tool = trace | draw | bend | lift
+
+pub type Change = lay(List<Strip>) | lift(List<Strip>) | bend(grip: Point, to: Point)
+
+pub fn Change.applied_to(self, leading: Leading) -> Leading {
+  match self {
+    :lay(strips) => leading.plus(strips)
+    :lift(strips) => leading.minus(strips)
+    :bend(grip, to) => bend(leading, grip, to)
+  }
+}
+
+// Where the pointer is, and how far from there it can pick things up.
+pub data Aim { place: Vec, reach: F64 }
+
+// `swept` has the lines that Trace or Lift has passed over so far.
+data Press { start: Vec, is_drag: Bool = false, swept: List<Strip> = [] }
+
+// A click with Draw or Bend leaves an `anchor`, from which the next click carries on.
+pub type Hand {
+  pub readonly tool: Tool,
+  pub readonly aim: Aim? = none,
+  press: Press? = none,
+  anchor: Point? = none,
+}
+
+pub fn Hand.new(tool: Tool) -> Hand { Hand { tool } }
+
+pub fn Hand.press_at(edit self, aim: Aim, leading: Leading, borders: Leading) {
+  @aim = aim
+  @press = Press { start: aim.place, swept: @line_under(aim, leading, borders) }
+}
+
+pub fn Hand.move_to(edit self, aim: Aim, leading: Leading, borders: Leading) {
+  @aim = aim
+  var press = @press else return
+  if aim.place.distance(press.start) > aim.reach / 3.0 { press.is_drag = true }
+  for strip in @line_under(aim, leading, borders) { press.swept.push_unique(strip) }
+  @press = press
+}
+
+pub fn Hand.release(edit self, leading: Leading, borders: Leading) -> Change? {
+  was_drag = try @press?.is_drag
+  change = @change(leading, borders)
+  target = @target(leading, borders)
+  carries_on =
+    @anchor is none or (@tool == :draw and change is not none and is_loose(target, leading))
+  @anchor = if carries_on and not was_drag { target } else { none }
+  @press = none
+  change
+}
+
+pub fn Hand.let_go(edit self) { (@press, @anchor) = (none, none) }
+
+// The pointer has left the window. A press goes on, since it's followed beyond the edge.
+pub fn Hand.leave(edit self) {
+  if @press is none { @aim = none }
+}
+
+// What a click or a release would do now.
+pub fn Hand.change(self, leading: Leading, borders: Leading) -> Change? {
+  aim = try @aim
+  if @tool is :trace | :lift {
+    strips = @press?.swept else @line_under(aim, leading, borders)
+    if strips.is_empty() { return none }
+    return if @tool == :trace { :lay(strips) } else { :lift(strips) }
+  }
+
+  (from, to) = (try @origin(leading, borders), try @target(leading, borders))
+  strip = try Strip.between(from, to)
+  if @tool == :draw { :lay([strip]) } else { :bend(from, to) }
+}
+
+// Where the line that's being drawn begins, or where the lead that's being bent was gripped.
+pub fn Hand.origin(self, leading: Leading, borders: Leading) -> Point? {
+  if @press is some(press) and press.is_drag {
+    return @take_hold(Aim { place: press.start, reach: try @aim?.reach }, leading, borders)
+  }
+
+  @anchor
+}
+
+// The point that the pointer has snapped to.
+pub fn Hand.target(self, leading: Leading, borders: Leading) -> Point? {
+  aim = try @aim
+  if @tool == :bend and @origin(leading, borders) is some(grip) {
+    // A kink is only a few millimeters deep, so lead that's being bent snaps weakly.
+    reach = if grip.is_on_frame() { aim.reach } else { min(aim.reach, 3.0) }
+    return snap(aim.place, reach, leading.minus(strips_held_at(grip, leading)), Leading())
+  }
+
+  @take_hold(aim, leading, borders)
+}
+
+fn Hand.take_hold(self, aim: Aim, leading: Leading, borders: Leading) -> Point? {
+  match @tool {
+    :draw => snap(aim.place, aim.reach, leading, borders)
+    :bend => snap_to_lead(aim.place, aim.reach, leading)
+    :trace | :lift => none
+  }
+}
+
+fn Hand.line_under(self, aim: Aim, leading: Leading, borders: Leading) -> List<Strip> {
+  if @tool is :draw | :bend { return [] }
+  lines = if @tool == :trace { borders } else { leading }
+  run_through(strip_near(aim.place, aim.reach, lines) else return [], lines)
+}
+
+// A line that stops in open glass has to go on somewhere.
+fn is_loose(end: Point?, leading: Leading) -> Bool {
+  end is some(point) and not point.is_on_frame() and strips_held_at(point, leading).is_empty()
+}

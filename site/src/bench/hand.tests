@@ -1,0 +1,66 @@
+import ../window/samples { at, leaded, line }
+
+fn lead() -> Leading { leaded([[(0, 100), (480, 100)], [(200, 100), (200, 0)]]) }
+fn borders() -> Leading { leaded([[(0, 400), (480, 400)], [(300, 400), (300, 600)]]) }
+fn aim(x: Int, y: Int) -> Aim { Aim { place: Vec(F64(x), F64(y)), reach: 10.0 } }
+
+fn drag(edit hand: Hand, places: [(Int, Int)]) -> Change? {
+  hand.press_at(aim(places[0].0, places[0].1), lead(), borders())
+  for (x, y) in places { hand.move_to(aim(x, y), lead(), borders()) }
+  hand.release(lead(), borders())
+}
+
+fn click(edit hand: Hand, x: Int, y: Int) -> Change? { drag(edit hand, [(x, y)]) }
+
+test "a drag draws one line, with both ends snapped" {
+  var hand = Hand(:draw)
+  expect drag(edit hand, [(50, 104), (90, 200), (50, 395)]) == :lay(line([(50, 100), (50, 400)]))
+  expect hand.anchor is none
+}
+
+test "clicks draw a line that goes on until it meets lead or the frame" {
+  var hand = Hand(:draw)
+  expect click(edit hand, 50, 100) is none
+  expect click(edit hand, 80, 200) == :lay(line([(50, 100), (80, 200)]))
+  expect click(edit hand, 3, 250) == :lay(line([(80, 200), (0, 250)]))
+  expect hand.anchor is none
+}
+
+test "a second click in the same place gives up" {
+  var hand = Hand(each(Tool.draw, Tool.bend))
+  expect click(edit hand, 50, 100) is none and hand.anchor == at(50, 100)
+  expect click(edit hand, 50, 100) is none and hand.anchor is none
+}
+
+test "a drag ignores a stray click before it" {
+  var hand = Hand(:draw)
+  _ = click(edit hand, 400, 300)
+  expect drag(edit hand, [(50, 100), (50, 400)]) == :lay(line([(50, 100), (50, 400)]))
+}
+
+test "a gesture that's let go of does nothing" {
+  var hand = Hand(each(Tool.all))
+  hand.press_at(aim(50, 100), lead(), borders())
+  hand.move_to(aim(50, 400), lead(), borders())
+  expect hand.change(lead(), borders()) is not none
+  hand.let_go()
+  expect hand.release(lead(), borders()) is none
+}
+
+test "a sweep traces each border that it passes, once" {
+  var hand = Hand(:trace)
+  expect drag(edit hand, [(20, 403), (200, 398), (304, 500)])
+    == :lay(line([(0, 400), (300, 400), (300, 600)]))
+}
+
+test "lifting takes the line between two forks" {
+  var hand = Hand(:lift)
+  expect click(edit hand, 90, 104) == :lift(line([(0, 100), (200, 100)]))
+  expect click(edit hand, 90, 400) is none
+}
+
+test "bending grips only lead, and can make a small kink" {
+  var hand = Hand(:bend)
+  expect drag(edit hand, [(90, 102), (90, 107)]) == :bend(at(90, 100), at(90, 107))
+  expect drag(edit hand, [(90, 400), (90, 420)]) is none
+}
