@@ -9,6 +9,40 @@
   --lead: #2b2c31;
   --lead-sheen: #767a85;
   --daylight: brightness(0.84) saturate(0.92);
+  --lamplight: brightness(1);
 }
 
 svg { stroke-linecap: round; stroke-linejoin: round; }
+
+body { background: radial-gradient(ellipse at 50% 35%, #33281e, #14100d 75%) fixed #14100d; }
+
+/* The window takes all the height that there is, with the tools on one side and the glazier on the other. */
+.workshop {
+  --window-width: min((100dvh - 3rem) * 520 / 640, 100vw - 42rem);
+  display: grid;
+  grid-template:
+    "masthead stage desk" auto
+    "patterns stage desk" auto
+    "tools    stage desk" 1fr / 17rem max(var(--window-width), 22rem) 19rem;
+  gap: 1.5rem clamp(1.25rem, 2vw, 3rem);
+  justify-content: center;
+  min-height: 100dvh;
+  padding: 1.5rem 0;
+  overflow: clip;
+}
+
+.masthead { grid-area: masthead; display: grid; gap: 0.7rem; }
+.masthead h1 { font-size: 2.6rem; font-weight: 400; line-height: 1; color: #f6e7c8; }
+.masthead i { color: var(--brass); }
+.stage { grid-area: stage; }
+.desk { grid-area: desk; display: flex; flex-direction: column; gap: 0.9rem; }
+
+@media (max-width: 63rem) {
+  .workshop {
+    grid-template: "masthead" "patterns" "stage" "tools" "desk" / minmax(0, 36rem);
+    gap: 1rem;
+    padding: 1rem 0.6rem 2rem;
+  }
+
+  .masthead h1 { font-size: 1.9rem; }
+}

@@ -1,20 +1,17 @@
-import ./designs/catalog { Pattern }
-import ./glazier/inspection { inspect }
-import ./views/artwork { Artwork, Materials }
-import ./views/svg { view_box }
+import ./views/bill { Bill }
+import ./views/easel { Easel }
+import ./views/toolbox { Toolbox }
 
 view Page() {
-  live design = Pattern { subject: :birds, number: 1 }.design()
-
   <main class="workshop dark">
-    <h1>"Leading the Window"</h1>
-    <svg viewBox={view_box} width="480" role="img" aria-label={@design.title}>
-      <Materials/>
-      <Artwork
-        design={@design}
-        pieces={inspect(@design.borders, @design.picture).pieces}
-        leading={@design.borders}
-      />
-    </svg>
+    <header class="masthead">
+      <h1>"Leading " <i>"the"</i> " Window"</h1>
+      <p class="muted">
+        "Divide the picture with lead so that every pane is one color, can be cut, and leaves the window stiff. The less lead, the better."
+      </p>
+    </header>
+    <div class="stage"><Easel/></div>
+    <Toolbox/>
+    <section class="desk" aria-label="The glazier's desk"><Bill/></section>
   </main>
 }

@@ -1,7 +1,75 @@
 import test_tabs { css, open_tab }
+import ./player { drag, draw, lead_used, point }
 
-test "the page draws the first pattern" with test_tabs {
+with test_tabs
+
+test "the page opens on a pattern with no lead" {
   tab = open_tab("/")
-  expect tab.attribute(css("svg"), "aria-label") == "Kingfisher at noon"
-  expect tab.count(css(".cartoon path")) > tab.count(css(".pane")) > 0
+  expect tab.attribute(css(".window"), "aria-label") == "Kingfisher at noon"
+  expect lead_used(tab) == "0 mm" and tab.count(css(".pane")) == 0
+  expect tab.is_disabled("Undo") and tab.is_disabled("Clear")
+}
+
+test "a line is drawn where it was dragged, and charged once however often it's drawn" {
+  tab = open_tab("/")
+  draw(tab, [(-8, 40), (30, 4)])
+  expect tab.attribute(css(".leadwork .lead"), "d") == "M0 40L30 0"
+  expect lead_used(tab) == "50 mm" and tab.count(css(".pane")) == 1
+  draw(tab, [(30, 0), (0, 40)])
+  expect lead_used(tab) == "50 mm"
+  tab.click("Undo")
+  expect lead_used(tab) == "0 mm"
+  tab.click("Redo")
+  expect lead_used(tab) == "50 mm"
+}
+
+test "a line can be bent, and then lifted" {
+  tab = open_tab("/")
+  draw(tab, [(350, 150), (430, 150)])
+  tab.click("Bend")
+  drag(tab, [(390, 150), (390, 180)])
+  expect lead_used(tab) == "100 mm"
+  tab.click("Lift")
+  drag(tab, [(370, 165)])
+  expect lead_used(tab) == "0 mm"
+}
+
+test "tracing everything twice is one step, and clearing can be undone" {
+  tab = open_tab("/")
+  tab.click("Trace every border")
+  traced = lead_used(tab)
+  tab.click("Trace every border")
+  tab.click("Clear")
+  expect lead_used(tab) == "0 mm" and traced != "0 mm"
+  tab.click("Undo")
+  expect lead_used(tab) == traced
+  tab.click("Undo")
+  expect lead_used(tab) == "0 mm" and tab.is_disabled("Undo")
+}
+
+test "changing tools forgets a line that's half drawn" {
+  tab = open_tab("/")
+  tab.click("Draw")
+  drag(tab, [(350, 150)])
+  expect tab.count(css(".anchor")) == 1
+  tab.click("Lift")
+  tab.click("Draw")
+  drag(tab, [(430, 150)])
+  expect lead_used(tab) == "0 mm"
+}
+
+test "a finger draws, and a second finger calls the line off" {
+  tab = open_tab("/")
+  tab.click("Draw")
+  for is_interrupted in [true, false] {
+    tab.finger_down(css(".sheet"), 370.0, 150.0)
+    tab.finger_move(css(".sheet"), 430.0, 150.0)
+    if is_interrupted {
+      tab.finger_down(css(".sheet"), 100.0, 420.0, finger: 2)
+      tab.finger_up(finger: 2)
+    }
+
+    tab.finger_up()
+    expect lead_used(tab) == if is_interrupted { "0 mm" } else { "60 mm" }
+  }
 }

@@ -29,7 +29,7 @@ pub fn advise(leading: Leading, design: Design) -> Advice? {
   inspection = inspect(leading, design.picture)
   for piece in inspection.pieces {
     advice = advice_for(piece, design) else continue
-    if Set.of(advice.applied_to(leading).strips) != Set.of(leading.strips) { return advice }
+    if not advice.applied_to(leading).is_same_as(leading) { return advice }
   }
 
   seam = try inspection.seams.first()

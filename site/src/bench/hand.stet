@@ -43,7 +43,8 @@ pub fn Hand.press_at(edit self, aim: Aim, leading: Leading, borders: Leading) {
 pub fn Hand.move_to(edit self, aim: Aim, leading: Leading, borders: Leading) {
   @aim = aim
   var press = @press else return
-  if aim.place.distance(press.start) > aim.reach / 3.0 { press.is_drag = true }
+  wobble = if @tool == :bend { 3.0 } else { aim.reach / 2.0 }
+  if aim.place.distance(press.start) > wobble { press.is_drag = true }
   for strip in @line_under(aim, leading, borders) { press.swept.push_unique(strip) }
   @press = press
 }

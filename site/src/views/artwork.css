@@ -8,3 +8,8 @@
 .sheen { stroke: var(--lead-sheen); stroke-width: 1.2; translate: -0.5px -0.6px; }
 
 .glass { filter: var(--daylight); transition: filter 1.4s; }
+
+.frame { filter: var(--lamplight); transition: filter 1.4s; }
+.frame path { stroke: #24170c; stroke-width: 0.8; }
+.frame rect { fill: none; }
+.molding { stroke: #24170c; stroke-width: 1.5; opacity: 0.55; }

@@ -3,9 +3,10 @@ import ../designs/design { Design }
 import ../designs/sketch { Paint }
 import ../glazier/inspection { Piece }
 import ../window/glass { Glass }
+import ../window/grid { window_height, window_width }
 import ../window/leading { Leading }
 import ../window/outline { Outline }
-import ./svg { curve_path, dots_path, outline_path, strips_path }
+import ./svg { curve_path, dots_path, frame_width, outline_path, strips_path }
 
 const grain_count = 5
 
@@ -53,6 +54,21 @@ pub view Artwork(design: Design, pieces: List<Piece>, leading: Leading) {
   </g>
   <Paintwork paint={design.paint}/>
   <Lead leading={leading}/>
+  <Frame/>
+}
+
+// Four mitered lengths of oak.
+view Frame() {
+  (right, bottom, w) = (window_width, window_height, frame_width)
+
+  <g class="frame">
+    <path fill="#5b4027" d="M0 0l-{w} -{w}H{right + w}l-{w} {w}Z"/>
+    <path fill="#432e1b" d="M{right} 0l{w} -{w}V{bottom + w}l-{w} -{w}Z"/>
+    <path fill="#3a2717" d="M0 {bottom}l-{w} {w}H{right + w}l-{w} -{w}Z"/>
+    <path fill="#503821" d="M0 0l-{w} -{w}V{bottom + w}l{w} -{w}Z"/>
+    <rect class="molding" x="-9" y="-9" width={right + 18} height={bottom + 18}/>
+    <rect class="lead" x="-1" y="-1" width={right + 2} height={bottom + 2}/>
+  </g>
 }
 
 view GlassPane(piece: Piece) {

@@ -4,7 +4,11 @@ import ../window/outline { Outline }
 import ../window/plane { Vec }
 import ../window/strip { Strip }
 
-pub const view_box = "0 0 {window_width} {window_height}"
+// The drawing takes in the wooden frame, so that a line can be started from just outside the glass.
+pub const frame_width = 20
+pub const drawing_width = window_width + 2 * frame_width
+pub const drawing_height = window_height + 2 * frame_width
+pub const view_box = "{-frame_width} {-frame_width} {drawing_width} {drawing_height}"
 
 pub fn line_path(points: [Point]) -> Text {
   "M" + points.map(point => "{point.x} {point.y}").join("L")

@@ -83,6 +83,9 @@ pub fn Leading.only(self, is_kept: fn(Strip) -> Bool) -> Leading {
   Leading { strips: @strips.filter(is_kept) }
 }
 
+// Whether they have the same strips, in any order.
+pub fn Leading.is_same_as(self, other: Leading) -> Bool { Set.of(@strips) == Set.of(other.strips) }
+
 // Each joint, with the joints that are one strip away from it.
 pub fn Leading.joints(self) -> Map<Point, List<Point>> {
   var neighbors = Map<Point, List<Point>>()

@@ -1,0 +1,10 @@
+// The lead that has been used, which is the score.
+import ../bench/workshop
+
+pub view Bill() {
+  <dl class="bill">
+    <div class="used">
+      <dt>"Lead used"</dt><dd>"{workshop.shown.millimeters().with_commas()} mm"</dd>
+    </div>
+  </dl>
+}

@@ -1,0 +1,10 @@
+.easel { position: relative; box-shadow: 0 1.5rem 3rem rgb(0 0 0 / 55%); user-select: none; }
+svg { display: block; width: 100%; }
+
+.sheet { position: absolute; inset: 0; touch-action: none; will-change: transform; cursor: crosshair; }
+.sheet.bend { cursor: grab; }
+
+.outline { fill: none; stroke: #231a10; stroke-width: 7; }
+.laying { fill: none; stroke: var(--brass); stroke-width: 4; }
+.lifting { fill: none; stroke: #ff5d52; stroke-width: 6; }
+.anchor, .target { fill: white; stroke: #231a10; stroke-width: 2; }

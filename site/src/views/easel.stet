@@ -1,0 +1,81 @@
+// The window on its easel, with a clear sheet over it that takes the pointer. They're separate
+// drawings, so that moving the pointer doesn't repaint the glass.
+import ../bench/hand { Aim }
+import ../bench/workshop
+import ../window/plane { Vec }
+import ./artwork { Artwork, Materials }
+import ./svg { drawing_width, frame_width, strips_path, view_box }
+
+// How near the pointer has to be to pick something up, in pixels.
+const mouse_reach = 11.0
+const finger_reach = 15.0
+
+pub view Easel() {
+  <div class="easel">
+    <svg class="window" viewBox={view_box} role="img" aria-label={workshop.design.title}>
+      <Materials/>
+      <Artwork
+        design={workshop.design}
+        pieces={workshop.inspection.pieces}
+        leading={workshop.shown}
+      />
+    </svg>
+    <Sheet/>
+  </div>
+}
+
+view Sheet() {
+  // Only the pointer that began a gesture can carry it on.
+  var pointer: Int? = none
+
+  fn press(event: PointerEvent) {
+    if event.button != 0 or @pointer is some(first) and first != event.id {
+      return workshop.let_go()
+    }
+
+    @pointer = event.id
+    workshop.press(aim_of(event))
+  }
+
+  fn finish(event: PointerEvent, is_canceled: Bool = false) {
+    if @pointer != event.id { return }
+    @pointer = none
+    if is_canceled { workshop.let_go() } else { workshop.release() }
+  }
+
+  <svg
+    class="sheet {workshop.hand.tool.name}"
+    viewBox={view_box}
+    role="application"
+    aria-label="Lead lines"
+    on.pointerdown={press(event)}
+    on.pointermove={if @pointer is none or @pointer == event.id { workshop.move(aim_of(event)) }}
+    on.pointerup={finish(event)}
+    on.pointercancel={finish(event, is_canceled: true)}
+    on.pointerleave={workshop.leave()}
+  >
+    <Preview/>
+  </svg>
+}
+
+fn aim_of(event: PointerEvent) -> Aim {
+  scale = F64(drawing_width) / event.width
+  Aim {
+    place: Vec(event.x * scale - F64(frame_width), event.y * scale - F64(frame_width)),
+    reach: scale * (if event.touch { finger_reach } else { mouse_reach }),
+  }
+}
+
+// What's about to happen.
+view Preview() {
+  match workshop.intent {
+    some(:lay(strips)) => {
+      <path class="outline" d={strips_path(strips)}/>
+      <path class="laying" d={strips_path(strips)}/>
+    }
+    some(:lift(strips)) => <path class="lifting" d={strips_path(strips)}/>
+    else => {}
+  }
+  if workshop.origin is some(from) { <circle class="anchor" cx={from.x} cy={from.y} r="4.5"/> }
+  if workshop.target is some(to) { <circle class="target" cx={to.x} cy={to.y} r="4.5"/> }
+}
