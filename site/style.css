@@ -12,6 +12,14 @@
   --lamplight: brightness(1);
 }
 
+/* Each rule has a color, which ties the glazier's list to the marks on the window. */
+.rule-color { --rule: #d9b8ff; }
+.rule-notch { --rule: #ff8577; }
+.rule-neck { --rule: #6fe3f0; }
+.rule-seam { --rule: #ffd84d; }
+
+h1, h2, h3, p { margin: 0; }
+h2 { font-family: var(--font-heading); }
 svg { stroke-linecap: round; stroke-linejoin: round; }
 
 body { background: radial-gradient(ellipse at 50% 35%, #33281e, #14100d 75%) fixed #14100d; }
@@ -29,13 +37,14 @@ body { background: radial-gradient(ellipse at 50% 35%, #33281e, #14100d 75%) fix
   min-height: 100dvh;
   padding: 1.5rem 0;
   overflow: clip;
+  background: none;
 }
 
 .masthead { grid-area: masthead; display: grid; gap: 0.7rem; }
 .masthead h1 { font-size: 2.6rem; font-weight: 400; line-height: 1; color: #f6e7c8; }
 .masthead i { color: var(--brass); }
 .stage { grid-area: stage; }
-.desk { grid-area: desk; display: flex; flex-direction: column; gap: 0.9rem; }
+.desk { grid-area: desk; display: flex; flex-direction: column; gap: 0.9rem; max-height: max(100dvh - 3rem, 32rem); }
 
 @media (max-width: 63rem) {
   .workshop {
@@ -45,4 +54,5 @@ body { background: radial-gradient(ellipse at 50% 35%, #33281e, #14100d 75%) fix
   }
 
   .masthead h1 { font-size: 1.9rem; }
+  .desk { max-height: none; }
 }

@@ -1,5 +1,6 @@
 import ./views/bill { Bill }
 import ./views/easel { Easel }
+import ./views/report { Report }
 import ./views/toolbox { Toolbox }
 
 view Page() {
@@ -12,6 +13,6 @@ view Page() {
     </header>
     <div class="stage"><Easel/></div>
     <Toolbox/>
-    <section class="desk" aria-label="The glazier's desk"><Bill/></section>
+    <section class="desk" aria-label="The glazier's desk"><Bill/><Report/></section>
   </main>
 }

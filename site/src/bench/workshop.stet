@@ -1,6 +1,7 @@
 // The window that's on the bench, and what's being done to it.
 import extra/undo { History }
 import ../designs/catalog { Pattern }
+import ../glazier/findings { findings_of }
 import ../glazier/inspection { inspect }
 import ../window/leading { Leading }
 import ./hand { Aim, Hand, Tool }
@@ -9,6 +10,9 @@ pub var pattern = Pattern { subject: :birds, number: 1 }
 pub var leading = Leading()
 pub var hand = Hand(:trace)
 var history = History<Leading>.new(max_steps: 200)
+
+// The finding that has been picked out from the list, to be shown by itself.
+pub var singled_out: Int? = none
 
 pub live design = @pattern.design()
 
@@ -25,12 +29,21 @@ pub live shown = match @intent {
 
 pub live inspection = inspect(@shown, @design.picture)
 pub live is_bare = @leading.strips.is_empty()
+pub live findings = findings_of(@inspection)
 pub live can_undo = @history.can_undo()
 pub live can_redo = @history.can_redo()
 
 pub fn pick_up(tool: Tool) { @hand = Hand(tool) }
 
-pub fn press(aim: Aim) { @hand.press_at(aim, @leading, @design.borders) }
+pub fn single_out(finding: Int) {
+  @singled_out = if @singled_out == finding { none } else { finding }
+}
+
+pub fn press(aim: Aim) {
+  @singled_out = none
+  @hand.press_at(aim, @leading, @design.borders)
+}
+
 pub fn move(aim: Aim) { @hand.move_to(aim, @leading, @design.borders) }
 pub fn let_go() { @hand.let_go() }
 pub fn leave() { @hand.leave() }
@@ -50,16 +63,19 @@ pub fn replace_lead(take next: Leading) {
 
 pub fn undo() {
   @hand.let_go()
-  @history.undo(edit @leading)
+  if @history.undo(edit @leading) { after_change() }
 }
 
 pub fn redo() {
   @hand.let_go()
-  @history.redo(edit @leading)
+  if @history.redo(edit @leading) { after_change() }
 }
 
 // Makes one step that can be undone, unless it changes nothing.
 fn relead(take next: Leading) {
   if next.is_same_as(@leading) { return }
   @history.record(replace(edit @leading, next))
+  after_change()
 }
+
+fn after_change() { @singled_out = none }

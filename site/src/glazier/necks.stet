@@ -33,12 +33,12 @@ pub fn find_neck(rim: [Point]) -> Neck? {
     }
   }
 
+  gaps.retain(gap => gap.width < thinnest_neck)
+  gaps.sort_with((a, b) => a.from.distance(a.to) < b.from.distance(b.to))
+
   // A narrow gap that's outside the pane is some other pane's neck.
   corners = rim.map(Vec.of)
-  gaps.sort_by(gap => gap.width)
-  gaps.first_where(
-    gap => gap.width < thinnest_neck and is_inside(gap.from.toward(gap.to, 0.5), corners)
-  )
+  gaps.first_where(gap => is_inside(gap.from.toward(gap.to, 0.5), corners))
 }
 
 // The gaps from one side to another that have a real piece both ways round.

@@ -7,6 +7,11 @@ import ./limits { deepest_notch }
 // `mouth` is where a ruler would rest across the notch, and `tip` is the corner farthest from it.
 pub data Notch { mouth: Side, tip: Point, depth: Int }
 
+// The place on the ruler that the depth is measured from.
+pub fn Notch.foot(self) -> Vec { Vec.of(@tip).nearest_on(@mouth.from, @mouth.to) }
+
+pub fn Notch.inward_degrees(self) -> F64 { Vec.of(@tip).minus(@foot()).degrees() }
+
 // A stretch of the rim that leaves the pane's convex hull.
 data Bay { mouth: Side, corners: List<Point> }
 

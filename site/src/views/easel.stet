@@ -4,6 +4,7 @@ import ../bench/hand { Aim }
 import ../bench/workshop
 import ../window/plane { Vec }
 import ./artwork { Artwork, Materials }
+import ./marks { Marks }
 import ./svg { drawing_width, frame_width, strips_path, view_box }
 
 // How near the pointer has to be to pick something up, in pixels.
@@ -54,6 +55,7 @@ view Sheet() {
     on.pointercancel={finish(event, is_canceled: true)}
     on.pointerleave={workshop.leave()}
   >
+    if not workshop.is_bare or workshop.singled_out is not none { <Marks/> }
     <Preview/>
   </svg>
 }

@@ -4,7 +4,7 @@ import ./cover {
 }
 import ./grid { turn }
 import ./leading { Leading }
-import ./plane { Vec }
+import ./plane { Vec, center_of }
 import ./triangle { Side, Triangle }
 import ./triangulate { Triangulation, triangulate }
 
@@ -17,7 +17,7 @@ pub fn Pane.area(self) -> F64 { @triangles.sum(triangle => triangle.area()) }
 // A place that's well inside the pane, whatever its shape.
 pub fn Pane.middle(self) -> Vec {
   largest = @triangles.max_by(t => turn(t.a, t.b, t.c)) else panic("a pane has no glass")
-  Vec.of(largest.a).plus(Vec.of(largest.b)).plus(Vec.of(largest.c)).times(1.0 / 3.0)
+  center_of([largest.a, largest.b, largest.c].map(Vec.of))
 }
 
 pub fn cut_panes(leading: Leading) -> List<Pane> {

@@ -61,6 +61,10 @@ pub fn is_inside(place: Vec, polygon: [Vec]) -> Bool {
   is_odd
 }
 
+pub fn center_of(places: [Vec]) -> Vec {
+  Vec(places.sum(place => place.x), places.sum(place => place.y)).times(1.0 / F64(places.size))
+}
+
 pub fn area_of(polygon: [Vec]) -> F64 {
   var doubled = 0.0
   for i in 2..polygon.size { doubled += polygon[i].offset(polygon[0], polygon[i - 1]) }

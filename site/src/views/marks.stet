@@ -1,0 +1,81 @@
+// The glazier's marks on the window, which show just what failed, and where.
+import ../bench/workshop
+import ../glazier/findings { Finding, spread_out }
+import ../glazier/inspection { Flaw }
+import ../window/plane { Vec }
+import ./svg { curve_path, line_path, outline_path }
+
+pub view Marks() {
+  live tag_places = spread_out(workshop.findings.map(finding => finding.tag_place))
+
+  <defs>
+    <pattern
+      id="hatching"
+      width="7"
+      height="7"
+      patternUnits="userSpaceOnUse"
+      patternTransform="rotate(40)"
+    >
+      <rect width="1.4" height="7" fill="#5b2a9d" opacity="0.55"/>
+    </pattern>
+  </defs>
+  for i, finding in workshop.findings key i {
+    <g class="mark rule-{finding.rule.name}" class.faded={is_faded(i)}>
+      match finding.fault {
+        :flawed(piece, flaw) => {
+          if workshop.singled_out == i { <path class="culprit" d={outline_path(piece.outline)}/> }
+          <Evidence flaw={flaw}/>
+        }
+        :folds(seam) => <Chalk line={line_path(seam.joints)}/>
+      }
+    </g>
+  }
+  for i, finding in workshop.findings key i {
+    if @tag_places.get(i) is some(place) {
+      <Tag finding={finding} place={place} is_dim={is_faded(i)}/>
+    }
+  }
+}
+
+fn is_faded(finding: Int) -> Bool { workshop.singled_out is some(chosen) and chosen != finding }
+
+view Evidence(flaw: Flaw) {
+  match flaw {
+    :mixed(coloring) => {
+      <path
+        class="strays"
+        fill="url(#hatching)"
+        d={coloring.strays.map(scrap => "{curve_path(scrap.corners)}Z").join("")}
+      />
+    }
+    :notch(notch) => {
+      <path class="ruler" d={line_path([notch.mouth.from, notch.mouth.to])}/>
+      <path class="depth" d={curve_path([notch.foot(), Vec.of(notch.tip)])}/>
+      <circle cx={notch.tip.x} cy={notch.tip.y} r="4"/>
+    }
+    :hole(ring) => <Chalk line="{line_path(ring)}Z"/>
+    :slit(sides) => <Chalk line={sides.map(side => line_path([side.from, side.to])).join("")}/>
+    :neck(neck) => {
+      <Chalk line={curve_path([neck.from, neck.to])}/>
+      <circle cx={neck.from.x} cy={neck.from.y} r="3"/>
+      <circle cx={neck.to.x} cy={neck.to.y} r="3"/>
+    }
+  }
+}
+
+// A bright line on a dark one shows up against any glass.
+view Chalk(line: Str) {
+  <path class="shadow" d={line}/>
+  <path class="chalk" d={line}/>
+}
+
+view Tag(finding: Finding, place: Vec, is_dim: Bool) {
+  <g
+    class="tag rule-{finding.rule.name}"
+    class.faded={is_dim}
+    transform="translate({place.x} {place.y})"
+  >
+    <rect x="-23" y="-8" width="46" height="16" rx="8"/>
+    <text y="3.7">{finding.tag}</text>
+  </g>
+}

@@ -1,0 +1,49 @@
+import test_tabs { css, open_tab }
+import ../player { draw }
+
+with test_tabs
+
+test "the limits are on show before any lead is laid" {
+  expect open_tab("/").texts(css(".limit")) == [
+    "Other colors may take up 400 mm², and no more than 10% of the pane.",
+    "At most 25 mm deep, below a ruler laid across. A hole or a slit can't be cut at all.",
+    "At least 15 mm across, wherever each end has 60 mm of edge or more.",
+    "Lead from one side of the frame to another has to wander more than 5 mm off straight.",
+  ]
+}
+
+// These shapes are drawn in the open sky, to the right of the sun.
+test "a notch is listed, and marked with its ruler and its depth" {
+  tab = open_tab("/")
+  draw(tab, [(360, 120), (410, 160), (460, 120), (460, 240), (360, 240), (360, 120)])
+  expect tab.texts(css(".rule-notch .finding")).sorted()
+    == ["Sky blue: a hole, which needs two ties", "Sky blue: a notch 40 mm deep"]
+  expect tab.texts(css(".tally")) == ["1 to mend", "2 to mend", "kept", "kept"]
+  expect tab.texts(css(".tag")).sorted() == ["40 mm", "hole", "mixed"]
+  expect tab.attribute(css(".ruler"), "d") == "M360 120L460 120"
+  expect tab.attribute(css(".depth"), "d") == "M410 120L410 160"
+
+  tab.click("Sky blue: a notch 40 mm deep")
+  expect tab.texts(css(".tag:not(.faded)")) == ["40 mm"] and tab.count(css(".culprit")) == 1
+
+  draw(tab, [(410, 160), (410, 240)])
+  expect tab.texts(css(".tag:not(.faded)")).sorted() == ["hole", "mixed"]
+  expect tab.count(css(".pane")) == 2
+}
+
+test "a neck is marked where it's thinnest" {
+  tab = open_tab("/")
+  draw(tab, [(360, 120), (410, 143), (460, 120), (460, 156), (360, 156), (360, 120)])
+  expect tab.texts(css(".rule-neck .finding")) == ["Sky blue: a neck 13 mm across"]
+  expect tab.attribute(css(".rule-neck .chalk"), "d")
+    is some("M410 143L410 156" | "M410 156L410 143")
+}
+
+test "a loose end is a slit, and carried on to the frame it's a seam" {
+  tab = open_tab("/")
+  draw(tab, [(0, 30), (20, 15)])
+  expect tab.texts(css(".rule-notch .finding")) == ["Sky blue: a slit, where lead divides nothing"]
+  draw(tab, [(20, 15), (40, 0)])
+  expect tab.texts(css(".rule-seam .finding")) == ["Straight from left to top"]
+  expect tab.attribute(css(".rule-seam .chalk"), "d") == "M0 30L20 15L40 0"
+}
