@@ -37,8 +37,23 @@ body { background: radial-gradient(ellipse at 50% 35%, #33281e, #14100d 75%) fix
   min-height: 100dvh;
   padding: 1.5rem 0;
   overflow: clip;
-  background: none;
+  isolation: isolate;
+  background-color: transparent;
+  transition: background-color 1.4s;
 }
+
+/* With the light behind it, the glass blazes and everything else falls into shadow. */
+.workshop.lit {
+  --lead: #08080b;
+  --lead-sheen: #121218;
+  --daylight: brightness(1.1) saturate(1.2);
+  --lamplight: brightness(0.35);
+  background-color: #050408;
+}
+
+/* The marks wait until the cracking and the folding have been seen. */
+.handed-in .sheet { animation: wait 3s; }
+@keyframes wait { 0%, 80% { opacity: 0; } }
 
 .masthead { grid-area: masthead; display: grid; gap: 0.7rem; }
 .masthead h1 { font-size: 2.6rem; font-weight: 400; line-height: 1; color: #f6e7c8; }

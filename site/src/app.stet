@@ -1,10 +1,12 @@
+import ./bench/workshop
 import ./views/bill { Bill }
 import ./views/easel { Easel }
 import ./views/report { Report }
 import ./views/toolbox { Toolbox }
+import ./views/verdict { Verdict }
 
 view Page() {
-  <main class="workshop dark">
+  <main class="workshop dark" class.lit={workshop.is_lit} class.handed-in={workshop.is_handed_in}>
     <header class="masthead">
       <h1>"Leading " <i>"the"</i> " Window"</h1>
       <p class="muted">
@@ -13,6 +15,10 @@ view Page() {
     </header>
     <div class="stage"><Easel/></div>
     <Toolbox/>
-    <section class="desk" aria-label="The glazier's desk"><Bill/><Report/></section>
+    <section class="desk" aria-label="The glazier's desk">
+      <Bill/>
+      <Verdict/>
+      if not workshop.is_lit { <Report/> }
+    </section>
   </main>
 }

@@ -41,7 +41,7 @@ pub fn advise(leading: Leading, design: Design) -> Advice? {
 
 fn advice_for(piece: Piece, design: Design) -> Advice? {
   if not piece.is_rejected() { return none }
-  if piece.flaws.any(flaw => flaw is :mixed(_)) {
+  if piece.is_mixed() {
     return :trace(design.borders.strips.filter(strip => runs_through(strip, piece)))
   }
 

@@ -9,6 +9,7 @@ import ./hand { Aim, Hand, Tool }
 pub var pattern = Pattern { subject: :birds, number: 1 }
 pub var leading = Leading()
 pub var hand = Hand(:trace)
+pub var is_handed_in = false
 var history = History<Leading>.new(max_steps: 200)
 
 // The finding that has been picked out from the list, to be shown by itself.
@@ -30,21 +31,38 @@ pub live shown = match @intent {
 pub live inspection = inspect(@shown, @design.picture)
 pub live is_bare = @leading.strips.is_empty()
 pub live findings = findings_of(@inspection)
+pub live is_lit = @is_handed_in and @inspection.is_sound()
 pub live can_undo = @history.can_undo()
 pub live can_redo = @history.can_redo()
 
-pub fn pick_up(tool: Tool) { @hand = Hand(tool) }
+// A new pattern is left clean to look at, until there's a reason to mark it.
+pub live shows_marks = not @is_bare or @is_handed_in or @singled_out is not none
+
+pub fn pick_up(tool: Tool) {
+  @is_handed_in = false
+  @hand = Hand(tool)
+}
+
+pub fn hand_in_or_take_back() {
+  @is_handed_in = not @is_handed_in
+  @hand = Hand(@hand.tool)
+}
 
 pub fn single_out(finding: Int) {
   @singled_out = if @singled_out == finding { none } else { finding }
 }
 
+// A stray click mustn't spoil a window that's lit.
 pub fn press(aim: Aim) {
-  @singled_out = none
+  if @is_lit { return }
+  return_to_bench()
   @hand.press_at(aim, @leading, @design.borders)
 }
 
-pub fn move(aim: Aim) { @hand.move_to(aim, @leading, @design.borders) }
+pub fn move(aim: Aim) {
+  if not @is_lit { @hand.move_to(aim, @leading, @design.borders) }
+}
+
 pub fn let_go() { @hand.let_go() }
 pub fn leave() { @hand.leave() }
 
@@ -78,4 +96,6 @@ fn relead(take next: Leading) {
   after_change()
 }
 
-fn after_change() { @singled_out = none }
+fn after_change() { return_to_bench() }
+
+fn return_to_bench() { (@is_handed_in, @singled_out) = (false, none) }

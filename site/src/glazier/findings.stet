@@ -124,3 +124,20 @@ pub fn spread_out(wanted: [Vec]) -> List<Vec> {
 fn inside_frame(place: Vec) -> Vec {
   Vec(place.x.clamp(10.0, F64(window_width - 10)), place.y.clamp(0.0, F64(window_height)))
 }
+
+// What the glazier says on handing back a window that isn't sound.
+pub fn complaint_about(inspection: Inspection) -> Text {
+  mixed = inspection.pieces.count(piece => piece.is_mixed())
+  cracked = inspection.pieces.count(piece => piece.is_rejected()) - mixed
+  var sentences = List<Text>()
+  if mixed > 0 {
+    sentences.push("I won't cut {mixed.with_noun("pane", "panes")} of mixed colors.")
+  }
+
+  if cracked > 0 {
+    sentences.push("{cracked.with_noun("pane", "panes")} cracked under my cutter.")
+  }
+
+  if not inspection.seams.is_empty() { sentences.push("It folded like a book.") }
+  sentences.join(" ")
+}

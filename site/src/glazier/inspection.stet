@@ -23,6 +23,8 @@ pub data Inspection { pieces: List<Piece>, seams: List<Seam> }
 // There's no other way to reject a piece, so one that's rejected always has something to show.
 pub fn Piece.is_rejected(self) -> Bool { not @flaws.is_empty() }
 
+pub fn Piece.is_mixed(self) -> Bool { @flaws.any(flaw => flaw is :mixed(_)) }
+
 pub fn Inspection.is_sound(self) -> Bool {
   @seams.is_empty() and not @pieces.any(piece => piece.is_rejected())
 }

@@ -13,3 +13,17 @@
 .frame path { stroke: #24170c; stroke-width: 0.8; }
 .frame rect { fill: none; }
 .molding { stroke: #24170c; stroke-width: 1.5; opacity: 0.55; }
+
+.crack path {
+  fill: none;
+  stroke: white;
+  stroke-width: 1.8;
+  stroke-linecap: butt;
+  stroke-linejoin: miter;
+  stroke-dasharray: 1;
+  animation: crack 0.18s var(--delay) backwards;
+}
+
+.crack .gap { stroke: #150d0a; stroke-width: 3.6; }
+
+@keyframes crack { from { stroke-dashoffset: 1; } }

@@ -1,6 +1,7 @@
 // The window itself: the paper pattern, the glass that has been cut for it, the paint and the lead.
 import ../designs/design { Design }
 import ../designs/sketch { Paint }
+import ../glazier/breakage { cracks_in }
 import ../glazier/inspection { Piece }
 import ../window/glass { Glass }
 import ../window/grid { window_height, window_width }
@@ -37,7 +38,8 @@ pub view Materials() {
   </defs>
 }
 
-pub view Artwork(design: Design, pieces: List<Piece>, leading: Leading) {
+// Once the glazier has tried to cut the window, the panes that broke are shown in glass too.
+pub view Artwork(design: Design, pieces: List<Piece>, leading: Leading, is_cut: Bool) {
   <g class="cartoon">
     for i, patch in design.picture key i {
       glass = patch.glass
@@ -49,10 +51,11 @@ pub view Artwork(design: Design, pieces: List<Piece>, leading: Leading) {
   </g>
   <g class="glass">
     for i, piece in pieces key i {
-      if not piece.is_rejected() { <GlassPane piece={piece}/> }
+      if not piece.is_rejected() or (is_cut and not piece.is_mixed()) { <GlassPane piece={piece}/> }
     }
   </g>
   <Paintwork paint={design.paint}/>
+  if is_cut { <Cracks pieces={pieces}/> }
   <Lead leading={leading}/>
   <Frame/>
 }
@@ -79,6 +82,15 @@ view GlassPane(piece: Piece) {
 
   <path class="pane" d={@shape} fill="url(#glass-{Int(piece.glass)})"/>
   <path d={@shape} fill="url(#grain-{@grain})"/>
+}
+
+view Cracks(pieces: List<Piece>) {
+  for i, crack in pieces.flat_map(cracks_in) key i {
+    <g class="crack" style.--delay="{i * 110}ms">
+      <path class="gap" d={curve_path(crack)} pathLength="1"/>
+      <path d={curve_path(crack)} pathLength="1"/>
+    </g>
+  }
 }
 
 view Paintwork(paint: List<Paint>) {

@@ -1,5 +1,6 @@
 .easel { position: relative; box-shadow: 0 1.5rem 3rem rgb(0 0 0 / 55%); user-select: none; }
 svg { display: block; width: 100%; }
+.materials { position: absolute; height: 0; }
 
 .sheet { position: absolute; inset: 0; touch-action: none; will-change: transform; cursor: crosshair; }
 .sheet.bend { cursor: grab; }

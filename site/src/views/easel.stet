@@ -2,8 +2,11 @@
 // drawings, so that moving the pointer doesn't repaint the glass.
 import ../bench/hand { Aim }
 import ../bench/workshop
+import ../glazier/breakage { Hinge }
 import ../window/plane { Vec }
 import ./artwork { Artwork, Materials }
+import ./fold { Folding }
+import ./light { Glow, Sunlight }
 import ./marks { Marks }
 import ./svg { drawing_width, frame_width, strips_path, view_box }
 
@@ -13,16 +16,27 @@ const finger_reach = 15.0
 
 pub view Easel() {
   <div class="easel">
-    <svg class="window" viewBox={view_box} role="img" aria-label={workshop.design.title}>
-      <Materials/>
-      <Artwork
-        design={workshop.design}
-        pieces={workshop.inspection.pieces}
-        leading={workshop.shown}
-      />
-    </svg>
+    if workshop.is_lit { <Glow pieces={workshop.inspection.pieces}/> }
+    <svg class="materials" aria-hidden="true"><Materials/></svg>
+    if workshop.is_handed_in and workshop.inspection.seams.first() is some(seam) {
+      <Folding hinge={Hinge.of(seam.fold)}><Work/></Folding>
+    } else {
+      <svg class="window" viewBox={view_box} role="img" aria-label={workshop.design.title}>
+        <Work/>
+      </svg>
+    }
+    if workshop.is_lit { <Sunlight/> }
     <Sheet/>
   </div>
+}
+
+view Work() {
+  <Artwork
+    design={workshop.design}
+    pieces={workshop.inspection.pieces}
+    leading={workshop.shown}
+    is_cut={workshop.is_handed_in}
+  />
 }
 
 view Sheet() {
@@ -55,7 +69,7 @@ view Sheet() {
     on.pointercancel={finish(event, is_canceled: true)}
     on.pointerleave={workshop.leave()}
   >
-    if not workshop.is_bare or workshop.singled_out is not none { <Marks/> }
+    if workshop.shows_marks { <Marks/> }
     <Preview/>
   </svg>
 }

@@ -1,0 +1,48 @@
+// What becomes of a bad window in the glazier's hands.
+import ../window/grid { frame_corners }
+import ../window/outline { cast_ray }
+import ../window/plane { Vec, center_of }
+import ../window/strip { Strip }
+import ./inspection { Flaw, Piece }
+
+// The lines along which a pane breaks. A mixed pane isn't cut at all, so it has none.
+pub fn cracks_in(piece: Piece) -> List<List<Vec>> {
+  if piece.is_mixed() { [] } else { piece.flaws.filter_map(flaw => crack_of(piece, flaw)) }
+}
+
+fn crack_of(piece: Piece, flaw: Flaw) -> List<Vec>? {
+  match flaw {
+    :mixed(_) => none
+    :notch(notch) => crack_from(Vec.of(notch.tip), notch.inward_degrees(), piece)
+    :hole(ring) => crack_from(Vec.of(try ring.max_by(corner => corner.y)), 90.0, piece)
+    :slit(sides) => crack_from(Vec.of(sides[0].from).toward(Vec.of(sides[0].to), 0.5), 70.0, piece)
+    :neck(neck) => jagged(neck.from, neck.to)
+  }
+}
+
+fn crack_from(start: Vec, degrees: F64, piece: Piece) -> List<Vec>? {
+  (_, end) = try cast_ray(start, degrees, piece.pane.edge)
+  jagged(start, end)
+}
+
+fn jagged(from: Vec, to: Vec) -> List<Vec> {
+  sideways = Vec.heading(to.minus(from).degrees() + 90.0)
+  steps = 2 + (from.distance(to) / 11.0).to_int_clamped()
+  List.filled_by(steps + 1, i => {
+    swerve = if 0 < i < steps { 3.5 * (from.x + F64(i * i) * 2.1).sin() } else { 0.0 }
+    from.toward(to, F64(i) / F64(steps)).plus(sideways.times(swerve))
+  })
+}
+
+// A fold, turned so that the smaller part of the window, which is what swings, is on its right.
+pub data Hinge { from: Vec, to: Vec }
+
+pub fn Hinge.of(fold: Strip) -> Hinge {
+  hinge = Hinge { from: Vec.of(fold.from), to: Vec.of(fold.to) }
+  middle = center_of(frame_corners.map(Vec.of))
+  if middle.offset(hinge.from, hinge.to) > 0.0 { hinge.reversed() } else { hinge }
+}
+
+pub fn Hinge.reversed(self) -> Hinge { Hinge { from: @to, to: @from } }
+
+pub fn Hinge.degrees(self) -> F64 { @to.minus(@from).degrees() }
