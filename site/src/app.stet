@@ -1,11 +1,13 @@
 import ./bench/workshop
 import ./views/bill { Bill }
 import ./views/easel { Easel }
+import ./views/pattern_book { PatternBook }
 import ./views/report { Report }
 import ./views/toolbox { Toolbox }
 import ./views/verdict { Verdict }
 
-view Page() {
+view Page() at "/" {
+  <title>"{workshop.design.title} · Leading the Window"</title>
   <main class="workshop dark" class.lit={workshop.is_lit} class.handed-in={workshop.is_handed_in}>
     <header class="masthead">
       <h1>"Leading " <i>"the"</i> " Window"</h1>
@@ -13,6 +15,7 @@ view Page() {
         "Divide the picture with lead so that every pane is one color, can be cut, and leaves the window stiff. The less lead, the better."
       </p>
     </header>
+    <PatternBook/>
     <div class="stage"><Easel/></div>
     <Toolbox/>
     <section class="desk" aria-label="The glazier's desk">

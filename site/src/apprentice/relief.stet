@@ -1,6 +1,6 @@
 // Chooses lines that make a pane easier to cut. It's greedy, so a thoughtful player can do better.
 import ../glazier/inspection { Piece }
-import ../glazier/necks { find_neck }
+import ../glazier/necks { Neck, find_neck }
 import ../glazier/notches { Notch, find_notches }
 import ../window/grid { Point, turn }
 import ../window/outline { cast_ray }
@@ -10,6 +10,9 @@ import ../window/triangle { Side }
 
 const degrees_between_tries = 12
 
+// A chord across a neck this thin would seem to hug the edge, so such a neck is cut first.
+const hairline = 3
+
 // A line through the glass from one of its corners, which ends somewhere on `landing`.
 data Chord { from: Point, to: Point, landing: Side }
 
@@ -18,13 +21,18 @@ fn Chord.length(self) -> F64 { @from.distance(@to) }
 pub fn relief_for(piece: Piece) -> List<Strip> {
   rim = piece.outline.rim
   if piece.outline.holes.first() is some(hole) { return ties_for(hole, piece) }
+  neck = find_neck(rim)
+  if neck is some(thin) and thin.width <= hairline { return cut_across(thin) }
   notches = find_notches(rim)
   if notches.max_by(notch => notch.depth) is some(deepest) {
     chords = chords_from(deepest.tip, piece) + chords_between(deepest.tip, notches, piece)
     return strips_of([chords.min_by(chord => chord.length() + trouble_after(chord, rim))])
   }
 
-  neck = find_neck(rim) else return []
+  cut_across(neck else return [])
+}
+
+fn cut_across(neck: Neck) -> List<Strip> {
   [Strip.between(neck.from.rounded(), neck.to.rounded()) else return []]
 }
 

@@ -1,13 +1,19 @@
 // The window that's on the bench, and what's being done to it.
+import router
+import storage
 import extra/undo { History }
-import ../designs/catalog { Pattern }
+import ../designs/catalog { Pattern, first_pattern }
 import ../glazier/findings { findings_of }
 import ../glazier/inspection { inspect }
 import ../window/leading { Leading }
 import ./hand { Aim, Hand, Tool }
+import ./portfolio { Portfolio }
 
-pub var pattern = Pattern { subject: :birds, number: 1 }
-pub var leading = Leading()
+live portfolio = storage.slot("portfolio", Portfolio(), on.outside_change: follow_other_tab())
+live asked_for = Pattern.from_id(router.query("pattern") else "") else first_pattern
+
+pub var pattern = @asked_for
+pub var leading = @portfolio.value.leading_for(@asked_for)
 pub var hand = Hand(:trace)
 pub var is_handed_in = false
 var history = History<Leading>.new(max_steps: 200)
@@ -32,11 +38,30 @@ pub live inspection = inspect(@shown, @design.picture)
 pub live is_bare = @leading.strips.is_empty()
 pub live findings = findings_of(@inspection)
 pub live is_lit = @is_handed_in and @inspection.is_sound()
+pub live best = @portfolio.value.best_for(@pattern)
 pub live can_undo = @history.can_undo()
 pub live can_redo = @history.can_redo()
 
 // A new pattern is left clean to look at, until there's a reason to mark it.
 pub live shows_marks = not @is_bare or @is_handed_in or @singled_out is not none
+
+task follow_address {
+  restart on @asked_for
+
+  if @asked_for != @pattern { open(@asked_for) }
+}
+
+fn follow_other_tab() {
+  if not @portfolio.value.leading_for(@pattern).is_same_as(@leading) { open(@pattern) }
+}
+
+fn open(chosen: Pattern) {
+  @pattern = chosen
+  @leading = @portfolio.value.leading_for(chosen)
+  @hand = Hand(if @is_bare { :trace } else { @hand.tool })
+  @history.clear()
+  return_to_bench()
+}
 
 pub fn pick_up(tool: Tool) {
   @is_handed_in = false
@@ -46,6 +71,10 @@ pub fn pick_up(tool: Tool) {
 pub fn hand_in_or_take_back() {
   @is_handed_in = not @is_handed_in
   @hand = Hand(@hand.tool)
+  (scored, millimeters) = (@pattern, @leading.millimeters())
+  if @is_lit {
+    @portfolio.change(it => it.record_score(scored, millimeters))
+  }
 }
 
 pub fn single_out(finding: Int) {
@@ -72,7 +101,11 @@ pub fn release() {
   }
 }
 
-pub fn trace_all() { replace_lead(@leading.plus(@design.borders.strips)) }
+// There's nothing left to trace after this, so it hands you the tool that you'll need next.
+pub fn trace_all() {
+  pick_up(:draw)
+  relead(@leading.plus(@design.borders.strips))
+}
 
 pub fn replace_lead(take next: Leading) {
   @hand.let_go()
@@ -96,6 +129,10 @@ fn relead(take next: Leading) {
   after_change()
 }
 
-fn after_change() { return_to_bench() }
+fn after_change() {
+  return_to_bench()
+  (changed, lead) = (@pattern, @leading)
+  @portfolio.change(it => it.keep(changed, lead))
+}
 
 fn return_to_bench() { (@is_handed_in, @singled_out) = (false, none) }

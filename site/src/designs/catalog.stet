@@ -17,6 +17,24 @@ pub type PatternNumber = Int where 1 <= it <= patterns_per_subject
 
 pub data Pattern { subject: Subject, number: PatternNumber }
 
+pub const first_pattern = Pattern { subject: :birds, number: 1 }
+
+// This names the pattern in an address, and in what's saved.
+pub fn Pattern.id(self) -> Text { "{@subject.name}-{@number}" }
+
+pub fn Pattern.from_id(id: Str) -> Pattern? {
+  (subject, some(number)) = id.cut('-') else return none
+  Pattern {
+    subject: try Subject.from_name(subject),
+    number: try PatternNumber.of(try number.to_int()),
+  }
+}
+
+// The pattern that's so many pages on. After the last comes the first.
+pub fn Pattern.turned(self, pages: Int) -> Pattern {
+  Pattern { ..self, number: (@number - 1 + pages).floor_mod(patterns_per_subject) + 1 }
+}
+
 pub fn Pattern.design(self) -> Design {
   var rng = random.stream(@number, Int(@subject))
   var sketch = match @subject {

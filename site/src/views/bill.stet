@@ -6,5 +6,8 @@ pub view Bill() {
     <div class="used">
       <dt>"Lead used"</dt><dd>"{workshop.shown.millimeters().with_commas()} mm"</dd>
     </div>
+    if workshop.best is some(best) {
+      <div class="best"><dt>"Your best"</dt><dd>"{best.with_commas()} mm"</dd></div>
+    }
   </dl>
 }
