@@ -1,8 +1,10 @@
+import widgets/toasts
 import ./bench/workshop
 import ./views/bill { Bill }
 import ./views/easel { Easel }
 import ./views/pattern_book { PatternBook }
 import ./views/report { Report }
+import ./views/score { Score }
 import ./views/toolbox { Toolbox }
 import ./views/verdict { Verdict }
 
@@ -21,7 +23,8 @@ view Page() at "/" {
     <section class="desk" aria-label="The glazier's desk">
       <Bill/>
       <Verdict/>
-      if not workshop.is_lit { <Report/> }
+      if workshop.is_lit { <Score/> } else { <Report/> }
     </section>
+    <toasts.ToastList/>
   </main>
 }

@@ -20,3 +20,12 @@ pub fn draw(tab: BrowserTab, places: [(Int, Int)]) {
 }
 
 pub fn lead_used(tab: BrowserTab) -> Text { tab.texts(css(".used dd")).join("") }
+
+pub fn let_the_apprentice_finish(tab: BrowserTab) {
+  for _ in 0..60 {
+    if tab.is_disabled("Have the apprentice mend one") { return }
+    tab.click("Have the apprentice mend one")
+  }
+
+  panic("the apprentice never finished")
+}

@@ -9,3 +9,6 @@ svg { display: block; width: 100%; }
 .laying { fill: none; stroke: var(--brass); stroke-width: 4; }
 .lifting { fill: none; stroke: #ff5d52; stroke-width: 6; }
 .anchor, .target { fill: white; stroke: #231a10; stroke-width: 2; }
+
+.fresh { animation: cool 1.6s ease-in forwards; filter: drop-shadow(0 0 5px white); }
+@keyframes cool { to { opacity: 0; } }

@@ -1,5 +1,6 @@
 // The window on its easel, with a clear sheet over it that takes the pointer. They're separate
 // drawings, so that moving the pointer doesn't repaint the glass.
+import ../bench/apprentice
 import ../bench/hand { Aim }
 import ../bench/workshop
 import ../glazier/breakage { Hinge }
@@ -70,6 +71,7 @@ view Sheet() {
     on.pointerleave={workshop.leave()}
   >
     if workshop.shows_marks { <Marks/> }
+    <FreshLead/>
     <Preview/>
   </svg>
 }
@@ -80,6 +82,13 @@ fn aim_of(event: PointerEvent) -> Aim {
     place: Vec(event.x * scale - F64(frame_width), event.y * scale - F64(frame_width)),
     reach: scale * (if event.touch { finger_reach } else { mouse_reach }),
   }
+}
+
+view FreshLead() {
+  live lines =
+    strips_path(apprentice.fresh_lead.filter(strip => workshop.leading.strips.has(strip)))
+
+  if not @lines.is_empty() { <path class="laying fresh" key={@lines} d={@lines}/> }
 }
 
 // What's about to happen.

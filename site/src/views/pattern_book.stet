@@ -31,4 +31,4 @@ pub view PatternBook() {
   </nav>
 }
 
-fn link_to(pattern: Pattern) -> Href { "/?pattern={pattern.id()}" }
+pub fn link_to(pattern: Pattern) -> Href { "/?pattern={pattern.id()}" }

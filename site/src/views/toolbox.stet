@@ -1,4 +1,5 @@
 import icons { Icon }
+import ../bench/apprentice
 import ../bench/hand { Tool }
 import ../bench/workshop
 import ../window/leading { Leading }
@@ -39,6 +40,9 @@ pub view Toolbox() {
     <p class="directions muted">{directions_for(workshop.hand.tool)}</p>
     <button on.click={workshop.trace_all()}>
       <Icon name={icons.wand_sparkles}/>"Trace every border"
+    </button>
+    <button disabled={workshop.inspection.is_sound()} on.click={apprentice.lend_a_hand()}>
+      <Icon name={icons.hand_helping}/>"Have the apprentice mend one"
     </button>
     <div class="history">
       <button class="ghost small" disabled={not workshop.can_undo} on.click={workshop.undo()}>

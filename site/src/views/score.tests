@@ -1,0 +1,72 @@
+import test_tabs { BrowserTab, css, open_tab, wait }
+import ../player { lead_used, let_the_apprentice_finish }
+
+with test_tabs
+
+// The corners in a path such as "M0 0L10 0Z".
+fn corners(path: Str) -> List<(F64, F64)> {
+  path.replace("M", "").replace("Z", "").split('L').list().filter_map(corner => {
+    (x, some(y)) = corner.cut(' ') else return none
+    (try x.to_float(), try y.to_float())
+  })
+}
+
+fn drawn_lead(tab: BrowserTab) -> Int {
+  strips = (tab.attribute(css(".leadwork .lead"), "d") else "").split('M').list().map(corners)
+  length = strips[1..].sum(ends => (ends[0].0 - ends[1].0).hypot(ends[0].1 - ends[1].1))
+  length.round().to_int_clamped()
+}
+
+fn drawn_area(tab: BrowserTab) -> F64 {
+  var area = 0.0
+  for pane in 0..tab.count(css(".pane")) {
+    rim = corners(tab.attribute(css(".pane:nth-child({2 * pane + 1})"), "d") else "")
+    for i, (x, y) in rim {
+      (next_x, next_y) = rim[(i + 1) % rim.size]
+      area += (x * next_y - next_x * y) / 2.0
+    }
+  }
+
+  area
+}
+
+test "a sound window is lit, filled with glass, and charged for the lead that's drawn" {
+  set_time_limit(2m)
+  tab = open_tab("/?pattern=fruit-1")
+  let_the_apprentice_finish(tab)
+  expect tab.count(css(".lit")) == 0 and tab.count(css(".best")) == 0
+  tab.click("Hand it to the glazier")
+  expect tab.count(css(".lit")) == 1 and tab.count(css(".tag")) == 0
+  expect drawn_area(tab) == 480.0 * 600.0
+  expect tab.has_text(css(".remark"), "All {tab.count(css(".pane"))} panes")
+  expect lead_used(tab) == "{drawn_lead(tab).with_commas()} mm"
+  expect tab.texts(css(".best dd")) == [lead_used(tab)]
+}
+
+test "copying the apprentice earns one star, and an unsound window never counts as a best" {
+  set_time_limit(2m)
+  tab = open_tab("/")
+  let_the_apprentice_finish(tab)
+  tab.click("Hand it to the glazier")
+  wait(5s)
+  score = lead_used(tab)
+  expect tab.texts(css(".par dd")) == [score]
+  expect tab.is_visible("Just as much lead as the apprentice used.")
+  expect tab.count(css(".earned")) == 1
+
+  tab.click("Undo")
+  expect tab.count(css(".lit")) == 0
+  tab.click("Hand it to the glazier")
+  tab.reload()
+  expect tab.texts(css(".best dd")) == [score] and lead_used(tab) != score
+}
+
+test "the next pattern starts unlit, with no scores left over" {
+  set_time_limit(2m)
+  tab = open_tab("/")
+  let_the_apprentice_finish(tab)
+  tab.click("Hand it to the glazier")
+  wait(5s)
+  tab.click("Lead another window")
+  expect tab.texts(css(".bill dd")) == ["0 mm", "…"] and tab.count(css(".lit")) == 0
+}
