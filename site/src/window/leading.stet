@@ -1,10 +1,14 @@
 // All the lead in a window, and what it's charged.
-import ./grid { Point, share_a_frame_side }
+import ./grid { Point, frame_corners, share_a_frame_side }
+import ./routes { Joints, link_along_frame, route_along }
 import ./strip { Strip }
 
 // Rounding a joint to the grid nudges its strips, which may then need joints of their own. That
 // dies out quickly in practice, but nothing proves that it must.
 const max_steps_to_settle = 5000
+
+// Lead that's within this many millimeters of a line, from end to end, counts as that line.
+const most_nudge = 3
 
 pub type Leading { pub readonly strips: List<Strip> }
   // No stretch of lead is listed twice, and no strip crosses another without a joint.
@@ -26,11 +30,21 @@ pub fn Leading.millimeters(self) -> Int {
 // Lays more lead, with a joint wherever it meets what's there. If it won't settle, none is laid.
 pub fn Leading.plus(self, lines: [Strip]) -> Leading {
   var laid = copy self
-  for line in lines {
+  for line in @not_yet_laid(lines) {
     if not laid.settle(line) { return copy self }
   }
 
   laid
+}
+
+// A line that has been nudged by its joints is still that line. If it were laid again, the copy
+// would lie right beside it, and be charged too.
+fn Leading.not_yet_laid(self, lines: [Strip]) -> List<Strip> {
+  if @strips.is_empty() { return lines.list() }
+  var joints = @joints()
+  ends = lines.flat_map(line => [line.from, line.to])
+  link_along_frame(edit joints, joints.keys() + ends + frame_corners.list())
+  lines.filter(line => route_along(line, most_nudge, joints) is none)
 }
 
 fn Leading.settle(edit self, line: Strip) -> Bool {
@@ -86,8 +100,7 @@ pub fn Leading.only(self, is_kept: fn(Strip) -> Bool) -> Leading {
 // Whether they have the same strips, in any order.
 pub fn Leading.is_same_as(self, other: Leading) -> Bool { Set.of(@strips) == Set.of(other.strips) }
 
-// Each joint, with the joints that are one strip away from it.
-pub fn Leading.joints(self) -> Map<Point, List<Point>> {
+pub fn Leading.joints(self) -> Joints {
   var neighbors = Map<Point, List<Point>>()
   for strip in @strips {
     neighbors.get_or_insert(strip.from, []).push(strip.to)

@@ -58,3 +58,13 @@ test "any scribble settles, in one piece" (places: List<(Across, Down)>) {
     expect are_joined(Leading.of(scribble), scribble.flat_map(strip => [strip.from, strip.to]))
   }
 }
+
+test "going over a drawing again costs nothing" (places: [(Across, Down); 12]) {
+  drawn = leaded([places.list()])
+  expect drawn.plus(line(places)).is_same_as(drawn)
+}
+
+test "going over lines that their joints have nudged costs nothing" {
+  lines = line([(0, 0), (1, 1), (0, 0), (2, 2), (2, 1), (0, 2), (1, 2), (0, 0)])
+  expect Leading.of(lines).plus(lines).is_same_as(Leading.of(lines))
+}

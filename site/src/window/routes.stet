@@ -1,0 +1,39 @@
+// Finds lead that runs more or less straight from one point to another.
+import ./grid { Point, share_a_frame_side }
+import ./plane { Vec, nearest_whole }
+import ./strip { Strip }
+
+// Each joint, with the joints that are one step away from it.
+pub type Joints = Map<Point, List<Point>>
+
+// A way from one end of the line to the other that's never more than `slack` from it.
+pub fn route_along(line: Strip, slack: Int, joints: Joints) -> List<Point>? {
+  var walk: List<Point> = [line.from], seen = Set.of(walk)
+  while walk.last() is some(joint) {
+    if joint == line.to { return walk }
+    neighbors = try joints.get(joint)
+    match neighbors.first_where(next => offset_from(line, next) <= slack and not seen.has(next)) {
+      some(next) => {
+        seen.add(next)
+        walk.push(next)
+      }
+      none => walk.pop()
+    }
+  }
+
+  none
+}
+
+fn offset_from(line: Strip, joint: Point) -> Int {
+  nearest_whole(Vec.of(joint).distance_to_line(line.from, line.to))
+}
+
+// Lets a route go along the frame too, between any of these points that are on it.
+pub fn link_along_frame(edit joints: Joints, points: [Point]) {
+  on_frame = Set.of(points.filter(point => point.is_on_frame()))
+  for from in on_frame {
+    for to in on_frame {
+      if share_a_frame_side(from, to) { joints.get_or_insert(from, []).push(to) }
+    }
+  }
+}
