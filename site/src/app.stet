@@ -1,7 +1,9 @@
+import widgets/shortcuts
 import widgets/toasts
 import ./bench/workshop
 import ./views/bill { Bill }
 import ./views/easel { Easel }
+import ./views/keys
 import ./views/pattern_book { PatternBook }
 import ./views/report { Report }
 import ./views/score { Score }
@@ -9,8 +11,15 @@ import ./views/toolbox { Toolbox }
 import ./views/verdict { Verdict }
 
 view Page() at "/" {
+  var listener = shortcuts.Listener()
+
   <title>"{workshop.design.title} · Leading the Window"</title>
-  <main class="workshop dark" class.lit={workshop.is_lit} class.handed-in={workshop.is_handed_in}>
+  <main
+    class="workshop dark"
+    on.keydown={if @listener.press(event, keys.commands) is some(shortcut) { keys.run(shortcut) }}
+    class.lit={workshop.is_lit}
+    class.handed-in={workshop.is_handed_in}
+  >
     <header class="masthead">
       <h1>"Leading " <i>"the"</i> " Window"</h1>
       <p class="muted">

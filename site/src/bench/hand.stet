@@ -35,6 +35,9 @@ pub type Hand {
 
 pub fn Hand.new(tool: Tool) -> Hand { Hand { tool } }
 
+// The pointer stays where it is.
+pub fn Hand.pick_up(edit self, tool: Tool) { self = Hand { tool, aim: @aim } }
+
 pub fn Hand.press_at(edit self, aim: Aim, leading: Leading, borders: Leading) {
   @aim = aim
   @press = Press { start: aim.place, swept: @line_under(aim, leading, borders) }

@@ -65,7 +65,7 @@ fn open(chosen: Pattern) {
 
 pub fn pick_up(tool: Tool) {
   @is_handed_in = false
-  @hand = Hand(tool)
+  @hand.pick_up(tool)
 }
 
 pub fn hand_in_or_take_back() {

@@ -12,3 +12,10 @@ svg { display: block; width: 100%; }
 
 .fresh { animation: cool 1.6s ease-in forwards; filter: drop-shadow(0 0 5px white); }
 @keyframes cool { to { opacity: 0; } }
+
+.sheet > * { pointer-events: none; }
+.length { font-size: 12px; font-weight: 700; text-anchor: middle; fill: white; stroke: #231a10; stroke-width: 3; paint-order: stroke; }
+
+/* The keyboard has no pointer of its own to look at. */
+.sight { display: none; fill: rgb(255 255 255 / 45%); stroke: #231a10; stroke-width: 1.5; }
+.sheet:focus-visible .sight { display: inline; }

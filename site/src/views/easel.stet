@@ -4,9 +4,10 @@ import ../bench/apprentice
 import ../bench/hand { Aim }
 import ../bench/workshop
 import ../glazier/breakage { Hinge }
-import ../window/plane { Vec }
+import ../window/plane { Vec, nearest_whole }
 import ./artwork { Artwork, Materials }
 import ./fold { Folding }
+import ./keys { steer }
 import ./light { Glow, Sunlight }
 import ./marks { Marks }
 import ./svg { drawing_width, frame_width, strips_path, view_box }
@@ -64,6 +65,8 @@ view Sheet() {
     viewBox={view_box}
     role="application"
     aria-label="Lead lines"
+    tabindex="0"
+    on.keydown={steer(event)}
     on.pointerdown={press(event)}
     on.pointermove={if @pointer is none or @pointer == event.id { workshop.move(aim_of(event)) }}
     on.pointerup={finish(event)}
@@ -103,4 +106,13 @@ view Preview() {
   }
   if workshop.origin is some(from) { <circle class="anchor" cx={from.x} cy={from.y} r="4.5"/> }
   if workshop.target is some(to) { <circle class="target" cx={to.x} cy={to.y} r="4.5"/> }
+  if workshop.hand.tool == :draw and workshop.intent is some(:lay([strip])) {
+    middle = Vec.of(strip.from).toward(Vec.of(strip.to), 0.5)
+    <text class="length" x={middle.x} y={middle.y - 10.0}>
+      "{nearest_whole(strip.length())} mm"
+    </text>
+  }
+  if workshop.hand.aim is some(aim) {
+    <circle class="sight" cx={aim.place.x} cy={aim.place.y} r={aim.reach}/>
+  }
 }

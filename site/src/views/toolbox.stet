@@ -3,6 +3,7 @@ import ../bench/apprentice
 import ../bench/hand { Tool }
 import ../bench/workshop
 import ../window/leading { Leading }
+import ./keys { Help }
 
 table name_of(tool: Tool) -> Str {
   :trace => "Trace"
@@ -19,6 +20,8 @@ table directions_for(tool: Tool) -> Str {
 }
 
 pub view Toolbox() {
+  var shows_help = false
+
   <section class="toolbox" aria-label="Tools">
     <div class="tools">
       for tool in Tool.all {
@@ -59,5 +62,9 @@ pub view Toolbox() {
         <Icon name={icons.trash_2}/>"Clear"
       </button>
     </div>
+    <button class="ghost small" on.click={@shows_help = true}>
+      <Icon name={icons.book_open}/>"How to play"
+    </button>
+    if @shows_help { <Help on.close={@shows_help = false}/> }
   </section>
 }
