@@ -44,12 +44,22 @@ pub fn Hand.press_at(edit self, aim: Aim, leading: Leading, borders: Leading) {
 }
 
 pub fn Hand.move_to(edit self, aim: Aim, leading: Leading, borders: Leading) {
+  last_place = @aim?.place else aim.place
   @aim = aim
   var press = @press else return
   wobble = if @tool == :bend { 3.0 } else { aim.reach / 2.0 }
   if aim.place.distance(press.start) > wobble { press.is_drag = true }
-  for strip in @line_under(aim, leading, borders) { press.swept.push_unique(strip) }
+  for passed in aims_on_the_way(last_place, aim) {
+    for strip in @line_under(passed, leading, borders) { press.swept.push_unique(strip) }
+  }
+
   @press = press
+}
+
+// A quick sweep can jump right over a line between two of the pointer's events.
+fn aims_on_the_way(from: Vec, aim: Aim) -> List<Aim> {
+  count = 1 + (from.distance(aim.place) / aim.reach).to_int_clamped()
+  List.filled_by(count, i => Aim { ..aim, place: from.toward(aim.place, F64(i + 1) / F64(count)) })
 }
 
 pub fn Hand.release(edit self, leading: Leading, borders: Leading) -> Change? {

@@ -53,6 +53,11 @@ test "a sweep traces each border that it passes, once" {
     == :lay(line([(0, 400), (300, 400), (300, 600)]))
 }
 
+test "a quick sweep catches a border that it jumps over" {
+  var hand = Hand(:trace)
+  expect drag(edit hand, [(200, 500), (400, 500)]) == :lay(line([(300, 400), (300, 600)]))
+}
+
 test "lifting takes the line between two forks" {
   var hand = Hand(:lift)
   expect click(edit hand, 90, 104) == :lift(line([(0, 100), (200, 100)]))
