@@ -8,7 +8,7 @@
   --brass: #e9b44c;
   --lead: #2b2c31;
   --lead-sheen: #767a85;
-  --daylight: brightness(0.84) saturate(0.92);
+  --daylight: brightness(0.93) saturate(0.92);
   --lamplight: brightness(1);
 }
 
@@ -46,24 +46,25 @@ body { background: radial-gradient(ellipse at 50% 35%, #33281e, #14100d 75%) fix
 .workshop.lit {
   --lead: #08080b;
   --lead-sheen: #121218;
-  --daylight: brightness(1.1) saturate(1.2);
+  --daylight: brightness(1.04) saturate(1.25);
   --lamplight: brightness(0.35);
   background-color: #050408;
 }
 
 /* The marks wait until the cracking and the folding have been seen. */
-.handed-in .sheet { animation: wait 3s; }
-@keyframes wait { 0%, 80% { opacity: 0; } }
+.handed-in .sheet { animation: wait 2.2s; }
+.handed-in .flap ~ .sheet { animation-duration: 4.4s; }
+@keyframes wait { 0%, 90% { opacity: 0; } }
 
-.masthead { grid-area: masthead; display: grid; gap: 0.7rem; }
+.masthead { grid-area: masthead; z-index: 1; display: grid; gap: 0.7rem; }
 .masthead h1 { font-size: 2.6rem; font-weight: 400; line-height: 1; color: #f6e7c8; }
 .masthead i { color: var(--brass); }
 .stage { grid-area: stage; }
-.desk { grid-area: desk; display: flex; flex-direction: column; gap: 0.9rem; max-height: max(100dvh - 3rem, 32rem); }
+.desk { grid-area: desk; position: relative; display: flex; flex-direction: column; gap: 0.9rem; max-height: max(100dvh - 3rem, 32rem); }
 
 @media (max-width: 63rem) {
   .workshop {
-    grid-template: "masthead" "patterns" "stage" "tools" "desk" / minmax(0, 36rem);
+    grid-template: "masthead" "patterns" "stage" "tools" "desk" / minmax(0, clamp(22rem, 72dvh, 40rem));
     gap: 1rem;
     padding: 1rem 0.6rem 2rem;
   }

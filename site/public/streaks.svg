@@ -6,7 +6,7 @@
   </filter>
   <filter id="mottling" x="0" y="0" width="1" height="1">
     <feTurbulence type="fractalNoise" baseFrequency="0.025 0.075" numOctaves="4" seed="9" stitchTiles="stitch"/>
-    <feColorMatrix values="0 0 0 0 0.02  0 0 0 0 0  0 0 0 0 0.04  0.36 0 0 0 -0.16"/>
+    <feColorMatrix values="0 0 0 0 0.02  0 0 0 0 0  0 0 0 0 0.04  0.26 0 0 0 -0.125"/>
   </filter>
   <rect width="320" height="320" filter="url(#streaks)"/>
   <rect width="320" height="320" filter="url(#mottling)"/>

@@ -73,3 +73,12 @@ test "a finger draws, and a second finger calls the line off" {
     expect lead_used(tab) == if is_interrupted { "0 mm" } else { "60 mm" }
   }
 }
+
+test "the page fits a phone" {
+  tab = open_tab("/")
+  tab.resize(360, 740)
+  tab.click("Trace every border")
+  expect not tab.overflows_horizontally(css("html"))
+  window = tab.bounding_box(css(".sheet"))
+  expect window.x >= 0.0 and window.x + window.width <= 360.0
+}

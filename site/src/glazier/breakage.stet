@@ -34,13 +34,13 @@ fn jagged(from: Vec, to: Vec) -> List<Vec> {
   })
 }
 
-// A fold, turned so that the smaller part of the window, which is what swings, is on its right.
+// A fold, turned so that the larger part of the window, which is what swings, is on its right.
 pub data Hinge { from: Vec, to: Vec }
 
 pub fn Hinge.of(fold: Strip) -> Hinge {
   hinge = Hinge { from: Vec.of(fold.from), to: Vec.of(fold.to) }
   middle = center_of(frame_corners.map(Vec.of))
-  if middle.offset(hinge.from, hinge.to) > 0.0 { hinge.reversed() } else { hinge }
+  if middle.offset(hinge.from, hinge.to) < 0.0 { hinge.reversed() } else { hinge }
 }
 
 pub fn Hinge.reversed(self) -> Hinge { Hinge { from: @to, to: @from } }

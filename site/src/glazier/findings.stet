@@ -105,11 +105,16 @@ fn clear_of_tag(degrees: F64) -> Vec {
   Vec(Vec.heading(degrees).x * 32.0, Vec.heading(degrees).y * 19.0)
 }
 
-// Moves tags up or down until none hides another, and keeps them inside the frame.
+const tag_shifts = [
+  Vec(0.0, 0.0), Vec(0.0, 19.0), Vec(0.0, -19.0), Vec(28.0, 0.0), Vec(-28.0, 0.0), Vec(0.0, 38.0),
+  Vec(0.0, -38.0),
+]
+
+// Shifts tags until none hides another, and keeps them inside the frame.
 pub fn spread_out(wanted: [Vec]) -> List<Vec> {
   var placed = List<Vec>()
   for place in wanted {
-    tries = [0.0, 19.0, -19.0, 38.0, -38.0].map(shift => inside_frame(place.plus(Vec(0.0, shift))))
+    tries = tag_shifts.map(shift => inside_frame(place.plus(shift)))
     free = tries.first_where(
       here => placed.all(
         other => (here.x - other.x).abs() > 48.0 or (here.y - other.y).abs() > 17.0

@@ -1,4 +1,7 @@
-.paint path { fill: none; stroke: #2a1710; stroke-width: 2.2; opacity: 0.8; }
+.cartoon path { stroke: #6b5d52; stroke-width: 0.9; }
+.wash { opacity: 0.3; }
+
+.paint path { fill: none; stroke: #2a1710; stroke-width: 2; opacity: 0.75; }
 .paint circle { fill: #150d0a; stroke: #fff6e0; stroke-width: 1.2; }
 .paint .glint { fill: white; stroke: none; }
 

@@ -45,9 +45,10 @@ pub view Artwork(design: Design, pieces: List<Piece>, leading: Leading, is_cut: 
       glass = patch.glass
       <path
         d={outline_path(Outline.of(patch.shape))}
-        fill="hsl({glass.hue} {glass.saturation * 3 / 4}% {40 + glass.lightness * 3 / 5}%)"
+        fill="hsl({glass.hue} {glass.saturation * 3 / 4}% {48 + glass.lightness / 2}%)"
       />
     }
+    <rect class="wash" width={window_width} height={window_height} fill="url(#grain-4)"/>
   </g>
   <g class="glass">
     for i, piece in pieces key i {

@@ -3,7 +3,7 @@ svg { display: block; width: 100%; }
 
 @keyframes fold {
   0%, 100% { transform: perspective(1100px) rotate3d(var(--axis), 0deg); }
-  30%, 70% { transform: perspective(1100px) rotate3d(var(--axis), -68deg); filter: brightness(0.55); }
+  30%, 70% { transform: perspective(1100px) rotate3d(var(--axis), -62deg); filter: brightness(0.55); }
 }
 
 @media (prefers-reduced-motion: reduce) {

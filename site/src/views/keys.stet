@@ -54,7 +54,7 @@ fn aim_after(across: F64, down: F64) -> Aim {
 
 pub view Help(on.close) {
   <dialog.Dialog aria-label="How to play" class="help" on.close={on.close()}>
-    <h2>"How to play"</h2>
+    <h2 tabindex="-1" autofocus>"How to play"</h2>
     <ol>
       <li>
         <b>"Trace"</b>

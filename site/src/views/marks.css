@@ -9,5 +9,9 @@
 .chalk { fill: none; stroke: var(--rule); stroke-width: 1.8; }
 .rule-seam .chalk { stroke-width: 3; stroke-dasharray: 9 7; }
 
+@media (max-width: 30rem) {
+  .tag > * { scale: 1.25; }
+}
+
 circle, .tag rect { fill: var(--rule); stroke: #2a0f0b; stroke-width: 1; }
 .tag text { font-size: 10.5px; font-weight: 700; text-anchor: middle; fill: #1d0c09; }

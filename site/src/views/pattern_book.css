@@ -1,4 +1,4 @@
-.book { grid-area: patterns; display: grid; gap: 0; border: 1px solid var(--border); border-radius: var(--radius); }
+.book { grid-area: patterns; z-index: 1; border: 1px solid var(--border); border-radius: var(--radius); }
 .subjects { display: grid; grid-template-columns: repeat(3, 1fr); }
 
 .subjects a {

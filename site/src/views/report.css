@@ -9,7 +9,8 @@ h3::before { content: ""; width: 0.55rem; height: 0.55rem; margin-left: 2px; rot
 .kept { color: #9bd49b; font-weight: 400; }
 .limit { font-size: 0.78rem; line-height: 1.35; }
 
-ul { margin: 0; padding: 0; list-style: none; }
+/* A long list scrolls, so that it doesn't push the other limits out of sight. */
+ul { max-height: 6.9rem; margin: 0; padding: 0; overflow-y: auto; scrollbar-width: thin; list-style: none; }
 li { margin: 0; }
 .finding { display: block; width: 100%; padding: 0.17rem 0.45rem; border-radius: 4px; font-size: 0.8rem; text-align: start; outline-offset: -2px; }
 .finding:hover { background: rgb(255 255 255 / 9%); }

@@ -1,4 +1,4 @@
-.toolbox { grid-area: tools; display: grid; gap: 0.6rem; align-content: start; }
+.toolbox { grid-area: tools; position: relative; display: grid; gap: 0.6rem; align-content: start; }
 .tools { display: grid; grid-template-columns: repeat(4, 1fr); gap: 0.4rem; }
 
 .tool {

@@ -41,7 +41,7 @@ pub view Toolbox() {
       }
     </div>
     <p class="directions muted">{directions_for(workshop.hand.tool)}</p>
-    <button on.click={workshop.trace_all()}>
+    <button class.primary={workshop.is_bare} on.click={workshop.trace_all()}>
       <Icon name={icons.wand_sparkles}/>"Trace every border"
     </button>
     <button disabled={workshop.inspection.is_sound()} on.click={apprentice.lend_a_hand()}>

@@ -5,7 +5,10 @@ import ../glazier/findings { complaint_about }
 
 pub view Verdict() {
   <div class="verdict">
-    <button class.primary={not workshop.is_handed_in} on.click={workshop.hand_in_or_take_back()}>
+    <button
+      class.primary={not workshop.is_handed_in and not workshop.is_bare}
+      on.click={workshop.hand_in_or_take_back()}
+    >
       if workshop.is_handed_in {
         <Icon name={icons.pen_line}/>
         "Back to the bench"
@@ -34,10 +37,13 @@ live remark: Text = if workshop.is_lit {
 }
 
 fn next_job() -> Str {
-  match workshop.findings.min_by(finding => Int(finding.rule))?.rule else :color {
-    :color => "The hatched colors still need lead round them."
-    :notch => "Draw a line from each red dot, across its pale pane."
-    :neck => "Draw a line across each neck."
-    :seam => "Now bend a small kink into that seam."
+  finding = workshop.findings.min_by(it => Int(it.rule)) else return ""
+  match finding.fault {
+    :flawed(_, :mixed(_)) => "The hatched colors still need lead round them."
+    :flawed(_, :notch(_)) => "Draw a line from each red dot, across its pale pane."
+    :flawed(_, :hole(_)) => "Tie that island to its surroundings with two lines."
+    :flawed(_, :slit(_)) => "Join up that slit, or lift it."
+    :flawed(_, :neck(_)) => "Draw a line across each neck."
+    :folds(_) => "Now bend a small kink into that seam."
   }
 }
