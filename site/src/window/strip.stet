@@ -63,3 +63,38 @@ pub fn Strip.crossing(self, other: Strip) -> Point {
 pub fn Strip.by_way_of(self, point: Point) -> List<Strip> {
   [@from, @to].filter_map(end => Strip.between(end, point))
 }
+
+pub spec fn lies_on(strip: Strip, point: Point) -> Bool {
+  turn(strip.from, strip.to, point) == 0
+    and not point.is_before(strip.from)
+    and not strip.to.is_before(point)
+}
+
+// `overlaps` misses nothing: strips that don't overlap have at most one point of the grid in
+// common.
+pub proof fn a_shared_stretch_is_an_overlap(a: Strip, b: Strip, stretch: Strip) {
+  require lies_on(a, stretch.from) and lies_on(a, stretch.to)
+  require lies_on(b, stretch.from) and lies_on(b, stretch.to)
+  claim a.overlaps(b)
+
+  in_line_is_mutual(b, stretch)
+  in_line_carries_over(a, stretch, b.from)
+  in_line_carries_over(a, stretch, b.to)
+}
+
+proof fn in_line_is_mutual(a: Strip, b: Strip) {
+  require a.is_in_line_with(b)
+  claim b.is_in_line_with(a)
+
+  prove turn(b.from, b.to, a.from) == turn(b.from, b.to, a.to)
+  prove turn(b.from, b.to, a.from) * (a.to.x - a.from.x) == 0
+  prove turn(b.from, b.to, a.from) * (a.to.y - a.from.y) == 0
+}
+
+proof fn in_line_carries_over(a: Strip, b: Strip, point: Point) {
+  require a.is_in_line_with(b) and turn(b.from, b.to, point) == 0
+  claim turn(a.from, a.to, point) == 0
+
+  prove turn(a.from, a.to, point) * (b.to.x - b.from.x) == 0
+  prove turn(a.from, a.to, point) * (b.to.y - b.from.y) == 0
+}
