@@ -82,3 +82,8 @@ test "the page fits a phone" {
   window = tab.bounding_box(css(".sheet"))
   expect window.x >= 0.0 and window.x + window.width <= 360.0
 }
+
+test "the page survives being poked at random" {
+  set_time_limit(3m)
+  open_tab("/").run_random_steps(60)
+}

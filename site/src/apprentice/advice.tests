@@ -1,6 +1,9 @@
 import ../designs/shapes { path }
 import ../designs/sketch { Sketch }
-import ../window/samples { leaded }
+import ../glazier/breakage { cracks_in }
+import ../glazier/findings { findings_of }
+import ../window/grid { Across, Down }
+import ../window/samples { crowded, leaded }
 
 fn seascape() -> Design {
   var sketch = Sketch { title: "Sea and sky", ground: :sky }
@@ -18,4 +21,18 @@ test "it traces a border, lifts a loose end, kinks the seam and then stops" {
 
   expect given is [:trace(_), :lift(_), :kink(_, _)]
   expect inspect(leading, design.picture).is_sound()
+}
+
+test "any scribble can be reported on, cracked and advised on" (places: [(Across, Down); 7]) {
+  set_time_limit(3m)
+  design = seascape()
+  for scribble in [leaded([places.list()]), leaded([crowded(places)])] {
+    leading = design.borders.plus(scribble.strips)
+    inspection = inspect(leading, design.picture)
+    expect findings_of(inspection).all(finding => finding.tag_place.x.is_finite())
+    expect inspection.pieces.all(piece => piece.is_rejected() or cracks_in(piece).is_empty())
+    if advise(leading, design) is some(advice) {
+      expect not advice.applied_to(leading).is_same_as(leading)
+    }
+  }
 }

@@ -1,5 +1,6 @@
 import test_tabs { css, open_tab }
-import ../player { draw }
+import ../player { drag, draw, lead_used, point }
+import ../window/glass { Glass }
 
 with test_tabs
 
@@ -46,4 +47,25 @@ test "a loose end is a slit, and carried on to the frame it's a seam" {
   draw(tab, [(20, 15), (40, 0)])
   expect tab.texts(css(".rule-seam .finding")) == ["Straight from left to top"]
   expect tab.attribute(css(".rule-seam .chalk"), "d") == "M0 30L20 15L40 0"
+}
+
+// In this pattern the table's edge is at y = 547, with a joint every 32 mm.
+test "a traced seam is cured by a kink, which is judged as it's bent" {
+  tab = open_tab("/?pattern=fruit-1")
+  drag(tab, [(100, 550)])
+  expect lead_used(tab) == "480 mm"
+  expect tab.texts(css(".rule-seam .finding")) == ["Straight from left to right"]
+  expect tab.attribute(css(".pane"), "fill") == "url(#glass-{Int(Glass.umber)})"
+
+  tab.click("Bend")
+  point(tab, (224, 547))
+  tab.pointer_down()
+  point(tab, (224, 533))
+  expect tab.is_visible("Umber: 448 mm² stray, 400 allowed") and tab.count(css(".strays")) == 2
+  expect tab.has_text(css(".remark"), "I can cut 0 of 2 panes.")
+  point(tab, (224, 538))
+  tab.pointer_up()
+  expect tab.texts(css(".tally")) == ["1 to mend", "kept", "kept", "kept"]
+  expect tab.has_text(css(".remark"), "I can cut 1 of 2 panes.")
+  expect lead_used(tab) == "482 mm"
 }

@@ -1,5 +1,5 @@
 import test_tabs { BrowserTab, css, open_tab, wait }
-import ../player { lead_used, let_the_apprentice_finish }
+import ../player { drag, draw, lead_used, let_the_apprentice_finish }
 
 with test_tabs
 
@@ -69,4 +69,21 @@ test "the next pattern starts unlit, with no scores left over" {
   wait(5s)
   tab.click("Lead another window")
   expect tab.texts(css(".bill dd")) == ["0 mm", "…"] and tab.count(css(".lit")) == 0
+}
+
+test "a lit window ignores the tools, and a costlier one doesn't replace the best" {
+  set_time_limit(3m)
+  tab = open_tab("/")
+  let_the_apprentice_finish(tab)
+  tab.click("Lift")
+  tab.click("Hand it to the glazier")
+  score = lead_used(tab)
+  drag(tab, [(100, 100), (300, 500)])
+  expect lead_used(tab) == score and tab.count(css(".lit")) == 1
+
+  draw(tab, [(360, 600), (384, 582), (408, 600)])
+  tab.click("Hand it to the glazier")
+  wait(5s)
+  expect tab.is_visible("60 mm more than the apprentice used.") and tab.count(css(".earned")) == 1
+  expect tab.texts(css(".best dd")) == [score]
 }
