@@ -32,6 +32,7 @@ pub fn Inspection.is_sound(self) -> Bool {
 pub fn inspect(leading: Leading, picture: [Patch]) -> Inspection {
   // No part of the window escapes the glazier, and none is judged twice.
   claim result.pieces.map(piece => piece.pane) == cut_panes(leading)
+  claim every piece in result.pieces { is_judged_fairly(piece, picture) }
 
   Inspection {
     pieces: cut_panes(leading).map(pane => judge(pane, picture)),
@@ -42,12 +43,7 @@ pub fn inspect(leading: Leading, picture: [Patch]) -> Inspection {
 fn judge(pane: Pane, picture: [Patch]) -> Piece {
   claim result.pane == pane
 
-  // Nothing is rejected for a measure that's within its limit.
-  claim every flaw in result.flaws { is_over_its_limit(flaw) }
-
-  // Nothing that was found is overlooked.
-  claim result.is_rejected()
-    == (Coloring.of(pane, picture).is_mixed() or not can_be_cut(Outline.of(pane)))
+  claim is_judged_fairly(result, picture)
 
   outline = Outline.of(pane)
   coloring = Coloring.of(pane, picture)
@@ -65,6 +61,13 @@ fn cutting_flaws(outline: Outline) -> List<Flaw> {
   if not outline.slits.is_empty() { flaws.push(:slit(outline.slits)) }
   if find_neck(outline.rim) is some(neck) { flaws.push(:neck(neck)) }
   flaws
+}
+
+// Nothing is rejected for a measure that's within its limit, and nothing that was found is
+// overlooked.
+spec fn is_judged_fairly(piece: Piece, picture: [Patch]) -> Bool {
+  is_bad = Coloring.of(piece.pane, picture).is_mixed() or not can_be_cut(Outline.of(piece.pane))
+  piece.is_rejected() == is_bad and every flaw in piece.flaws { is_over_its_limit(flaw) }
 }
 
 spec fn can_be_cut(outline: Outline) -> Bool {
