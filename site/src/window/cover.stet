@@ -99,8 +99,6 @@ proof fn winding_by_lone_corner(a: Point, b: Point, c: Point, spot: Spot) {
 
   // The spot is the average of the corners, each weighted by its offset from the opposite side.
   prove ab + bc + ca == turn(a, b, c) * spot.scale
-  prove (ab + bc + ca > 0) == (turn(a, b, c) > 0)
-  prove if drop_to(a, spot) == 0 and drop_to(b, spot) == 0 { ab == 0 }
   balanced_weights(bc, ca, ab, drop_to(a, spot), drop_to(b, spot), drop_to(c, spot))
 }
 
@@ -118,6 +116,4 @@ proof fn balanced_weights(p: Int, q: Int, r: Int, x: Int, y: Int, z: Int) {
   claim if p > 0 and q > 0 and r > 0 {
     (x <= 0 or y <= 0 or z <= 0) and (x > 0 or y > 0 or z > 0 or (x == 0 and y == 0))
   }
-
-  prove q * (y - x) + r * (z - x) == -x * (p + q + r)
 }

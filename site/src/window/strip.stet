@@ -77,18 +77,8 @@ pub proof fn a_shared_stretch_is_an_overlap(a: Strip, b: Strip, stretch: Strip) 
   require lies_on(b, stretch.from) and lies_on(b, stretch.to)
   claim a.overlaps(b)
 
-  in_line_is_mutual(b, stretch)
   in_line_carries_over(a, stretch, b.from)
   in_line_carries_over(a, stretch, b.to)
-}
-
-proof fn in_line_is_mutual(a: Strip, b: Strip) {
-  require a.is_in_line_with(b)
-  claim b.is_in_line_with(a)
-
-  prove turn(b.from, b.to, a.from) == turn(b.from, b.to, a.to)
-  prove turn(b.from, b.to, a.from) * (a.to.x - a.from.x) == 0
-  prove turn(b.from, b.to, a.from) * (a.to.y - a.from.y) == 0
 }
 
 proof fn in_line_carries_over(a: Strip, b: Strip, point: Point) {
