@@ -1,5 +1,5 @@
 import test_tabs { css, open_tab }
-import ../player { drag, draw, lead_used, point }
+import ../player { drag, draw, enclosed_area, lead_used, point }
 import ../window/glass { Glass }
 
 with test_tabs
@@ -62,10 +62,21 @@ test "a traced seam is cured by a kink, which is judged as it's bent" {
   tab.pointer_down()
   point(tab, (224, 533))
   expect tab.is_visible("Umber: 448 mm² stray, 400 allowed") and tab.count(css(".strays")) == 2
-  expect tab.has_text(css(".remark"), "I can cut 0 of 2 panes.")
+  expect tab.has_text(css(".remark"), "I can cut 0 of 2 panes.") and lead_used(tab) == "486 mm"
   point(tab, (224, 538))
   tab.pointer_up()
   expect tab.texts(css(".tally")) == ["1 to mend", "kept", "kept", "kept"]
   expect tab.has_text(css(".remark"), "I can cut 1 of 2 panes.")
   expect lead_used(tab) == "482 mm"
+}
+
+test "the hatching covers just the stray color" {
+  tab = open_tab("/?pattern=fruit-1")
+  draw(tab, [(0, 527), (60, 527), (60, 600)])
+  tab.click("Umber: 1,200 mm² stray, 400 allowed")
+  hatched = enclosed_area(tab.attribute(css(".culprit ~ .strays"), "d") else "")
+
+  // The hatching's corners are drawn to a tenth of a millimeter.
+  expect hatched.is_near(1200.0, 0.5)
+  expect enclosed_area(tab.attribute(css(".culprit"), "d") else "") == 60.0 * 73.0
 }

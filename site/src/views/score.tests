@@ -1,15 +1,7 @@
 import test_tabs { BrowserTab, css, open_tab, wait }
-import ../player { drag, draw, lead_used, let_the_apprentice_finish }
+import ../player { corners, drag, draw, enclosed_area, lead_used, let_the_apprentice_finish }
 
 with test_tabs
-
-// The corners in a path such as "M0 0L10 0Z".
-fn corners(path: Str) -> List<(F64, F64)> {
-  path.replace("M", "").replace("Z", "").split('L').list().filter_map(corner => {
-    (x, some(y)) = corner.cut(' ') else return none
-    (try x.to_float(), try y.to_float())
-  })
-}
 
 fn drawn_lead(tab: BrowserTab) -> Int {
   strips = (tab.attribute(css(".leadwork .lead"), "d") else "").split('M').list().map(corners)
@@ -20,11 +12,7 @@ fn drawn_lead(tab: BrowserTab) -> Int {
 fn drawn_area(tab: BrowserTab) -> F64 {
   var area = 0.0
   for pane in 0..tab.count(css(".pane")) {
-    rim = corners(tab.attribute(css(".pane:nth-child({2 * pane + 1})"), "d") else "")
-    for i, (x, y) in rim {
-      (next_x, next_y) = rim[(i + 1) % rim.size]
-      area += (x * next_y - next_x * y) / 2.0
-    }
+    area += enclosed_area(tab.attribute(css(".pane:nth-child({2 * pane + 1})"), "d") else "")
   }
 
   area
@@ -52,6 +40,7 @@ test "copying the apprentice earns one star, and an unsound window never counts 
   score = lead_used(tab)
   expect tab.texts(css(".par dd")) == [score]
   expect tab.is_visible("Just as much lead as the apprentice used.")
+  expect tab.has_text(css(".score"), "Get down to {(drawn_lead(tab) - 1).with_commas()} mm")
   expect tab.count(css(".earned")) == 1
 
   tab.click("Undo")
