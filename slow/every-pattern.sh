@@ -7,4 +7,4 @@ answer=$(stet eval --for 30m site/src/apprentice/attempt.stet \
 echo "$answer"
 
 # Cases that end alike are printed together, so there should be just one outcome.
-[ "$(echo "$answer" | sed -n 's/.*=> //p')" = true ]
+[ "$(echo "$answer" | sed -n 's/.*=> \([^ ]*\).*/\1/p')" = true ]
