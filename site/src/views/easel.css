@@ -4,6 +4,7 @@ svg { display: block; width: 100%; }
 
 .sheet { position: absolute; inset: 0; touch-action: none; will-change: transform; cursor: crosshair; }
 .sheet.bend { cursor: grab; }
+.sheet:focus:not(:focus-visible) { outline: none; }
 
 .outline { fill: none; stroke: #231a10; stroke-width: 7; }
 .laying { fill: none; stroke: var(--brass); stroke-width: 4; }

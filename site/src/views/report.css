@@ -10,7 +10,7 @@ h3::before { content: ""; width: 0.55rem; height: 0.55rem; margin-left: 2px; rot
 .limit { font-size: 0.78rem; line-height: 1.35; }
 
 /* A long list scrolls, so that it doesn't push the other limits out of sight. */
-ul { max-height: 6.9rem; margin: 0; padding: 0; overflow-y: auto; scrollbar-width: thin; list-style: none; }
+ul { max-height: 8.2rem; margin: 0; padding: 0; overflow-y: auto; scrollbar-width: thin; list-style: none; }
 li { margin: 0; }
 .finding { display: block; width: 100%; padding: 0.17rem 0.45rem; border-radius: 4px; font-size: 0.8rem; text-align: start; outline-offset: -2px; }
 .finding:hover { background: rgb(255 255 255 / 9%); }
