@@ -1,0 +1,178 @@
+// What Draw and Trace must do to any old lead: never charge for it again, and never leave a gap.
+import ../designs/catalog { Pattern, Subject }
+import ../window/grid { Across, Down, Point, frame_corners }
+import ../window/leading { Leading }
+import ../window/outline { Outline }
+import ../window/panes { cut_panes }
+import ../window/plane { Vec }
+import ../window/reworking { bend, run_through, strips_held_at }
+import ../window/samples { at, crowded, leaded, line }
+import ../window/strip { Strip }
+import ./hand { Change }
+import ./snapping { snap }
+
+type Level = Int where 40 <= it <= 440
+type Wobble = Int where -3 <= it <= 3
+
+// A straight line from the left of the frame to the right, or if it's upright, from top to bottom.
+data Ruler { start: Level, end: Level, is_upright: Bool }
+
+// The place that's so many 480ths of the way along, and so far to one side.
+fn Ruler.place(self, along: Int, aside: Int = 0) -> (Across, Down) {
+  level = @start + ((@end - @start) * along + 240).floor_div(480) + aside
+  if @is_upright { (level, along * 5 / 4) } else { (along, level) }
+}
+
+// Five strips, from one end of the ruler to the other, that stay within 3 mm of it.
+fn Ruler.wobbly(self, wobbles: [Wobble]) -> List<Strip> {
+  line(List.filled_by(6, i => @place(i * 96, aside: wobbles[i])))
+}
+
+fn laid(leading: Leading, lines: [Strip]) -> Leading {
+  Change.lay(lines.list()).applied_to(leading)
+}
+
+fn snapped(place: (Across, Down), leading: Leading) -> Point {
+  snap(Vec.of(at(place.0, place.1)), 8.0, leading, Leading())
+}
+
+fn drawn(leading: Leading, from: (Across, Down), to: (Across, Down)) -> Leading {
+  strip = Strip.between(snapped(from, leading), snapped(to, leading)) else return leading
+  laid(leading, [strip])
+}
+
+fn has_slit(leading: Leading) -> Bool {
+  cut_panes(leading).any(pane => not Outline.of(pane).slits.is_empty())
+}
+
+test "going over any part of a line adds nothing" (
+  ruler: Ruler,
+  wobbles: [Wobble; 6],
+  parts: [(Across, Across); 5],
+) {
+  // The part's ends snap to the lead, so this keeps all that's between them within 3 mm.
+  before = Leading.of(ruler.wobbly(wobbles.map(wobble => wobble / 2)))
+  for (from, to) in parts {
+    expect drawn(before, ruler.place(from), ruler.place(to)).is_same_as(before)
+  }
+}
+
+test "a line over any pieces of old lead joins them up, and is charged for just the gaps" (
+  ruler: Ruler,
+  wobbles: [Wobble; 6],
+  is_laid: [Bool; 5],
+) {
+  pieces = ruler.wobbly(wobbles)
+  before = Leading.of(pieces).only(piece => pieces.find(piece) is some(i) and is_laid[i])
+  whole = line([ruler.place(0), ruler.place(480)])
+  after = laid(before, whole)
+  stops = List.filled_by(6, i => i).filter_map(i => {
+    has_lead = (i > 0 and is_laid[i - 1]) or (i < 5 and is_laid[i])
+    if has_lead { return ruler.place(i * 96, aside: wobbles[i]) }
+    if i is 0 | 5 { ruler.place(i * 96) } else { none }
+  })
+
+  expect (after.millimeters() - leaded([stops]).millimeters()) is 0 | 1
+  expect cut_panes(after).size == 2 and not has_slit(after)
+  expect before.minus(after.strips).strips.is_empty()
+  expect laid(after, whole).is_same_as(after)
+}
+
+test "crossing straight lead or branching off it is charged in full, whatever joints it has" (
+  joints: [Across; 12],
+  crossed_at: [Level; 3],
+  fork: Across,
+  tilt: Level,
+) {
+  stops = (joints.list() + [0, 480]).sorted()
+  crossing = crossed_at.flat_map(x => line([(x, 0), (x, 600)]))
+  before = Leading.of(line(stops.map(x => (x, 300))) + crossing)
+  rise = tilt / 5
+  for new in [line([(0, 300 - rise), (480, 300 + rise)]), line([(fork, 300), (480, 300 + rise)])] {
+    after = laid(before, new)
+    expect after.millimeters() == before.plus(new).millimeters()
+    expect cut_panes(after).size == cut_panes(before.plus(new)).size
+  }
+}
+
+// Whether lead and frame join the ends of the line, without straying far from it.
+fn is_unbroken(line: Strip, leading: Leading) -> Bool {
+  frame = List.filled_by(4, i => Strip.between(frame_corners[i], frame_corners[(i + 1) % 4]))
+  var left = leading.strips + frame.filter_map(side => side)
+  stops =
+    (leading.joints().keys() + frame_corners.list()).filter(joint => distance(joint, line) < 7.0)
+  var reached = left.filter(strip => distance(line.from, strip) < 3.5)
+  while reached.pop() is some(strip) {
+    if distance(line.to, strip) < 3.5 { return true }
+    for stop in stops.filter(joint => distance(joint, strip) < 0.001) {
+      reached.append(left.filter(next => distance(stop, next) < 0.001))
+      left.retain(next => distance(stop, next) >= 0.001)
+    }
+  }
+
+  false
+}
+
+fn distance(point: Point, strip: Strip) -> F64 {
+  Vec.of(point).distance_to_line(strip.from, strip.to)
+}
+
+test "each line of any scribble leaves unbroken lead from end to end" (
+  places: [(Across, Down); 9],
+) {
+  // In a narrow band, most lines go over others.
+  in_band: List<(Across, Down)> = places.map(((x, y)) => (x, 300 + y % 16))
+  for scribble in [places.list(), in_band] {
+    var leading = Leading()
+    for i in 1..scribble.size {
+      new = Strip.between(snapped(scribble[i - 1], leading), snapped(scribble[i], leading))
+        else continue
+      leading = laid(leading, [new])
+      expect is_unbroken(new, leading)
+    }
+
+    expect cut_panes(leading).sum(pane => pane.area()) == 480.0 * 600.0
+  }
+}
+
+test "tracing again adds nothing, whichever joint has been bent a little" {
+  set_time_limit(3m)
+  borders = Pattern { subject: each(Subject.all), number: 1 }.design().borders
+  for i, joint in borders.joints().keys() {
+    if joint.is_on_frame() or i % 4 != 0 { continue }
+    to = Vec.of(joint).plus(Vec.heading(F64(i * 25)).times(2.0)).rounded()
+    bent = bend(borders, joint, to)
+    border = run_through(strips_held_at(joint, borders)[0], borders)
+    expect laid(bent, border).is_same_as(bent)
+    expect laid(bent, borders.strips).is_same_as(bent)
+  }
+}
+
+fn traced_one_by_one(take leading: Leading, borders: Leading) -> Leading {
+  var left = borders
+  while left.strips.first() is some(strip) {
+    border = run_through(strip, borders)
+    leading = laid(leading, border)
+    left = left.minus(border)
+  }
+
+  leading
+}
+
+test "tracing the borders one by one lays just the borders" {
+  set_time_limit(2m)
+  borders = Pattern { subject: each(Subject.all), number: each(1..=2) }.design().borders
+  expect traced_one_by_one(Leading(), borders).is_same_as(borders)
+}
+
+// In this pattern a border comes down x = 28 and ends on another at y = 466.
+test "borders join lead that was drawn just beside one of them, however they're traced" {
+  set_time_limit(2m)
+  borders = Pattern { subject: :fruit, number: 1 }.design().borders
+  x = each(25, 26, 30, 31)
+  before = leaded([[(x, 240), (x, 466)]])
+  for after in [laid(before, borders.strips), traced_one_by_one(before, borders)] {
+    expect (after.millimeters() - borders.millimeters()).abs() <= 20
+    expect cut_panes(after).size == cut_panes(borders).size and not has_slit(after)
+  }
+}
