@@ -1,6 +1,6 @@
 // All the lead in a window, and what it's charged.
 import ./grid { Point, frame_corners, share_a_frame_side }
-import ./routes { Joints, link_along_frame, route_along }
+import ./routes { Joints, joints_of, link_along_frame, route_along }
 import ./strip { Strip }
 
 // Rounding a joint to the grid nudges its strips, which may then need joints of their own. That
@@ -100,12 +100,4 @@ pub fn Leading.only(self, is_kept: fn(Strip) -> Bool) -> Leading {
 // Whether they have the same strips, in any order.
 pub fn Leading.is_same_as(self, other: Leading) -> Bool { Set.of(@strips) == Set.of(other.strips) }
 
-pub fn Leading.joints(self) -> Joints {
-  var neighbors = Map<Point, List<Point>>()
-  for strip in @strips {
-    neighbors.get_or_insert(strip.from, []).push(strip.to)
-    neighbors.get_or_insert(strip.to, []).push(strip.from)
-  }
-
-  neighbors
-}
+pub fn Leading.joints(self) -> Joints { joints_of(@strips) }

@@ -22,7 +22,7 @@ pub fn run_through(start: Strip, leading: Leading) -> List<Strip> {
 
 // The strips that move if you take hold of the lead at this point.
 pub fn strips_held_at(grip: Point, leading: Leading) -> List<Strip> {
-  leading.strips.filter(strip => strip.ends_at(grip) or strip.grazes(grip))
+  leading.strips.filter(strip => strip.touches(grip))
 }
 
 // Pulls a joint, or the middle of a strip, to a new place.

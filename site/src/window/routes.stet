@@ -6,13 +6,32 @@ import ./strip { Strip }
 // Each joint, with the joints that are one step away from it.
 pub type Joints = Map<Point, List<Point>>
 
+pub fn joints_of(strips: [Strip]) -> Joints {
+  var neighbors = Map<Point, List<Point>>()
+  for strip in strips {
+    neighbors.get_or_insert(strip.from, []).push(strip.to)
+    neighbors.get_or_insert(strip.to, []).push(strip.from)
+  }
+
+  neighbors
+}
+
 // A way from one end of the line to the other that's never more than `slack` from it.
 pub fn route_along(line: Strip, slack: Int, joints: Joints) -> List<Point>? {
-  var walk: List<Point> = [line.from], seen = Set.of(walk)
+  route_between(line.from, line.to, joints, joint => offset_from(line, joint) <= slack)
+}
+
+pub fn route_between(
+  from: Point,
+  to: Point,
+  joints: Joints,
+  may_pass: fn(Point) -> Bool,
+) -> List<Point>? {
+  var walk: List<Point> = [from], seen = Set.of(walk)
   while walk.last() is some(joint) {
-    if joint == line.to { return walk }
+    if joint == to { return walk }
     neighbors = try joints.get(joint)
-    match neighbors.first_where(next => offset_from(line, next) <= slack and not seen.has(next)) {
+    match neighbors.first_where(next => may_pass(next) and not seen.has(next)) {
       some(next) => {
         seen.add(next)
         walk.push(next)

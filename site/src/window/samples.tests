@@ -1,20 +1,11 @@
 // Short ways for tests to write down lead.
 import ./grid { Across, Down, Point }
 import ./leading { Leading }
-import ./strip { Strip }
+import ./strip { Strip, strips_through }
 
 pub fn at(x: Across, y: Down) -> Point { Point { x, y } }
 
-// The strips that join these places, one after another.
-pub fn line(places: [(Across, Down)]) -> List<Strip> {
-  var strips = List<Strip>()
-  for i in 1..places.size {
-    (from, to) = (places[i - 1], places[i])
-    if Strip.between(at(from.0, from.1), at(to.0, to.1)) is some(strip) { strips.push(strip) }
-  }
-
-  strips
-}
+pub fn line(places: [(Across, Down)]) -> List<Strip> { strips_through(ring(places)) }
 
 pub fn leaded(lines: [List<(Across, Down)>]) -> Leading {
   Leading.of(lines.flat_map(places => line(places)))

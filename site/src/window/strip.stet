@@ -11,6 +11,16 @@ pub fn Strip.between(a: Point, b: Point) -> Strip? {
   none
 }
 
+// The strips that join these points, one after another.
+pub fn strips_through(points: [Point]) -> List<Strip> {
+  var strips = List<Strip>()
+  for i in 1..points.size {
+    if Strip.between(points[i - 1], points[i]) is some(strip) { strips.push(strip) }
+  }
+
+  strips
+}
+
 pub fn Strip.length(self) -> F64 { @from.distance(@to) }
 
 pub fn Strip.ends_at(self, point: Point) -> Bool { @from == point or @to == point }
@@ -45,6 +55,8 @@ pub fn Strip.grazes(self, point: Point) -> Bool {
     and point.distance_squared(@from) < span
     and point.distance_squared(@to) < span
 }
+
+pub fn Strip.touches(self, point: Point) -> Bool { @ends_at(point) or @grazes(point) }
 
 // The grid point nearest to where two strips cross.
 pub fn Strip.crossing(self, other: Strip) -> Point {
