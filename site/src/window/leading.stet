@@ -1,4 +1,5 @@
 // All the lead in a window, and what it's charged.
+import ./course { most_nudge }
 import ./grid { Point, frame_corners, share_a_frame_side }
 import ./routes { Joints, joints_of, link_along_frame, route_along }
 import ./strip { Strip }
@@ -6,9 +7,6 @@ import ./strip { Strip }
 // Rounding a joint to the grid nudges its strips, which may then need joints of their own. That
 // dies out quickly in practice, but nothing proves that it must.
 const max_steps_to_settle = 5000
-
-// Lead that's within this many millimeters of a line, from end to end, counts as that line.
-const most_nudge = 3
 
 pub type Leading { pub readonly strips: List<Strip> }
   // No stretch of lead is listed twice, and no strip crosses another without a joint.

@@ -58,6 +58,11 @@ pub fn Strip.grazes(self, point: Point) -> Bool {
 
 pub fn Strip.touches(self, point: Point) -> Bool { @ends_at(point) or @grazes(point) }
 
+// How far the point is to one side of the strip, or of where the strip would go on.
+pub fn Strip.distance_aside(self, point: Point) -> F64 {
+  F64(turn(@from, @to, point).abs()) / @length()
+}
+
 // The grid point nearest to where two strips cross.
 pub fn Strip.crossing(self, other: Strip) -> Point {
   require @crosses(other)
