@@ -1,7 +1,9 @@
 // All the lead in a window, and what it's charged.
 import ./course { most_nudge }
 import ./grid { Point, frame_corners, share_a_frame_side }
+import ./remainder { jointed_for, remainder_of }
 import ./routes { Joints, joints_of, link_along_frame, route_along }
+import ./stretches { OldLead }
 import ./strip { Strip }
 
 // Rounding a joint to the grid nudges its strips, which may then need joints of their own. That
@@ -26,10 +28,26 @@ pub fn Leading.millimeters(self) -> Int {
 }
 
 // Lays more lead, with a joint wherever it meets what's there. If it won't settle, none is laid.
+// For a line that may go over part of the old lead, use `plus_rest_of`.
 pub fn Leading.plus(self, lines: [Strip]) -> Leading {
   var laid = copy self
   for line in @not_yet_laid(lines) {
     if not laid.settle(line) { return copy self }
+  }
+
+  laid
+}
+
+// Lays lines that were drawn or traced, but for the stretches where they go over old lead. A line
+// that ends at a fork of the `borders` is joined to any lead that stands in for them there.
+pub fn Leading.plus_rest_of(self, lines: [Strip], borders: Leading) -> Leading {
+  lead = OldLead { strips: @strips, joints: @joints() }
+  untraced = @not_yet_laid(borders.strips)
+  rest = remainder_of(@not_yet_laid(lines), lead, untraced) else return @plus(lines)
+  (present, wanted) = (Set.of(@strips), Set.of(jointed_for(rest, @strips) + rest))
+  var laid = @only(strip => wanted.has(strip))
+  for strip in wanted {
+    if not present.has(strip) and not laid.settle(strip) { return copy self }
   }
 
   laid
