@@ -40,7 +40,23 @@ The brief is silent on some things, and these are the page's answers.
 - Lead that has the same pane on both sides is a slit, and an island makes a hole. Both count as notches.
 - A long sliver, or a long point sharper than about 27°, is a neck. A pane shows only its narrowest.
 - The frame is free, and painted details such as eyes need no lead.
-- A line adds nothing if lead already joins its ends and stays within 3 mm of it.
+
+### Going over lead
+
+A stretch of a drawn or traced line adds nothing if lead already runs along it and stays within 3 mm
+of it. Only the rest is laid and charged. A line that crosses lead, ends on it or branches off it is
+laid whole.
+
+**Going over ends at a corner, and branching has none.** A shared stretch lasts until the line or the
+lead ends or turns a corner, or the two cross again. If they drift more than 3 mm apart with no such
+place, that's a branch, and it's charged from where they began to part. In detail:
+
+- A joint that's within 1 mm of straight is no corner, and parting more steeply than 1 in 10 is a branch.
+- Being beside lead for under 20 mm is only passing it, unless the line or the lead ends there.
+- The rest begins on the old lead. If it's 60 mm or longer, it's back on your line after 30.
+- An end that's on other lead, just beside what you went over, is tied across if the two don't meet.
+- Where lead stands in for a border, the borders that meet it are traced to that lead.
+- Bend puts lead just where you drag it, and a saved window opens with the lead that it had.
 
 ## What's proved
 
@@ -52,8 +68,8 @@ one is only tested.
   That the panes part just where the lead is, and that the outlines on the screen match them, is only
   tested.
 - **No stretch of lead is listed twice.** No two strips overlap or cross, and none lies along the
-  frame. The bill adds up that list. The adding, and that a line you draw gets into the list, are only
-  tested.
+  frame. The bill adds up that list. The adding, that a line you draw gets into the list, and that it
+  isn't laid again just beside old lead, are only tested.
 - **A pane is rejected just when a flaw was found in it,** and each notch, neck or mixed color that's
   reported is over its limit. Every flaw has an entry in the glazier's report, which is empty only
   for a sound window. Finding and measuring the flaws and the seams, wording them and drawing the
@@ -67,6 +83,11 @@ formula and the panes' areas, and going over one again has to cost nothing. Page
 whose answers were worked out by hand, and read back the bill, the list, the marks and the cracks.
 They also try interrupted gestures, two tabs, reloading and a phone's width.
 
+Going over lead is tested, and not proved. Generated lines go over any part of a wobbly line for
+nothing, join up any pieces of one with no slit or hidden pane, pay in full for a narrow branch or
+crossing, and leave unbroken lead from end to end. Real patterns are traced again after a bend, and
+over a border that was drawn by hand.
+
 The apprentice finds a sound leading for all 297 patterns. `stet test` tries 11 of them, and
 `slow/every-pattern.sh` tries them all. Three stars aren't known to be in reach on every one.
 
@@ -74,7 +95,7 @@ The apprentice finds a sound leading for all 297 patterns. `stet test` tries 11 
 
 | In site/src | What it has |
 |-|-|
-| window/ | The grid, the lead, and the mesh of triangles that's cut into panes. cover.stet defines an exact cover |
+| window/ | The grid, the lead, what a new line shares with it, and the mesh of triangles that's cut into panes. cover.stet defines an exact cover |
 | glazier/ | The limits, the four measures, the report and the ranks |
 | designs/ | The generators of birds, fruit and boats |
 | apprentice/ | A greedy solver |

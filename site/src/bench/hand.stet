@@ -11,9 +11,9 @@ pub type Tool = trace | draw | bend | lift
 
 pub type Change = lay(List<Strip>) | lift(List<Strip>) | bend(grip: Point, to: Point)
 
-pub fn Change.applied_to(self, leading: Leading) -> Leading {
+pub fn Change.applied_to(self, leading: Leading, borders: Leading) -> Leading {
   match self {
-    :lay(strips) => leading.plus(strips)
+    :lay(strips) => leading.plus_rest_of(strips, borders)
     :lift(strips) => leading.minus(strips)
     :bend(grip, to) => bend(leading, grip, to)
   }

@@ -28,8 +28,8 @@ fn Ruler.wobbly(self, wobbles: [Wobble]) -> List<Strip> {
   line(List.filled_by(6, i => @place(i * 96, aside: wobbles[i])))
 }
 
-fn laid(leading: Leading, lines: [Strip]) -> Leading {
-  Change.lay(lines.list()).applied_to(leading)
+fn laid(leading: Leading, lines: [Strip], borders: Leading) -> Leading {
+  Change.lay(lines.list()).applied_to(leading, borders)
 }
 
 fn snapped(place: (Across, Down), leading: Leading) -> Point {
@@ -38,7 +38,7 @@ fn snapped(place: (Across, Down), leading: Leading) -> Point {
 
 fn drawn(leading: Leading, from: (Across, Down), to: (Across, Down)) -> Leading {
   strip = Strip.between(snapped(from, leading), snapped(to, leading)) else return leading
-  laid(leading, [strip])
+  laid(leading, [strip], Leading())
 }
 
 fn has_slit(leading: Leading) -> Bool {
@@ -65,7 +65,7 @@ test "a line over any pieces of old lead joins them up, and is charged for just 
   pieces = ruler.wobbly(wobbles)
   before = Leading.of(pieces).only(piece => pieces.find(piece) is some(i) and is_laid[i])
   whole = line([ruler.place(0), ruler.place(480)])
-  after = laid(before, whole)
+  after = laid(before, whole, Leading())
   stops = List.filled_by(6, i => i).filter_map(i => {
     has_lead = (i > 0 and is_laid[i - 1]) or (i < 5 and is_laid[i])
     if has_lead { return ruler.place(i * 96, aside: wobbles[i]) }
@@ -75,7 +75,7 @@ test "a line over any pieces of old lead joins them up, and is charged for just 
   expect (after.millimeters() - leaded([stops]).millimeters()) is 0 | 1
   expect cut_panes(after).size == 2 and not has_slit(after)
   expect before.minus(after.strips).strips.is_empty()
-  expect laid(after, whole).is_same_as(after)
+  expect laid(after, whole, Leading()).is_same_as(after)
 }
 
 test "crossing straight lead or branching off it is charged in full, whatever joints it has" (
@@ -89,7 +89,7 @@ test "crossing straight lead or branching off it is charged in full, whatever jo
   before = Leading.of(line(stops.map(x => (x, 300))) + crossing)
   rise = tilt / 5
   for new in [line([(0, 300 - rise), (480, 300 + rise)]), line([(fork, 300), (480, 300 + rise)])] {
-    after = laid(before, new)
+    after = laid(before, new, Leading())
     expect after.millimeters() == before.plus(new).millimeters()
     expect cut_panes(after).size == cut_panes(before.plus(new)).size
   }
@@ -127,7 +127,7 @@ test "each line of any scribble leaves unbroken lead from end to end" (
     for i in 1..scribble.size {
       new = Strip.between(snapped(scribble[i - 1], leading), snapped(scribble[i], leading))
         else continue
-      leading = laid(leading, [new])
+      leading = laid(leading, [new], Leading())
       expect is_unbroken(new, leading)
     }
 
@@ -143,8 +143,8 @@ test "tracing again adds nothing, whichever joint has been bent a little" {
     to = Vec.of(joint).plus(Vec.heading(F64(i * 25)).times(2.0)).rounded()
     bent = bend(borders, joint, to)
     border = run_through(strips_held_at(joint, borders)[0], borders)
-    expect laid(bent, border).is_same_as(bent)
-    expect laid(bent, borders.strips).is_same_as(bent)
+    expect laid(bent, border, borders).is_same_as(bent)
+    expect laid(bent, borders.strips, borders).is_same_as(bent)
   }
 }
 
@@ -152,7 +152,7 @@ fn traced_one_by_one(take leading: Leading, borders: Leading) -> Leading {
   var left = borders
   while left.strips.first() is some(strip) {
     border = run_through(strip, borders)
-    leading = laid(leading, border)
+    leading = laid(leading, border, borders)
     left = left.minus(border)
   }
 
@@ -171,7 +171,7 @@ test "borders join lead that was drawn just beside one of them, however they're 
   borders = Pattern { subject: :fruit, number: 1 }.design().borders
   x = each(25, 26, 30, 31)
   before = leaded([[(x, 240), (x, 466)]])
-  for after in [laid(before, borders.strips), traced_one_by_one(before, borders)] {
+  for after in [laid(before, borders.strips, borders), traced_one_by_one(before, borders)] {
     expect (after.millimeters() - borders.millimeters()).abs() <= 20
     expect cut_panes(after).size == cut_panes(borders).size and not has_slit(after)
   }

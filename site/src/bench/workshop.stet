@@ -30,7 +30,7 @@ pub live target = @hand.target(@leading, @design.borders)
 
 // A bend is shown, judged and charged while it's being made, so that you can feel for a limit.
 pub live shown = match @intent {
-  some(change) if change is :bend(_, _) => change.applied_to(@leading)
+  some(change) if change is :bend(_, _) => change.applied_to(@leading, @design.borders)
   else => @leading
 }
 
@@ -97,14 +97,14 @@ pub fn leave() { @hand.leave() }
 
 pub fn release() {
   if @hand.release(@leading, @design.borders) is some(change) {
-    relead(change.applied_to(@leading))
+    relead(change.applied_to(@leading, @design.borders))
   }
 }
 
 // There's nothing left to trace after this, so it hands you the tool that you'll need next.
 pub fn trace_all() {
   pick_up(:draw)
-  relead(@leading.plus(@design.borders.strips))
+  relead(@leading.plus_rest_of(@design.borders.strips, @design.borders))
 }
 
 pub fn replace_lead(take next: Leading) {
