@@ -18,7 +18,8 @@ pub type Advice =
 
 pub fn Advice.applied_to(self, leading: Leading) -> Leading {
   match self {
-    :trace(strips) | :relieve(strips) => leading.plus(strips)
+    :trace(strips) => leading.plus_rest_of(strips, Leading())
+    :relieve(strips) => leading.plus(strips)
     :lift(strips) => leading.minus(strips)
     :kink(grip, to) => bend(leading, grip, to)
   }

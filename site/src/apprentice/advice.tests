@@ -23,6 +23,11 @@ test "it traces a border, lifts a loose end, kinks the seam and then stops" {
   expect inspect(leading, design.picture).is_sound()
 }
 
+test "it traces just the part of a border that has no lead beside it" {
+  leading = leaded([[(0, 402), (300, 402)]])
+  expect advise(leading, seascape())?.applied_to(leading).millimeters() == 480
+}
+
 test "any scribble can be reported on, cracked and advised on" (places: [(Across, Down); 7]) {
   set_time_limit(3m)
   design = seascape()
