@@ -38,7 +38,7 @@ The brief is silent on some things, and these are the page's answers.
 
 - A seam across a corner folds too.
 - Lead that has the same pane on both sides is a slit, and an island makes a hole. Both count as notches.
-- A long sliver, or a long point sharper than about 27°, is a neck. A pane shows only its narrowest.
+- A long sliver, or a long point sharper than about 28°, is a neck. A pane shows only its narrowest.
 - The frame is free, and painted details such as eyes need no lead.
 
 ### Going over lead

@@ -1,11 +1,15 @@
 import ../designs/catalog { Pattern, Subject }
+import ../glazier/calipers { expect_true_neck }
 
-// slow/every-pattern.sh runs this on the whole book.
+// The slow models have to agree that the window is sound. slow/every-pattern.sh runs this on the
+// whole book.
 fn is_solved(pattern: Pattern) -> Bool {
   design = pattern.design()
   var attempt = Attempt(design)
   while attempt.advance(design) {}
-  attempt.sound_leading(design) is not none
+  leading = attempt.sound_leading(design) else return false
+  for piece in inspect(leading, design.picture).pieces { expect_true_neck(piece.outline.rim, 2) }
+  true
 }
 
 test "the first patterns in the book can be leaded soundly" {
@@ -17,4 +21,9 @@ test "it copes with shapes that all but touch" {
   set_time_limit(2m)
   expect is_solved(Pattern { subject: :birds, number: 75 })
   expect is_solved(Pattern { subject: :boats, number: 23 })
+}
+
+test "it leaves no slanting neck in Birds 22, which was once lit with one" {
+  set_time_limit(2m)
+  expect is_solved(Pattern { subject: :birds, number: 22 })
 }

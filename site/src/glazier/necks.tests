@@ -1,4 +1,5 @@
-import ../window/samples { ring }
+import ../window/samples { odd_rims, ring }
+import ./calipers { expect_true_neck }
 
 fn hourglass(waist: Int) -> List<Point> {
   ring([(0, 0), (100, 0), (40 + waist, 100), (100, 200), (0, 200), (40, 100)])
@@ -33,4 +34,48 @@ test "an ordinary corner isn't a neck, but a needle is" {
 test "a narrow gap outside the pane isn't its neck" {
   slotted = ring([(0, 0), (50, 0), (50, 100), (55, 100), (55, 0), (99, 0), (99, 150), (0, 150)])
   expect find_neck(slotted) is none
+}
+
+test "a neck is found where the calipers have to slant to leave enough edge each way round" {
+  expect find_neck(ring([(243, 125), (189, 125), (184, 119)]))?.width == 3
+  expect find_neck(ring([(239, 229), (239, 233), (199, 193), (200, 189)]))?.width == 3
+}
+
+test "a pane has a neck only if it has twice the least edge" {
+  expect find_neck(ring([(0, 0), (50, 0), (50, 10), (0, 10)]))?.width == 10
+  expect find_neck(ring([(0, 0), (50, 0), (49, 10), (0, 10)])) is none
+}
+
+test "a point is a neck if it's sharper than 28 degrees" {
+  // These are 27.7 and 28.1 degrees, so they're 14.4 and 14.6 mm across at 30 mm from the tip.
+  expect find_neck(ring([(0, 0), (200, 0), (200, 105)]))?.width == 14
+  expect find_neck(ring([(0, 0), (200, 0), (200, 107)])) is none
+}
+
+test "a forked point is measured through the glass, and not across its slot" {
+  // It's 8 mm across the tips, and 12 mm at the bottom of the slot.
+  forked = ring([(20, 0), (24, 20), (28, 0), (48, 200), (0, 200)])
+  neck = find_neck(forked) else panic("no neck")
+  expect neck.width == 12 and neck.from.toward(neck.to, 0.5).distance(Vec(24.0, 20.0)) < 0.2
+}
+
+test "edge that the calipers would lie flat along doesn't count toward a piece" {
+  // The spike has 54 mm of edge, and stands on a straight side.
+  expect find_neck(ring([(0, 40), (47, 40), (50, 13), (53, 40), (99, 40), (99, 99), (0, 99)]))
+    is none
+  for rim in odd_rims(-9256504317316, 120) { expect_true_neck(rim, 3) }
+}
+
+test "any pane's neck is real, and is its thinnest" (seed: Int) {
+  set_time_limit(2m)
+  for rim in odd_rims(seed, 45) + odd_rims(seed, 120) { expect_true_neck(rim, 3) }
+}
+
+type Short = Int where 1 <= it <= 6
+
+test "the same goes for any forked point" (tines: [Short; 4], slot: Short, flare: Short) {
+  set_time_limit(2m)
+  [left, right, left_back, right_back] = tines
+  fork = ring([(99 - left, left_back), (99, 3 + 4 * slot), (99 + right, right_back)])
+  expect_true_neck(fork + ring([(106 + 4 * flare, 90), (92 - 4 * flare, 90)]), 3)
 }

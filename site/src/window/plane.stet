@@ -75,17 +75,19 @@ pub fn area_of(polygon: [Vec]) -> F64 {
 pub fn clip(polygon: [Vec], convex: [Vec]) -> List<Vec> {
   var kept = polygon.list()
   for i, from in convex {
-    kept = keep_right_of(kept, from, convex[(i + 1) % convex.size])
+    to = convex[(i + 1) % convex.size]
+    kept = part_where(kept, place => place.offset(from, to))
   }
 
   kept
 }
 
-fn keep_right_of(polygon: [Vec], from: Vec, to: Vec) -> List<Vec> {
+// The part of a polygon where the measure isn't negative. It has to change evenly along any line.
+pub fn part_where(polygon: [Vec], measure: fn(Vec) -> F64) -> List<Vec> {
   var kept = List<Vec>()
   for i, corner in polygon {
     next = polygon[(i + 1) % polygon.size]
-    (here, there) = (corner.offset(from, to), next.offset(from, to))
+    (here, there) = (measure(corner), measure(next))
     if here >= 0.0 { kept.push(corner) }
     if here * there < 0.0 { kept.push(corner.toward(next, here / (here - there))) }
   }
