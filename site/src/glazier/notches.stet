@@ -1,6 +1,7 @@
 // A cutter can't follow a deep inward curve: the score runs on, and the glass cracks.
 import ../window/grid { Point, turn }
-import ../window/plane { Vec, nearest_whole }
+import ../window/measure { millimeters_off }
+import ../window/plane { Vec }
 import ../window/triangle { Side }
 import ./limits { deepest_notch }
 
@@ -40,9 +41,7 @@ fn too_deep(bays: [Bay]) -> List<Notch> {
   notches
 }
 
-fn depth_of(corner: Point, mouth: Side) -> Int {
-  nearest_whole(Vec.of(corner).distance_to_line(mouth.from, mouth.to))
-}
+fn depth_of(corner: Point, mouth: Side) -> Int { millimeters_off(corner, mouth.from, mouth.to) }
 
 fn bays_of(rim: [Point]) -> List<Bay> {
   in_order = rim.sorted_by(point => (point.x, point.y))

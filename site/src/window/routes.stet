@@ -1,6 +1,6 @@
 // Finds lead that runs more or less straight from one point to another.
 import ./grid { Point, share_a_frame_side }
-import ./plane { Vec, nearest_whole }
+import ./measure { millimeters_off }
 import ./strip { Strip }
 
 // Each joint, with the joints that are one step away from it.
@@ -18,7 +18,12 @@ pub fn joints_of(strips: [Strip]) -> Joints {
 
 // A way from one end of the line to the other that's never more than `slack` from it.
 pub fn route_along(line: Strip, slack: Int, joints: Joints) -> List<Point>? {
-  route_between(line.from, line.to, joints, joint => offset_from(line, joint) <= slack)
+  route_between(
+    line.from,
+    line.to,
+    joints,
+    joint => millimeters_off(joint, line.from, line.to) <= slack,
+  )
 }
 
 pub fn route_between(
@@ -41,10 +46,6 @@ pub fn route_between(
   }
 
   none
-}
-
-fn offset_from(line: Strip, joint: Point) -> Int {
-  nearest_whole(Vec.of(joint).distance_to_line(line.from, line.to))
 }
 
 // Lets a route go along the frame too, between any of these points that are on it.
