@@ -1,8 +1,9 @@
 // A cutter can't follow a deep inward curve: the score runs on, and the glass cracks.
-import ../window/grid { Point, turn }
-import ../window/measure { millimeters_off }
+import ../window/grid { Point }
+import ../window/measure { is_true_distance, is_within, millimeters_off }
 import ../window/plane { Vec }
 import ../window/triangle { Side }
+import ./bays { Bay, Contour, is_bay, is_no_deeper }
 import ./limits { deepest_notch }
 
 // `mouth` is where a ruler would rest across the notch, and `tip` is the corner farthest from it.
@@ -13,65 +14,102 @@ pub fn Notch.foot(self) -> Vec { Vec.of(@tip).nearest_on(@mouth.from, @mouth.to)
 
 pub fn Notch.inward_degrees(self) -> F64 { Vec.of(@tip).minus(@foot()).degrees() }
 
-// A stretch of the rim that leaves the pane's convex hull.
-data Bay { mouth: Side, corners: List<Point> }
+pub fn find_notches(rim: [Point]) -> List<Notch> {
+  claim are_the_notches(result, Contour.of(rim))
 
-pub fn find_notches(rim: [Point]) -> List<Notch> { too_deep(bays_of(rim)) }
+  notches_in(Contour.of(rim))
+}
 
-fn too_deep(bays: [Bay]) -> List<Notch> {
-  // Each notch that's reported is over the limit, by the measure that it shows.
-  claim every notch in result {
-    notch.depth > deepest_notch and notch.depth == depth_of(notch.tip, notch.mouth)
+// Each notch is real, and no bay gets past if any of its corners is too deep.
+pub spec fn are_the_notches(notches: [Notch], contour: Contour) -> Bool {
+  (every notch in notches { is_true_notch(notch, contour) })
+    and every bay: Bay { is_marked_if_too_deep(bay, notches, contour) }
+}
+
+pub spec fn is_true_notch(notch: Notch, contour: Contour) -> Bool {
+  notch.depth > deepest_notch
+    and is_true_distance(notch.depth, notch.tip, notch.mouth.from, notch.mouth.to)
+    and any bay: Bay { marks_deepest_corner(notch, bay, contour) }
+}
+
+pub spec fn marks_deepest_corner(notch: Notch, bay: Bay, contour: Contour) -> Bool {
+  is_bay(bay, contour)
+    and notch.mouth == contour.mouth_of(bay)
+    and is_no_deeper(notch.depth, bay, contour)
+    and any i in bay.start + 1..bay.end { contour.corner(i) == notch.tip }
+}
+
+pub spec fn is_too_deep(bay: Bay, contour: Contour) -> Bool {
+  is_bay(bay, contour) and not is_no_deeper(deepest_notch, bay, contour)
+}
+
+pub spec fn is_marked_if_too_deep(bay: Bay, notches: [Notch], contour: Contour) -> Bool {
+  if is_too_deep(bay, contour) {
+    any notch in notches { notch.mouth == contour.mouth_of(bay) }
   }
+}
 
-  // No corner of any bay gets past if it's too deep.
-  claim if result.is_empty() {
-    every bay in bays {
-      every corner in bay.corners { depth_of(corner, bay.mouth) <= deepest_notch }
-    }
-  }
+fn notches_in(contour: Contour) -> List<Notch> {
+  claim are_the_notches(result, contour)
 
   var notches = List<Notch>()
-  for bay in bays {
-    tip = bay.corners.max_by(corner => depth_of(corner, bay.mouth)) else continue
-    depth = depth_of(tip, bay.mouth)
-    if depth > deepest_notch { notches.push(Notch { mouth: bay.mouth, tip, depth }) }
+  for start in 0..contour.corners.size {
+    invariant every notch in notches { is_true_notch(notch, contour) }
+    invariant every bay: Bay {
+      bay.start >= start or is_marked_if_too_deep(bay, notches, contour)
+    }
+
+    if contour.is_rest(start) and notch_in(bay_from(start, contour), contour) is some(notch) {
+      notches.push(notch)
+    }
   }
 
   notches
 }
 
-fn depth_of(corner: Point, mouth: Side) -> Int { millimeters_off(corner, mouth.from, mouth.to) }
-
-fn bays_of(rim: [Point]) -> List<Bay> {
-  in_order = rim.sorted_by(point => (point.x, point.y))
-  hull = Set.of(half_hull(in_order) + half_hull(in_order.reversed()))
-  start = rim.find_where(point => hull.has(point)) else return []
-  var bays = List<Bay>(), last_on_hull = rim[start], corners = List<Point>()
-  for step in 1..=rim.size {
-    point = rim[(start + step) % rim.size]
-    if hull.has(point) {
-      mouth = Side { from: last_on_hull, to: point }
-      if not corners.is_empty() { bays.push(Bay { mouth, corners: corners.take() }) }
-      last_on_hull = point
-    } else {
-      corners.push(point)
-    }
+fn bay_from(start: Int, contour: Contour) -> Bay {
+  proved require 0 <= start < contour.corners.size and contour.is_rest(start)
+  claim is_bay(result, contour)
+  claim every bay: Bay {
+    if is_bay(bay, contour) and bay.start == start { bay == result }
   }
 
-  bays
+  var end = start + 1
+  while not contour.is_rest(end) {
+    invariant end > start and every i in start + 1..end { not contour.is_rest(i) }
+
+    end += 1
+  }
+
+  Bay { start, end }
 }
 
-// Andrew's monotone chain. It keeps points that are in line, so two bays side by side stay two.
-fn half_hull(in_order: [Point]) -> List<Point> {
-  var chain = List<Point>()
-  for point in in_order {
-    while chain.size >= 2 and turn(chain[chain.size - 2], chain[chain.size - 1], point) < 0 {
-      chain.pop()
-    }
-
-    chain.push(point)
+fn notch_in(bay: Bay, contour: Contour) -> Notch? {
+  proved require is_bay(bay, contour)
+  claim if result is some(notch) {
+    is_true_notch(notch, contour) and marks_deepest_corner(notch, bay, contour)
+  } else {
+    is_no_deeper(deepest_notch, bay, contour)
   }
 
-  chain
+  mouth = contour.mouth_of(bay)
+  var tip = bay.start, depth = deepest_notch
+  for i in bay.start + 1..bay.end {
+    invariant every j in bay.start + 1..i {
+      millimeters_off(contour.corner(j), mouth.from, mouth.to) <= depth
+    }
+
+    invariant if tip == bay.start {
+      depth == deepest_notch
+    } else {
+      bay.start < tip < bay.end
+        and depth > deepest_notch
+        and is_true_distance(depth, contour.corner(tip), mouth.from, mouth.to)
+    }
+
+    here = millimeters_off(contour.corner(i), mouth.from, mouth.to)
+    if here > depth { (tip, depth) = (i, here) }
+  }
+
+  if tip == bay.start { none } else { Notch { mouth, tip: contour.corner(tip), depth } }
 }

@@ -1,4 +1,5 @@
-import ../window/samples { at, ring }
+import ../window/samples { at, odd_rims, ring }
+import ./ruler { expect_true_notches }
 
 test "a convex pane has no notch" {
   expect find_notches(ring([(0, 0), (50, 0), (100, 0), (140, 90), (0, 200)])).is_empty()
@@ -25,4 +26,17 @@ test "two notches in one side are both found, wherever the rim starts" {
   var rim = ring([(0, 0), (20, 30), (40, 0), (60, 40), (80, 0), (80, 99), (0, 99)])
   rim.rotate_left(each(0..7))
   expect find_notches(rim).map(notch => notch.depth).sorted() == [30, 40]
+}
+
+test "a notch that runs in under the rim is measured from the end of its mouth" {
+  undercut =
+    ring([(0, 0), (20, 0), (20, 14), (88, 14), (40, 5), (40, 0), (99, 0), (99, 99), (0, 99)])
+  expect find_notches(undercut).map(notch => (notch.tip, notch.depth)) == [(at(88, 14), 50)]
+}
+
+test "any pane has just the notches that a ruler finds" (seed: Int) {
+  for rim in odd_rims(seed, 120) + odd_rims(seed, 400) { expect_true_notches(rim) }
+
+  // On a coarse grid, many corners are in line.
+  for rim in odd_rims(seed, 12) { expect_true_notches(rim.map(it => at(it.x * 26, it.y * 25))) }
 }

@@ -1,0 +1,47 @@
+// Slow models of the rules that are judged with a ruler. They share no code with the glazier.
+import ../window/grid { Point }
+import ./notches { find_notches }
+
+// Tries a ruler on every two corners, and measures each corner between them.
+pub fn expect_true_notches(rim: [Point]) {
+  var wanted = List<(Point, Point, Int)>()
+  twice_round = rim.list() + rim.list()
+  for start, from in rim {
+    for end in start + 2..start + rim.size {
+      (to, between) = (twice_round[end], twice_round[start + 1..end])
+      if between.any(it => aside(it, from, to) <= 0) or rim.any(it => aside(it, from, to) < 0) {
+        continue
+      }
+
+      depth = between.map(it => rounded_distance(it, from, to)).max() else panic("no corners")
+      if depth > 25 { wanted.push((from, to, depth)) }
+    }
+  }
+
+  notches = find_notches(rim)
+  expect notches.map(it => (it.mouth.from, it.mouth.to, it.depth)) == wanted
+
+  // The line that's drawn goes from the ruler to the rim, and is as long as its tag says.
+  for notch in notches {
+    foot = notch.foot()
+    [depth, before, after] = [notch.tip, notch.mouth.from, notch.mouth.to].map(
+      it => (F64(it.x) - foot.x).hypot(F64(it.y) - foot.y)
+    ) else panic("three lengths")
+    expect rim.has(notch.tip) and depth.round() == F64(notch.depth)
+    expect (before + after).is_near(length(notch.mouth.from, notch.mouth.to), 1e-9)
+  }
+}
+
+fn aside(point: Point, from: Point, to: Point) -> Int {
+  (from.x - point.x) * (to.y - point.y) - (from.y - point.y) * (to.x - point.x)
+}
+
+fn length(a: Point, b: Point) -> F64 { F64(a.x - b.x).hypot(F64(a.y - b.y)) }
+
+// The triangle's height, unless it leans out past an end of its base.
+fn rounded_distance(point: Point, from: Point, to: Point) -> Int {
+  (a, b, base) = (length(point, from), length(point, to), length(from, to))
+  leans_out = (a * a - b * b).abs() > base * base
+  distance = if leans_out { min(a, b) } else { F64(aside(point, from, to).abs()) / base }
+  distance.round().to_int_clamped()
+}
