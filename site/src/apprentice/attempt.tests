@@ -1,6 +1,6 @@
 import ../designs/catalog { Pattern, Subject }
 import ../glazier/calipers { expect_true_neck }
-import ../glazier/ruler { expect_true_notches }
+import ../glazier/ruler { expect_true_notches, expect_true_seams }
 
 // The slow models have to agree that the window is sound. slow/every-pattern.sh runs this on the
 // whole book.
@@ -9,6 +9,7 @@ fn is_solved(pattern: Pattern) -> Bool {
   var attempt = Attempt(design)
   while attempt.advance(design) {}
   leading = attempt.sound_leading(design) else return false
+  expect_true_seams(leading)
   for piece in inspect(leading, design.picture).pieces {
     expect_true_neck(piece.outline.rim, 2)
     expect_true_notches(piece.outline.rim)

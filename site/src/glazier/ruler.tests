@@ -1,6 +1,8 @@
 // Slow models of the rules that are judged with a ruler. They share no code with the glazier.
 import ../window/grid { Point }
+import ../window/leading { Leading }
 import ./notches { find_notches }
+import ./seams { find_seams }
 
 // Tries a ruler on every two corners, and measures each corner between them.
 pub fn expect_true_notches(rim: [Point]) {
@@ -30,6 +32,30 @@ pub fn expect_true_notches(rim: [Point]) {
     expect rim.has(notch.tip) and depth.round() == F64(notch.depth)
     expect (before + after).is_near(length(notch.mouth.from, notch.mouth.to), 1e-9)
   }
+}
+
+// Lays a ruler between every two places where lead meets the frame, and floods the lead along it.
+pub fn expect_true_seams(leading: Leading) {
+  steps = leading.strips.flat_map(it => [(it.from, it.to), (it.to, it.from)])
+  ends = Set.of(steps.map(step => step.0).filter(it => it.x % 480 == 0 or it.y % 600 == 0))
+  var wanted = Set<(Point, Point)>()
+  for from in ends {
+    for to in ends {
+      is_same_side =
+        (from.x == to.x and from.x % 480 == 0) or (from.y == to.y and from.y % 600 == 0)
+      if is_same_side or (from.x, from.y) > (to.x, to.y) { continue }
+      straight = steps.filter(step => rounded_distance(step.1, from, to) <= 5)
+      var reached = Set.of([from])
+      for _ in straight {
+        reached.extend(straight.filter(step => reached.has(step.0)).map(step => step.1))
+      }
+
+      if reached.has(to) { wanted.add((from, to)) }
+    }
+  }
+
+  seams = find_seams(leading)
+  expect Set.of(seams.map(it => (it.fold.from, it.fold.to))) == wanted and seams.size == wanted.size
 }
 
 fn aside(point: Point, from: Point, to: Point) -> Int {

@@ -81,6 +81,10 @@ pub fn Strip.by_way_of(self, point: Point) -> List<Strip> {
   [@from, @to].filter_map(end => Strip.between(end, point))
 }
 
+pub spec fn joins(strip: Strip, a: Point, b: Point) -> Bool {
+  (strip.from == a and strip.to == b) or (strip.from == b and strip.to == a)
+}
+
 pub spec fn lies_on(strip: Strip, point: Point) -> Bool {
   turn(strip.from, strip.to, point) == 0
     and not point.is_before(strip.from)
