@@ -37,6 +37,11 @@ pub fn findings_of(inspection: Inspection) -> List<Finding> {
     }
   }
 
+  claim every seam in inspection.seams {
+    result.any(finding => identical(finding.fault, Fault.folds(seam)))
+  }
+
+  claim every finding in result { is_labeled_truly(finding) }
   claim result.size == inspection.pieces.sum(piece => piece.flaws.size) + inspection.seams.size
   claim result.is_empty() == inspection.is_sound()
 
@@ -44,8 +49,19 @@ pub fn findings_of(inspection: Inspection) -> List<Finding> {
     + inspection.seams.map(seam_finding)
 }
 
+// A finding is listed under the rule that was broken, and its tag has the measure that broke it.
+spec fn is_labeled_truly(finding: Finding) -> Bool {
+  match finding.fault {
+    :flawed(_, :mixed(_)) => finding.rule == :color
+    :flawed(_, :notch(notch)) => finding.rule == :notch and finding.tag == "{notch.depth} mm"
+    :flawed(_, :hole(_) | :slit(_)) => finding.rule == :notch
+    :flawed(_, :neck(neck)) => finding.rule == :neck and finding.tag == "{neck.width} mm"
+    :folds(_) => finding.rule == :seam
+  }
+}
+
 fn flaw_finding(piece: Piece, flaw: Flaw) -> Finding {
-  claim identical(result.fault, Fault.flawed(piece, flaw))
+  claim identical(result.fault, Fault.flawed(piece, flaw)) and is_labeled_truly(result)
 
   (rule, tag, words) = describe(flaw)
   description = "{piece.glass.label}: {words}"

@@ -6,11 +6,12 @@ import ../window/outline { Outline }
 import ../window/panes { Pane, cut_panes }
 import ../window/picture { Patch }
 import ../window/triangle { Side }
+import ./bays { Bay, Contour }
 import ./colors { Coloring }
 import ./limits { deepest_notch, thinnest_neck }
 import ./necks { Neck, find_neck }
-import ./notches { Notch, find_notches }
-import ./seams { Seam, find_seams }
+import ./notches { Notch, find_notches, is_too_deep, is_true_notch }
+import ./seams { Seam, are_the_seams, find_seams }
 
 // Each flaw carries its evidence. A hole and a slit are notches that no cutter could get into at
 // all.
@@ -33,6 +34,8 @@ pub fn inspect(leading: Leading, picture: [Patch]) -> Inspection {
   // No part of the window escapes the glazier, and none is judged twice.
   claim result.pieces.map(piece => piece.pane) == cut_panes(leading)
   claim every piece in result.pieces { is_judged_fairly(piece, picture) }
+  claim every piece in result.pieces { is_marked_truly(piece, picture) }
+  claim are_the_seams(result.seams, leading)
 
   Inspection {
     pieces: cut_panes(leading).map(pane => judge(pane, picture)),
@@ -42,8 +45,8 @@ pub fn inspect(leading: Leading, picture: [Patch]) -> Inspection {
 
 fn judge(pane: Pane, picture: [Patch]) -> Piece {
   claim result.pane == pane
-
   claim is_judged_fairly(result, picture)
+  claim is_marked_truly(result, picture)
 
   outline = Outline.of(pane)
   coloring = Coloring.of(pane, picture)
@@ -55,6 +58,8 @@ fn judge(pane: Pane, picture: [Patch]) -> Piece {
 fn cutting_flaws(outline: Outline) -> List<Flaw> {
   claim every flaw in result { is_over_its_limit(flaw) }
   claim result.is_empty() == can_be_cut(outline)
+  claim every flaw in result { is_flaw_of(flaw, outline) }
+  claim shows_every_flaw(result, outline)
 
   var flaws = find_notches(outline.rim).map(notch => Flaw.notch(notch))
   flaws.append(outline.holes.map(hole => Flaw.hole(hole)))
@@ -84,4 +89,43 @@ spec fn is_over_its_limit(flaw: Flaw) -> Bool {
     :neck(neck) => neck.width < thinnest_neck
     :hole(_) | :slit(_) => true
   }
+}
+
+// A piece shows the flaws of its own pane, and all of them.
+spec fn is_marked_truly(piece: Piece, picture: [Patch]) -> Bool {
+  coloring = Coloring.of(piece.pane, picture)
+  piece.outline == Outline.of(piece.pane)
+    and piece.glass == coloring.glass
+    and piece.is_mixed() == coloring.is_mixed()
+    and shows_every_flaw(piece.flaws, piece.outline)
+    and every flaw in piece.flaws {
+      identical(flaw, Flaw.mixed(coloring)) or is_flaw_of(flaw, piece.outline)
+    }
+}
+
+// That find_neck gives the thinnest neck is only tested, in calipers.tests.
+spec fn is_flaw_of(flaw: Flaw, outline: Outline) -> Bool {
+  match flaw {
+    :mixed(_) => false
+    :notch(notch) => is_true_notch(notch, Contour.of(outline.rim))
+    :hole(ring) => outline.holes.has(ring)
+    :slit(sides) => sides == outline.slits and not sides.is_empty()
+    :neck(neck) => identical(find_neck(outline.rim), some(neck))
+  }
+}
+
+spec fn shows_every_flaw(flaws: [Flaw], outline: Outline) -> Bool {
+  contour = Contour.of(outline.rim)
+  (every ring in outline.holes {
+    any flaw in flaws { flaw is :hole(shown) and shown == ring }
+  })
+    and (outline.slits.is_empty() or any flaw in flaws { flaw is :slit(_) })
+    and (find_neck(outline.rim) is none or any flaw in flaws { flaw is :neck(_) })
+    and every bay: Bay {
+      if is_too_deep(bay, contour) {
+        any flaw in flaws {
+          flaw is :notch(notch) and notch.mouth == contour.mouth_of(bay)
+        }
+      }
+    }
 }

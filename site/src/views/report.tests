@@ -1,5 +1,5 @@
-import test_tabs { css, open_tab }
-import ../player { drag, draw, enclosed_area, lead_used, point }
+import test_tabs { BrowserTab, css, open_tab }
+import ../player { corners, drag, draw, enclosed_area, lead_used, point }
 import ../window/glass { Glass }
 
 with test_tabs
@@ -79,4 +79,44 @@ test "the hatching covers just the stray color" {
   // The hatching's corners are drawn to a tenth of a millimeter.
   expect hatched.is_near(1200.0, 0.5)
   expect enclosed_area(tab.attribute(css(".culprit"), "d") else "") == 60.0 * 73.0
+}
+
+fn length(a: (F64, F64), b: (F64, F64)) -> F64 { (a.0 - b.0).hypot(a.1 - b.1) }
+
+fn corners_of(tab: BrowserTab, selector: Str) -> List<(F64, F64)> {
+  corners(tab.attribute(css(selector), "d") else panic("nothing is drawn"))
+}
+
+// Marks are drawn to a tenth of a millimeter.
+fn is_on_ring(place: (F64, F64), ring: [(F64, F64)]) -> Bool {
+  List.filled_by(ring.size, i => (ring[i], ring[(i + 1) % ring.size])).any(((a, b)) => {
+    aside = ((b.0 - a.0) * (place.1 - a.1) - (b.1 - a.1) * (place.0 - a.0)) / length(a, b)
+    aside.abs() < 0.1 and max(length(place, a), length(place, b)) < length(a, b) + 0.1
+  })
+}
+
+test "on a traced pattern, each notch and neck is drawn on its own pane, as long as it's said to be" {
+  set_time_limit(2m)
+  tab = open_tab("/?pattern={each("birds-75", "fruit-40", "boats-94")}")
+  tab.click("Trace every border")
+  for rule in ["notch", "neck"] {
+    descriptions = tab.texts(css(".rule-{rule} .finding"))
+    expect descriptions.any(it => it.contains("a {rule}"))
+    for i, description in descriptions {
+      if description.contains("a hole") { continue }
+      tab.click(css(".rule-{rule} li:nth-child({i + 1}) .finding"))
+      [from, to] = corners_of(tab, ".culprit ~ .depth, .culprit ~ .chalk") else panic("not a line")
+      rim = corners((tab.attribute(css(".culprit"), "d") else "").cut('Z').0)
+      expect is_on_ring(to, rim)
+      expect is_on_ring(
+        from,
+        if rule == "neck" { rim } else { corners_of(tab, ".culprit ~ .ruler") },
+      )
+
+      [tag] = tab.texts(css(".tag:not(.faded)")) else panic("not one tag")
+      expect description.contains("a {rule} {tag} ")
+      expect tag.replace(" mm", "").to_float() is some(said)
+        and said.is_near(length(from, to), 0.65)
+    }
+  }
 }
