@@ -4,7 +4,7 @@ import ./grid { Point, frame_corners, share_a_frame_side }
 import ./remainder { jointed_for, remainder_of }
 import ./routes { Joints, joints_of, link_along_frame, route_along }
 import ./stretches { OldLead }
-import ./strip { Strip }
+import ./strip { Strip, nanometers_per_millimeter }
 
 // Rounding a joint to the grid nudges its strips, which may then need joints of their own. That
 // dies out quickly in practice, but nothing proves that it must.
@@ -24,7 +24,10 @@ pub fn Leading.of(lines: [Strip]) -> Leading { Leading().plus(lines) }
 
 // The lead that's charged, to the nearest millimeter.
 pub fn Leading.millimeters(self) -> Int {
-  @strips.sum(strip => strip.length()).round().to_int_clamped()
+  // Each strip is counted once, and only the total is rounded.
+  claim (result * 1_000_000 - @strips.sum(Strip.nanometers)).abs() <= 500_000
+
+  (@strips.sum(Strip.nanometers) + nanometers_per_millimeter / 2) / nanometers_per_millimeter
 }
 
 // Lays more lead, with a joint wherever it meets what's there. If it won't settle, none is laid.

@@ -6,6 +6,11 @@ test "lead is charged by its length" {
   expect leaded([[(10, 10), (40, 50), (40, 150)]]).millimeters() == 150
 }
 
+test "the bill is rounded once, and not for each strip" {
+  zigzag: List<(Across, Down)> = List.filled_by(101, i => (30 + 3 * i, 30 + 3 * (i % 2)))
+  expect leaded([zigzag]).millimeters() == 424
+}
+
 test "a line that's drawn again, backward or in part, is charged once" {
   expect leaded([[(10, 10), (310, 410), (10, 10)]]).millimeters() == 500
   expect leaded([[(10, 50), (110, 50)], [(60, 50), (160, 50)]]).millimeters() == 150

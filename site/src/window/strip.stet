@@ -23,6 +23,18 @@ pub fn strips_through(points: [Point]) -> List<Strip> {
 
 pub fn Strip.length(self) -> F64 { @from.distance(@to) }
 
+// Whole numbers add up exactly, and to the same total in any order.
+pub const nanometers_per_millimeter = 1_000_000
+
+pub fn Strip.nanometers(self) -> Int {
+  // This is Pythagoras's theorem, rounded down.
+  spec across = (@to.x - @from.x) * 1_000_000
+  spec down = (@to.y - @from.y) * 1_000_000
+  claim result * result <= across * across + down * down < (result + 1) * (result + 1)
+
+  (@from.distance_squared(@to) * nanometers_per_millimeter * nanometers_per_millimeter).isqrt()
+}
+
 pub fn Strip.ends_at(self, point: Point) -> Bool { @from == point or @to == point }
 
 // Whether the two run along each other for any distance at all.
