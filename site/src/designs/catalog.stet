@@ -20,7 +20,11 @@ pub data Pattern { subject: Subject, number: PatternNumber }
 pub const first_pattern = Pattern { subject: :birds, number: 1 }
 
 // This names the pattern in an address, and in what's saved.
-pub fn Pattern.id(self) -> Text { "{@subject.name}-{@number}" }
+pub fn Pattern.id(self) -> Text {
+  claim Pattern.from_id(result) == some(self)
+
+  "{@subject.name}-{@number}"
+}
 
 pub fn Pattern.from_id(id: Str) -> Pattern? {
   (subject, some(number)) = id.cut('-') else return none

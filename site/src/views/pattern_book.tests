@@ -1,5 +1,5 @@
 import test_tabs { css, open_blank_tab, open_tab }
-import ../player { lead_used }
+import ../player { draw, lead_used }
 
 with test_tabs
 
@@ -29,6 +29,16 @@ test "each pattern keeps its own lead, and Undo never brings in another's" {
   expect lead_used(tab) == traced
   tab.reload()
   expect lead_used(tab) == traced
+}
+
+test "a reload brings back the very same strips, with all their rounded joints" {
+  set_time_limit(2m)
+  tab = open_tab("/?pattern=fruit-40")
+  tab.click("Trace every border")
+  draw(tab, [(0, 242), (480, 530), (33, 0), (251, 600)])
+  laid = tab.attribute(css(".leadwork .lead"), "d")
+  tab.reload()
+  expect tab.attribute(css(".leadwork .lead"), "d") == laid and lead_used(tab) != "0 mm"
 }
 
 test "two tabs share a pattern, and leave each other's other patterns alone" {

@@ -17,10 +17,22 @@ pub type Leading { pub readonly strips: List<Strip> }
   }
   // The frame comes free, so no lead lies along it.
   claim every strip in @strips { not share_a_frame_side(strip.from, strip.to) }
+  claim is_settled(@strips)
+
+// No strip needs another joint, so laying them afresh wouldn't nudge any.
+pub spec fn is_settled(strips: [Strip]) -> Bool {
+  every i, a in strips {
+    not share_a_frame_side(a.from, a.to) and every j, b in strips { i == j or not clash(a, b) }
+  }
+}
 
 pub fn Leading.new() -> Leading { Leading { strips: [] } }
 
-pub fn Leading.of(lines: [Strip]) -> Leading { Leading().plus(lines) }
+pub fn Leading.of(lines: [Strip]) -> Leading {
+  claim if is_settled(lines) { result.strips == lines }
+
+  Leading().plus(lines)
+}
 
 // The lead that's charged, to the nearest millimeter.
 pub fn Leading.millimeters(self) -> Int {
@@ -33,8 +45,12 @@ pub fn Leading.millimeters(self) -> Int {
 // Lays more lead, with a joint wherever it meets what's there. If it won't settle, none is laid.
 // For a line that may go over part of the old lead, use `plus_rest_of`.
 pub fn Leading.plus(self, lines: [Strip]) -> Leading {
+  claim if @strips.is_empty() and is_settled(lines) { result.strips == lines }
+
   var laid = copy self
-  for line in @not_yet_laid(lines) {
+  for at, line in @not_yet_laid(lines) {
+    invariant if @strips.is_empty() and is_settled(lines) { laid.strips == lines[..at] }
+
     if not laid.settle(line) { return copy self }
   }
 
@@ -67,8 +83,14 @@ fn Leading.not_yet_laid(self, lines: [Strip]) -> List<Strip> {
 }
 
 fn Leading.settle(edit self, line: Strip) -> Bool {
-  var waiting: List<Strip> = [line]
-  for _ in 0..max_steps_to_settle {
+  claim if is_clear_of(line, old @strips) { result and @strips == old @strips + [line] }
+
+  var waiting = @fit(line)
+  for step in 0..max_steps_to_settle {
+    invariant if is_clear_of(line, old @strips) {
+      step == 0 and waiting.is_empty() and @strips == old @strips + [line]
+    }
+
     piece = waiting.pop() else return true
     waiting.append(@fit(piece))
   }
@@ -79,6 +101,10 @@ fn Leading.settle(edit self, line: Strip) -> Bool {
 // Lays the piece if nothing is in its way. Otherwise it lifts the strip that's in the way, and
 // returns the parts of both, to be laid again.
 fn Leading.fit(edit self, piece: Strip) -> List<Strip> {
+  claim if is_clear_of(piece, old @strips) {
+    result.is_empty() and @strips == old @strips + [piece]
+  }
+
   if share_a_frame_side(piece.from, piece.to) { return [] }
   in_the_way = @strips.find_where(strip => clash(strip, piece)) else {
     @strips.push(piece)
@@ -89,6 +115,10 @@ fn Leading.fit(edit self, piece: Strip) -> List<Strip> {
   lifted = @strips.swap_remove(in_the_way)
   joint = joint_between(lifted, piece)
   piece.by_way_of(joint) + lifted.by_way_of(joint)
+}
+
+spec fn is_clear_of(line: Strip, strips: [Strip]) -> Bool {
+  not share_a_frame_side(line.from, line.to) and every strip in strips { not clash(strip, line) }
 }
 
 fn clash(a: Strip, b: Strip) -> Bool {
