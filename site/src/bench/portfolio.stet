@@ -4,12 +4,14 @@ import ../designs/catalog { Pattern }
 import ../window/grid { Across, Down, Point }
 import ../window/leading { Leading }
 import ../window/strip { Strip }
+import ./work { Work, is_sound }
 
 // Both maps go by the pattern's id. A strip is saved as its two ends, and a score in millimeters.
 pub type Portfolio {
   lead: Map<Text, List<(Across, Down, Across, Down)>> = Map(),
   best: Map<Text, Int> = Map(),
 }
+  claim every method except [record_score] { identical(@best, old @best) }
 
 pub Portfolio is Json
 
@@ -33,8 +35,6 @@ pub fn Portfolio.keep(edit self, pattern: Pattern, leading: Leading) {
   claim every other: Pattern {
     other == pattern or @lead.get(other.id()) == (old @lead).get(other.id())
   }
-
-  claim identical(@best, old @best)
 
   @lead[pattern.id()] = leading.strips.map(ends_of)
 }
@@ -63,14 +63,21 @@ pub proof fn survives_storage(portfolio: Portfolio) {
 
 pub fn Portfolio.best_for(self, pattern: Pattern) -> Int? { @best.get(pattern.id()) }
 
-pub fn Portfolio.record_score(edit self, pattern: Pattern, millimeters: Int) {
-  claim @best_for(pattern) == min(millimeters, (old self).best_for(pattern) else millimeters)
-  claim every other: Pattern {
-    other == pattern or @best_for(other) == (old self).best_for(other)
+pub fn Portfolio.record_score(edit self, work: Work) {
+  spec before = (old self).best_for(work.pattern)
+  spec bill = work.leading.millimeters()
+  claim if work.stage == :lit { @best_for(work.pattern) == min(bill, before else bill) }
+
+  // A best score only ever comes from a sound window, made for that pattern.
+  claim every pattern: Pattern {
+    @best_for(pattern) == (old self).best_for(pattern)
+      or (pattern == work.pattern and work.stage == :lit and is_sound(work.leading, work.pattern))
   }
 
   claim identical(@lead, old @lead)
 
-  if @best_for(pattern) is some(best) and best <= millimeters { return }
-  @best[pattern.id()] = millimeters
+  if work.stage != :lit { return }
+  millimeters = work.leading.millimeters()
+  if @best_for(work.pattern) is some(best) and best <= millimeters { return }
+  @best[work.pattern.id()] = millimeters
 }

@@ -8,19 +8,22 @@ import ../glazier/inspection { inspect }
 import ../window/leading { Leading }
 import ./hand { Aim, Hand, Tool }
 import ./portfolio { Portfolio }
+import ./work { Work }
 
 live portfolio = storage.slot("portfolio", Portfolio(), on.outside_change: follow_other_tab())
 live asked_for = Pattern.from_id(router.query("pattern") else "") else first_pattern
 
-pub var pattern = @asked_for
-pub var leading = @portfolio.value.leading_for(@asked_for)
+var work = Work(@asked_for, @portfolio.value.leading_for(@asked_for))
 pub var hand = Hand(:trace)
-pub var is_handed_in = false
 var history = History<Leading>.new(max_steps: 200)
 
 // The finding that has been picked out from the list, to be shown by itself.
 pub var singled_out: Int? = none
 
+pub live pattern = @work.pattern
+pub live leading = @work.leading
+pub live is_handed_in = @work.stage != :on_bench
+pub live is_lit = @work.stage == :lit
 pub live design = @pattern.design()
 
 // What a click or a release would do now.
@@ -37,13 +40,15 @@ pub live shown = match @intent {
 pub live inspection = inspect(@shown, @design.picture)
 pub live is_bare = @leading.strips.is_empty()
 pub live findings = findings_of(@inspection)
-pub live is_lit = @is_handed_in and @inspection.is_sound()
 pub live best = @portfolio.value.best_for(@pattern)
 pub live can_undo = @history.can_undo()
 pub live can_redo = @history.can_redo()
 
 // A new pattern is left clean to look at, until there's a reason to mark it.
 pub live shows_marks = not @is_bare or @is_handed_in or @singled_out is not none
+
+// The window that's lit on the screen is the one that was judged, with no bend half made.
+tested claim if @is_lit { @shown == @leading and @findings.is_empty() }
 
 task follow_address {
   restart on @asked_for
@@ -56,25 +61,22 @@ fn follow_other_tab() {
 }
 
 fn open(chosen: Pattern) {
-  @pattern = chosen
-  @leading = @portfolio.value.leading_for(chosen)
+  @work = Work(chosen, @portfolio.value.leading_for(chosen))
   @hand = Hand(if @is_bare { :trace } else { @hand.tool })
   @history.clear()
   return_to_bench()
 }
 
 pub fn pick_up(tool: Tool) {
-  @is_handed_in = false
+  @work.take_back()
   @hand.pick_up(tool)
 }
 
 pub fn hand_in_or_take_back() {
-  @is_handed_in = not @is_handed_in
+  if @is_handed_in { @work.take_back() } else { @work.hand_in() }
   @hand = Hand(@hand.tool)
-  (scored, millimeters) = (@pattern, @leading.millimeters())
-  if @is_lit {
-    @portfolio.change(it => it.record_score(scored, millimeters))
-  }
+  judged = @work
+  if @is_lit { @portfolio.change(it => it.record_score(judged)) }
 }
 
 pub fn single_out(finding: Int) {
@@ -114,25 +116,30 @@ pub fn replace_lead(take next: Leading) {
 
 pub fn undo() {
   @hand.let_go()
-  if @history.undo(edit @leading) { after_change() }
+  var lead = copy @leading
+  if @history.undo(edit lead) { put_on_bench(lead) }
 }
 
 pub fn redo() {
   @hand.let_go()
-  if @history.redo(edit @leading) { after_change() }
+  var lead = copy @leading
+  if @history.redo(edit lead) { put_on_bench(lead) }
 }
 
 // Makes one step that can be undone, unless it changes nothing.
 fn relead(take next: Leading) {
   if next.is_same_as(@leading) { return }
-  @history.record(replace(edit @leading, next))
-  after_change()
+  @history.record(@leading)
+  put_on_bench(next)
 }
 
-fn after_change() {
-  return_to_bench()
-  (changed, lead) = (@pattern, @leading)
+fn put_on_bench(lead: Leading) {
+  changed = @pattern
+  (@work, @singled_out) = (Work(changed, lead), none)
   @portfolio.change(it => it.keep(changed, lead))
 }
 
-fn return_to_bench() { (@is_handed_in, @singled_out) = (false, none) }
+fn return_to_bench() {
+  @work.take_back()
+  @singled_out = none
+}

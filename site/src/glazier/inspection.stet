@@ -27,6 +27,8 @@ pub fn Piece.is_rejected(self) -> Bool { not @flaws.is_empty() }
 pub fn Piece.is_mixed(self) -> Bool { @flaws.any(flaw => flaw is :mixed(_)) }
 
 pub fn Inspection.is_sound(self) -> Bool {
+  claim result == (@seams.size == 0 and every piece in @pieces { piece.flaws.size == 0 })
+
   @seams.is_empty() and not @pieces.any(piece => piece.is_rejected())
 }
 

@@ -1,5 +1,5 @@
 import test_tabs { BrowserTab, css, open_tab, wait }
-import ../player { corners, drag, draw, enclosed_area, lead_used, let_the_apprentice_finish }
+import ../player { corners, drag, draw, enclosed_area, lead_used, let_the_apprentice_finish, point }
 
 with test_tabs
 
@@ -75,4 +75,33 @@ test "a lit window ignores the tools, and a costlier one doesn't replace the bes
   wait(5s)
   expect tab.is_visible("60 mm more than the apprentice used.") and tab.count(css(".earned")) == 1
   expect tab.texts(css(".best dd")) == [score]
+}
+
+test "a bend that's half made is neither lit nor scored" {
+  set_time_limit(2m)
+  tab = open_tab("/?pattern=fruit-1")
+  let_the_apprentice_finish(tab)
+  score = lead_used(tab)
+  tab.click("Bend")
+  drag(tab, [(96, 547)])
+  point(tab, (96, 510))
+  expect lead_used(tab) != score and tab.count(css(".tag")) > 0
+  tab.press("g")
+  point(tab, (96, 500))
+  expect tab.count(css(".lit")) == 1 and tab.count(css(".tag")) == 0
+  expect lead_used(tab) == score and tab.texts(css(".best dd")) == [score]
+}
+
+test "the light goes out when another tab changes the lead" {
+  set_time_limit(2m)
+  (tab, other) = (open_tab("/"), open_tab("/"))
+  let_the_apprentice_finish(tab)
+  tab.click("Hand it to the glazier")
+  score = lead_used(tab)
+  expect tab.count(css(".lit")) == 1 and other.count(css(".lit")) == 0
+  other.click("Clear")
+  other.click("Hand it to the glazier")
+  for each_tab in [tab, other] {
+    expect each_tab.count(css(".lit")) == 0 and each_tab.texts(css(".best dd")) == [score]
+  }
 }
