@@ -97,3 +97,13 @@ test "tracing every border leaves out one that has been drawn by hand" {
   tab.click("Trace every border")
   expect lead_used(tab) == bill and tab.texts(css(".remark")) == remark
 }
+
+test "the same drag snaps to the same joint on the frame, and is charged once" {
+  set_time_limit(2m)
+  tab = open_pattern("birds-97")
+  tab.click("Trace every border")
+  for _ in 0..2 {
+    draw(tab, [(0, 439), (480, 502)])
+    expect lead_used(tab) == "5,968 mm"
+  }
+}

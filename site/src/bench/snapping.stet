@@ -5,6 +5,9 @@ import ../window/outline { sides_of }
 import ../window/plane { Vec }
 import ../window/strip { Strip }
 
+// Lead that turns by more than this has a sharp corner, however long its two strips are.
+const sharp_turn_degrees = 43.0
+
 // A place that attracts the pointer. `pull` is a head start, as a share of the reach.
 data Magnet { place: Vec, pull: F64 }
 
@@ -31,10 +34,13 @@ fn magnets_on(leading: Leading, place: Vec, reach: F64) -> List<Magnet> {
     })
 }
 
-// A fork, a loose end or a sharp corner, and not just one of the many joints that make a curve.
+// A fork, a loose end or a sharp corner, and not just one of the many joints that make a curve. A
+// joint on the frame is a fork too.
 fn stands_out(joint: Point, neighbors: [Point]) -> Bool {
   [before, after] = neighbors else return true
-  before.distance(after) < 0.93 * (before.distance(joint) + joint.distance(after))
+  (coming, going) = (Vec.of(joint).minus(Vec.of(before)), Vec.of(after).minus(Vec.of(joint)))
+  cosine = coming.dot(going) / (before.distance(joint) * joint.distance(after))
+  joint.is_on_frame() or cosine < sharp_turn_degrees.to_radians().cos()
 }
 
 fn magnets_on_frame(place: Vec) -> List<Magnet> {

@@ -21,3 +21,15 @@ test "a place that's near the frame, or far outside it, goes on the frame" {
   expect snapped(473.0, 300.0) == at(480, 300)
   expect snapped(-90.0, 300.0) == at(0, 300)
 }
+
+test "a corner is sharp by its angle, even between a long strip and a short one" {
+  for (end, expected) in [((210, 110), at(200, 100)), ((211, 110), at(194, 100))] {
+    lead = leaded([[(20, 100), (200, 100), (end.0, end.1)]])
+    expect snap(Vec(194.0, 101.0), 10.0, lead, Leading()) == expected
+  }
+}
+
+test "a joint on the frame pulls as hard when a second line ends there" {
+  lead = leaded([[(470, 100), (480, 300)], each([], [(480, 300), (470, 500)])])
+  expect snap(Vec(480.0, 306.0), 10.0, lead, Leading()) == at(480, 300)
+}
