@@ -1,6 +1,7 @@
 // All the lead in a window, and what it's charged.
-import ./course { most_nudge }
+import ./course { is_near, most_nudge }
 import ./grid { Point, frame_corners, share_a_frame_side }
+import ./pegging { laid_on_course }
 import ./remainder { jointed_for, remainder_of }
 import ./routes { Joints, joints_of, link_along_frame, route_along }
 import ./stretches { OldLead }
@@ -60,9 +61,22 @@ pub fn Leading.plus(self, lines: [Strip]) -> Leading {
 // Lays lines that were drawn or traced, but for the stretches where they go over old lead. A line
 // that ends at a fork of the `borders` is joined to any lead that stands in for them there.
 pub fn Leading.plus_rest_of(self, lines: [Strip], borders: Leading) -> Leading {
-  lead = OldLead { strips: @strips, joints: @joints() }
-  untraced = @not_yet_laid(borders.strips)
-  rest = remainder_of(@not_yet_laid(lines), lead, untraced) else return @plus(lines)
+  new = @not_yet_laid(lines)
+  match remainder_of(new, @as_old_lead(), @not_yet_laid(borders.strips)) {
+    some(rest) => laid_on_course(rest, new, plan => @joined_with(plan))
+    none => laid_on_course(new, new, plan => @plus(plan))
+  }
+}
+
+// Whether going over these lines would find nothing more to lay than a tie.
+pub fn Leading.covers(self, lines: [Strip]) -> Bool {
+  new = @not_yet_laid(lines)
+  (remainder_of(new, @as_old_lead(), []) else new).all(strip => is_near(strip.length()))
+}
+
+fn Leading.as_old_lead(self) -> OldLead { OldLead { strips: @strips, joints: @joints() } }
+
+fn Leading.joined_with(self, rest: [Strip]) -> Leading {
   (present, wanted) = (Set.of(@strips), Set.of(jointed_for(rest, @strips) + rest))
   var laid = @only(strip => wanted.has(strip))
   for strip in wanted {
@@ -74,12 +88,12 @@ pub fn Leading.plus_rest_of(self, lines: [Strip], borders: Leading) -> Leading {
 
 // A line that has been nudged by its joints is still that line. If it were laid again, the copy
 // would lie right beside it, and be charged too.
-fn Leading.not_yet_laid(self, lines: [Strip]) -> List<Strip> {
-  if @strips.is_empty() { return lines.list() }
+pub fn Leading.not_yet_laid(self, lines: [Strip], slack: Int = most_nudge) -> List<Strip> {
+  if @strips.is_empty() or lines.is_empty() { return lines.list() }
   var joints = @joints()
   ends = lines.flat_map(line => [line.from, line.to])
   link_along_frame(edit joints, joints.keys() + ends + frame_corners.list())
-  lines.filter(line => route_along(line, most_nudge, joints) is none)
+  lines.filter(line => route_along(line, slack, joints) is none)
 }
 
 fn Leading.settle(edit self, line: Strip) -> Bool {
