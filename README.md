@@ -55,6 +55,10 @@ place, that's a branch, and it's charged from where they began to part. In detai
 - Being beside lead for under 20 mm is only passing it, unless the line or the lead ends there.
 - The rest begins on the old lead. If it's 60 mm or longer, it's back on your line after 30.
 - An end that's on other lead, just beside what you went over, is tied across if the two don't meet.
+  The tie is left out if it would be a slit by itself, or close off a pane that the lead would hide.
+- A join may move to a joint within 3 mm, if that's neater, and a stub of up to 3 mm that it leaves is
+  cut off. Ties and stubs stay where a border is still to be traced, since it may need them.
+- A line that its joints would drag over 2 mm off is pegged to its course with a few more.
 - Where lead stands in for a border, the borders that meet it are traced to that lead.
 - Bend puts lead just where you drag it, and a saved window opens with the lead that it had.
 

@@ -1,11 +1,11 @@
 // All the lead in a window, and what it's charged.
 import ./course { is_near, most_nudge }
 import ./grid { Point, frame_corners, share_a_frame_side }
-import ./pegging { laid_on_course }
 import ./remainder { jointed_for, remainder_of }
 import ./routes { Joints, joints_of, link_along_frame, route_along }
 import ./stretches { OldLead }
 import ./strip { Strip, nanometers_per_millimeter }
+import ./tidying { Job, laid_neatly, laid_whole }
 
 // Rounding a joint to the grid nudges its strips, which may then need joints of their own. That
 // dies out quickly in practice, but nothing proves that it must.
@@ -61,11 +61,11 @@ pub fn Leading.plus(self, lines: [Strip]) -> Leading {
 // Lays lines that were drawn or traced, but for the stretches where they go over old lead. A line
 // that ends at a fork of the `borders` is joined to any lead that stands in for them there.
 pub fn Leading.plus_rest_of(self, lines: [Strip], borders: Leading) -> Leading {
-  new = @not_yet_laid(lines)
-  match remainder_of(new, @as_old_lead(), @not_yet_laid(borders.strips)) {
-    some(rest) => laid_on_course(rest, new, plan => @joined_with(plan))
-    none => laid_on_course(new, new, plan => @plus(plan))
-  }
+  (new, untraced) = (@not_yet_laid(lines), @not_yet_laid(borders.strips))
+  awaited = joints_of(untraced.filter(border => not new.has(border))).keys()
+  job = Job { lines: new, before: copy self, awaited }
+  rest = remainder_of(new, @as_old_lead(), untraced) else return laid_whole(job)
+  if rest.is_empty() { copy self } else { laid_neatly(rest, job) }
 }
 
 // Whether going over these lines would find nothing more to lay than a tie.
@@ -76,7 +76,8 @@ pub fn Leading.covers(self, lines: [Strip]) -> Bool {
 
 fn Leading.as_old_lead(self) -> OldLead { OldLead { strips: @strips, joints: @joints() } }
 
-fn Leading.joined_with(self, rest: [Strip]) -> Leading {
+// Lays the rest of a line, with all the joints where it ends on old lead made first.
+pub fn Leading.joined_with(self, rest: [Strip]) -> Leading {
   (present, wanted) = (Set.of(@strips), Set.of(jointed_for(rest, @strips) + rest))
   var laid = @only(strip => wanted.has(strip))
   for strip in wanted {
