@@ -53,7 +53,8 @@ place, that's a branch, and it's charged from where they began to part. In detai
 
 - A joint that's within 1 mm of straight is no corner, and parting more steeply than 1 in 10 is a branch.
 - Being beside lead for under 20 mm is only passing it, unless the line or the lead ends there.
-- The rest begins on the old lead. If it's 60 mm or longer, it's back on your line after 30.
+- The rest begins on the old lead. If it's 60 mm or longer, it's back on your line after 30. If
+  it's shorter, it isn't laid where old lead already joins its ends and stays within 3 mm of it.
 - An end that's on other lead, just beside what you went over, is tied across if the two don't meet.
   The tie is left out if it would be a slit by itself, or close off a pane that the lead would hide.
 - A join may move to a joint within 3 mm, if that's neater, and a stub of up to 3 mm that it leaves is
