@@ -6,6 +6,7 @@ import ./routes { Joints, joints_of, link_along_frame, route_along }
 import ./stretches { OldLead }
 import ./strip { Strip, nanometers_per_millimeter }
 import ./tidying { Job, laid_neatly, laid_whole }
+import ./unbroken { holds_together }
 
 // Rounding a joint to the grid nudges its strips, which may then need joints of their own. That
 // dies out quickly in practice, but nothing proves that it must.
@@ -48,14 +49,7 @@ pub fn Leading.millimeters(self) -> Int {
 pub fn Leading.plus(self, lines: [Strip]) -> Leading {
   claim if @strips.is_empty() and is_settled(lines) { result.strips == lines }
 
-  var laid = copy self
-  for at, line in @not_yet_laid(lines) {
-    invariant if @strips.is_empty() and is_settled(lines) { laid.strips == lines[..at] }
-
-    if not laid.settle(line) { return copy self }
-  }
-
-  laid
+  @settled_with(@not_yet_laid(lines)) else copy self
 }
 
 // Lays lines that were drawn or traced, but for the stretches where they go over old lead. A line
@@ -79,12 +73,8 @@ fn Leading.as_old_lead(self) -> OldLead { OldLead { strips: @strips, joints: @jo
 // Lays the rest of a line, with all the joints where it ends on old lead made first.
 pub fn Leading.joined_with(self, rest: [Strip]) -> Leading {
   (present, wanted) = (Set.of(@strips), Set.of(jointed_for(rest, @strips) + rest))
-  var laid = @only(strip => wanted.has(strip))
-  for strip in wanted {
-    if not present.has(strip) and not laid.settle(strip) { return copy self }
-  }
-
-  laid
+  kept = @only(strip => wanted.has(strip))
+  kept.settled_with(wanted.keys().filter(strip => not present.has(strip))) else copy self
 }
 
 // A line that has been nudged by its joints is still that line. If it were laid again, the copy
@@ -97,11 +87,33 @@ pub fn Leading.not_yet_laid(self, lines: [Strip], slack: Int = most_nudge) -> Li
   lines.filter(line => route_along(line, slack, joints) is none)
 }
 
+// All lead is laid through here. This is none if it won't settle.
+fn Leading.settled_with(self, lines: [Strip]) -> Leading? {
+  // However its joints nudge it, each line is laid from end to end, and no old lead is broken.
+  claim if result is some(laid) { holds_together(laid.strips, @strips + lines) }
+
+  // Lines that need no joints are laid just as they are.
+  claim if is_settled(@strips + lines) { result is some(laid) and laid.strips == @strips + lines }
+
+  var laid = copy self
+  for at, line in lines {
+    invariant holds_together(laid.strips, @strips + lines[..at])
+    invariant if is_settled(@strips + lines) { laid.strips == @strips + lines[..at] }
+
+    prove line == (@strips + lines)[@strips.size + at]
+    if not laid.settle(line) { return none }
+  }
+
+  laid
+}
+
 fn Leading.settle(edit self, line: Strip) -> Bool {
   claim if is_clear_of(line, old @strips) { result and @strips == old @strips + [line] }
+  claim if result { holds_together(@strips, old @strips + [line]) }
 
   var waiting = @fit(line)
   for step in 0..max_steps_to_settle {
+    invariant holds_together(@strips + waiting, old @strips + [line])
     invariant if is_clear_of(line, old @strips) {
       step == 0 and waiting.is_empty() and @strips == old @strips + [line]
     }
@@ -116,6 +128,7 @@ fn Leading.settle(edit self, line: Strip) -> Bool {
 // Lays the piece if nothing is in its way. Otherwise it lifts the strip that's in the way, and
 // returns the parts of both, to be laid again.
 fn Leading.fit(edit self, piece: Strip) -> List<Strip> {
+  claim holds_together(@strips + result, old @strips + [piece])
   claim if is_clear_of(piece, old @strips) {
     result.is_empty() and @strips == old @strips + [piece]
   }
@@ -129,7 +142,11 @@ fn Leading.fit(edit self, piece: Strip) -> List<Strip> {
   if @strips[in_the_way] == piece { return [] }
   lifted = @strips.swap_remove(in_the_way)
   joint = joint_between(lifted, piece)
-  piece.by_way_of(joint) + lifted.by_way_of(joint)
+  parts = piece.by_way_of(joint) + lifted.by_way_of(joint)
+  prove holds_together(parts, [piece, lifted])
+  prove every strip in old @strips { strip == lifted or @strips.has(strip) }
+  prove every strip in @strips { (old @strips).has(strip) }
+  parts
 }
 
 spec fn is_clear_of(line: Strip, strips: [Strip]) -> Bool {
@@ -148,6 +165,8 @@ fn clash(a: Strip, b: Strip) -> Bool {
 
 // Two different strips that overlap always graze, so those that clash and don't graze must cross.
 fn joint_between(a: Strip, b: Strip) -> Point {
+  claim if frame_corners.has(result) { a.ends_at(result) or b.ends_at(result) }
+
   [a.from, a.to, b.from, b.to].first_where(end => a.grazes(end) or b.grazes(end)) else a.crossing(b)
 }
 

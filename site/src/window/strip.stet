@@ -1,4 +1,4 @@
-import ./grid { Point, turn }
+import ./grid { Point, frame_corners, turn }
 
 // A straight piece of lead. Its ends are kept in order, so it's the same strip whichever way it was
 // drawn, and whichever of its two panes you see it from.
@@ -78,18 +78,53 @@ pub fn Strip.distance_aside(self, point: Point) -> F64 {
 // The grid point nearest to where two strips cross.
 pub fn Strip.crossing(self, other: Strip) -> Point {
   require @crosses(other)
+  claim if frame_corners.has(result) { @ends_at(result) or other.ends_at(result) }
 
   before = turn(other.from, other.to, @from).abs()
   after = turn(other.from, other.to, @to).abs()
   whole = before + after
-  Point {
+  joint = Point {
     x: (@from.x * after + @to.x * before + whole / 2) / whole,
     y: (@from.y * after + @to.y * before + whole / 2) / whole,
+  }
+
+  proof rounding_reaches_no_corner(self, other, before, after, joint)
+  joint
+}
+
+// Only a strip that clips the corner by a millimeter comes near enough, and whatever crosses that
+// one has to end in the corner.
+proof fn rounding_reaches_no_corner(a: Strip, b: Strip, before: Int, after: Int, joint: Point) {
+  require a.crosses(b) and before > 0 and after > 0
+  require 2 * ((a.from.x - joint.x) * after + (a.to.x - joint.x) * before).abs() <= before + after
+  require 2 * ((a.from.y - joint.y) * after + (a.to.y - joint.y) * before).abs() <= before + after
+  claim if frame_corners.has(joint) { a.ends_at(joint) or b.ends_at(joint) }
+
+  if frame_corners.has(joint) and not a.ends_at(joint) {
+    spec first = (a.from.x - joint.x).abs() + (a.from.y - joint.y).abs()
+    spec last = (a.to.x - joint.x).abs() + (a.to.y - joint.y).abs()
+    prove (joint.x == 0 or joint.x == 480) and (joint.y == 0 or joint.y == 600)
+    prove first * after + last * before <= before + after by {
+      cases joint.x == 0
+      cases joint.y == 0
+    }
+
+    prove first == 1 and last == 1
+    prove b.ends_at(joint) by {
+      cases joint.x == 0
+      cases joint.y == 0
+    }
   }
 }
 
 // What the strip becomes if it has to go by way of this point.
 pub fn Strip.by_way_of(self, point: Point) -> List<Strip> {
+  claim every end in [@from, @to] {
+    end == point or any part in result { joins(part, end, point) }
+  }
+
+  claim every part in result { joins(part, @from, point) or joins(part, @to, point) }
+
   [@from, @to].filter_map(end => Strip.between(end, point))
 }
 
