@@ -2,11 +2,16 @@
 import ./cover {
   Spot, is_counted_fairly, is_in_window, layers, surrounds, touches, triangles_are_counted_fairly,
 }
-import ./grid { turn }
+import ./doors { are_the_doors, doors_between, has_sides_of, leaded_sides }
+import ./flood { is_even_across, number_panes }
+import ./grid { share_a_frame_side, turn }
 import ./leading { Leading }
+import ./parting {
+  any_has_side, has_side, is_lead, is_lead_or_frame, is_one_piece, lifts_out, stops_only_at_lead,
+}
 import ./plane { Vec, center_of }
 import ./triangle { Side, Triangle }
-import ./triangulate { Triangulation, triangulate }
+import ./triangulate { triangulate }
 
 // `edge` has the sides that are lead or frame, in no particular order.
 pub data Pane { triangles: List<Triangle>, edge: List<Side> }
@@ -26,10 +31,27 @@ pub fn cut_panes(leading: Leading) -> List<Pane> {
     glass_over(result, spot) == if is_in_window(spot) { 1 } else { 0 }
   }
 
+  // The panes part just where the lead is, and no lead runs through a triangle.
+  spec glass = result.flat_map(pane => pane.triangles)
+  claim every pane in result { stops_only_at_lead(pane.triangles, leading) }
+  claim every pane in result { is_one_piece(pane.triangles, glass, leading) }
+  claim every side: Side {
+    if is_lead(side, leading) { any_has_side(glass, side) }
+  }
+
+  claim every pane in result { is_edge_of(pane.edge, pane.triangles, leading) }
+
   triangulation = triangulate(leading)
-  leaded = leaded_sides(leading)
-  groups = gather(triangulation.mesh.triangles, number_panes(triangulation, leaded))
-  groups.map(triangles => Pane { triangles, edge: edge_of(triangles, triangulation, leaded) })
+  (triangles, leaded) = (triangulation.mesh.triangles, leaded_sides(leading, triangulation))
+  groups = sheets_of(triangles, doors_between(triangulation, leaded, leading), leading)
+  panes = groups.map(group => Pane { triangles: group, edge: edge_of(group, leaded, leading) })
+  spec all = panes.flat_map(pane => pane.triangles)
+  prove every i, group in groups {
+    panes[i].triangles == group and every triangle in group { all.has(triangle) }
+  }
+
+  prove every triangle in triangles { all.has(triangle) }
+  panes
 }
 
 pub spec fn glass_over(panes: [Pane], spot: Spot) -> Int {
@@ -50,32 +72,37 @@ pub proof fn no_gaps_or_overlaps(panes: [Pane], spot: Spot) {
   }
 }
 
-fn leaded_sides(leading: Leading) -> Set<Int> {
-  sides = leading.strips.map(strip => Side { from: strip.from, to: strip.to })
-  Set.of(sides.flat_map(side => [side.id(), side.reversed().id()]))
-}
+fn sheets_of(triangles: [Triangle], doors: [List<Size>], leading: Leading) -> List<List<Triangle>> {
+  proved require are_the_doors(doors, triangles, leading)
+  claim every spot: Spot {
+    result.sum(group => layers(group, spot)) == layers(triangles, spot)
+  }
 
-// Gives each triangle the number of its pane, by flooding outward until lead stops the flood.
-fn number_panes(triangulation: Triangulation, leaded: Set<Int>) -> List<Size> {
-  triangles = triangulation.mesh.triangles
-  var numbers: List<Size?> = List.filled(triangles.size, none), pane_count: Size = 0
-  for start in 0..triangles.size {
-    if numbers[start] is not none { continue }
-    var waiting: List<Size> = [start]
-    while waiting.pop() is some(index) {
-      if numbers[index] is not none { continue }
-      numbers[index] = pane_count
-      for side in triangles[index].sides() {
-        if not leaded.has(side.id()) and triangulation.across(side) is some(next) {
-          waiting.push(next)
+  claim every triangle in triangles {
+    any group in result { group.has(triangle) }
+  }
+
+  claim every group in result { stops_only_at_lead(group, leading) }
+  claim every group in result { is_one_piece(group, triangles, leading) }
+
+  numbers = number_panes(doors)
+  prove every lifted: List<Triangle> {
+    if lifts_out(lifted, triangles, leading) {
+      every i, here in triangles {
+        every j, there in triangles {
+          numbers[i] != numbers[j] or lifted.has(here) == lifted.has(there)
         }
       }
     }
-
-    pane_count += 1
+  } by {
+    spec marks: List<Size> = triangles.map(it => if lifted.has(it) { Size(1) } else { Size(0) })
+    prove is_even_across(doors, marks)
+    prove every i in 0..doors.size {
+      every j in 0..doors.size { numbers[i] != numbers[j] or marks[i] == marks[j] }
+    }
   }
 
-  numbers.map(number => number else panic("the flood missed a triangle"))
+  gather(triangles, numbers)
 }
 
 fn gather(triangles: [Triangle], numbers: [Size]) -> List<List<Triangle>> {
@@ -83,11 +110,15 @@ fn gather(triangles: [Triangle], numbers: [Size]) -> List<List<Triangle>> {
     result.sum(group => layers(group, spot)) == layers(triangles, spot)
   }
 
+  claim is_gathered(result, triangles, numbers)
+
   var groups = List<List<Triangle>>()
   for index, triangle in triangles {
     invariant every spot: Spot {
       groups.sum(group => layers(group, spot)) == layers(triangles[..index], spot)
     }
+
+    invariant is_gathered(groups, triangles[..index], numbers)
 
     if numbers[index] == groups.size { groups.push([]) }
     groups[numbers[index]].push(triangle)
@@ -96,8 +127,29 @@ fn gather(triangles: [Triangle], numbers: [Size]) -> List<List<Triangle>> {
   groups
 }
 
-fn edge_of(triangles: [Triangle], triangulation: Triangulation, leaded: Set<Int>) -> List<Side> {
+spec fn is_gathered(groups: [List<Triangle>], triangles: [Triangle], numbers: [Size]) -> Bool {
+  triangles.size <= numbers.size
+    and (every i, triangle in triangles {
+      numbers[i] < groups.size and groups[numbers[i]].has(triangle)
+    })
+    and every number, group in groups {
+      every member in group {
+        any i, triangle in triangles { triangle == member and numbers[i] == number }
+      }
+    }
+}
+
+fn edge_of(triangles: [Triangle], leaded: Set<Int>, leading: Leading) -> List<Side> {
+  proved require has_sides_of(leading, leaded)
+  claim is_edge_of(result, triangles, leading)
+
   triangles.flat_map(triangle => {
-    triangle.sides().filter(side => leaded.has(side.id()) or triangulation.across(side) is none)
+    triangle.sides().filter(side => leaded.has(side.id()) or share_a_frame_side(side.from, side.to))
   })
+}
+
+pub spec fn is_edge_of(edge: [Side], triangles: [Triangle], leading: Leading) -> Bool {
+  every side: Side {
+    edge.has(side) == (any_has_side(triangles, side) and is_lead_or_frame(side, leading))
+  }
 }

@@ -1,7 +1,8 @@
 // Makes a mesh in which every strip of lead is a side of the triangles.
-import ./grid { Point, turn }
+import ./grid { Point, share_a_frame_side, turn }
 import ./leading { Leading }
 import ./mesh { Mesh }
+import ./parting { has_side }
 import ./strip { Strip }
 import ./triangle { Side, Triangle }
 
@@ -17,7 +18,24 @@ pub fn triangulate(leading: Leading) -> Triangulation {
 }
 
 // The position of the triangle beyond this side, or none if the side is part of the frame.
-pub fn Triangulation.across(self, side: Side) -> Size? { @owners.get(side.reversed().id()) }
+// Nothing is proved about `owners`, so its answer is checked.
+pub fn Triangulation.beyond(self, side: Side) -> Size? {
+  claim if result is some(index) {
+    index < @mesh.triangles.size and has_side(@mesh.triangles[index], side.reversed())
+  } else {
+    share_a_frame_side(side.from, side.to)
+  }
+
+  index = @across(side) else {
+    if not share_a_frame_side(side.from, side.to) { panic("a side is missing from the mesh") }
+    return none
+  }
+
+  if @mesh.triangles[index].apex(side.reversed()) is none { panic("a side has the wrong owner") }
+  index
+}
+
+fn Triangulation.across(self, side: Side) -> Size? { @owners.get(side.reversed().id()) }
 
 fn Triangulation.note(edit self, index: Size) {
   for side in @mesh.triangles[index].sides() { @owners[side.id()] = index }
