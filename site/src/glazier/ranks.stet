@@ -18,6 +18,11 @@ pub fn Rank.most_lead(self, par: Int) -> Int? {
 }
 
 pub fn rank_for(lead: Int, par: Int) -> Rank {
+  // Less lead than the apprentice's earns two stars, and 2% less earns three.
+  claim if par > 0 {
+    result.stars == if lead * 50 <= par * 49 { 3 } else if lead < par { 2 } else { 1 }
+  }
+
   Rank.all.last_where(rank => rank.most_lead(par) is some(most) and lead <= most) else :apprentice
 }
 

@@ -8,6 +8,11 @@ import ./triangle { Side }
 pub data Outline { rim: List<Point>, holes: List<List<Point>>, slits: List<Side> }
 
 pub fn Outline.of(pane: Pane) -> Outline {
+  claim every side: Side {
+    result.slits.has(side)
+      == (pane.edge.has(side) and pane.edge.has(side.reversed()) and side.from.is_before(side.to))
+  }
+
   ids = Set.of(pane.edge.map(side => side.id()))
   rings = rings_of(pane.edge.filter(side => not ids.has(side.reversed().id())))
   Outline {

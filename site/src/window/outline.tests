@@ -1,7 +1,7 @@
 import ./grid { Across, Down }
 import ./leading { Leading }
 import ./panes { cut_panes }
-import ./samples { crowded, leaded }
+import ./samples { crowded, leaded, scattered }
 
 fn largest(leading: Leading) -> Outline {
   Outline.of(cut_panes(leading).max_by(pane => pane.area()) else panic("there's always a pane"))
@@ -28,5 +28,17 @@ test "an outline encloses just its pane's area" (places: [(Across, Down); 14]) {
   for pane in cut_panes(leaded([places.list()])) + cut_panes(leaded([crowded(places)])) {
     outline = Outline.of(pane)
     expect signed_area(outline.rim) + outline.holes.sum(hole => signed_area(hole)) == pane.area()
+  }
+}
+
+test "an outline has each side of its pane's edge once, and its rim never touches itself" (
+  seed: Int,
+) {
+  for pane in cut_panes(leaded([scattered(seed, 14, each(12, 480))])) {
+    Outline { rim, holes, slits } = Outline.of(pane)
+    sides =
+      sides_of(rim) + holes.flat_map(hole => sides_of(hole)) + slits + slits.map(Side.reversed)
+    expect sides.sorted_by(Side.id) == pane.edge.sorted_by(Side.id)
+    expect Set.of(rim).size == rim.size
   }
 }
