@@ -54,7 +54,6 @@ fn notches_in(contour: Contour) -> List<Notch> {
 
   var notches = List<Notch>()
   for start in 0..contour.corners.size {
-    invariant every notch in notches { is_true_notch(notch, contour) }
     invariant every bay: Bay {
       bay.start >= start or is_marked_if_too_deep(bay, notches, contour)
     }
@@ -75,11 +74,7 @@ fn bay_from(start: Int, contour: Contour) -> Bay {
   }
 
   var end = start + 1
-  while not contour.is_rest(end) {
-    invariant end > start and every i in start + 1..end { not contour.is_rest(i) }
-
-    end += 1
-  }
+  while not contour.is_rest(end) { end += 1 }
 
   Bay { start, end }
 }

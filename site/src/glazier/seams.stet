@@ -83,9 +83,5 @@ fn seam_between(from: Point, to: Point, leading: Leading, neighbors: Joints) -> 
 
   if not from.is_before(to) or share_a_frame_side(from, to) { return none }
   fold = Strip { from, to }
-  prove every seam: Seam {
-    if is_true_seam(seam, leading) { runs_along(seam.joints, seam.fold, seam_slack, neighbors) }
-  }
-
   Seam { fold, joints: try route_along(fold, seam_slack, neighbors) }
 }

@@ -17,7 +17,7 @@ pub fn number_panes(doors: [List<Size>]) -> List<Size> {
 
   var numbers: List<Size?> = List.filled(doors.size, none), starts = List<Size>()
   for start in 0..doors.size {
-    invariant numbers.size == doors.size and every i in 0..start { numbers[i] is not none }
+    // No door leads out of a pane that's finished, so the next flood can't get into one.
     invariant is_shut(doors, numbers)
     invariant every i, number in numbers {
       if number is some(pane) { pane < starts.size and is_reachable(starts[pane], i, doors) }

@@ -100,7 +100,6 @@ fn Leading.settled_with(self, lines: [Strip]) -> Leading? {
     invariant holds_together(laid.strips, @strips + lines[..at])
     invariant if is_settled(@strips + lines) { laid.strips == @strips + lines[..at] }
 
-    prove line == (@strips + lines)[@strips.size + at]
     if not laid.settle(line) { return none }
   }
 
@@ -145,7 +144,6 @@ fn Leading.fit(edit self, piece: Strip) -> List<Strip> {
   parts = piece.by_way_of(joint) + lifted.by_way_of(joint)
   prove holds_together(parts, [piece, lifted])
   prove every strip in old @strips { strip == lifted or @strips.has(strip) }
-  prove every strip in @strips { (old @strips).has(strip) }
   parts
 }
 

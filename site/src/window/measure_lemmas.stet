@@ -89,8 +89,6 @@ proof fn least_gap_rounds_truly(
   claim is_true_distance(root, point, from, to)
 
   prove every limit: Int { is_within(limit, point, from, to) == (root <= limit) } by {
-    a_higher_limit_is_met(root, limit, top, bottom)
-    a_higher_limit_is_met(limit, root - 1, top, bottom)
     least_gap_decides(limit, top, bottom, point, from, to)
   }
 }
@@ -113,24 +111,6 @@ proof fn least_gap_decides(
   } by {
     less_rounds_to_no_more(limit, top, bottom, gap_squared(at, point, from, to), square(at.whole))
   }
-
-  prove every at: Share {
-    if rounds_to_at_most(limit, top, bottom)
-        and gap_squared(at, point, from, to) * bottom == top * square(at.whole) {
-      rounds_to_at_most(limit, gap_squared(at, point, from, to), square(at.whole))
-    }
-  } by {
-    less_rounds_to_no_more(limit, gap_squared(at, point, from, to), square(at.whole), top, bottom)
-  }
-}
-
-proof fn a_higher_limit_is_met(low: Int, high: Int, top: Int, bottom: Int) {
-  require bottom > 0
-  claim if low <= high and rounds_to_at_most(low, top, bottom) {
-    rounds_to_at_most(high, top, bottom)
-  }
-
-  prove if 0 <= low <= high { square(2 * low + 1) <= square(2 * high + 1) }
 }
 
 // a / b is no more than c / d.

@@ -118,8 +118,6 @@ fn gather(triangles: [Triangle], numbers: [Size]) -> List<List<Triangle>> {
       groups.sum(group => layers(group, spot)) == layers(triangles[..index], spot)
     }
 
-    invariant is_gathered(groups, triangles[..index], numbers)
-
     if numbers[index] == groups.size { groups.push([]) }
     groups[numbers[index]].push(triangle)
   }

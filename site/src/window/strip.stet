@@ -104,16 +104,8 @@ proof fn rounding_reaches_no_corner(a: Strip, b: Strip, before: Int, after: Int,
     spec first = (a.from.x - joint.x).abs() + (a.from.y - joint.y).abs()
     spec last = (a.to.x - joint.x).abs() + (a.to.y - joint.y).abs()
     prove (joint.x == 0 or joint.x == 480) and (joint.y == 0 or joint.y == 600)
-    prove first * after + last * before <= before + after by {
-      cases joint.x == 0
-      cases joint.y == 0
-    }
-
+    prove first * after + last * before <= before + after
     prove first == 1 and last == 1
-    prove b.ends_at(joint) by {
-      cases joint.x == 0
-      cases joint.y == 0
-    }
   }
 }
 
