@@ -38,7 +38,9 @@ The brief is silent on some things, and these are the page's answers.
 
 - A seam across a corner folds too.
 - Lead that has the same pane on both sides is a slit, and an island makes a hole. Both count as notches.
-- A long sliver, or a long point sharper than about 28°, is a neck. A pane shows only its narrowest.
+- A notch that runs in under the rim, past the end of its mouth, is measured from that end.
+- A neck is measured along any straight line through the glass, at whatever slant. So a long sliver,
+  or a long point sharper than about 28°, is a neck. A pane shows only its narrowest.
 - The frame is free, and painted details such as eyes need no lead.
 
 ### Going over lead
@@ -68,40 +70,69 @@ place, that's a branch, and it's charged from where they began to part. In detai
 These hold for any lead and any picture, whenever the code gives an answer. That it always does give
 one is only tested.
 
-- **The panes cover the window exactly.** Every place in the window, on the millimeter grid or off it,
-  is under one layer of glass, and no place is inside two panes. A pane here is a set of triangles.
-  That the panes part just where the lead is, and that the outlines on the screen match them, is only
-  tested.
-- **No stretch of lead is listed twice.** No two strips overlap or cross, and none lies along the
-  frame. The bill adds up that list. The adding, that a line you draw gets into the list, and that it
-  isn't laid again just beside old lead, are only tested.
-- **A pane is rejected just when a flaw was found in it,** and each notch, neck or mixed color that's
-  reported is over its limit. Every flaw has an entry in the glazier's report, which is empty only
-  for a sound window. Finding and measuring the flaws and the seams, wording them and drawing the
-  marks are only tested.
-- Recording a score keeps the lower of it and the pattern's best.
+| Proved | Where the proof stops |
+|-|-|
+| **The panes cover the window exactly.** Every place in it, on the millimeter grid or off it, is under one layer of glass, and none is inside two panes | A pane here is a set of triangles. Putting its edge in order, as a rim and holes, is only tested |
+| **The panes part just where the lead is.** A pane stops only at lead or the frame, and is one piece that never jumps over lead. Its slits are the strips that have it on both sides | This relies on the checks of the mesh, below |
+| **No stretch of lead is listed twice.** No two strips overlap or cross, and none lies along the frame | That a line isn't laid again just beside old lead is only tested |
+| **The bill is the sum of the strips,** each counted once and measured to a millionth of a mm, with the total rounded to the nearest mm | |
+| **Laying a line joins its two ends,** by lead or along the frame, and breaks no old lead. A line that needs no joints is laid exactly | If its joints never settle, nothing is laid. That they do settle, and that the lead stays near the line, are only tested. So are snapping, choosing which parts of a line to lay, and making and tidying the joins to lead that it went over |
+| **The window folds just where it has a straight seam.** Each one reported is unbroken lead within 5 mm of its fold, and none is missed | |
+| **Every dip that's over 25 mm deep is a notch,** marked at its deepest corner with its true depth | Finding the corners that a ruler rests on is only tested |
+| **A neck that's reported is under 15 mm,** and its number is the distance between its two marks | That the marks are on a real neck, and that none is missed, are only tested |
+| **A pane is rejected just when a flaw was found in it.** It shows all of those, and no others. Each flaw and seam is in the report under its own rule, and a notch's or a neck's tag has its measure | Measuring the colors, and the rest of the wording, are only tested |
+| **Only a sound window is lit,** and a sound one that's handed in always is | Sound means that nothing above was found in it |
+| **A best score only comes from a sound window** of that pattern, and is the lower of its bill and the old best. The stars for a bill are as given above | The apprentice's own score is only tested |
+| **Saved lead comes back the same,** strip for strip, by way of JSON. Saving it changes no other pattern's lead, and no score | That the page saves after each change, and opens what it saved, is only tested |
+
+No proof says what's drawn on the screen.
+
+## What's checked as it runs
+
+Every time that the panes are cut, the code checks that each strip is a side of the mesh's triangles,
+and that each triangle's neighbors really are next to it. It panics if not.
 
 ## What's tested
 
-The measures are tried at each limit and just past it. Random scribbles are checked against Euler's
-formula and the panes' areas, and going over one again has to cost nothing. Page tests draw shapes
-whose answers were worked out by hand, and read back the bill, the list, the marks and the cracks.
-They also try interrupted gestures, two tabs, reloading and a phone's width.
+The measures are tried at each limit and just past it. Necks, notches and seams each have a slow model
+that shares no code with the glazier, and are compared with it on generated shapes, traced patterns
+and the apprentice's finished windows. The one for necks tries every two places round the rim, from a
+third of a mm to 1 mm apart. Every color under a scribble is accounted for, and random scribbles are
+checked against Euler's formula and the panes' areas.
+
+Page tests draw shapes whose answers were worked out by hand, and read back the bill, the list, the
+marks and the cracks. On traced patterns they measure each notch's and neck's mark against its tag.
+They also try interrupted gestures, two tabs, reloading and a phone's width. After each of their
+events, a lit window has to show the lead that was judged.
 
 Going over lead is tested, and not proved. Generated lines go over any part of a wobbly line for
 nothing, join up any pieces of one with no slit or hidden pane, pay in full for a narrow branch or
-crossing, and leave unbroken lead from end to end. Real patterns are traced again after a bend, and
-over a border that was drawn by hand.
+crossing, and leave unbroken lead from end to end. On traced patterns, lines are dragged with a mouse's
+reach and a finger's, and then dragged again, gone over in part and carried on. `stet test` does that
+on 12 patterns, and `slow/going-over.sh` on all of them. Real patterns are also traced again after a
+bend, and over a border whose lead was drawn by hand or has shifted.
 
-The apprentice finds a sound leading for all 297 patterns. `stet test` tries 11 of them, and
+The apprentice finds a sound leading for all 297 patterns. `stet test` tries 12 of them, and
 `slow/every-pattern.sh` tries them all. Three stars aren't known to be in reach on every one.
+
+### What can still go wrong
+
+Wider searches of the whole book found these.
+
+- A drag that's made again can snap to a crossing that the first one made, and so be a slightly
+  different line. That cost lead once in about 29,000 tries.
+- If a whole border's lead lies up to 3 mm off the border, another border may cross it just short of
+  their fork. After "Trace every border", that left a tiny extra pane in 10 of about 4,500 tries, and
+  a stub in one. In one more, a second tracing was charged.
+- Tracing the borders one by one does worse there. About 2% of tries left a tiny pane or a stub, and
+  0.2% a gap of a few mm at the fork.
 
 ## The code
 
 | In site/src | What it has |
 |-|-|
-| window/ | The grid, the lead, what a new line shares with it, and the mesh of triangles that's cut into panes. cover.stet defines an exact cover |
-| glazier/ | The limits, the four measures, the report and the ranks |
+| window/ | The grid, the lead, what a new line shares with it, and the mesh of triangles that's cut into panes. cover.stet, parting.stet and unbroken.stet define what's proved of them |
+| glazier/ | The limits, the four measures, the report and the ranks. calipers.tests and ruler.tests have the slow models |
 | designs/ | The generators of birds, fruit and boats |
 | apprentice/ | A greedy solver |
 | bench/ | Gestures, snapping, saving, and the page's state |
