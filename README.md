@@ -61,7 +61,7 @@ place, that's a branch, and it's charged from where they began to part. In detai
   The tie is left out if it would be a slit by itself, or close off a pane that the lead would hide.
 - A join may move to a joint within 3 mm, if that's neater, and a stub of up to 3 mm that it leaves is
   cut off. Ties and stubs stay where a border is still to be traced, since it may need them.
-- A line that its joints would drag over 2 mm off is pegged to its course with a few more.
+- A line that its joints would drag over 3 mm off is pegged to its course with a few more.
 - Where lead stands in for a border, the borders that meet it are traced to that lead.
 - Bend puts lead just where you drag it, and a saved window opens with the lead that it had.
 
@@ -121,6 +121,8 @@ Wider searches of the whole book found these.
 
 - A drag that's made again can snap to a crossing that the first one made, and so be a slightly
   different line. That cost lead once in about 29,000 tries.
+- Later lines can nudge an earlier one over 3 mm off. After eight lines across a traced pattern,
+  drawing one of them again was charged in 11 of about 47,000 tries.
 - If a whole border's lead lies up to 3 mm off the border, another border may cross it just short of
   their fork. After "Trace every border", that left a tiny extra pane in 10 of about 4,500 tries, and
   a stub in one. In one more, a second tracing was charged.

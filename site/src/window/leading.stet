@@ -1,6 +1,7 @@
 // All the lead in a window, and what it's charged.
 import ./course { is_near, most_nudge }
 import ./grid { Point, frame_corners, share_a_frame_side }
+import ./pegging { laid_on_course }
 import ./remainder { jointed_for, remainder_of }
 import ./routes { Joints, joints_of, link_along_frame, route_along }
 import ./stretches { OldLead }
@@ -49,7 +50,8 @@ pub fn Leading.millimeters(self) -> Int {
 pub fn Leading.plus(self, lines: [Strip]) -> Leading {
   claim if @strips.is_empty() and is_settled(lines) { result.strips == lines }
 
-  @settled_with(@not_yet_laid(lines)) else copy self
+  new = @not_yet_laid(lines)
+  laid_on_course(new, new, plan => @settled_with(plan) else copy self)
 }
 
 // Lays lines that were drawn or traced, but for the stretches where they go over old lead. A line

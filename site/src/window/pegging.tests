@@ -1,6 +1,6 @@
 import ../designs/catalog { Pattern, Subject }
 import ./routes { route_along }
-import ./samples { line }
+import ./samples { leaded, line }
 
 test "a line that a curved border would drag over 3 mm off is kept on course, and charged once" {
   set_time_limit(2m)
@@ -16,4 +16,20 @@ test "a line that a curved border would drag over 3 mm off is kept on course, an
   drawn = borders.plus_rest_of(new, borders)
   expect route_along(new[0], 3, drawn.joints()) is not none
   expect drawn.plus_rest_of(new, borders).is_same_as(drawn)
+}
+
+test "a line that's dragged just 3 mm off isn't pegged" {
+  before = leaded([[(0, 300), (3, 300), (18, 300), (480, 300)]])
+    .plus([63, 62, 40].flat_map(x => line([(x, 0), (x, 600)])))
+  expect before.plus_rest_of(line([(0, 300), (480, 331)]), Leading()).millimeters() == 2121
+}
+
+test "a line that the rest of its own drawing would drag off is pegged too" {
+  lines = each(
+    line([(0, 0), (11, 7), (3, 4), (0, 0), (0, 6), (49, 6), (0, 3), (2, 0), (8, 7), (9, 0)]),
+    line([(0, 4), (114, 12), (0, 1), (0, 10), (3, 1), (5, 3), (0, 28), (0, 0), (5, 5), (1, 4)]),
+    line([(0, 0), (49, 152), (1, 0), (3, 0), (6, 1), (0, 13), (5, 3), (2, 0), (4, 1)]),
+  )
+
+  expect Leading.of(lines).plus(lines).is_same_as(Leading.of(lines))
 }

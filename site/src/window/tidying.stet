@@ -13,8 +13,8 @@ import ./strip { Strip }
 // A join is only changed if it's within this many millimeters of a blemish.
 const reach_of_a_join = 6.0
 
-// `lines` go over some of the lead that was there `before`. `awaited` has the joints of the borders
-// that are still to be traced, since lead that divides nothing yet may be needed there.
+// `lines` are to be added to the lead that was there `before`. `awaited` has the joints of the
+// borders that are still to be traced, since lead that divides nothing yet may be needed there.
 pub data Job { lines: [Strip], before: Leading, awaited: List<Point> }
 
 fn Job.is_unfinished_at(self, place: Point) -> Bool {
@@ -33,8 +33,7 @@ data Outcome {
 // Lines that go over nothing are laid just as they are. But their joints can pinch two strips
 // together, so that a place on the old lead is left sticking out, and that's cut off.
 pub fn laid_whole(job: Job) -> Leading {
-  laid = laid_on_course(job.lines, job.lines, plan => job.before.plus(plan))
-  without_new_stubs(laid, job, tip => {
+  without_new_stubs(job.before.plus(job.lines), job, tip => {
     not strips_held_at(tip, job.before).is_empty() and not loose_ends(job.before).has(tip)
   })
 }
