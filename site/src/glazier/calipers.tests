@@ -13,7 +13,7 @@ pub fn expect_true_neck(rim: [Point], tries_per_millimeter: Int) {
   var to_beat = 14.5
   if find_neck(rim) is some(neck) {
     (a, b) = (jaw_on(corners, neck.from), jaw_on(corners, neck.to))
-    expect has_two_lobes(a, b, corners) and is_through_glass(a, b, corners)
+    expect lesser_lobe(a, b, corners) > 59.9998 and is_through_glass(a, b, corners)
     expect (span(a, b) - F64(neck.width)).abs() <= 0.5 and neck.width < 15
     to_beat = span(a, b)
   }
@@ -30,7 +30,7 @@ fn thinner_than(width: F64, corners: [Jaw], tries_per_millimeter: Int) -> (Jaw, 
   for i, a in jaws {
     for b in jaws[i + 1..] {
       if b.x - a.x >= width { break }
-      if (b.y - a.y).abs() >= width or not has_two_lobes(a, b, corners) { continue }
+      if (b.y - a.y).abs() >= width or lesser_lobe(a, b, corners) < 60.0 - 1e-9 { continue }
       if span(a, b) < width and is_through_glass(a, b, corners) { return (a, b) }
     }
   }
@@ -68,8 +68,9 @@ fn jaw_on(corners: [Jaw], place: Vec) -> Jaw {
     else panic("a jaw isn't on the rim")
 }
 
-fn has_two_lobes(a: Jaw, b: Jaw, corners: [Jaw]) -> Bool {
-  59.999 <= (a.way_round - b.way_round).abs() <= perimeter(corners) - 59.999
+fn lesser_lobe(a: Jaw, b: Jaw, corners: [Jaw]) -> F64 {
+  one_way = (a.way_round - b.way_round).abs()
+  min(one_way, perimeter(corners) - one_way)
 }
 
 // It crosses no side and lies along none, and the rim goes once round its middle.

@@ -44,6 +44,9 @@ test "a neck is found where the calipers have to slant to leave enough edge each
 test "a pane has a neck only if it has twice the least edge" {
   expect find_neck(ring([(0, 0), (50, 0), (50, 10), (0, 10)]))?.width == 10
   expect find_neck(ring([(0, 0), (50, 0), (49, 10), (0, 10)])) is none
+
+  // This one has 119.9991 mm.
+  expect_true_neck(ring([(0, 34), (38, 3), (25, 19), (15, 29), (21, 26), (16, 38)]), 3)
 }
 
 test "a point is a neck if it's sharper than 28 degrees" {
