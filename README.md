@@ -76,7 +76,7 @@ one is only tested.
 | **The panes part just where the lead is.** A pane stops only at lead or the frame, and is one piece that never jumps over lead. Its slits are the strips that have it on both sides | This relies on the checks of the mesh, below |
 | **No stretch of lead is listed twice.** No two strips overlap or cross, and none lies along the frame | That a line isn't laid again just beside old lead is only tested |
 | **The bill is the sum of the strips,** each counted once and measured to a millionth of a mm, with the total rounded to the nearest mm | |
-| **Laying a line joins its two ends,** by lead or along the frame, and breaks no old lead. A line that needs no joints is laid exactly | If its joints never settle, nothing is laid. That they do settle, and that the lead stays near the line, are only tested. So are snapping, choosing which parts of a line to lay, and making and tidying the joins to lead that it went over |
+| **Laying a line joins its two ends,** by lead or along the frame, and breaks no old lead. A line that needs no joints is laid exactly | If its joints never settle, nothing is laid. That they do settle, and that the lead stays near the line, are only tested. So are snapping, choosing which parts of a line to lay, pegging it, and making and tidying its joins to old lead |
 | **The window folds just where it has a straight seam.** Each one reported is unbroken lead within 5 mm of its fold, and none is missed | |
 | **Every dip that's over 25 mm deep is a notch,** marked at its deepest corner with its true depth | Finding the corners that a ruler rests on is only tested |
 | **A neck that's reported is under 15 mm,** and its number is the distance between its two marks | That the marks are on a real neck, and that none is missed, are only tested |
@@ -127,7 +127,7 @@ Wider searches of the whole book found these.
   their fork. After "Trace every border", that left a tiny extra pane in 10 of about 4,500 tries, and
   a stub in one. In one more, a second tracing was charged.
 - Tracing the borders one by one does worse there. About 2% of tries left a tiny pane or a stub, and
-  0.2% a gap of a few mm at the fork.
+  0.2% a gap of a few mm at the fork. Nearly as often, a second tracing was charged.
 
 ## The code
 
