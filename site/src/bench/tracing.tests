@@ -1,0 +1,38 @@
+// Tracing a pattern by hand, with nothing to go by but what's on the screen.
+// slow/tracing.sh tries this on the whole book.
+import random
+import ../designs/catalog { Pattern, Subject }
+import ../glazier/inspection { inspect }
+import ../window/leading { Leading }
+import ../window/plane { Vec }
+import ../window/strip { Strip }
+import ./hand { Aim, Hand }
+
+// The middle of the strip, unless lead hides it. Lead is drawn 5 mm wide.
+fn bare_place(strip: Strip, leading: Leading) -> Vec? {
+  middle = Vec.of(strip.from).toward(Vec.of(strip.to), 0.5)
+  if leading.strips.any(it => middle.distance_to_line(it.from, it.to) <= 2.5) { return none }
+  middle
+}
+
+fn trace_what_shows(pattern: Pattern, seed: Int) {
+  design = pattern.design()
+  var rng = random.new(seed), strips = copy design.borders.strips, leading = Leading()
+  rng.shuffle(edit strips)
+  for strip in strips {
+    var hand = Hand(:trace)
+    place = bare_place(strip, leading) else continue
+    hand.press_at(Aim { place, reach: 8.7 }, leading, design.borders)
+    change = hand.release(leading, design.borders) else panic("the click did nothing")
+    leading = change.applied_to(leading, design.borders)
+  }
+
+  pieces = inspect(leading, design.picture).pieces
+  expect pieces.count(piece => piece.is_mixed() or not piece.outline.slits.is_empty()) == 0
+  expect pieces.size == design.picture.size
+}
+
+test "once no border shows, each color has its own pane, whatever order they were traced in" {
+  set_time_limit(3m)
+  trace_what_shows(Pattern { subject: each(Subject.all), number: each(1, 6, 12, 16) }, each(0..3))
+}
