@@ -41,6 +41,8 @@ The brief is silent on some things, and these are the page's answers.
 - A notch that runs in under the rim, past the end of its mouth, is measured from that end.
 - A neck is measured along any straight line through the glass, at whatever slant. So a long sliver,
   or a long point sharper than about 28°, is a neck. A pane shows only its narrowest.
+- A border of 10 mm or less is hard to see between two forks. So Trace lays it along with the border
+  next to it, once both of its ends have lead.
 - The frame is free, and painted details such as eyes need no lead.
 
 ### Going over lead
@@ -111,6 +113,9 @@ crossing, and leave unbroken lead from end to end. On traced patterns, lines are
 reach and a finger's, and then dragged again, gone over in part and carried on. `stet test` does that
 on 12 patterns, and `slow/going-over.sh` on all of them. Real patterns are also traced again after a
 bend, and over a border whose lead was drawn by hand or has shifted.
+
+Tracing just the borders that show, in any order, has to give each color its own pane. `stet test`
+tries that on 12 patterns, and `slow/tracing.sh` on all of them.
 
 The apprentice finds a sound leading for all 297 patterns. `stet test` tries 12 of them, and
 `slow/every-pattern.sh` tries them all. Three stars aren't known to be in reach on every one.

@@ -1,5 +1,6 @@
 // Turns presses, moves and releases into changes to the lead. Nothing changes until a release, so a
 // gesture that's interrupted can simply be forgotten.
+import ../window/blemishes { hidden_gaps }
 import ../window/grid { Point }
 import ../window/leading { Leading }
 import ../window/plane { Vec }
@@ -86,7 +87,8 @@ pub fn Hand.change(self, leading: Leading, borders: Leading) -> Change? {
   if @tool is :trace | :lift {
     strips = @press?.swept else @line_under(aim, leading, borders)
     if strips.is_empty() { return none }
-    return if @tool == :trace { :lay(strips) } else { :lift(strips) }
+    if @tool == :lift { return :lift(strips) }
+    return :lay(strips + hidden_gaps(strips, leading, borders))
   }
 
   (from, to) = (try @origin(leading, borders), try @target(leading, borders))

@@ -58,6 +58,18 @@ test "a quick sweep catches a border that it jumps over" {
   expect drag(edit hand, [(200, 500), (400, 500)]) == :lay(line([(300, 400), (300, 600)]))
 }
 
+test "a border of up to 10 mm is traced with the next, once both of its ends have lead" {
+  (length, is_leaded, is_traced) = each((10, true, true), (11, true, false), (10, false, false))
+  (near, far) = (line([(0, 400), (100, 400)]), line([(100 + length, 400), (480, 400)]))
+  short = line([(100, 400), (100 + length, 400)])
+  forks = line([(100, 400), (100, 0)]) + line([(100 + length, 400), (200, 600)])
+  (leading, pattern) =
+    (Leading.of(if is_leaded { far } else { [] }), Leading.of(near + short + far + forks))
+  var hand = Hand(:trace)
+  hand.press_at(aim(50, 400), leading, pattern)
+  expect hand.release(leading, pattern) == :lay(if is_traced { near + short } else { near })
+}
+
 test "lifting takes the line between two forks" {
   var hand = Hand(:lift)
   expect click(edit hand, 90, 104) == :lift(line([(0, 100), (200, 100)]))

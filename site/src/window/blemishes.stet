@@ -4,15 +4,32 @@ import ./grid { Point }
 import ./leading { Leading }
 import ./outline { Outline }
 import ./panes { Pane }
-import ./reworking { run_through }
+import ./reworking { run_through, strips_held_at }
+import ./routes { joints_of }
 import ./strip { Strip }
 
 // Lead is drawn 5 mm wide, so it hides this much glass on each side.
 const hidden_margin = 2.5
 
+// The lead at its two ends hides at least half of a gap that's no longer than this.
+const longest_hidden_gap = 4.0 * hidden_margin
+
 // It's no wider, on average, than the lead hides.
 pub fn is_hidden(pane: Pane) -> Bool {
   2.0 * pane.area() <= hidden_margin * pane.edge.sum(side => side.from.distance(side.to))
+}
+
+// The short borders that tracing these lines would leave as a gap, with lead at both ends.
+pub fn hidden_gaps(lines: [Strip], leading: Leading, borders: Leading) -> List<Strip> {
+  ends = joints_of(lines)
+  beside = borders.minus(lines).strips.filter(strip => ends.has(strip.from) or ends.has(strip.to))
+  gaps = beside.map(strip => run_through(strip, borders)).filter(border => {
+    if border.sum(Strip.length) > longest_hidden_gap { return false }
+    tips = joints_of(border).filter((_, neighbors) => neighbors.size == 1).keys()
+    tips.all(tip => ends.has(tip) or tip.is_on_frame() or not strips_held_at(tip, leading).is_empty())
+  })
+
+  Set.of(gaps.flat_map(border => leading.not_yet_laid(border))).keys()
 }
 
 pub fn loose_ends(leading: Leading) -> List<Point> {
