@@ -107,6 +107,9 @@ marks and the cracks. On traced patterns they measure each notch's and neck's ma
 They also try interrupted gestures, two tabs, reloading and a phone's width. After each of their
 events, a lit window has to show the lead that was judged.
 
+On generated patterns and scribbles, every mark has to show beside its tag. Tags may overlap each
+other only where a scribble has crowded them, and picking one from the list fades the rest.
+
 Going over lead is tested, and not proved. Generated lines go over any part of a wobbly line for
 nothing, join up any pieces of one with no slit or hidden pane, pay in full for a narrow branch or
 crossing, and leave unbroken lead from end to end. On traced patterns, lines are dragged with a mouse's

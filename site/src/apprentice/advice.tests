@@ -2,6 +2,7 @@ import ../designs/shapes { path }
 import ../designs/sketch { Sketch }
 import ../glazier/breakage { cracks_in }
 import ../glazier/findings { findings_of }
+import ../glazier/tags { tag_places }
 import ../window/grid { Across, Down }
 import ../window/samples { crowded, leaded }
 
@@ -34,7 +35,7 @@ test "any scribble can be reported on, cracked and advised on" (places: [(Across
   for scribble in [leaded([places.list()]), leaded([crowded(places)])] {
     leading = design.borders.plus(scribble.strips)
     inspection = inspect(leading, design.picture)
-    expect findings_of(inspection).all(finding => finding.tag_place.x.is_finite())
+    expect tag_places(findings_of(inspection)).all(place => place.x.is_finite())
     expect inspection.pieces.all(piece => piece.is_rejected() or cracks_in(piece).is_empty())
     if advise(leading, design) is some(advice) {
       expect not advice.applied_to(leading).is_same_as(leading)

@@ -1,6 +1,5 @@
-// An inspection, put into words, with a place on the window for each thing that's wrong.
-import ../window/grid { Point, window_height, window_width }
-import ../window/plane { Vec, center_of }
+// An inspection, put into words.
+import ../window/grid { Point, window_width }
 import ./inspection { Flaw, Inspection, Piece }
 import ./limits {
   deepest_notch, least_lobe, most_stray_area, most_stray_percent, seam_slack, thinnest_neck,
@@ -26,8 +25,8 @@ pub fn Rule.limit(self) -> Text {
 
 pub type Fault = flawed(Piece, Flaw) | folds(Seam)
 
-// `tag` is the short form of `description`, which is pinned to the window at `tag_place`.
-pub data Finding { fault: Fault, rule: Rule, description: Text, tag: Text, tag_place: Vec }
+// `tag` is the short form of `description`, which is pinned to the window.
+pub data Finding { fault: Fault, rule: Rule, description: Text, tag: Text }
 
 pub fn findings_of(inspection: Inspection) -> List<Finding> {
   // Every flaw of every pane is reported, and so is every seam.
@@ -65,7 +64,7 @@ fn flaw_finding(piece: Piece, flaw: Flaw) -> Finding {
 
   (rule, tag, words) = describe(flaw)
   description = "{piece.glass.label}: {words}"
-  Finding { fault: :flawed(piece, flaw), rule, description, tag, tag_place: place_of(flaw) }
+  Finding { fault: :flawed(piece, flaw), rule, description, tag }
 }
 
 fn seam_finding(seam: Seam) -> Finding {
@@ -75,7 +74,6 @@ fn seam_finding(seam: Seam) -> Finding {
     rule: :seam,
     description: "Straight from {frame_side(from)} to {frame_side(to)}",
     tag: "folds",
-    tag_place: Vec.of(from).toward(Vec.of(to), 0.25),
   }
 }
 
@@ -99,51 +97,6 @@ fn describe(flaw: Flaw) -> (Rule, Text, Text) {
     :slit(_) => (:notch, "slit", "a slit, where lead divides nothing")
     :neck(neck) => (:neck, "{neck.width} mm", "a neck {neck.width} mm across")
   }
-}
-
-// A place beside the evidence, so that the tag doesn't hide it.
-fn place_of(flaw: Flaw) -> Vec {
-  above = Vec(0.0, -16.0)
-  match flaw {
-    :mixed(coloring) => {
-      largest = coloring.strays.max_by(scrap => scrap.area) else panic("a mixed pane has strays")
-      center_of(largest.corners).plus(above)
-    }
-    :notch(notch) => Vec.of(notch.tip).plus(clear_of_tag(notch.inward_degrees()))
-    :hole(ring) => center_of(ring.map(Vec.of))
-    :slit(sides) => Vec.of(sides[0].from).toward(Vec.of(sides[0].to), 0.5).plus(above)
-    :neck(neck) => neck.to.plus(clear_of_tag(neck.to.minus(neck.from).degrees()))
-  }
-}
-
-// A tag is wider than it's tall, so it has to step farther sideways than up or down.
-fn clear_of_tag(degrees: F64) -> Vec {
-  Vec(Vec.heading(degrees).x * 32.0, Vec.heading(degrees).y * 19.0)
-}
-
-const tag_shifts = [
-  Vec(0.0, 0.0), Vec(0.0, 19.0), Vec(0.0, -19.0), Vec(28.0, 0.0), Vec(-28.0, 0.0), Vec(0.0, 38.0),
-  Vec(0.0, -38.0),
-]
-
-// Shifts tags until none hides another, and keeps them inside the frame.
-pub fn spread_out(wanted: [Vec]) -> List<Vec> {
-  var placed = List<Vec>()
-  for place in wanted {
-    tries = tag_shifts.map(shift => inside_frame(place.plus(shift)))
-    free = tries.first_where(
-      here => placed.all(
-        other => (here.x - other.x).abs() > 48.0 or (here.y - other.y).abs() > 17.0
-      )
-    )
-    placed.push(free else tries[0])
-  }
-
-  placed
-}
-
-fn inside_frame(place: Vec) -> Vec {
-  Vec(place.x.clamp(10.0, F64(window_width - 10)), place.y.clamp(0.0, F64(window_height)))
 }
 
 // What the glazier says on handing back a window that isn't sound.

@@ -1,12 +1,13 @@
 // The glazier's marks on the window, which show just what failed, and where.
 import ../bench/workshop
-import ../glazier/findings { Finding, spread_out }
+import ../glazier/findings { Finding, Rule }
 import ../glazier/inspection { Flaw }
+import ../glazier/tags { tag_places }
 import ../window/plane { Vec }
 import ./svg { curve_path, line_path, outline_path }
 
 pub view Marks() {
-  live tag_places = spread_out(workshop.findings.map(finding => finding.tag_place))
+  live places = tag_places(workshop.findings)
 
   <defs>
     <pattern
@@ -19,19 +20,24 @@ pub view Marks() {
       <rect width="1.4" height="7" fill="#5b2a9d" opacity="0.55"/>
     </pattern>
   </defs>
-  for i, finding in workshop.findings key i {
-    <g class="mark rule-{finding.rule.name}" class.faded={is_faded(i)}>
-      match finding.fault {
-        :flawed(piece, flaw) => {
-          if workshop.singled_out == i { <path class="culprit" d={outline_path(piece.outline)}/> }
-          <Evidence flaw={flaw}/>
+
+  // A neck often ends at a notch's tip. Its dots are the smaller, so they go on top.
+  for rule in Rule.all {
+    for i, finding in workshop.findings key i {
+      if finding.rule != rule { continue }
+      <g class="mark rule-{rule.name}" class.faded={is_faded(i)}>
+        match finding.fault {
+          :flawed(piece, flaw) => {
+            if workshop.singled_out == i { <path class="culprit" d={outline_path(piece.outline)}/> }
+            <Evidence flaw={flaw}/>
+          }
+          :folds(seam) => <Chalk line={line_path(seam.joints)}/>
         }
-        :folds(seam) => <Chalk line={line_path(seam.joints)}/>
-      }
-    </g>
+      </g>
+    }
   }
   for i, finding in workshop.findings key i {
-    if @tag_places.get(i) is some(place) {
+    if @places.get(i) is some(place) {
       <Tag finding={finding} place={place} is_dim={is_faded(i)}/>
     }
   }
@@ -51,14 +57,14 @@ view Evidence(flaw: Flaw) {
     :notch(notch) => {
       <path class="ruler" d={line_path([notch.mouth.from, notch.mouth.to])}/>
       <path class="depth" d={curve_path([notch.foot(), Vec.of(notch.tip)])}/>
-      <circle cx={notch.tip.x} cy={notch.tip.y} r="4"/>
+      <circle cx={notch.tip.x} cy={notch.tip.y} r="5"/>
     }
     :hole(ring) => <Chalk line="{line_path(ring)}Z"/>
     :slit(sides) => <Chalk line={sides.map(side => line_path([side.from, side.to])).join("")}/>
     :neck(neck) => {
       <Chalk line={curve_path([neck.from, neck.to])}/>
-      <circle cx={neck.from.x} cy={neck.from.y} r="3"/>
-      <circle cx={neck.to.x} cy={neck.to.y} r="3"/>
+      <circle cx={neck.from.x} cy={neck.from.y} r="2.5"/>
+      <circle cx={neck.to.x} cy={neck.to.y} r="2.5"/>
     }
   }
 }
