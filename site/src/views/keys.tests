@@ -1,5 +1,5 @@
 import test_tabs { css, open_tab }
-import ../player { lead_used, point }
+import ../player { drag, lead_used, point }
 
 with test_tabs
 
@@ -32,6 +32,17 @@ test "a key that's pressed in the middle of a drag calls it off" {
     tab.pointer_up()
     expect lead_used(tab) == "0 mm"
   }
+}
+
+test "Space doesn't lift lead from the middle of the window after the mouse has left it" {
+  set_time_limit(2m)
+  tab = open_tab("/")
+  tab.click("Trace every border")
+  tab.click("Lift")
+  drag(tab, [(400, 200)])
+  tab.hover("How to play")
+  tab.press("space")
+  expect lead_used(tab) == "5,534 mm"
 }
 
 test "the help opens and closes" {
