@@ -1,4 +1,4 @@
-import test_tabs { css, open_tab }
+import test_tabs { css, open_blank_tab, open_tab }
 import ../player { drag, lead_used, point }
 
 with test_tabs
@@ -43,6 +43,30 @@ test "Space doesn't lift lead from the middle of the window after the mouse has 
   tab.hover("How to play")
   tab.press("space")
   expect lead_used(tab) == "5,534 mm"
+}
+
+test "with any tool, a key acts only where the pointer was already showing" {
+  tab = open_blank_tab()
+  tab.store(:local, "portfolio", `{"lead": {"birds-1": [[200, 300, 280, 300]]}}`)
+  tab.visit("/")
+  tab.focus(css(".sheet"))
+  tab.press(each("t", "d", "b", "l"))
+
+  // Handing the window in puts the pointer away.
+  for key in each([], ["left", "g", "g"]) { tab.press(key) }
+  expect tab.count(css(".sight")) == 0
+
+  // The key may be held down, as Space is to scroll.
+  click = each("enter", "space")
+  tab.key_down(click)
+  for _ in 0..each(0, 1) { tab.key_repeat(click) }
+  tab.key_up(click)
+  expect lead_used(tab) == "80 mm" and tab.count(css(".anchor")) == 0
+
+  // Now that it shows, the same key works.
+  expect tab.count(css(".sight")) == 1
+  tab.press(click)
+  expect lead_used(tab) != "80 mm" or tab.count(css(".anchor")) == 1
 }
 
 test "the help opens and closes" {
