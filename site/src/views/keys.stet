@@ -37,6 +37,8 @@ pub fn steer(event: KeyEvent) {
     "ArrowRight" => workshop.move(aim_after(step, 0.0))
     "ArrowUp" => workshop.move(aim_after(0.0, -step))
     "ArrowDown" => workshop.move(aim_after(0.0, step))
+    // If there's no pointer to see, the key only brings it back, even if it's then held down.
+    "Enter" | " " if workshop.hand.aim is none or event.repeat => workshop.move(aim_after(0.0, 0.0))
     "Enter" | " " => {
       workshop.press(aim_after(0.0, 0.0))
       workshop.release()

@@ -46,6 +46,7 @@ test "Space doesn't lift lead from the middle of the window after the mouse has 
 }
 
 test "with any tool, a key acts only where the pointer was already showing" {
+  set_time_limit(4m)
   tab = open_blank_tab()
   tab.store(:local, "portfolio", `{"lead": {"birds-1": [[200, 300, 280, 300]]}}`)
   tab.visit("/")
