@@ -70,6 +70,21 @@ test "with any tool, a key acts only where the pointer was already showing" {
   expect lead_used(tab) != "80 mm" or tab.count(css(".anchor")) == 1
 }
 
+// The border runs from (301, 319) to (303, 317), and other lead is nearer to every fifth
+// millimeter.
+test "a short line between two forks can be lifted from the keyboard" {
+  set_time_limit(2m)
+  tab = open_tab("/")
+  tab.click("Trace every border")
+  tab.focus(css(".sheet"))
+  for key in ["shift+right", "right", "alt+right", "down", "down", "alt+up"].repeat(2) {
+    tab.press(key)
+  }
+
+  for key in ["l", "enter"] { tab.press(key) }
+  expect lead_used(tab) == "5,531 mm"
+}
+
 test "the help opens and closes" {
   tab = open_tab("/")
   tab.click("How to play")
