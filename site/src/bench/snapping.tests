@@ -1,3 +1,5 @@
+import ../designs/catalog { Pattern }
+import ../window/reworking { run_through }
 import ../window/samples { at, leaded }
 
 fn snapped(x: F64, y: F64) -> Point {
@@ -32,4 +34,31 @@ test "a corner is sharp by its angle, even between a long strip and a short one"
 test "a joint on the frame pulls as hard when a second line ends there" {
   lead = leaded([[(470, 100), (480, 300)], each([], [(480, 300), (470, 500)])])
   expect snap(Vec(480.0, 306.0), 10.0, lead, Leading()) == at(480, 300)
+}
+
+// The keyboard's pointer is always on a whole millimeter, and a mouse's is no finer.
+fn can_be_picked(line: [Strip], leading: Leading) -> Bool {
+  line.any(strip => {
+    places =
+      [0.5, 0.0, 1.0].map(share => Vec.of(strip.from).toward(Vec.of(strip.to), share).rounded())
+    places.any(
+      place => strip_near(Vec.of(place), 8.0, leading) is some(picked) and line.has(picked)
+    )
+  })
+}
+
+fn unpickable_borders(pattern: Pattern) -> List<Strip> {
+  borders = pattern.design().borders
+  borders.strips.filter(
+    strip => strip.length() < 10.0 and not can_be_picked(run_through(strip, borders), borders)
+  )
+}
+
+test "any border can be picked from a whole millimeter, however short it is" (pattern: Pattern) {
+  set_time_limit(3m)
+  expect unpickable_borders(pattern) == []
+}
+
+test "that goes for a border of 1 mm too" {
+  expect unpickable_borders(Pattern { subject: :birds, number: 12 }) == []
 }

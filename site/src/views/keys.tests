@@ -85,6 +85,20 @@ test "a short line between two forks can be lifted from the keyboard" {
   expect lead_used(tab) == "5,531 mm"
 }
 
+test "the keyboard can put the pointer on any millimeter" {
+  set_time_limit(2m)
+  tab = open_tab("/")
+  tab.focus(css(".sheet"))
+  var x = 240, y = 300
+  for (key, across, down) in [("right", 1, 0), ("down", 0, 1), ("left", -1, 0), ("up", 0, -1)] {
+    for (held, step) in [("shift+", 25), ("", 5)] + [("alt+", 1)].repeat(4) {
+      tab.press("{held}{key}")
+      (x, y) = (x + across * step, y + down * step)
+      expect ["cx", "cy"].map(name => tab.attribute(css(".sight"), name) else "") == ["{x}", "{y}"]
+    }
+  }
+}
+
 test "the help opens and closes" {
   tab = open_tab("/")
   tab.click("How to play")
