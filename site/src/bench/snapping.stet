@@ -48,7 +48,10 @@ fn magnets_on_frame(place: Vec) -> List<Magnet> {
     .map(side => Magnet { place: place.nearest_on(side.from, side.to), pull: 0.0 })
 }
 
+// At a joint it's the shortest strip, since that one is the hardest to pick anywhere else.
 pub fn strip_near(place: Vec, reach: F64, leading: Leading) -> Strip? {
-  nearest = try leading.strips.min_by(strip => place.distance_to_line(strip.from, strip.to))
+  nearest = try leading.strips.min_by(
+    strip => (place.distance_to_line(strip.from, strip.to), strip.length())
+  )
   if place.distance_to_line(nearest.from, nearest.to) <= reach { nearest } else { none }
 }

@@ -31,7 +31,7 @@ pub fn run(shortcut: Shortcut) {
 
 // While the window has the focus, the arrows move a pointer, and Enter or Space clicks it.
 pub fn steer(event: KeyEvent) {
-  step = if event.shift { 25.0 } else { 5.0 }
+  step = if event.alt { 1.0 } else if event.shift { 25.0 } else { 5.0 }
   match event.key {
     "ArrowLeft" => workshop.move(aim_after(-step, 0.0))
     "ArrowRight" => workshop.move(aim_after(step, 0.0))
@@ -77,7 +77,7 @@ pub view Help(on.close) {
     <h2>"Keys"</h2>
     <shortcuts.Sheet commands={commands} class="keys"/>
     <p class="muted">
-      "With the focus on the window, the arrows move a pointer, faster with Shift, and Enter clicks."
+      "With the focus on the window, the arrows move a pointer, faster with Shift and by 1 mm with Alt, and Enter clicks."
     </p>
     <button class="primary" on.click={on.close()}>"To the bench"</button>
   </dialog.Dialog>
