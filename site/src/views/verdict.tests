@@ -24,6 +24,17 @@ test "a notch cracks its pane from the tip to the far side" {
   expect tab.count(css(".crack")) == 0 and tab.is_visible("Hand it to the glazier")
 }
 
+test "a pane cracks from an island that stands on its rim" {
+  set_time_limit(2m)
+  tab = open_tab("/")
+  tab.resize(1280, 860)
+  draw(tab, [(350, 110), (465, 110), (465, 250), (350, 250), (350, 110)])
+  draw(tab, [(410, 250), (390, 210), (430, 210), (410, 250)])
+  tab.click("Hand it to the glazier")
+  expect tab.has_text(css(".remark"), "1 pane cracked under my cutter.")
+  expect tab.count(css(".crack")) == 1
+}
+
 test "a seam folds the window along itself" {
   tab = open_tab("/")
   draw(tab, [(0, 580), (480, 580)])
