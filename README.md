@@ -41,6 +41,7 @@ The brief is silent on some things, and these are the page's answers.
 - A notch that runs in under the rim, past the end of its mouth, is measured from that end.
 - A neck is measured along any straight line through the glass, at whatever slant. So a long sliver,
   or a long point sharper than about 28°, is a neck. A pane shows only its narrowest.
+- Notches and necks are measured on a pane's rim, as if its holes and slits were glass.
 - A border of 10 mm or less is hard to see between two forks. So Trace lays it along with the border
   next to it, once both of its ends have lead.
 - The frame is free, and painted details such as eyes need no lead.
@@ -108,7 +109,8 @@ They also try interrupted gestures, two tabs, reloading and a phone's width. Aft
 events, a lit window has to show the lead that was judged.
 
 On generated patterns and scribbles, every mark has to show beside its tag. Tags may overlap each
-other only where a scribble has crowded them, and picking one from the list fades the rest.
+other only where a scribble has crowded them, and picking one from the list fades the rest. Each flaw
+has to crack its own pane, and no other.
 
 Going over lead is tested, and not proved. Generated lines go over any part of a wobbly line for
 nothing, join up any pieces of one with no slit or hidden pane, pay in full for a narrow branch or

@@ -1,6 +1,7 @@
 // What becomes of a bad window in the glazier's hands.
 import ../window/grid { frame_corners }
 import ../window/outline { cast_ray }
+import ../window/panes { Pane }
 import ../window/plane { Vec, center_of }
 import ../window/strip { Strip }
 import ./inspection { Flaw, Piece }
@@ -16,13 +17,29 @@ fn crack_of(piece: Piece, flaw: Flaw) -> List<Vec>? {
     :notch(notch) => crack_from(Vec.of(notch.tip), notch.inward_degrees(), piece)
     :hole(ring) => crack_from(Vec.of(try ring.max_by(corner => corner.y)), 90.0, piece)
     :slit(sides) => crack_from(Vec.of(sides[0].from).toward(Vec.of(sides[0].to), 0.5), 70.0, piece)
-    :neck(neck) => jagged(neck.from, neck.to)
+    :neck(neck) => crack_from(neck.from, neck.to.minus(neck.from).degrees(), piece)
   }
 }
 
+// If there's no glass that way, it heads for whichever of the pane's triangles is nearest to that
+// way and can be reached. There's always one, since the start is on a triangle.
 fn crack_from(start: Vec, degrees: F64, piece: Piece) -> List<Vec>? {
-  (_, end) = try cast_ray(start, degrees, piece.pane.edge)
-  jagged(start, end)
+  middles = piece.pane.triangles.map(it => center_of([it.a, it.b, it.c].map(Vec.of)))
+  other_ways = middles.map(middle => middle.minus(start).degrees())
+  for way in [degrees].list() + other_ways.sorted_by(it => -(it - degrees).to_radians().cos()) {
+    (_, end) = cast_ray(start, way, piece.pane.edge) else continue
+    if is_in_glass(start.toward(end, 0.5), piece.pane) { return jagged(start, end) }
+  }
+
+  none
+}
+
+// The pane's edge doesn't count, since a crack along it would be hidden by the lead.
+fn is_in_glass(place: Vec, pane: Pane) -> Bool {
+  pane.edge.all(side => place.distance_to_line(side.from, side.to) > 0.001)
+    and pane.triangles.any(triangle => {
+      triangle.sides().all(side => place.offset(Vec.of(side.from), Vec.of(side.to)) > -0.001)
+    })
 }
 
 fn jagged(from: Vec, to: Vec) -> List<Vec> {

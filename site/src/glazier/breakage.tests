@@ -5,7 +5,7 @@ import ../window/picture { Patch }
 import ../window/samples { leaded, scattered }
 import ./inspection { inspect }
 
-fn is_in_glass(place: Vec, piece: Piece) -> Bool {
+fn is_on_pane(place: Vec, piece: Piece) -> Bool {
   piece.pane.triangles.any(triangle => {
     triangle.sides().all(side => place.offset(Vec.of(side.from), Vec.of(side.to)) > -0.001)
   })
@@ -19,7 +19,7 @@ fn expect_true_cracks(leading: Leading) {
     for crack in cracks {
       (start, end) = (crack[0], crack[crack.size - 1])
       for step in 0..=20 {
-        expect is_in_glass(start.toward(end, F64(step) / 20.0), piece)
+        expect is_on_pane(start.toward(end, F64(step) / 20.0), piece)
       }
     }
   }
@@ -33,4 +33,8 @@ test "each flaw cracks its own pane, and no other" (seed: Int) {
   corners: List<(Across, Down)> = scattered(seed, 9, 6).map(((x, y)) => (x * 80, y * 100))
   expect_true_cracks(leaded(corners.chunks(3).map(it => it.list() + [it[0]])))
   expect_true_cracks(leaded([corners[..3].list() + [corners[0]], corners[3..5].list()]))
+}
+
+test "a neck's crack stops at an island that's in its way" {
+  expect_true_cracks(leaded([scattered(each(942, 10879), 7, 120)]))
 }
