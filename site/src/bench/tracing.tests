@@ -5,6 +5,8 @@ import ../designs/catalog { Pattern, Subject }
 import ../glazier/inspection { inspect }
 import ../window/leading { Leading }
 import ../window/plane { Vec }
+import ../window/reworking { run_through }
+import ../window/samples { line }
 import ../window/strip { Strip }
 import ./hand { Aim, Hand }
 
@@ -15,9 +17,9 @@ fn bare_place(strip: Strip, leading: Leading) -> Vec? {
   middle
 }
 
-fn trace_what_shows(pattern: Pattern, seed: Int) {
+fn trace_what_shows(pattern: Pattern, seed: Int, take leading: Leading = Leading()) {
   design = pattern.design()
-  var rng = random.new(seed), strips = copy design.borders.strips, leading = Leading()
+  var rng = random.new(seed), strips = copy design.borders.strips
   rng.shuffle(edit strips)
   for strip in strips {
     var hand = Hand(:trace)
@@ -35,4 +37,13 @@ fn trace_what_shows(pattern: Pattern, seed: Int) {
 test "once no border shows, each color has its own pane, whatever order they were traced in" {
   set_time_limit(3m)
   trace_what_shows(Pattern { subject: each(Subject.all), number: each(1, 6, 12, 16) }, each(0..3))
+}
+
+test "that goes for a short border whose neighbor's lead has shifted, too" {
+  set_time_limit(2m)
+  pattern = Pattern { subject: :birds, number: 1 }
+  neighbor = run_through(line([(303, 317), (309, 318)])[0], pattern.design().borders)
+  shifted =
+    neighbor.flat_map(it => line([(it.from.x + 1, it.from.y + 2), (it.to.x + 1, it.to.y + 2)]))
+  trace_what_shows(pattern, 0, leading: Leading.of(shifted))
 }
