@@ -43,7 +43,7 @@ The brief is silent on some things, and these are the page's answers.
   or a long point sharper than about 28°, is a neck. A pane shows only its narrowest.
 - Notches and necks are measured on a pane's rim, as if its holes and slits were glass.
 - A border of 10 mm or less is hard to see between two forks. So Trace lays it along with the border
-  next to it, once both of its ends have lead.
+  next to it, once there's lead within 3 mm of both of its ends.
 - The frame is free, and painted details such as eyes need no lead.
 
 ### Going over lead

@@ -10,14 +10,28 @@ import ./snapping { snap, snap_to_lead, strip_near }
 
 pub type Tool = trace | draw | bend | lift
 
-pub type Change = lay(List<Strip>) | lift(List<Strip>) | bend(grip: Point, to: Point)
+pub type Change =
+  | trace(List<Strip>)
+  | lay(List<Strip>)
+  | lift(List<Strip>)
+  | bend(grip: Point, to: Point)
 
 pub fn Change.applied_to(self, leading: Leading, borders: Leading) -> Leading {
   match self {
+    :trace(strips) => traced(strips, leading, borders)
     :lay(strips) => leading.plus_rest_of(strips, borders)
     :lift(strips) => leading.minus(strips)
     :bend(grip, to) => bend(leading, grip, to)
   }
+}
+
+// Each gap is traced by itself, or it would be taken for more of the same line, with no fork
+// between.
+fn traced(lines: [Strip], leading: Leading, borders: Leading) -> Leading {
+  var laid = leading.plus_rest_of(lines, borders)
+  gaps = hidden_gaps(lines, laid, borders)
+  for gap in gaps { laid = laid.plus_rest_of(gap, borders) }
+  laid
 }
 
 // Where the pointer is, and how far from there it can pick things up.
@@ -87,8 +101,7 @@ pub fn Hand.change(self, leading: Leading, borders: Leading) -> Change? {
   if @tool is :trace | :lift {
     strips = @press?.swept else @line_under(aim, leading, borders)
     if strips.is_empty() { return none }
-    if @tool == :lift { return :lift(strips) }
-    return :lay(strips + hidden_gaps(strips, leading, borders))
+    return if @tool == :trace { :trace(strips) } else { :lift(strips) }
   }
 
   (from, to) = (try @origin(leading, borders), try @target(leading, borders))

@@ -50,12 +50,12 @@ test "a gesture that's let go of does nothing" {
 test "a sweep traces each border that it passes, once" {
   var hand = Hand(:trace)
   expect drag(edit hand, [(20, 403), (200, 398), (304, 500)])
-    == :lay(line([(0, 400), (300, 400), (300, 600)]))
+    == :trace(line([(0, 400), (300, 400), (300, 600)]))
 }
 
 test "a quick sweep catches a border that it jumps over" {
   var hand = Hand(:trace)
-  expect drag(edit hand, [(200, 500), (400, 500)]) == :lay(line([(300, 400), (300, 600)]))
+  expect drag(edit hand, [(200, 500), (400, 500)]) == :trace(line([(300, 400), (300, 600)]))
 }
 
 test "a border of up to 10 mm is traced with the next, once both of its ends have lead" {
@@ -67,7 +67,9 @@ test "a border of up to 10 mm is traced with the next, once both of its ends hav
     (Leading.of(if is_leaded { far } else { [] }), Leading.of(near + short + far + forks))
   var hand = Hand(:trace)
   hand.press_at(aim(50, 400), leading, pattern)
-  expect hand.release(leading, pattern) == :lay(if is_traced { near + short } else { near })
+  change = hand.release(leading, pattern) else panic("the click did nothing")
+  added = change.applied_to(leading, pattern).minus(leading.strips)
+  expect added.strips == if is_traced { near + short } else { near }
 }
 
 test "lifting takes the line between two forks" {

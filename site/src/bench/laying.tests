@@ -143,7 +143,7 @@ test "tracing again adds nothing, whichever joint has been bent a little" {
     to = Vec.of(joint).plus(Vec.heading(F64(i * 25)).times(2.0)).rounded()
     bent = bend(borders, joint, to)
     border = run_through(strips_held_at(joint, borders)[0], borders)
-    expect laid(bent, border, borders).is_same_as(bent)
+    expect Change.trace(border).applied_to(bent, borders).is_same_as(bent)
     expect laid(bent, borders.strips, borders).is_same_as(bent)
   }
 }
@@ -152,7 +152,7 @@ fn traced_one_by_one(take leading: Leading, borders: Leading) -> Leading {
   var left = borders
   while left.strips.first() is some(strip) {
     border = run_through(strip, borders)
-    leading = laid(leading, border, borders)
+    leading = Change.trace(border).applied_to(leading, borders)
     left = left.minus(border)
   }
 

@@ -27,6 +27,9 @@ fn trace_what_shows(pattern: Pattern, seed: Int, take leading: Leading = Leading
     hand.press_at(Aim { place, reach: 8.7 }, leading, design.borders)
     change = hand.release(leading, design.borders) else panic("the click did nothing")
     leading = change.applied_to(leading, design.borders)
+
+    // A second click adds nothing.
+    expect change.applied_to(leading, design.borders).is_same_as(leading)
   }
 
   pieces = inspect(leading, design.picture).pieces

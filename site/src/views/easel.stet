@@ -97,7 +97,7 @@ view FreshLead() {
 // What's about to happen.
 view Preview() {
   match workshop.intent {
-    some(:lay(strips)) => {
+    some(:trace(strips) | :lay(strips)) => {
       <path class="outline" d={strips_path(strips)}/>
       <path class="laying" d={strips_path(strips)}/>
     }

@@ -4,7 +4,8 @@ import ./grid { Point }
 import ./leading { Leading }
 import ./outline { Outline }
 import ./panes { Pane }
-import ./reworking { run_through, strips_held_at }
+import ./plane { Vec }
+import ./reworking { run_through }
 import ./routes { joints_of }
 import ./strip { Strip }
 
@@ -19,17 +20,19 @@ pub fn is_hidden(pane: Pane) -> Bool {
   2.0 * pane.area() <= hidden_margin * pane.edge.sum(side => side.from.distance(side.to))
 }
 
-// The short borders that tracing these lines would leave as a gap, with lead at both ends.
-pub fn hidden_gaps(lines: [Strip], leading: Leading, borders: Leading) -> List<Strip> {
+// The short borders next to these traced lines that have lead at both ends.
+pub fn hidden_gaps(lines: [Strip], leading: Leading, borders: Leading) -> List<List<Strip>> {
   ends = joints_of(lines)
   beside = borders.minus(lines).strips.filter(strip => ends.has(strip.from) or ends.has(strip.to))
-  gaps = beside.map(strip => run_through(strip, borders)).filter(border => {
+  beside.map(strip => run_through(strip, borders)).filter(border => {
     if border.sum(Strip.length) > longest_hidden_gap { return false }
     tips = joints_of(border).filter((_, neighbors) => neighbors.size == 1).keys()
-    tips.all(tip => ends.has(tip) or tip.is_on_frame() or not strips_held_at(tip, leading).is_empty())
+    tips.all(tip => tip.is_on_frame() or has_lead_near(tip, leading))
   })
+}
 
-  Set.of(gaps.flat_map(border => leading.not_yet_laid(border))).keys()
+fn has_lead_near(point: Point, leading: Leading) -> Bool {
+  leading.strips.any(strip => is_near(Vec.of(point).distance_to_line(strip.from, strip.to)))
 }
 
 pub fn loose_ends(leading: Leading) -> List<Point> {
