@@ -13,6 +13,22 @@ in Chromium.
     stet prove
     stet release        # writes the site to site/dist
 
+## Questions for the owner
+
+The brief leaves these open. Each says what the page does now.
+
+- **Should Trace move nearby lead onto the border?** Lead within 3 mm of a border counts as that
+  border, so Trace adds nothing, even if the pane is still mixed. The player has to lift or bend that
+  lead, and isn't told so. With half the borders drawn roughly by hand, it happened in 25 of 120 tries.
+- **Should a pane be too small to cut?** A neck needs 60 mm of edge each way round, so a splinter of
+  57 by 2 mm passes, though the lead hides it.
+- **Is a long slot a deep notch?** Depth is measured from the ruler. So a slot that's 200 mm long
+  passes if it runs along under the ruler, within 25 mm of it.
+- **Should a seam that all but crosses the window fold?** One that's straight for 477 mm is stiff if it
+  forks by 6 mm each way at the frame.
+- **Should your best window be kept?** Only its score is. Undo is forgotten when you turn the page or
+  reload, so a window that you've cleared or reworked is then gone.
+
 ## Playing
 
 **Trace** the borders between colors, **Draw** straight lines across the panes that can't be cut yet,
@@ -66,7 +82,8 @@ place, that's a branch, and it's charged from where they began to part. In detai
   cut off. Ties and stubs stay where a border is still to be traced, since it may need them.
 - A line that its joints would drag over 3 mm off is pegged to its course with a few more.
 - Where lead stands in for a border, the borders that meet it are traced to that lead.
-- Bend puts lead just where you drag it, and a saved window opens with the lead that it had.
+- Bend puts lead just where you drag it, unless lead within 3 mm already joins the same two joints.
+- A saved window opens with the lead that it had.
 
 ## What's proved
 
@@ -79,7 +96,7 @@ one is only tested.
 | **The panes part just where the lead is.** A pane stops only at lead or the frame, and is one piece that never jumps over lead. Its slits are the strips that have it on both sides | This relies on the checks of the mesh, below |
 | **No stretch of lead is listed twice.** No two strips overlap or cross, and none lies along the frame | That a line isn't laid again just beside old lead is only tested |
 | **The bill is the sum of the strips,** each counted once and measured to a millionth of a mm, with the total rounded to the nearest mm | |
-| **Laying a line joins its two ends,** by lead or along the frame, and breaks no old lead. A line that needs no joints is laid exactly | If its joints never settle, nothing is laid. That they do settle, and that the lead stays near the line, are only tested. So are snapping, choosing which parts of a line to lay, pegging it, and making and tidying its joins to old lead |
+| **Laying a line joins its two ends,** by lead or along the frame, and breaks no old lead. A line that needs no joints is laid exactly | If its joints never settle, nothing is laid. That they do settle, and that the lead stays near the line, are only tested. So are snapping, bending, choosing which parts of a line to lay, pegging it, and making and tidying its joins to old lead |
 | **The window folds just where it has a straight seam.** Each one reported is unbroken lead within 5 mm of its fold, and none is missed | |
 | **Every dip that's over 25 mm deep is a notch,** marked at its deepest corner with its true depth | Finding the corners that a ruler rests on is only tested |
 | **A neck that's reported is under 15 mm,** and its number is the distance between its two marks | That the marks are on a real neck, and that none is missed, are only tested |
@@ -123,7 +140,8 @@ Tracing just the borders that show, in any order, has to give each color its own
 tries that on 12 patterns, and `slow/tracing.sh` on all of them.
 
 The apprentice finds a sound leading for all 297 patterns. `stet test` tries 12 of them, and
-`slow/every-pattern.sh` tries them all. Three stars aren't known to be in reach on every one.
+`slow/every-pattern.sh` tries them all. A search that bent and lifted its lead reached three stars on
+every one, but no test keeps that true.
 
 ### What can still go wrong
 
@@ -133,18 +151,24 @@ Wider searches of the whole book found these.
   different line. That cost lead once in about 29,000 tries.
 - Later lines can nudge an earlier one over 3 mm off. After eight lines across a traced pattern,
   drawing one of them again was charged in 11 of about 47,000 tries.
+- Tracing can nudge the lead that stands in for a border in the same way. With many borders drawn
+  roughly by hand, pressing "Trace every border" a second time was charged in 10 of 240 tries, by up
+  to 49 mm. The first press can then take 3 seconds.
 - If a whole border's lead lies up to 3 mm off the border, another border may cross it just short of
   their fork. After "Trace every border", that left a tiny extra pane in 10 of about 4,500 tries, and
   a stub in one. In one more, a second tracing was charged.
 - Tracing the borders one by one does worse there. About 2% of tries left a tiny pane or a stub, and
-  0.2% a gap of a few mm at the fork. Nearly as often, a second tracing was charged.
+  0.2% a gap of a few mm at the fork. Nearly as often, a second tracing was charged. If only the
+  borders that show are clicked, about 2% of tries leave a gap, which the lead may hide.
+- All the patterns are saved as one text. If that's damaged, they all open bare with no warning, and
+  the browser keeps the old text as "portfolio.unread".
 
 ## The code
 
 | In site/src | What it has |
 |-|-|
 | window/ | The grid, the lead, what a new line shares with it, and the mesh of triangles that's cut into panes. cover.stet, parting.stet and unbroken.stet define what's proved of them |
-| glazier/ | The limits, the four measures, the report and the ranks. calipers.tests and ruler.tests have the slow models |
+| glazier/ | The limits, the four measures, the report, its tags and the ranks. calipers.tests and ruler.tests have the slow models |
 | designs/ | The generators of birds, fruit and boats |
 | apprentice/ | A greedy solver |
 | bench/ | Gestures, snapping, saving, and the page's state |
