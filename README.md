@@ -145,7 +145,7 @@ every one, but no test keeps that true.
 
 ### What can still go wrong
 
-Wider searches of the whole book found these.
+Searches that go wider than the tests found these.
 
 - A drag that's made again can snap to a crossing that the first one made, and so be a slightly
   different line. That cost lead once in about 29,000 tries.
