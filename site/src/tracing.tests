@@ -1,7 +1,7 @@
 // Tracing the borders by hand, as a player does it.
-import test_tabs { css, open_tab }
+import test_tabs { BrowserTab, css, open_tab }
 import ./designs/catalog { first_pattern }
-import ./player { drag, lead_used }
+import ./player { corners, drag, draw, enclosed_area, lead_used, let_the_apprentice_finish }
 import ./window/plane { Vec }
 import ./window/reworking { run_through }
 import ./window/samples { line }
@@ -22,4 +22,66 @@ test "a border that the lead at its two ends would hide is traced with them" {
 
   expect tab.texts(css(".rule-color .finding")) == []
   expect lead_used(tab) == "5,534 mm"
+}
+
+fn drawn_on(id: Str, line: [(Int, Int)]) -> BrowserTab {
+  tab = open_tab("/?pattern={id}")
+  tab.resize(1280, 860)
+  draw(tab, line)
+  tab
+}
+
+fn lead_path(tab: BrowserTab) -> Text { tab.attribute(css(".leadwork .lead"), "d") else "" }
+
+// In this pattern the table's edge is at y = 547.
+test "Trace moves lead that's 3 mm off onto the border, with the line that met it, in one step" {
+  set_time_limit(2m)
+  tab = drawn_on("fruit-1", [(0, 544), (480, 544)])
+  draw(tab, [(100, 544), (100, 600)])
+  expect lead_used(tab) == "536 mm"
+  tab.click("Trace")
+  for _ in 0..2 {
+    drag(tab, [(300, 549)])
+    expect lead_used(tab) == "533 mm" and tab.has_text(css(".remark"), "I can cut 2 of 3 panes.")
+  }
+
+  joints = lead_path(tab).split('M').list().flat_map(corners)
+  expect joints.filter(((_, y)) => y != 547.0) == [(100.0, 600.0)]
+  expect tab.count(css(".rule-color .finding")) == 1 and tab.count(css(".rule-notch .finding")) == 0
+  tab.click("Undo")
+  expect lead_used(tab) == "536 mm"
+}
+
+test "so does tracing every border, and the apprentice can then finish the window" {
+  set_time_limit(3m)
+  tab = drawn_on("fruit-1", [(0, 544), (480, 544)])
+  tab.click("Trace every border")
+  expect lead_used(tab) == "5,418 mm" and tab.has_text(css(".remark"), "of 20 panes")
+  expect tab.texts(css(".rule-color .finding")) == []
+  let_the_apprentice_finish(tab)
+}
+
+test "tracing every border a second time changes no strip" {
+  set_time_limit(2m)
+  tab = drawn_on("boats-8", [(33, 104), (55, 139)])
+  tab.click("Trace every border")
+  once = lead_path(tab)
+  tab.click("Trace every border")
+  expect lead_path(tab) == once
+}
+
+test "the apprentice mends a pane whose lead is 3 mm off its border" {
+  set_time_limit(3m)
+  tab = drawn_on("fruit-1", [(0, 544), (480, 544)])
+  let_the_apprentice_finish(tab)
+  expect tab.count(css(".finding")) == 0
+}
+
+test "stray color that lead covers is hatched in a pale color, on top of the lead and its seam" {
+  set_time_limit(2m)
+  tab = drawn_on("fruit-1", [(0, 544), (480, 544)])
+  tab.click("Umber: 1,440 mm² stray, 400 allowed")
+  hatched = tab.attribute(css(".rule-seam ~ .rule-color .culprit ~ .covered"), "d") else ""
+  expect enclosed_area(hatched).is_near(1440.0, 5.0)
+  expect tab.attribute(css("#on-lead path"), "d")?.starts_with(lead_path(tab)) == true
 }
