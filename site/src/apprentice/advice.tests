@@ -42,3 +42,13 @@ test "any scribble can be reported on, cracked and advised on" (places: [(Across
     }
   }
 }
+
+type Wobble = Int where -3 <= it <= 3
+
+test "it leaves no pane mixed, however lead wobbles along a border" (wobbles: [Wobble; 6]) {
+  set_time_limit(2m)
+  design = seascape()
+  var leading = leaded([List.filled_by(6, i => (96 * i, 400 + wobbles[i]))])
+  while advise(leading, design) is some(advice) { leading = advice.applied_to(leading) }
+  expect not inspect(leading, design.picture).pieces.any(piece => piece.is_mixed())
+}
