@@ -17,9 +17,6 @@ in Chromium.
 
 The brief leaves these open. Each says what the page does now.
 
-- **Should Trace move nearby lead onto the border?** Lead within 3 mm of a border counts as that
-  border, so Trace adds nothing, even if the pane is still mixed. The player has to lift or bend that
-  lead, and isn't told so. With half the borders drawn roughly by hand, it happened in 25 of 120 tries.
 - **Should a pane be too small to cut?** A neck needs 60 mm of edge each way round, so a splinter of
   57 by 2 mm passes, though the lead hides it.
 - **Is a long slot a deep notch?** Depth is measured from the ruler. So a slot that's 200 mm long
@@ -62,9 +59,25 @@ The brief is silent on some things, and these are the page's answers.
   next to it, once there's lead within 3 mm of both of its ends.
 - The frame is free, and painted details such as eyes need no lead.
 
+### Tracing over lead
+
+Trace puts lead on the border itself, and takes up any lead that ran along it. Tracing the same thing
+again changes nothing. The apprentice traces in the same way.
+
+**Lead runs along a border if it's within 3 mm from one joint to the next.** A strip that goes farther
+off moves only where it's beside the border for at least 20 mm, and slants from it by no more than 1
+in 20. Anything shorter or steeper is crossing the border or leaving it, and stays. In detail:
+
+- Beside a border that has its own lead already, only such long, parallel stretches move.
+- Lead that's within 3 mm of two borders belongs to the nearer one that has no lead yet.
+- A line that met the moved lead is cut back to the border, or tied across to it. Its end moves
+  instead if it's under 2 mm off, or on the frame.
+- Where lead stands in for a border that isn't being traced, it stays, and the traced one ends on it.
+- Joints are on the grid, so a line that meets a border may pull its lead a millimeter aside.
+
 ### Going over lead
 
-A stretch of a drawn or traced line adds nothing if lead already runs along it and stays within 3 mm
+A stretch of a drawn line adds nothing if lead already runs along it and stays within 3 mm
 of it. Only the rest is laid and charged. A line that crosses lead, ends on it or branches off it is
 laid whole.
 
@@ -81,7 +94,7 @@ place, that's a branch, and it's charged from where they began to part. In detai
 - A join may move to a joint within 3 mm, if that's neater, and a stub of up to 3 mm that it leaves is
   cut off. Ties and stubs stay where a border is still to be traced, since it may need them.
 - A line that its joints would drag over 3 mm off is pegged to its course with a few more.
-- Where lead stands in for a border, the borders that meet it are traced to that lead.
+- Where lead stands in for a border, a line that's drawn to a fork of that border ends on the lead.
 - Bend puts lead just where you drag it, unless lead within 3 mm already joins the same two joints.
 - A saved window opens with the lead that it had.
 
@@ -133,8 +146,12 @@ Going over lead is tested, and not proved. Generated lines go over any part of a
 nothing, join up any pieces of one with no slit or hidden pane, pay in full for a narrow branch or
 crossing, and leave unbroken lead from end to end. On traced patterns, lines are dragged with a mouse's
 reach and a finger's, and then dragged again, gone over in part and carried on. `stet test` does that
-on 12 patterns, and `slow/going-over.sh` on all of them. Real patterns are also traced again after a
-bend, and over a border whose lead was drawn by hand or has shifted.
+on 12 patterns, and `slow/going-over.sh` on all of them.
+
+Tracing over lead is tested too. Wobbly lead has to end up on the border, with each line that met it
+still joined. Real patterns are traced after a bend, over scribbles, over borders that were drawn
+roughly, and round one whose lead has shifted. Each time, a second tracing has to change nothing.
+`slow/retracing.sh` tries the rough and the shifted lead on every pattern.
 
 Tracing just the borders that show, in any order, has to give each color its own pane. `stet test`
 tries that on 12 patterns, and `slow/tracing.sh` on all of them.
@@ -151,15 +168,9 @@ Searches that go wider than the tests found these.
   different line. That cost lead once in about 29,000 tries.
 - Later lines can nudge an earlier one over 3 mm off. After eight lines across a traced pattern,
   drawing one of them again was charged in 11 of about 47,000 tries.
-- Tracing can nudge the lead that stands in for a border in the same way. With many borders drawn
-  roughly by hand, pressing "Trace every border" a second time was charged in 10 of 240 tries, by up
-  to 49 mm. The first press can then take 3 seconds.
-- If a whole border's lead lies up to 3 mm off the border, another border may cross it just short of
-  their fork. After "Trace every border", that left a tiny extra pane in 10 of about 4,500 tries, and
-  a stub in one. In one more, a second tracing was charged.
-- Tracing the borders one by one does worse there. About 2% of tries left a tiny pane or a stub, and
-  0.2% a gap of a few mm at the fork. Nearly as often, a second tracing was charged. If only the
-  borders that show are clicked, about 2% of tries leave a gap, which the lead may hide.
+- Lead that Trace leaves, because it crosses a border or goes over 3 mm off, can close off a tiny pane
+  or stick out past the border. A tiny pane can be mixed, since joints are rounded to the grid.
+- Tracing rough borders one by one left a tiny pane at a fork in about 5% of windows.
 - All the patterns are saved as one text. If that's damaged, they all open bare with no warning, and
   the browser keeps the old text as "portfolio.unread".
 
@@ -167,7 +178,7 @@ Searches that go wider than the tests found these.
 
 | In site/src | What it has |
 |-|-|
-| window/ | The grid, the lead, what a new line shares with it, and the mesh of triangles that's cut into panes. cover.stet, parting.stet and unbroken.stet define what's proved of them |
+| window/ | The grid, the lead, what a new line shares with it, how it's moved onto a border, and the mesh of triangles that's cut into panes. cover.stet, parting.stet and unbroken.stet define what's proved of them |
 | glazier/ | The limits, the four measures, the report, its tags and the ranks. calipers.tests and ruler.tests have the slow models |
 | designs/ | The generators of birds, fruit and boats |
 | apprentice/ | A greedy solver |

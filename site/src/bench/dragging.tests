@@ -9,7 +9,7 @@ import ../window/panes { cut_panes }
 import ../window/plane { Vec }
 import ../window/routes { link_along_frame, route_along }
 import ../window/strip { Strip }
-import ./hand { Aim, Hand }
+import ./hand { Aim, Change, Hand }
 
 // The reach of a mouse in a window of 1280 by 860, and of a finger on a phone.
 const reaches = [8.7, 22.0]
@@ -76,6 +76,8 @@ fn go_over_lines_on(pattern: Pattern, count: Int) {
     // Neither it nor the borders that it has nudged are charged again.
     expect drag.made_on(drawn, borders).1.is_same_as(drawn)
     expect drawn.plus_rest_of(borders.strips, borders).is_same_as(drawn)
+    retraced = Change.trace(borders.strips).applied_to(drawn, borders)
+    expect retraced.millimeters() <= drawn.millimeters() + 1 and not has_slit(retraced)
 
     // Part of it costs at most a tie at each end, unless an end snaps to something else.
     (from, to) = (Vec.of(line.from), Vec.of(line.to))

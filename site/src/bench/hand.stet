@@ -1,11 +1,11 @@
 // Turns presses, moves and releases into changes to the lead. Nothing changes until a release, so a
 // gesture that's interrupted can simply be forgotten.
-import ../window/blemishes { hidden_gaps }
 import ../window/grid { Point }
 import ../window/leading { Leading }
 import ../window/plane { Vec }
 import ../window/reworking { bend, run_through, strips_held_at }
 import ../window/strip { Strip }
+import ../window/tracing { traced }
 import ./snapping { snap, snap_to_lead, strip_near }
 
 pub type Tool = trace | draw | bend | lift
@@ -23,15 +23,6 @@ pub fn Change.applied_to(self, leading: Leading, borders: Leading) -> Leading {
     :lift(strips) => leading.minus(strips)
     :bend(grip, to) => bend(leading, grip, to)
   }
-}
-
-// Each gap is traced by itself, or it would be taken for more of the same line, with no fork
-// between.
-fn traced(lines: [Strip], leading: Leading, borders: Leading) -> Leading {
-  var laid = leading.plus_rest_of(lines, borders)
-  gaps = hidden_gaps(lines, laid, borders)
-  for gap in gaps { laid = laid.plus_rest_of(gap, borders) }
-  laid
 }
 
 // Where the pointer is, and how far from there it can pick things up.

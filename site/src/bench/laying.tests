@@ -135,7 +135,7 @@ test "each line of any scribble leaves unbroken lead from end to end" (
   }
 }
 
-test "tracing again adds nothing, whichever joint has been bent a little" {
+test "tracing again puts a joint back, whichever has been bent a little, and drawing adds nothing" {
   set_time_limit(3m)
   borders = Pattern { subject: each(Subject.all), number: 1 }.design().borders
   for i, joint in borders.joints().keys() {
@@ -143,7 +143,12 @@ test "tracing again adds nothing, whichever joint has been bent a little" {
     to = Vec.of(joint).plus(Vec.heading(F64(i * 25)).times(2.0)).rounded()
     bent = bend(borders, joint, to)
     border = run_through(strips_held_at(joint, borders)[0], borders)
-    expect Change.trace(border).applied_to(bent, borders).is_same_as(bent)
+    retraced = Change.trace(border).applied_to(bent, borders)
+    expect retraced.not_yet_laid(border, slack: 1).is_empty() or borders.joints()[joint].size > 2
+    expect cut_panes(retraced).size == cut_panes(borders).size and not has_slit(retraced)
+    restored = Change.trace(borders.strips).applied_to(bent, borders)
+    expect restored.not_yet_laid(borders.strips, slack: 0).is_empty()
+    expect (restored.millimeters() - borders.millimeters()) is 0 | 1
     expect laid(bent, borders.strips, borders).is_same_as(bent)
   }
 }
@@ -171,6 +176,8 @@ test "borders join lead that was drawn just beside one of them, however they're 
   borders = Pattern { subject: :fruit, number: 1 }.design().borders
   x = each(25, 26, 30, 31)
   before = leaded([[(x, 240), (x, 466)]])
+  at_once = Change.trace(borders.strips).applied_to(before, borders)
+  expect at_once.is_same_as(borders)
   for after in [laid(before, borders.strips, borders), traced_one_by_one(before, borders)] {
     expect (after.millimeters() - borders.millimeters()).abs() <= 20
     expect cut_panes(after).size == cut_panes(borders).size and not has_slit(after)

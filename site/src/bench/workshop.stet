@@ -6,6 +6,7 @@ import ../designs/catalog { Pattern, first_pattern }
 import ../glazier/findings { findings_of }
 import ../glazier/inspection { inspect }
 import ../window/leading { Leading }
+import ../window/tracing { traced }
 import ./hand { Aim, Hand, Tool }
 import ./portfolio { Portfolio }
 import ./work { Work }
@@ -106,7 +107,7 @@ pub fn release() {
 // There's nothing left to trace after this, so it hands you the tool that you'll need next.
 pub fn trace_all() {
   pick_up(:draw)
-  relead(@leading.plus_rest_of(@design.borders.strips, @design.borders))
+  relead(traced(@design.borders.strips, @leading, @design.borders))
 }
 
 pub fn replace_lead(take next: Leading) {

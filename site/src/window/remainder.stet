@@ -115,7 +115,7 @@ fn nearest_strip(strips: [Strip], point: Point) -> Strip {
   strips.min_by(it => Vec.of(point).distance_to_line(it.from, it.to)) else panic("no strips")
 }
 
-fn nearest_on(strips: [Strip], point: Point) -> Point {
+pub fn nearest_on(strips: [Strip], point: Point) -> Point {
   strip = nearest_strip(strips, point)
   Vec.of(point).nearest_on(strip.from, strip.to).rounded()
 }

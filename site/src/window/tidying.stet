@@ -11,7 +11,7 @@ import ./routes { Joints, joints_of, route_between }
 import ./strip { Strip }
 
 // A join is only changed if it's within this many millimeters of a blemish.
-const reach_of_a_join = 6.0
+pub const reach_of_a_join = 6.0
 
 // `lines` are to be added to the lead that was there `before`. `awaited` has the joints of the
 // borders that are still to be traced, since lead that divides nothing yet may be needed there.
