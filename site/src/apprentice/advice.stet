@@ -8,6 +8,7 @@ import ../window/leading { Leading }
 import ../window/plane { Vec }
 import ../window/reworking { bend }
 import ../window/strip { Strip }
+import ../window/tracing { traced }
 import ./relief { relief_for }
 
 pub type Advice =
@@ -16,9 +17,9 @@ pub type Advice =
   | relieve(List<Strip>)
   | kink(grip: Point, to: Point)
 
-pub fn Advice.applied_to(self, leading: Leading) -> Leading {
+pub fn Advice.applied_to(self, leading: Leading, borders: Leading) -> Leading {
   match self {
-    :trace(strips) => leading.plus_rest_of(strips, Leading())
+    :trace(strips) => traced(strips, copy leading, borders)
     :relieve(strips) => leading.plus(strips)
     :lift(strips) => leading.minus(strips)
     :kink(grip, to) => bend(leading, grip, to)
@@ -30,12 +31,12 @@ pub fn advise(leading: Leading, design: Design) -> Advice? {
   inspection = inspect(leading, design.picture)
   for piece in inspection.pieces {
     advice = advice_for(piece, design) else continue
-    if not advice.applied_to(leading).is_same_as(leading) { return advice }
+    if not advice.applied_to(leading, design.borders).is_same_as(leading) { return advice }
   }
 
   seam = try inspection.seams.first()
   kinks_in(seam).first_where(kink => {
-    after = inspect(kink.applied_to(leading), design.picture)
+    after = inspect(kink.applied_to(leading, design.borders), design.picture)
     after.seams.size < inspection.seams.size and not after.pieces.any(piece => piece.is_rejected())
   })
 }

@@ -16,7 +16,7 @@ test "it traces a border, lifts a loose end, kinks the seam and then stops" {
   design = seascape()
   var leading = leaded([[(0, 50), (90, 50)]]), given = List<Advice>()
   while advise(leading, design) is some(advice) {
-    leading = advice.applied_to(leading)
+    leading = advice.applied_to(leading, design.borders)
     given.push(advice)
   }
 
@@ -24,9 +24,9 @@ test "it traces a border, lifts a loose end, kinks the seam and then stops" {
   expect inspect(leading, design.picture).is_sound()
 }
 
-test "it traces just the part of a border that has no lead beside it" {
-  leading = leaded([[(0, 402), (300, 402)]])
-  expect advise(leading, seascape())?.applied_to(leading).millimeters() == 480
+test "lead that's beside part of a border is moved onto it, and charged once" {
+  (design, leading) = (seascape(), leaded([[(0, 402), (300, 402)]]))
+  expect advise(leading, design)?.applied_to(leading, design.borders) == design.borders
 }
 
 test "any scribble can be reported on, cracked and advised on" (places: [(Across, Down); 7]) {
@@ -38,7 +38,7 @@ test "any scribble can be reported on, cracked and advised on" (places: [(Across
     expect tag_places(findings_of(inspection)).all(place => place.x.is_finite())
     expect inspection.pieces.all(piece => piece.is_rejected() or cracks_in(piece).is_empty())
     if advise(leading, design) is some(advice) {
-      expect not advice.applied_to(leading).is_same_as(leading)
+      expect not advice.applied_to(leading, design.borders).is_same_as(leading)
     }
   }
 }
@@ -49,6 +49,9 @@ test "it leaves no pane mixed, however lead wobbles along a border" (wobbles: [W
   set_time_limit(2m)
   design = seascape()
   var leading = leaded([List.filled_by(6, i => (96 * i, 400 + wobbles[i]))])
-  while advise(leading, design) is some(advice) { leading = advice.applied_to(leading) }
+  while advise(leading, design) is some(advice) {
+    leading = advice.applied_to(leading, design.borders)
+  }
+
   expect not inspect(leading, design.picture).pieces.any(piece => piece.is_mixed())
 }

@@ -32,7 +32,7 @@ pub fn Attempt.sound_leading(self, design: Design) -> Leading? {
 
 fn Attempt.mend(edit self, design: Design) {
   if @steps.size < max_steps and advise(@leading, design) is some(advice) {
-    @leading = advice.applied_to(@leading)
+    @leading = advice.applied_to(@leading, design.borders)
     @steps.push(advice)
   } else {
     @stage = :thinning(@steps.size)
@@ -43,7 +43,7 @@ fn Attempt.try_without(edit self, step: Size, design: Design) {
   @stage = :thinning(step)
   var thinner = design.borders
   for index, advice in @steps {
-    if index != step { thinner = advice.applied_to(thinner) }
+    if index != step { thinner = advice.applied_to(thinner, design.borders) }
   }
 
   if inspect(thinner, design.picture).is_sound() {

@@ -31,7 +31,7 @@ pub action lend_a_hand() {
     return
   }
 
-  mended = advice.applied_to(workshop.leading)
+  mended = advice.applied_to(workshop.leading, workshop.design.borders)
   @fresh_lead = mended.minus(workshop.leading.strips).strips
   workshop.replace_lead(mended)
   await sleep(1.6s)
