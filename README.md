@@ -57,6 +57,7 @@ The brief is silent on some things, and these are the page's answers.
 - Notches and necks are measured on a pane's rim, as if its holes and slits were glass.
 - A border of 10 mm or less is hard to see between two forks. So Trace lays it along with the border
   next to it, once there's lead within 3 mm of both of its ends.
+- Stray color is hatched, and where lead covers it, it's hatched in a pale color on top of the lead.
 - The frame is free, and painted details such as eyes need no lead.
 
 ### Tracing over lead

@@ -2,6 +2,7 @@
 .faded { opacity: 0.1; }
 
 .culprit { fill: var(--rule); fill-opacity: 0.35; stroke: var(--rule); stroke-width: 2; }
+.leaded { fill: none; stroke: white; stroke-width: 5; }
 .ruler, .depth { fill: none; stroke: #c42b1c; stroke-width: 1; opacity: 0.75; }
 .depth { stroke-dasharray: 2 4; stroke-width: 1.4; }
 .culprit ~ .ruler, .culprit ~ .depth { stroke: white; stroke-width: 2.5; opacity: 1; filter: drop-shadow(0 0 1px black); }

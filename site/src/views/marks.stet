@@ -3,8 +3,9 @@ import ../bench/workshop
 import ../glazier/findings { Finding, Rule }
 import ../glazier/inspection { Flaw }
 import ../glazier/tags { tag_places }
+import ../window/grid { frame_corners }
 import ../window/plane { Vec }
-import ./svg { curve_path, line_path, outline_path }
+import ./svg { curve_path, line_path, outline_path, strips_path }
 
 pub view Marks() {
   live places = tag_places(workshop.findings)
@@ -19,10 +20,23 @@ pub view Marks() {
     >
       <rect width="1.4" height="7" fill="#5b2a9d" opacity="0.55"/>
     </pattern>
+    <pattern
+      id="pale-hatching"
+      width="4.5"
+      height="7"
+      patternUnits="userSpaceOnUse"
+      patternTransform="rotate(40)"
+    >
+      <rect width="3.2" height="7" fill="#d9b8ff"/>
+    </pattern>
+    <mask id="on-lead" maskUnits="userSpaceOnUse">
+      <path class="leaded" d="{strips_path(workshop.shown.strips)}{line_path(frame_corners)}Z"/>
+    </mask>
   </defs>
 
-  // A neck often ends at a notch's tip. Its dots are the smaller, so they go on top.
-  for rule in Rule.all {
+  // A seam's chalk would hide the stray color under its lead, so it goes first. A neck often ends
+  // at a notch's tip. Its dots are the smaller, so they go on top.
+  for rule in Rule.all.sorted_by(it => it != :seam) {
     for i, finding in workshop.findings key i {
       if finding.rule != rule { continue }
       <g class="mark rule-{rule.name}" class.faded={is_faded(i)}>
@@ -48,10 +62,16 @@ fn is_faded(finding: Int) -> Bool { workshop.singled_out is some(chosen) and cho
 view Evidence(flaw: Flaw) {
   match flaw {
     :mixed(coloring) => {
+      strays = coloring.strays.map(scrap => "{curve_path(scrap.corners)}Z").join("")
+      <path class="strays" fill="url(#hatching)" d={strays}/>
+
+      // Dark hatching doesn't show on lead. The stroke is for strays that are a mere hair wide.
       <path
-        class="strays"
-        fill="url(#hatching)"
-        d={coloring.strays.map(scrap => "{curve_path(scrap.corners)}Z").join("")}
+        class="covered"
+        fill="url(#pale-hatching)"
+        stroke="url(#pale-hatching)"
+        mask="url(#on-lead)"
+        d={strays}
       />
     }
     :notch(notch) => {
