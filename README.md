@@ -13,19 +13,6 @@ in Chromium.
     stet prove
     stet release        # writes the site to site/dist
 
-## Questions for the owner
-
-The brief leaves these open. Each says what the page does now.
-
-- **Should a pane be too small to cut?** A neck needs 60 mm of edge each way round, so a splinter of
-  57 by 2 mm passes, though the lead hides it.
-- **Is a long slot a deep notch?** Depth is measured from the ruler. So a slot that's 200 mm long
-  passes if it runs along under the ruler, within 25 mm of it.
-- **Should a seam that all but crosses the window fold?** One that's straight for 477 mm is stiff if it
-  forks by 6 mm each way at the frame.
-- **Should your best window be kept?** Only its score is. Undo is forgotten when you turn the page or
-  reload, so a window that you've cleared or reworked is then gone.
-
 ## Playing
 
 **Trace** the borders between colors, **Draw** straight lines across the panes that can't be cut yet,
@@ -36,6 +23,10 @@ An apprentice leads the same pattern, and will take a step for you if you ask. A
 a star, less lead than the apprentice's earns two, and 2% less earns three. There are 99 patterns of
 each subject, each with its own address. The browser keeps your lead and your best score for each.
 
+It also keeps your best window: the sound one with the least lead that you've handed in, or on a tie,
+the later. **Open my best** puts that back on the bench, as one step that Undo takes back. A best score
+from before windows were kept still stands, and doesn't stop a dearer window from being kept.
+
 ## The rules
 
 The window is 480 by 600 mm, and everything is measured to the nearest mm or mm².
@@ -45,16 +36,23 @@ The window is 480 by 600 mm, and everything is measured to the nearest mm or mm�
 | One color | Other colors may take up 400 mm² of a pane, and no more than 10% of it |
 | No deep notch | 25 mm below a ruler laid across it. A hole or a slit always fails |
 | No thin neck | 15 mm across, where there's at least 60 mm of edge each way round |
-| No straight seam | Lead from one side of the frame to another has to wander more than 5 mm |
+| No straight seam | Lead from one side of the frame to another has to wander more than 5 mm. So does lead between two joints that are within 20 mm of opposite sides |
+| No tiny pane | Room for a circle 8 mm across |
 
 The brief is silent on some things, and these are the page's answers.
 
-- A seam across a corner folds too.
+- A seam across a corner folds too, if it reaches the frame at both ends.
+- A joint is where two strips meet, or where one meets the frame. A loose end isn't one, but it makes a slit.
+- Seams that share their lead are listed as one, unless they part for over 40 mm, not counting strips
+  that are within 20 mm of the frame.
 - Lead that has the same pane on both sides is a slit, and an island makes a hole. Both count as notches.
 - A notch that runs in under the rim, past the end of its mouth, is measured from that end.
+- Depth is measured from the ruler. So a slot that's 200 mm long passes if it runs along under the
+  ruler, within 25 mm of it.
 - A neck is measured along any straight line through the glass, at whatever slant. So a long sliver,
   or a long point sharper than about 28°, is a neck. A pane shows only its narrowest.
-- Notches and necks are measured on a pane's rim, as if its holes and slits were glass.
+- Notches, necks and room are measured on a pane's rim, as if its holes and slits were glass.
+- The glazier doesn't cut a mixed pane, so that doesn't crack, whatever else is wrong with it.
 - A border of 10 mm or less is hard to see between two forks. So Trace lays it along with the border
   next to it, once there's lead within 3 mm of both of its ends.
 - Stray color is hatched, and where lead covers it, it's hatched in a pale color on top of the lead.
