@@ -109,7 +109,7 @@ one is only tested.
 | **No stretch of lead is listed twice.** No two strips overlap or cross, and none lies along the frame | That a line isn't laid again just beside old lead is only tested |
 | **The bill is the sum of the strips,** each counted once and measured to a millionth of a mm, with the total rounded to the nearest mm | |
 | **Laying a line joins its two ends,** by lead or along the frame, and breaks no old lead. A line that needs no joints is laid exactly | If its joints never settle, nothing is laid. That they do settle, and that the lead stays near the line, are only tested. So are snapping, bending, choosing which parts of a line to lay, pegging it, and making and tidying its joins to old lead |
-| **The window folds just where it has a straight seam.** Each one reported is unbroken lead within 5 mm of its fold, and none is missed | |
+| **The window folds just where it has a straight seam.** Each one reported is unbroken lead within 5 mm of its fold. Any other repeats one of those, and none is listed twice | Which two seams count as one is only tested |
 | **Every dip that's over 25 mm deep is a notch,** marked at its deepest corner with its true depth | Finding the corners that a ruler rests on is only tested |
 | **A neck that's reported is under 15 mm,** and its number is the distance between its two marks | That the marks are on a real neck, and that none is missed, are only tested |
 | **A pane is rejected just when a flaw was found in it.** It shows all of those, and no others. Each flaw and seam is in the report under its own rule, and a notch's or a neck's tag has its measure | Measuring the colors, and the rest of the wording, are only tested |

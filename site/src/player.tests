@@ -1,5 +1,13 @@
 // The things that a player does, for page tests. Places are in the window's millimeters.
-import test_tabs { BrowserTab, css }
+import test_tabs { BrowserTab, css, open_blank_tab }
+
+// Opens a pattern with just these strips, each written as "[x, y, x, y]".
+pub fn open_with_lead(id: Str, strips: Str) -> BrowserTab {
+  tab = open_blank_tab()
+  tab.store(:local, "portfolio", `{"lead": {"` + id + `": [` + strips + "]}}")
+  tab.visit("/?pattern={id}")
+  tab
+}
 
 pub fn point(tab: BrowserTab, place: (Int, Int)) {
   tab.point_at(css(".sheet"), F64(place.0), F64(place.1))

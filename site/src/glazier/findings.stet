@@ -2,9 +2,11 @@
 import ../window/grid { Point, window_width }
 import ./inspection { Flaw, Inspection, Piece }
 import ./limits {
-  deepest_notch, least_lobe, most_stray_area, most_stray_percent, seam_slack, thinnest_neck,
+  deepest_notch, least_lobe, most_stray_area, most_stray_percent, seam_margin, seam_slack,
+  thinnest_neck,
 }
-import ./seams { Seam }
+import ./seams { Seam, is_frame_to_frame, is_nearly_across }
+import ../window/strip { Strip }
 
 pub table Rule | title: Str {
   color        | "One color to a pane"
@@ -19,7 +21,7 @@ pub fn Rule.limit(self) -> Text {
     :notch => "At most {deepest_notch} mm deep, below a ruler laid across. A hole or a slit can't be cut at all."
     :neck =>
       "At least {thinnest_neck} mm across, wherever each end has {least_lobe} mm of edge or more."
-    :seam => "Lead from one side of the frame to another has to wander more than {seam_slack} mm off straight."
+    :seam => "Lead from one side of the frame to another has to wander more than {seam_slack} mm off straight. So does lead between two joints within {seam_margin} mm of opposite sides."
   }
 }
 
@@ -68,13 +70,17 @@ fn flaw_finding(piece: Piece, flaw: Flaw) -> Finding {
 }
 
 fn seam_finding(seam: Seam) -> Finding {
-  (from, to) = (seam.fold.from, seam.fold.to)
   Finding {
     fault: :folds(seam),
     rule: :seam,
-    description: "Straight from {frame_side(from)} to {frame_side(to)}",
+    description: "Straight from {sides_joined_by(seam.fold)}",
     tag: "folds",
   }
+}
+
+fn sides_joined_by(fold: Strip) -> Text {
+  if is_frame_to_frame(fold) { return "{frame_side(fold.from)} to {frame_side(fold.to)}" }
+  if is_nearly_across(fold) { "left to right" } else { "top to bottom" }
 }
 
 fn frame_side(point: Point) -> Str {

@@ -13,6 +13,9 @@ pub const least_lobe = 60
 // A seam is straight if it never wanders farther than this from the line between its ends.
 pub const seam_slack = 5
 
+// A seam that comes this near to two opposite sides of the frame needn't reach them.
+pub const seam_margin = 20
+
 // How much of a pane may be of other colors: at most this area, and at most this percentage.
 pub const most_stray_area = 400
 pub const most_stray_percent = 10

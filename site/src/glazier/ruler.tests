@@ -2,7 +2,7 @@
 import ../window/grid { Point }
 import ../window/leading { Leading }
 import ./notches { find_notches }
-import ./seams { find_seams }
+import ./seams { every_seam, find_seams }
 
 // Tries a ruler on every two corners, and measures each corner between them.
 pub fn expect_true_notches(rim: [Point]) {
@@ -34,19 +34,29 @@ pub fn expect_true_notches(rim: [Point]) {
   }
 }
 
-// Lays a ruler between every two places where lead meets the frame, and floods the lead along it.
+// Lays a ruler between every two joints that are at the frame or near it, and floods the lead along
+// it.
 pub fn expect_true_seams(leading: Leading) {
   steps = leading.strips.flat_map(it => [(it.from, it.to), (it.to, it.from)])
-  ends = Set.of(steps.map(step => step.0).filter(it => it.x % 480 == 0 or it.y % 600 == 0))
+  ends = Set.of(steps
+    .map(step => step.0)
+    .filter(end => { is_on_frame(end) or steps.count(step => step.0 == end) > 1 }))
+
   var wanted = Set<(Point, Point)>()
   for from in ends {
     for to in ends {
       is_same_side =
         (from.x == to.x and from.x % 480 == 0) or (from.y == to.y and from.y % 600 == 0)
-      if is_same_side or (from.x, from.y) > (to.x, to.y) { continue }
+      is_whole = is_on_frame(from) and is_on_frame(to) and not is_same_side
+      is_hooked = [(from, to), (to, from)].any(((a, b)) => {
+        (a.x <= 20 and 480 - b.x <= 20) or (a.y <= 20 and 600 - b.y <= 20)
+      })
+
+      if not (is_whole or is_hooked) or (from.x, from.y) > (to.x, to.y) { continue }
       straight = steps.filter(step => rounded_distance(step.1, from, to) <= 5)
-      var reached = Set.of([from])
-      for _ in straight {
+      var reached = Set.of([from]), size = 0
+      while reached.size > size {
+        size = reached.size
         reached.extend(straight.filter(step => reached.has(step.0)).map(step => step.1))
       }
 
@@ -54,9 +64,12 @@ pub fn expect_true_seams(leading: Leading) {
     }
   }
 
-  seams = find_seams(leading)
+  seams = every_seam(leading)
   expect Set.of(seams.map(it => (it.fold.from, it.fold.to))) == wanted and seams.size == wanted.size
+  expect find_seams(leading).is_empty() == wanted.is_empty()
 }
+
+fn is_on_frame(point: Point) -> Bool { point.x % 480 == 0 or point.y % 600 == 0 }
 
 fn aside(point: Point, from: Point, to: Point) -> Int {
   (from.x - point.x) * (to.y - point.y) - (from.y - point.y) * (to.x - point.x)

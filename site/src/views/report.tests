@@ -1,5 +1,5 @@
 import test_tabs { BrowserTab, css, open_tab }
-import ../player { corners, drag, draw, enclosed_area, lead_used, point }
+import ../player { corners, drag, draw, enclosed_area, lead_used, open_with_lead, point }
 import ../window/glass { Glass }
 
 with test_tabs
@@ -9,7 +9,7 @@ test "the limits are on show before any lead is laid" {
     "Other colors may take up 400 mm², and no more than 10% of the pane.",
     "At most 25 mm deep, below a ruler laid across. A hole or a slit can't be cut at all.",
     "At least 15 mm across, wherever each end has 60 mm of edge or more.",
-    "Lead from one side of the frame to another has to wander more than 5 mm off straight.",
+    "Lead from one side of the frame to another has to wander more than 5 mm off straight. So does lead between two joints within 20 mm of opposite sides.",
   ]
 }
 
@@ -119,4 +119,17 @@ test "on a traced pattern, each notch and neck is drawn on its own pane, as long
         and said.is_near(length(from, to), 0.65)
     }
   }
+}
+
+test "a seam with a hook at each end is listed once, and marked between its hooks" {
+  (lead, words, mark) = each(
+    ("[0,470,20,455],[20,455,460,455],[460,455,480,440]", "left to right", "M20 455L460 455"),
+    ("[225,0,240,20],[240,20,240,580],[240,580,255,600]", "top to bottom", "M240 20L240 580"),
+  )
+
+  tab = open_with_lead("birds-1", lead)
+  expect tab.texts(css(".rule-seam .finding")) == ["Straight from {words}"]
+  expect tab.attribute(css(".rule-seam .chalk"), "d") == mark
+  tab.click("Hand it to the glazier")
+  expect tab.has_text(css(".remark"), "It folded like a book.") and tab.count(css(".flap")) == 1
 }
