@@ -10,6 +10,9 @@ pub const thinnest_neck = 15
 // A real piece has at least this much edge. Without that, every corner would be a neck.
 pub const least_lobe = 60
 
+// A pane has to have room for a circle that's this far across.
+pub const least_room = 8
+
 // A seam is straight if it never wanders farther than this from the line between its ends.
 pub const seam_slack = 5
 
