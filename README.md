@@ -112,7 +112,8 @@ one is only tested.
 | **The window folds just where it has a straight seam.** Each one reported is unbroken lead within 5 mm of its fold. Any other repeats one of those, and none is listed twice | Which two seams count as one is only tested |
 | **Every dip that's over 25 mm deep is a notch,** marked at its deepest corner with its true depth | Finding the corners that a ruler rests on is only tested |
 | **A neck that's reported is under 15 mm,** and its number is the distance between its two marks | That the marks are on a real neck, and that none is missed, are only tested |
-| **A pane is rejected just when a flaw was found in it.** It shows all of those, and no others. Each flaw and seam is in the report under its own rule, and a notch's or a neck's tag has its measure | Measuring the colors, and the rest of the wording, are only tested |
+| **A pane that's called tiny has a measure under 8 mm** | That this is its widest circle, and that none is missed, are only tested |
+| **A pane is rejected just when a flaw was found in it.** It shows all of those, and no others. Each flaw and seam is in the report under its own rule, and a notch's, a neck's or a tiny pane's tag has its measure | Measuring the colors, and the rest of the wording, are only tested |
 | **Only a sound window is lit,** and a sound one that's handed in always is | Sound means that nothing above was found in it |
 | **A best score only comes from a sound window** of that pattern, and is the lower of its bill and the old best. The stars for a bill are as given above | The apprentice's own score is only tested |
 | **Saved lead comes back the same,** strip for strip, by way of JSON. Saving it changes no other pattern's lead, and no score | That the page saves after each change, and opens what it saved, is only tested |
@@ -126,10 +127,10 @@ and that each triangle's neighbors really are next to it. It panics if not.
 
 ## What's tested
 
-The measures are tried at each limit and just past it. Necks, notches and seams each have a slow model
-that shares no code with the glazier, and are compared with it on generated shapes, traced patterns
-and the apprentice's finished windows. The one for necks tries every two places round the rim, from a
-third of a mm to 1 mm apart. Every color under a scribble is accounted for, and random scribbles are
+The measures are tried at each limit and just past it. Necks, notches, seams and room each have a slow
+model that shares no code with the glazier, and are compared with it on generated shapes and the
+apprentice's finished windows, and all but room on traced patterns. The one for necks tries every two places round the rim, from a
+third of a mm to 1 mm apart, and the one for room tries a circle every tenth of a mm. Every color under a scribble is accounted for, and random scribbles are
 checked against Euler's formula and the panes' areas.
 
 Page tests draw shapes whose answers were worked out by hand, and read back the bill, the list, the
@@ -156,8 +157,8 @@ Tracing just the borders that show, in any order, has to give each color its own
 tries that on 12 patterns, and `slow/tracing.sh` on all of them.
 
 The apprentice finds a sound leading for all 297 patterns. `stet test` tries 12 of them, and
-`slow/every-pattern.sh` tries them all. A search that bent and lifted its lead reached three stars on
-every one, but no test keeps that true.
+`slow/every-pattern.sh` tries them all. A search reached three stars on every one before there were
+limits on tiny panes and hooked seams. It hasn't been repeated, and no test keeps that true.
 
 ### What can still go wrong
 
@@ -178,7 +179,7 @@ Searches that go wider than the tests found these.
 | In site/src | What it has |
 |-|-|
 | window/ | The grid, the lead, what a new line shares with it, how it's moved onto a border, and the mesh of triangles that's cut into panes. cover.stet, parting.stet and unbroken.stet define what's proved of them |
-| glazier/ | The limits, the four measures, the report, its tags and the ranks. calipers.tests and ruler.tests have the slow models |
+| glazier/ | The limits, the five measures, the report, its tags and the ranks. calipers.tests, coins.tests and ruler.tests have the slow models |
 | designs/ | The generators of birds, fruit and boats |
 | apprentice/ | A greedy solver |
 | bench/ | Gestures, snapping, saving, and the page's state |

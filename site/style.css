@@ -17,6 +17,7 @@
 .rule-notch { --rule: #ff8577; }
 .rule-neck { --rule: #6fe3f0; }
 .rule-seam { --rule: #ffd84d; }
+.rule-room { --rule: #a6f06f; }
 
 h1, h2, h3, p { margin: 0; }
 h2 { font-family: var(--font-heading); }

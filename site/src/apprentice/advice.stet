@@ -2,19 +2,24 @@
 import ../designs/design { Design }
 import ../glazier/inspection { Inspection, Piece, inspect }
 import ../glazier/limits { seam_slack }
+import ../glazier/room { find_cramping }
 import ../glazier/seams { Seam }
 import ../window/grid { Point }
 import ../window/leading { Leading }
+import ../window/outline { Outline }
+import ../window/panes { cut_panes }
 import ../window/plane { Vec }
-import ../window/reworking { bend }
+import ../window/reworking { bend, run_through }
 import ../window/strip { Strip }
 import ../window/tracing { traced }
-import ./relief { relief_for }
+import ./relief { other_reliefs_for, relief_for }
+import ./splinters { best_to_lift, sides_round, splinters_in }
 
 pub type Advice =
   | trace(List<Strip>)
   | lift(List<Strip>)
   | relieve(List<Strip>)
+  | blunt(laid: List<Strip>, lifted: List<Strip>)
   | kink(grip: Point, to: Point)
 
 pub fn Advice.applied_to(self, leading: Leading, borders: Leading) -> Leading {
@@ -22,6 +27,7 @@ pub fn Advice.applied_to(self, leading: Leading, borders: Leading) -> Leading {
     :trace(strips) => traced(strips, copy leading, borders)
     :relieve(strips) => leading.plus(strips)
     :lift(strips) => leading.minus(strips)
+    :blunt(laid, lifted) => leading.plus(laid).minus(lifted)
     :kink(grip, to) => bend(leading, grip, to)
   }
 }
@@ -30,7 +36,7 @@ pub fn Advice.applied_to(self, leading: Leading, borders: Leading) -> Leading {
 pub fn advise(leading: Leading, design: Design) -> Advice? {
   inspection = inspect(leading, design.picture)
   for piece in inspection.pieces {
-    advice = advice_for(piece, design) else continue
+    advice = advice_for(piece, inspection, leading, design) else continue
     if not advice.applied_to(leading, design.borders).is_same_as(leading) { return advice }
   }
 
@@ -41,14 +47,49 @@ pub fn advise(leading: Leading, design: Design) -> Advice? {
   })
 }
 
-fn advice_for(piece: Piece, design: Design) -> Advice? {
+fn advice_for(piece: Piece, now: Inspection, leading: Leading, design: Design) -> Advice? {
   if not piece.is_rejected() { return none }
+  mixed = now.pieces.count(Piece.is_mixed)
+  if piece.is_cramped() {
+    sides = sides_round(piece.pane, leading)
+    if best_to_lift(sides, leading, design, mixed) is some(side) { return :lift(side) }
+  }
+
   if piece.is_mixed() {
     return :trace(design.borders.strips.filter(strip => runs_through(strip, piece)))
   }
 
   loose = piece.outline.slits.filter_map(side => Strip.between(side.from, side.to))
-  if loose.is_empty() { :relieve(relief_for(piece)) } else { :lift(loose) }
+  if not loose.is_empty() { return :lift(loose) }
+
+  // If it cut off a splinter, it could only lift that line again, and would go round in circles.
+  splinters = now.pieces.count(Piece.is_cramped)
+  first = relief_for(piece)
+  if splinters_in(leading.plus(first)).size <= splinters { return :relieve(first) }
+  others = other_reliefs_for(piece)
+  for lines in others {
+    if splinters_in(leading.plus(lines)).size <= splinters { return :relieve(lines) }
+  }
+
+  for lines in [first].list() + others {
+    if blunting(lines, leading, design, mixed) is some(advice) { return advice }
+  }
+
+  none
+}
+
+// Cuts a splinter off a pane, and gives it to the pane next door.
+fn blunting(lines: [Strip], leading: Leading, design: Design, most_mixed: Int) -> Advice? {
+  cut = leading.plus(lines)
+  splinter = try splinters_in(cut)
+    .first_where(pane => pane.edge.any(side => runs_along(side.from, side.to, lines)))
+  old_sides =
+    sides_round(splinter, cut).filter(side => not side.any(it => runs_along(it.from, it.to, lines)))
+  :blunt(lines.list(), try best_to_lift(old_sides, cut, design, most_mixed))
+}
+
+fn runs_along(from: Point, to: Point, lines: [Strip]) -> Bool {
+  lines.any(line => line.touches(from) and line.touches(to))
 }
 
 fn runs_through(strip: Strip, piece: Piece) -> Bool {

@@ -55,3 +55,10 @@ test "it leaves no pane mixed, however lead wobbles along a border" (wobbles: [W
 
   expect not inspect(leading, design.picture).pieces.any(piece => piece.is_mixed())
 }
+
+test "it lifts a splinter's side, and not the border that the splinter lies on" {
+  design = seascape()
+  leading = design.borders.plus(leaded([[(100, 400), (100, 394), (150, 394), (150, 400)]]).strips)
+  mended = advise(leading, design)?.applied_to(leading, design.borders)
+  expect mended?.millimeters() == 480
+}

@@ -1,5 +1,6 @@
 import ../designs/catalog { Pattern, Subject }
 import ../glazier/calipers { expect_true_neck }
+import ../glazier/coins { expect_true_room }
 import ../glazier/ruler { expect_true_notches, expect_true_seams }
 
 // The slow models have to agree that the window is sound. slow/every-pattern.sh runs this on the
@@ -13,6 +14,7 @@ fn is_solved(pattern: Pattern) -> Bool {
   for piece in inspect(leading, design.picture).pieces {
     expect_true_neck(piece.outline.rim, 2)
     expect_true_notches(piece.outline.rim)
+    expect_true_room(piece.outline.rim)
   }
 
   true
@@ -32,4 +34,10 @@ test "it copes with shapes that all but touch" {
 test "it leaves no slanting neck in Birds 22, which was once lit with one" {
   set_time_limit(2m)
   expect is_solved(Pattern { subject: :birds, number: 22 })
+}
+
+test "it leaves no tiny pane, even where every cut across a neck would make one" {
+  set_time_limit(3m)
+  expect is_solved(Pattern { subject: :birds, number: each(13, 14, 43) })
+  expect is_solved(Pattern { subject: :boats, number: 61 })
 }

@@ -1,7 +1,9 @@
 // Chooses lines that make a pane easier to cut. It's greedy, so a thoughtful player can do better.
 import ../glazier/inspection { Piece }
+import ../glazier/limits { least_lobe }
 import ../glazier/necks { Neck, find_neck }
 import ../glazier/notches { Notch, find_notches }
+import ../glazier/room { find_cramping }
 import ../window/grid { Point, turn }
 import ../window/outline { cast_ray }
 import ../window/plane { Vec }
@@ -9,9 +11,13 @@ import ../window/strip { Strip }
 import ../window/triangle { Side }
 
 const degrees_between_tries = 12
+const most_tries = 12
 
 // A chord across a neck this thin would seem to hug the edge, so such a neck is cut first.
 const hairline = 3
+
+// More trouble than any other pane could give.
+const hopeless = 10_000.0
 
 // A line through the glass from one of its corners, which ends somewhere on `landing`.
 data Chord { from: Point, to: Point, landing: Side }
@@ -32,6 +38,24 @@ pub fn relief_for(piece: Piece) -> List<Strip> {
   cut_across(neck else return [])
 }
 
+// Other lines to try, best first, if that one would cut off a tiny pane.
+pub fn other_reliefs_for(piece: Piece) -> List<List<Strip>> {
+  rim = piece.outline.rim
+  if piece.outline.holes.first() is some(hole) {
+    ties = hole.flat_map(corner => chords_from(corner, piece)).sorted_by(Chord.length)
+    return ties.first_items(most_tries).map(tie => ties_from(tie, ties))
+  }
+
+  neck = find_neck(rim)
+  near_neck = rim.filter(
+    corner => neck is some(thin) and thin.from.distance(Vec.of(corner)) < F64(least_lobe)
+  )
+  starts = find_notches(rim).map(notch => notch.tip) + near_neck
+  chords = starts.flat_map(corner => chords_from(corner, piece))
+  troubles = chords.map(chord => (chord, chord.length() + trouble_after(chord, rim)))
+  troubles.sorted_by(it => it.1).first_items(most_tries).map(it => strips_of([some(it.0)]))
+}
+
 fn cut_across(neck: Neck) -> List<Strip> {
   [Strip.between(neck.from.rounded(), neck.to.rounded()) else return []]
 }
@@ -43,7 +67,10 @@ fn strips_of(chords: [Chord?]) -> List<Strip> {
 // An island takes two ties to the rim. One leaves by the shortest way, and one from the far side.
 fn ties_for(hole: [Point], piece: Piece) -> List<Strip> {
   ties = hole.flat_map(corner => chords_from(corner, piece))
-  first = ties.min_by(tie => tie.length()) else return []
+  ties_from(ties.min_by(tie => tie.length()) else return [], ties)
+}
+
+fn ties_from(first: Chord, ties: [Chord]) -> List<Strip> {
   farthest = ties.map(tie => tie.from.distance_squared(first.from)).max() else return []
   from_far_side = ties.filter(tie => tie.from.distance_squared(first.from) * 10 >= farthest * 8)
   strips_of([some(first), from_far_side.min_by(tie => tie.length())])
@@ -88,6 +115,8 @@ fn trouble_after(chord: Chord, rim: [Point]) -> F64 {
 
 fn trouble_in(take rim: List<Point>) -> F64 {
   rim.dedup()
+  if rim.first() == rim.last() { rim.pop() }
+  if rim.size < 3 or find_cramping(rim) is not none { return hopeless }
   F64(
     find_notches(rim).sum(notch => 20 + notch.depth) + (if find_neck(rim) is none { 0 } else { 40 })
   )

@@ -18,6 +18,10 @@ fn crack_of(piece: Piece, flaw: Flaw) -> List<Vec>? {
     :hole(ring) => crack_from(Vec.of(try ring.max_by(corner => corner.y)), 90.0, piece)
     :slit(sides) => crack_from(Vec.of(sides[0].from).toward(Vec.of(sides[0].to), 0.5), 70.0, piece)
     :neck(neck) => crack_from(neck.from, neck.to.minus(neck.from).degrees(), piece)
+    :cramped(room) => {
+      tip = try piece.outline.rim.map(Vec.of).max_by(corner => corner.distance(room.center))
+      crack_from(tip, room.center.minus(tip).degrees(), piece)
+    }
   }
 }
 
@@ -28,7 +32,9 @@ fn crack_from(start: Vec, degrees: F64, piece: Piece) -> List<Vec>? {
   other_ways = middles.map(middle => middle.minus(start).degrees())
   for way in [degrees].list() + other_ways.sorted_by(it => -(it - degrees).to_radians().cos()) {
     (_, end) = cast_ray(start, way, piece.pane.edge) else continue
-    if is_in_glass(start.toward(end, 0.5), piece.pane) { return jagged(start, end) }
+    if is_in_glass(start.toward(end, 0.5), piece.pane) {
+      return jagged(start, end, piece.is_cramped())
+    }
   }
 
   none
@@ -42,11 +48,13 @@ fn is_in_glass(place: Vec, pane: Pane) -> Bool {
     })
 }
 
-fn jagged(from: Vec, to: Vec) -> List<Vec> {
+// A tiny pane has little room for a crack to swerve in.
+fn jagged(from: Vec, to: Vec, is_cramped: Bool) -> List<Vec> {
+  widest = if is_cramped { 1.0 } else { 3.5 }
   sideways = Vec.heading(to.minus(from).degrees() + 90.0)
   steps = 2 + (from.distance(to) / 11.0).to_int_clamped()
   List.filled_by(steps + 1, i => {
-    swerve = if 0 < i < steps { 3.5 * (from.x + F64(i * i) * 2.1).sin() } else { 0.0 }
+    swerve = if 0 < i < steps { widest * (from.x + F64(i * i) * 2.1).sin() } else { 0.0 }
     from.toward(to, F64(i) / F64(steps)).plus(sideways.times(swerve))
   })
 }

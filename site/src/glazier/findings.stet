@@ -2,8 +2,8 @@
 import ../window/grid { Point, window_width }
 import ./inspection { Flaw, Inspection, Piece }
 import ./limits {
-  deepest_notch, least_lobe, most_stray_area, most_stray_percent, seam_margin, seam_slack,
-  thinnest_neck,
+  deepest_notch, least_lobe, least_room, most_stray_area, most_stray_percent, seam_margin,
+  seam_slack, thinnest_neck,
 }
 import ./seams { Seam, is_frame_to_frame, is_nearly_across }
 import ../window/strip { Strip }
@@ -13,6 +13,7 @@ pub table Rule | title: Str {
   notch        | "No deep notches"
   neck         | "No thin necks"
   seam         | "No straight seams"
+  room         | "No tiny panes"
 }
 
 pub fn Rule.limit(self) -> Text {
@@ -22,6 +23,7 @@ pub fn Rule.limit(self) -> Text {
     :neck =>
       "At least {thinnest_neck} mm across, wherever each end has {least_lobe} mm of edge or more."
     :seam => "Lead from one side of the frame to another has to wander more than {seam_slack} mm off straight. So does lead between two joints within {seam_margin} mm of opposite sides."
+    :room => "Each pane needs room for a circle {least_room} mm across."
   }
 }
 
@@ -57,6 +59,7 @@ spec fn is_labeled_truly(finding: Finding) -> Bool {
     :flawed(_, :notch(notch)) => finding.rule == :notch and finding.tag == "{notch.depth} mm"
     :flawed(_, :hole(_) | :slit(_)) => finding.rule == :notch
     :flawed(_, :neck(neck)) => finding.rule == :neck and finding.tag == "{neck.width} mm"
+    :flawed(_, :cramped(room)) => finding.rule == :room and finding.tag == "{room.width} mm"
     :folds(_) => finding.rule == :seam
   }
 }
@@ -102,6 +105,7 @@ fn describe(flaw: Flaw) -> (Rule, Text, Text) {
     :hole(_) => (:notch, "hole", "a hole, which needs two ties")
     :slit(_) => (:notch, "slit", "a slit, where lead divides nothing")
     :neck(neck) => (:neck, "{neck.width} mm", "a neck {neck.width} mm across")
+    :cramped(room) => (:room, "{room.width} mm", "room for only {room.width} mm")
   }
 }
 

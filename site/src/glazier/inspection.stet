@@ -8,14 +8,21 @@ import ../window/picture { Patch }
 import ../window/triangle { Side }
 import ./bays { Bay, Contour }
 import ./colors { Coloring }
-import ./limits { deepest_notch, thinnest_neck }
+import ./limits { deepest_notch, least_room, thinnest_neck }
 import ./necks { Neck, find_neck }
 import ./notches { Notch, find_notches, is_too_deep, is_true_notch }
+import ./room { Room, find_cramping }
 import ./seams { Seam, are_the_seams, find_seams }
 
 // Each flaw carries its evidence. A hole and a slit are notches that no cutter could get into at
 // all.
-pub type Flaw = mixed(Coloring) | notch(Notch) | hole(List<Point>) | slit(List<Side>) | neck(Neck)
+pub type Flaw =
+  | mixed(Coloring)
+  | notch(Notch)
+  | hole(List<Point>)
+  | slit(List<Side>)
+  | neck(Neck)
+  | cramped(Room)
 
 pub data Piece { pane: Pane, outline: Outline, glass: Glass, flaws: List<Flaw> }
 
@@ -25,6 +32,8 @@ pub data Inspection { pieces: List<Piece>, seams: List<Seam> }
 pub fn Piece.is_rejected(self) -> Bool { not @flaws.is_empty() }
 
 pub fn Piece.is_mixed(self) -> Bool { @flaws.any(flaw => flaw is :mixed(_)) }
+
+pub fn Piece.is_cramped(self) -> Bool { @flaws.any(flaw => flaw is :cramped(_)) }
 
 pub fn Inspection.is_sound(self) -> Bool {
   claim result == (@seams.size == 0 and every piece in @pieces { piece.flaws.size == 0 })
@@ -67,6 +76,7 @@ fn cutting_flaws(outline: Outline) -> List<Flaw> {
   flaws.append(outline.holes.map(hole => Flaw.hole(hole)))
   if not outline.slits.is_empty() { flaws.push(:slit(outline.slits)) }
   if find_neck(outline.rim) is some(neck) { flaws.push(:neck(neck)) }
+  if find_cramping(outline.rim) is some(room) { flaws.push(:cramped(room)) }
   flaws
 }
 
@@ -82,6 +92,7 @@ spec fn can_be_cut(outline: Outline) -> Bool {
     and outline.slits.is_empty()
     and find_notches(outline.rim).is_empty()
     and find_neck(outline.rim) is none
+    and find_cramping(outline.rim) is none
 }
 
 spec fn is_over_its_limit(flaw: Flaw) -> Bool {
@@ -89,6 +100,7 @@ spec fn is_over_its_limit(flaw: Flaw) -> Bool {
     :mixed(coloring) => coloring.stray_area > coloring.allowance()
     :notch(notch) => notch.depth > deepest_notch
     :neck(neck) => neck.width < thinnest_neck
+    :cramped(room) => room.width < least_room
     :hole(_) | :slit(_) => true
   }
 }
@@ -105,7 +117,8 @@ spec fn is_marked_truly(piece: Piece, picture: [Patch]) -> Bool {
     }
 }
 
-// That find_neck gives the thinnest neck is only tested, in calipers.tests.
+// That find_neck gives the thinnest neck is only tested, in calipers.tests, and that find_cramping
+// gives the widest circle, in coins.tests.
 spec fn is_flaw_of(flaw: Flaw, outline: Outline) -> Bool {
   match flaw {
     :mixed(_) => false
@@ -113,6 +126,7 @@ spec fn is_flaw_of(flaw: Flaw, outline: Outline) -> Bool {
     :hole(ring) => outline.holes.has(ring)
     :slit(sides) => sides == outline.slits and not sides.is_empty()
     :neck(neck) => identical(find_neck(outline.rim), some(neck))
+    :cramped(room) => identical(find_cramping(outline.rim), some(room))
   }
 }
 
@@ -123,6 +137,7 @@ spec fn shows_every_flaw(flaws: [Flaw], outline: Outline) -> Bool {
   })
     and (outline.slits.is_empty() or any flaw in flaws { flaw is :slit(_) })
     and (find_neck(outline.rim) is none or any flaw in flaws { flaw is :neck(_) })
+    and (find_cramping(outline.rim) is none or any flaw in flaws { flaw is :cramped(_) })
     and every bay: Bay {
       if is_too_deep(bay, contour) {
         any flaw in flaws {

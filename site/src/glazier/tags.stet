@@ -49,6 +49,7 @@ fn pin_of(fault: Fault) -> Pin {
       place: Vec.of(sides[0].from).toward(Vec.of(sides[0].to), 0.5),
     }
     :flawed(_, :neck(neck)) => Pin { place: neck.to, degrees: neck.to.minus(neck.from).degrees() }
+    :flawed(_, :cramped(room)) => Pin { place: room.center }
     :folds(seam) => Pin { place: Vec.of(seam.fold.from).toward(Vec.of(seam.fold.to), 0.25) }
   }
 }

@@ -19,6 +19,7 @@ fn places_on(fault: Fault) -> List<Vec> {
     :flawed(_, :hole(ring)) => ring.map(Vec.of)
     :flawed(_, :slit(sides)) => sides.flat_map(side => along(side.from, side.to))
     :flawed(_, :neck(neck)) => [neck.from, neck.to]
+    :flawed(_, :cramped(room)) => [room.center]
     :folds(seam) => along(seam.fold.from, seam.fold.to)
   }
 }

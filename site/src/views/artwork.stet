@@ -56,9 +56,14 @@ pub view Artwork(design: Design, pieces: List<Piece>, leading: Leading, is_cut: 
     }
   </g>
   <Paintwork paint={design.paint}/>
-  if is_cut { <Cracks pieces={pieces}/> }
+  if is_cut {
+    <Cracks pieces={pieces.filter(piece => not piece.is_cramped())}/>
+  }
   <Lead leading={leading}/>
   <Frame/>
+
+  // The lead would hide a tiny pane's cracks, so those go on top.
+  if is_cut { <Cracks pieces={pieces.filter(Piece.is_cramped)}/> }
 }
 
 // Four mitered lengths of oak.

@@ -64,7 +64,7 @@ pub view Help(on.close) {
       </li>
       <li>
         <b>"Draw"</b>
-        " across the pale panes that are left. Start at a red dot to open a notch, cut straight over a neck, and tie an island to its surroundings twice. Click a line of the glazier's list to see which pane it means."
+        " across the pale panes that are left. Start at a red dot to open a notch, cut straight over a neck, and tie an island to its surroundings twice. Leave no pane too tiny to cut. Click a line of the glazier's list to see which pane it means."
       </li>
       <li><b>"Bend"</b> " a small kink into any seam that runs straight across."</li>
       <li>

@@ -15,4 +15,7 @@
 }
 
 circle, .tag rect { fill: var(--rule); stroke: #2a0f0b; stroke-width: 1; }
+.needed { fill: none; stroke: white; filter: drop-shadow(0 0 1px black); }
+.rule-room .shadow { stroke-width: 2.4; }
+.rule-room .chalk { stroke-width: 1.3; }
 .tag text { font-size: 10.5px; font-weight: 700; text-anchor: middle; fill: #1d0c09; }

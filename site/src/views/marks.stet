@@ -2,8 +2,9 @@
 import ../bench/workshop
 import ../glazier/findings { Finding, Rule }
 import ../glazier/inspection { Flaw }
+import ../glazier/limits { least_room }
 import ../glazier/tags { tag_places }
-import ../window/grid { frame_corners }
+import ../window/grid { Point, frame_corners }
 import ../window/plane { Vec }
 import ./svg { curve_path, line_path, outline_path, strips_path }
 
@@ -43,7 +44,7 @@ pub view Marks() {
         match finding.fault {
           :flawed(piece, flaw) => {
             if workshop.singled_out == i { <path class="culprit" d={outline_path(piece.outline)}/> }
-            <Evidence flaw={flaw}/>
+            <Evidence flaw={flaw} rim={piece.outline.rim}/>
           }
           :folds(seam) => <Chalk line={line_path(seam.joints)}/>
         }
@@ -59,7 +60,7 @@ pub view Marks() {
 
 fn is_faded(finding: Int) -> Bool { workshop.singled_out is some(chosen) and chosen != finding }
 
-view Evidence(flaw: Flaw) {
+view Evidence(flaw: Flaw, rim: List<Point>) {
   match flaw {
     :mixed(coloring) => {
       strays = coloring.strays.map(scrap => "{curve_path(scrap.corners)}Z").join("")
@@ -85,6 +86,10 @@ view Evidence(flaw: Flaw) {
       <Chalk line={curve_path([neck.from, neck.to])}/>
       <circle cx={neck.from.x} cy={neck.from.y} r="2.5"/>
       <circle cx={neck.to.x} cy={neck.to.y} r="2.5"/>
+    }
+    :cramped(room) => {
+      <Chalk line="{line_path(rim)}Z"/>
+      <circle class="needed" cx={room.center.x} cy={room.center.y} r={F64(least_room) / 2.0}/>
     }
   }
 }

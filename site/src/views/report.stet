@@ -1,4 +1,4 @@
-// The glazier's four rules, each with its limit and whatever breaks it at the moment.
+// The glazier's five rules, each with its limit and whatever breaks it at the moment.
 import icons { Icon }
 import ../bench/workshop
 import ../glazier/findings { Rule }

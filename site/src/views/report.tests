@@ -10,6 +10,7 @@ test "the limits are on show before any lead is laid" {
     "At most 25 mm deep, below a ruler laid across. A hole or a slit can't be cut at all.",
     "At least 15 mm across, wherever each end has 60 mm of edge or more.",
     "Lead from one side of the frame to another has to wander more than 5 mm off straight. So does lead between two joints within 20 mm of opposite sides.",
+    "Each pane needs room for a circle 8 mm across.",
   ]
 }
 
@@ -19,7 +20,7 @@ test "a notch is listed, and marked with its ruler and its depth" {
   draw(tab, [(360, 120), (410, 160), (460, 120), (460, 240), (360, 240), (360, 120)])
   expect tab.texts(css(".rule-notch .finding")).sorted()
     == ["Sky blue: a hole, which needs two ties", "Sky blue: a notch 40 mm deep"]
-  expect tab.texts(css(".tally")) == ["1 to mend", "2 to mend", "kept", "kept"]
+  expect tab.texts(css(".tally")) == ["1 to mend", "2 to mend", "kept", "kept", "kept"]
   expect tab.texts(css(".tag")).sorted() == ["40 mm", "hole", "mixed"]
   expect tab.attribute(css(".ruler"), "d") == "M360 120L460 120"
   expect tab.attribute(css(".depth"), "d") == "M410 120L410 160"
@@ -65,7 +66,7 @@ test "a traced seam is cured by a kink, which is judged as it's bent" {
   expect tab.has_text(css(".remark"), "I can cut 0 of 2 panes.") and lead_used(tab) == "486 mm"
   point(tab, (224, 538))
   tab.pointer_up()
-  expect tab.texts(css(".tally")) == ["1 to mend", "kept", "kept", "kept"]
+  expect tab.texts(css(".tally")) == ["1 to mend", "kept", "kept", "kept", "kept"]
   expect tab.has_text(css(".remark"), "I can cut 1 of 2 panes.")
   expect lead_used(tab) == "482 mm"
 }
@@ -132,4 +133,34 @@ test "a seam with a hook at each end is listed once, and marked between its hook
   expect tab.attribute(css(".rule-seam .chalk"), "d") == mark
   tab.click("Hand it to the glazier")
   expect tab.has_text(css(".remark"), "It folded like a book.") and tab.count(css(".flap")) == 1
+}
+
+test "a tiny pane is listed with its room, outlined, tagged, and cracked on top of the lead" {
+  (lead, room) = each(
+    ("[0,100,57,100],[57,100,57,102],[57,102,0,102]", 2),
+    ("[0,100,40,100],[40,100,40,107],[40,107,0,107]", 7),
+    ("[0,100,30,100],[30,100,30,120],[30,120,26,120],[26,120,26,104],[26,104,0,104]", 5),
+    ("[0,12,12,0]", 7),
+  )
+
+  tab = open_with_lead("birds-1", lead)
+  expect tab.texts(css(".rule-room .finding")) == ["Sky blue: room for only {room} mm"]
+  expect tab.texts(css(".tag.rule-room")) == ["{room} mm"] and tab.count(css(".pane")) == 0
+  tab.click(css(".rule-room .finding"))
+  expect tab.attribute(css(".rule-room .chalk"), "d") == tab.attribute(css(".culprit"), "d")
+  tab.click("Hand it to the glazier")
+  expect tab.has_text(css(".remark"), "1 pane cracked under my cutter.")
+  expect tab.count(css(".leadwork ~ .crack")) > 0
+}
+
+test "a pane with room for 8 mm turns to glass" {
+  lead = each("[0,100,40,100],[40,100,40,108],[40,108,0,108]", "[0,13,13,0]")
+  tab = open_with_lead("birds-1", lead)
+  expect tab.count(css(".rule-room .finding")) == 0 and tab.count(css(".pane")) == 1
+}
+
+test "a fork at the frame makes one seam, and a tiny pane" {
+  tab = open_with_lead("birds-1", "[0,455,477,455],[477,455,480,449],[477,455,480,461]")
+  expect tab.texts(css(".rule-seam .finding")) == ["Straight from left to right"]
+  expect tab.texts(css(".tag.rule-room")) == ["3 mm"]
 }

@@ -44,6 +44,7 @@ fn next_job() -> Str {
     :flawed(_, :hole(_)) => "Tie that island to its surroundings with two lines."
     :flawed(_, :slit(_)) => "Join up that slit, or lift it."
     :flawed(_, :neck(_)) => "Draw a line across each neck."
+    :flawed(_, :cramped(_)) => "Lift a side of each tiny pane, or bend it wider."
     :folds(_) => "Now bend a small kink into that seam."
   }
 }
