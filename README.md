@@ -116,6 +116,7 @@ one is only tested.
 | **A pane is rejected just when a flaw was found in it.** It shows all of those, and no others. Each flaw and seam is in the report under its own rule, and a notch's, a neck's or a tiny pane's tag has its measure | Measuring the colors, and the rest of the wording, are only tested |
 | **Only a sound window is lit,** and a sound one that's handed in always is | Sound means that nothing above was found in it |
 | **A best score only comes from a sound window** of that pattern, and is the lower of its bill and the old best. The stars for a bill are as given above | The apprentice's own score is only tested |
+| **Only a sound window that's no dearer replaces your best window,** and such a one always does. It comes back strip for strip, by way of JSON | That the page keeps it under the right pattern, and opens what it kept, is only tested |
 | **Saved lead comes back the same,** strip for strip, by way of JSON. Saving it changes no other pattern's lead, and no score | That the page saves after each change, and opens what it saved, is only tested |
 
 No proof says what's drawn on the screen.
@@ -171,7 +172,8 @@ Searches that go wider than the tests found these.
 - Lead that Trace leaves, because it crosses a border or goes over 3 mm off, can close off a tiny pane
   or stick out past the border. A tiny pane can be mixed, since joints are rounded to the grid.
 - Tracing rough borders one by one left a tiny pane at a fork in about 5% of windows.
-- All the patterns are saved as one text. If that's damaged, they all open bare with no warning, and
+- If two tabs hand in the same pattern at the same moment, the later window is kept, even if it's dearer.
+- The lead on the bench and the scores of all the patterns are saved as one text. If that's damaged, they all open bare with no warning, and
   the browser keeps the old text as "portfolio.unread".
 
 ## The code
@@ -182,7 +184,7 @@ Searches that go wider than the tests found these.
 | glazier/ | The limits, the five measures, the report, its tags and the ranks. calipers.tests, coins.tests and ruler.tests have the slow models |
 | designs/ | The generators of birds, fruit and boats |
 | apprentice/ | A greedy solver |
-| bench/ | Gestures, snapping, saving, and the page's state |
+| bench/ | Gestures, snapping, saving, and the page's state. Best windows are kept in the browser's database, apart from the rest |
 | views/ | What's drawn |
 
 The page uses Stet's look, icons, dialog, toasts, shortcuts and undo. It leaves extra/zoomable,

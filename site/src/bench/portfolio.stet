@@ -43,16 +43,16 @@ pub spec fn Portfolio.holds(self, pattern: Pattern, leading: Leading) -> Bool {
   @lead.get(pattern.id()) is some(ends) and ends == leading.strips.map(ends_of)
 }
 
-fn ends_of(strip: Strip) -> (Across, Down, Across, Down) {
+pub fn ends_of(strip: Strip) -> (Across, Down, Across, Down) {
   (strip.from.x, strip.from.y, strip.to.x, strip.to.y)
 }
 
-fn strip_with_ends(ends: (Across, Down, Across, Down)) -> Strip? {
+pub fn strip_with_ends(ends: (Across, Down, Across, Down)) -> Strip? {
   (x1, y1, x2, y2) = ends
   Strip.between(Point { x: x1, y: y1 }, Point { x: x2, y: y2 })
 }
 
-proof fn ends_read_back(strips: [Strip]) {
+pub proof fn ends_read_back(strips: [Strip]) {
   claim strips.map(ends_of).filter_map(strip_with_ends) == strips
 }
 

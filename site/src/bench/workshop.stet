@@ -7,11 +7,16 @@ import ../glazier/findings { findings_of }
 import ../glazier/inspection { inspect }
 import ../window/leading { Leading }
 import ../window/tracing { traced }
+import ./best_window { BestWindow, replacement_for }
 import ./hand { Aim, Hand, Tool }
 import ./portfolio { Portfolio }
 import ./work { Work }
 
 live portfolio = storage.slot("portfolio", Portfolio(), on.outside_change: follow_other_tab())
+
+// These go by the pattern's id. They're records, since a slot has no room for two windows of each.
+live best_windows = storage.records<BestWindow>("best-windows")
+
 live asked_for = Pattern.from_id(router.query("pattern") else "") else first_pattern
 
 var work = Work(@asked_for, @portfolio.value.leading_for(@asked_for))
@@ -42,6 +47,7 @@ pub live inspection = inspect(@shown, @design.picture)
 pub live is_bare = @leading.strips.is_empty()
 pub live findings = findings_of(@inspection)
 pub live best = @portfolio.value.best_for(@pattern)
+pub live best_window = @best_windows.all.get(@pattern.id())?.leading()
 pub live can_undo = @history.can_undo()
 pub live can_redo = @history.can_redo()
 
@@ -77,7 +83,25 @@ pub fn hand_in_or_take_back() {
   if @is_handed_in { @work.take_back() } else { @work.hand_in() }
   @hand = Hand(@hand.tool)
   judged = @work
-  if @is_lit { @portfolio.change(it => it.record_score(judged)) }
+  if not @is_lit { return }
+  @portfolio.change(it => it.record_score(judged))
+  keep_if_best(judged)
+}
+
+action keep_if_best(judged: Work) {
+  queue if running
+
+  // Until they've been read, there's no telling whether a cheaper one is kept.
+  await until not @best_windows.is_loading
+  id = judged.pattern.id()
+  if replacement_for(@best_windows.all.get(id), judged) is some(window) {
+    @best_windows.set(id, window)
+  }
+}
+
+pub fn open_best() {
+  replace_lead(@best_window else return)
+  return_to_bench()
 }
 
 pub fn single_out(finding: Int) {

@@ -62,6 +62,11 @@ pub view Toolbox() {
         <Icon name={icons.trash_2}/>"Clear"
       </button>
     </div>
+    if workshop.best_window is some(best) {
+      <button class="open-best" on.click={workshop.open_best()}>
+        <Icon name={icons.award}/>"Open my best, {best.millimeters().with_commas()} mm"
+      </button>
+    }
     <button class="ghost small" on.click={@shows_help = true}>
       <Icon name={icons.book_open}/>"How to play"
     </button>

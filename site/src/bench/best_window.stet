@@ -1,0 +1,53 @@
+// The sound window with the least lead that has been handed in for one pattern.
+import json { Json }
+import ../window/grid { Across, Down }
+import ../window/leading { Leading }
+import ./portfolio { ends_of, ends_read_back, strip_with_ends }
+import ./work { Work, is_sound }
+
+// A strip is saved as its two ends.
+pub type BestWindow { lead: List<(Across, Down, Across, Down)> }
+
+pub BestWindow is Json
+
+// The lead is laid afresh, so it keeps its rules even if the saved text was edited by hand.
+pub fn BestWindow.leading(self) -> Leading {
+  // It comes back as it was, strip for strip.
+  claim every kept: Leading {
+    if @holds(kept) { result.strips == kept.strips }
+  } by {
+    ends_read_back(kept.strips)
+  }
+
+  Leading.of(@lead.filter_map(strip_with_ends))
+}
+
+pub spec fn BestWindow.holds(self, leading: Leading) -> Bool {
+  @lead == leading.strips.map(ends_of)
+}
+
+// What to keep in place of `kept`, now that this work has been judged. It's none if that stays.
+pub fn replacement_for(kept: BestWindow?, work: Work) -> BestWindow? {
+  spec bill = work.leading.millimeters()
+  spec is_dearer = kept is some(best) and bill > best.leading().millimeters()
+
+  // On a tie, the later window is kept.
+  claim (result is not none) == (work.stage == :lit and not is_dearer)
+
+  // What's kept is that very lead, and it's sound.
+  claim if result is some(window) {
+    window.holds(work.leading) and is_sound(work.leading, work.pattern)
+  }
+
+  if work.stage != :lit { return none }
+  if kept is some(best) and best.leading().millimeters() < work.leading.millimeters() {
+    return none
+  }
+
+  BestWindow { lead: work.leading.strips.map(ends_of) }
+}
+
+// The browser keeps it as JSON.
+pub proof fn survives_storage(window: BestWindow) {
+  claim json.try_decode<BestWindow>(json.encode(window)) == some(window)
+}

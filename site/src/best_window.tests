@@ -1,0 +1,101 @@
+// Keeping the best window, as a player does it.
+import test_tabs { BrowserTab, css, open_blank_tab, open_tab, wait }
+import ./apprentice/attempt { Attempt }
+import ./designs/catalog { Pattern }
+import ./player { lead_used }
+import ./window/grid { Across, Down }
+import ./window/leading { Leading }
+import ./window/samples { line }
+
+with test_tabs
+
+const fruit = Pattern { subject: :fruit, number: 1 }
+
+// The apprentice's window, with one more pane on the bottom of the frame if there's a `peak` for
+// it.
+fn sound_window(peak: (Across, Down)? = none) -> Leading {
+  design = fruit.design()
+  var attempt = Attempt(design)
+  while attempt.advance(design) {}
+  leading = attempt.sound_leading(design) else panic("the apprentice failed")
+  (x, y) = peak else return leading
+  leading.plus(line([(x - 24, 600), (x, y), (x + 24, 600)]))
+}
+
+fn saved(leading: Leading) -> Text {
+  "[" + leading.strips.map(it => "[{it.from.x},{it.from.y},{it.to.x},{it.to.y}]").join(",") + "]"
+}
+
+// The page takes this as another tab's work, and puts it on the bench. It has a best of 6,000 mm.
+fn put_on_bench(tab: BrowserTab, leading: Leading) {
+  lead = `"lead":{"fruit-1":` + saved(leading) + "}"
+  tab.store(:local, "portfolio", "\{{lead}," + `"best":{"fruit-1":6000}}`)
+}
+
+fn hand_in(tab: BrowserTab, leading: Leading) {
+  put_on_bench(tab, leading)
+  tab.click("Hand it to the glazier")
+  wait(1s)
+}
+
+fn offer(tab: BrowserTab) -> List<Text> { tab.texts(css(".open-best")) }
+fn offer_of(leading: Leading) -> Text { "Open my best, {leading.millimeters().with_commas()} mm" }
+
+fn shows(tab: BrowserTab, leading: Leading) -> Bool {
+  path = leading.strips.map(it => "M{it.from.x} {it.from.y}L{it.to.x} {it.to.y}").join("")
+  tab.attribute(css(".leadwork .lead"), "d") == path
+}
+
+test "the cheapest sound window is kept, and comes back as one step" {
+  set_time_limit(3m)
+  tab = open_tab("/?pattern=fruit-1")
+  expect offer(tab) == []
+  tab.click("Trace every border")
+  tab.click("Hand it to the glazier")
+  expect offer(tab) == []
+
+  (cheap, dear) = (sound_window(), sound_window(peak: (384, 582)))
+  for window in [cheap, dear] {
+    hand_in(tab, window)
+    expect tab.count(css(".lit")) == 1 and offer(tab) == [offer_of(cheap)]
+  }
+
+  tab.click("Clear")
+  tab.click("Next pattern")
+  expect offer(tab) == []
+  tab.click("Previous pattern")
+  tab.reload()
+  tab.click(offer_of(cheap))
+  expect shows(tab, cheap) and tab.count(css(".lit")) == 0
+  tab.click("Undo")
+  expect lead_used(tab) == "0 mm" and tab.is_disabled("Undo") and offer(tab) == [offer_of(cheap)]
+}
+
+test "a window that's no dearer replaces it, in every tab, and one that fails never does" {
+  set_time_limit(3m)
+  (tab, other) = (open_tab("/?pattern=fruit-1"), open_tab("/?pattern=fruit-1"))
+  (first, tie) = (sound_window(peak: (384, 582)), sound_window(peak: (96, 582)))
+  expect first.millimeters() == tie.millimeters()
+  for (window, best) in [
+    (first, first),
+    (tie, tie),
+    (fruit.design().borders, tie),
+    (sound_window(), sound_window()),
+  ] {
+    hand_in(tab, window)
+    other.click("Clear")
+    other.click(offer_of(best))
+    expect shows(other, best)
+  }
+}
+
+test "a best score from before windows were kept stands, and doesn't stop a dearer window" {
+  set_time_limit(3m)
+  (tab, window) = (open_blank_tab(), sound_window(peak: (384, 582)))
+  put_on_bench(tab, window)
+  tab.visit("/?pattern=fruit-1")
+  expect shows(tab, window) and window.millimeters() > 6000
+  expect tab.texts(css(".best dd")) == ["6,000 mm"] and offer(tab) == []
+  tab.click("Hand it to the glazier")
+  expect tab.texts(css(".best dd")) == ["6,000 mm"] and offer(tab) == [offer_of(window)]
+}
