@@ -1,7 +1,7 @@
 // Keeping the best window, as a player does it.
-import test_tabs { BrowserTab, css, open_blank_tab, open_tab, wait }
+import test_tabs { BrowserTab, becomes_true, css, open_blank_tab, open_tab, wait }
 import ./apprentice/attempt { Attempt }
-import ./designs/catalog { Pattern }
+import ./designs/catalog { Pattern, Subject, patterns_per_subject }
 import ./player { lead_used }
 import ./window/grid { Across, Down }
 import ./window/leading { Leading }
@@ -98,4 +98,25 @@ test "a best score from before windows were kept stands, and doesn't stop a dear
   expect tab.texts(css(".best dd")) == ["6,000 mm"] and offer(tab) == []
   tab.click("Hand it to the glazier")
   expect tab.texts(css(".best dd")) == ["6,000 mm"] and offer(tab) == [offer_of(window)]
+}
+
+test "there's room for both windows of every pattern" {
+  set_time_limit(4m)
+  (tab, window) = (open_tab("/"), sound_window())
+  ids = Subject.all.flat_map(it => List.filled_by(patterns_per_subject, i => "{it.name}-{i + 1}"))
+  lead = saved(window)
+  tab.store(:local, "portfolio", `{"lead":{` + ids.map(id => "\"{id}\":{lead}").join(",") + "}}")
+  for id in ids.filter(it => it != "fruit-1") {
+    tab.store_file("best-windows/{id}", (`{"lead":` + lead + "}").bytes)
+  }
+
+  tab.visit("/?pattern=fruit-1")
+  tab.click("Hand it to the glazier")
+  tab.click("Clear")
+  wait(1s)
+  for address in ["/?pattern=fruit-1", "/?pattern=boats-99"] {
+    tab.visit(address)
+    expect becomes_true(10s, () => offer(tab) == [offer_of(window)])
+    expect shows(tab, window) == (address != "/?pattern=fruit-1")
+  }
 }
