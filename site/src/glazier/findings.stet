@@ -1,12 +1,12 @@
 // An inspection, put into words.
 import ../window/grid { Point, window_width }
+import ../window/strip { Strip }
 import ./inspection { Flaw, Inspection, Piece }
 import ./limits {
   deepest_notch, least_lobe, least_room, most_stray_area, most_stray_percent, seam_margin,
   seam_slack, thinnest_neck,
 }
 import ./seams { Seam, is_frame_to_frame, is_nearly_across }
-import ../window/strip { Strip }
 
 pub table Rule | title: Str {
   color        | "One color to a pane"

@@ -32,10 +32,9 @@ pub fn landing_of(joint: Point, legs: [Strip]) -> Point {
 }
 
 // Ties a joint across to the legs' lead, if it has lines left that don't get there by themselves.
-// One that `is_held` by a border's own lead needs a tie only if that lead would end there.
-pub fn tied(joint: Point, is_held: Bool, legs: [Strip], leading: Leading) -> Leading {
+pub fn tied(joint: Point, legs: [Strip], leading: Leading) -> Leading {
   lines = strips_held_at(joint, leading)
-  if lines.is_empty() or joint.is_on_frame() or (is_held and lines.size > 1) { return leading }
+  if lines.is_empty() or joint.is_on_frame() { return leading }
   joints = leading.joints()
   nearby = legs.filter(leg => Vec.of(joint).distance_to_line(leg.from, leg.to) < longest_overshoot)
   routes = nearby.filter_map(leg => route_along(leg, 2, joints))

@@ -5,8 +5,8 @@ import ./blemishes { hidden_gaps }
 import ./course { most_nudge }
 import ./leading { Leading }
 import ./measure { millimeters_off }
-import ./rejoining { ended_on, is_near_any, landing_of, tidied, tied, without_pinches }
 import ./plane { Vec }
+import ./rejoining { ended_on, is_near_any, landing_of, tidied, tied, without_pinches }
 import ./remainder { nearest_on }
 import ./routes { joints_of, route_along }
 import ./strip { Strip, strips_through }
@@ -79,7 +79,13 @@ fn moved_onto(legs: [Strip], leading: Leading, borders: Leading) -> Leading {
   })
 
   var laid = leading.only(it => placement.strips.has(it) or rest.has(it)).joined_with(bare + rest)
-  for _, joint in landings { laid = tied(joint, held.has(joint), legs, laid) }
+
+  // A joint on a border's own lead needs no tie, unless that lead stops there.
+  stops = joints_of(borders.strips.filter(leg => not placement.leaded_legs.has(leg)))
+  for _, joint in landings {
+    if stops.has(joint) or not held.has(joint) { laid = tied(joint, legs, laid) }
+  }
+
   tidied(laid, along, legs, needed_by(borders, laid))
 }
 

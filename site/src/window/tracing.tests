@@ -1,4 +1,5 @@
 import ./grid { Across, Down }
+import ./panes { cut_panes }
 import ./samples { leaded, line }
 
 // A level border at y = 400 with a joint every 32 mm, and an upright one that ends on it.
@@ -48,4 +49,14 @@ test "a border ends on the lead that stands in for the border that it meets, whi
   y = each(397, 403)
   after = traced(upright(), leaded([[(0, y), (480, y)]]), Leading.of(level() + upright()))
   expect after.millimeters() == 480 + y and after.strips.has(line([(0, y), (192, y)])[0])
+}
+
+// The first border is cut back to the old lead by a whole leg, so its lead ends at one of its
+// joints.
+test "a border that ended on lead which stood in for another still meets it when that's traced" {
+  (first, second) =
+    (line([(0, 311), (217, 308), (219, 307)]), line([(219, 307), (220, 317), (220, 600)]))
+  borders = Leading.of(first + second + line([(219, 307), (480, 304)]))
+  begun = traced(first, leaded([[(215, 304), (221, 314)]]), borders)
+  expect cut_panes(traced(second, begun, borders)).size == 2
 }
