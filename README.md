@@ -72,7 +72,8 @@ in 20. Anything shorter or steeper is crossing the border or leaving it, and sta
 - A line that met the moved lead is cut back to the border, or tied across to it. Its end moves
   instead if it's under 2 mm off, or on the frame.
 - Where lead stands in for a border that isn't being traced, it stays, and the traced one ends on it.
-- Joints are on the grid, so a line that meets a border may pull its lead a millimeter aside.
+- Joints are on the grid, so a line that meets a border may pull its lead a millimeter aside. If new
+  joints keep nudging the lead for 12 rounds, Trace leaves it as it was.
 
 ### Going over lead
 
@@ -108,7 +109,7 @@ one is only tested.
 | **The panes part just where the lead is.** A pane stops only at lead or the frame, and is one piece that never jumps over lead. Its slits are the strips that have it on both sides | This relies on the checks of the mesh, below |
 | **No stretch of lead is listed twice.** No two strips overlap or cross, and none lies along the frame | That a line isn't laid again just beside old lead is only tested |
 | **The bill is the sum of the strips,** each counted once and measured to a millionth of a mm, with the total rounded to the nearest mm | |
-| **Laying a line joins its two ends,** by lead or along the frame, and breaks no old lead. A line that needs no joints is laid exactly | If its joints never settle, nothing is laid. That they do settle, and that the lead stays near the line, are only tested. So are snapping, bending, choosing which parts of a line to lay, pegging it, and making and tidying its joins to old lead |
+| **Laying a line joins its two ends,** by lead or along the frame, and breaks no old lead. A line that needs no joints is laid exactly | If its joints never settle, nothing is laid. That they do settle, and that the lead stays near the line, are only tested. So are snapping, bending, choosing which parts of a line to lay, pegging it, making and tidying its joins to old lead, and all that Trace moves |
 | **The window folds just where it has a straight seam.** Each one reported is unbroken lead within 5 mm of its fold. Any other repeats one of those, and none is listed twice | Which two seams count as one is only tested |
 | **Every dip that's over 25 mm deep is a notch,** marked at its deepest corner with its true depth | Finding the corners that a ruler rests on is only tested |
 | **A neck that's reported is under 15 mm,** and its number is the distance between its two marks | That the marks are on a real neck, and that none is missed, are only tested |
@@ -116,7 +117,7 @@ one is only tested.
 | **A pane is rejected just when a flaw was found in it.** It shows all of those, and no others. Each flaw and seam is in the report under its own rule, and a notch's, a neck's or a tiny pane's tag has its measure | Measuring the colors, and the rest of the wording, are only tested |
 | **Only a sound window is lit,** and a sound one that's handed in always is | Sound means that nothing above was found in it |
 | **A best score only comes from a sound window** of that pattern, and is the lower of its bill and the old best. The stars for a bill are as given above | The apprentice's own score is only tested |
-| **Only a sound window that's no dearer replaces your best window,** and such a one always does. It comes back strip for strip, by way of JSON | That the page keeps it under the right pattern, and opens what it kept, is only tested |
+| **Only a sound window that's no dearer replaces your best window,** and such a one always does. It comes back strip for strip, by way of JSON | That the page finds the pattern's cheapest saved window, even when two tabs save at once, and opens that one, is only tested |
 | **Saved lead comes back the same,** strip for strip, by way of JSON. Saving it changes no other pattern's lead, and no score | That the page saves after each change, and opens what it saved, is only tested |
 
 No proof says what's drawn on the screen.
@@ -130,14 +131,15 @@ and that each triangle's neighbors really are next to it. It panics if not.
 
 The measures are tried at each limit and just past it. Necks, notches, seams and room each have a slow
 model that shares no code with the glazier, and are compared with it on generated shapes and the
-apprentice's finished windows, and all but room on traced patterns. The one for necks tries every two places round the rim, from a
-third of a mm to 1 mm apart, and the one for room tries a circle every tenth of a mm. Every color under a scribble is accounted for, and random scribbles are
+apprentice's finished windows, and all but room on traced patterns. The one for necks tries every two
+places round the rim, from a third of a mm to 1 mm apart, and the one for room tries a circle every
+tenth of a mm. Every color under a scribble is accounted for, and random scribbles are
 checked against Euler's formula and the panes' areas.
 
 Page tests draw shapes whose answers were worked out by hand, and read back the bill, the list, the
 marks and the cracks. On traced patterns they measure each notch's and neck's mark against its tag.
-They also try interrupted gestures, two tabs, reloading and a phone's width. After each of their
-events, a lit window has to show the lead that was judged.
+They also try interrupted gestures, two tabs, reloading, a phone's width, and saving both windows of
+all 297 patterns. After each of their events, a lit window has to show the lead that was judged.
 
 On generated patterns and scribbles, every mark has to show beside its tag. Tags may overlap each
 other only where a scribble has crowded them, and picking one from the list fades the rest. Each flaw
@@ -150,14 +152,14 @@ reach and a finger's, and then dragged again, gone over in part and carried on. 
 on 12 patterns, and `slow/going-over.sh` on all of them.
 
 Tracing over lead is tested too. Wobbly lead has to end up on the border, with each line that met it
-still joined. Real patterns are traced after a bend, over scribbles, over borders that were drawn
-roughly, and round one whose lead has shifted. Each time, a second tracing has to change nothing.
+still joined. Real patterns are traced after a bend, and also over scribbles, over borders that were drawn
+roughly, and round one whose lead has shifted. Tracing over those again has to change nothing.
 `slow/retracing.sh` tries the rough and the shifted lead on every pattern.
 
 Tracing just the borders that show, in any order, has to give each color its own pane. `stet test`
 tries that on 12 patterns, and `slow/tracing.sh` on all of them.
 
-The apprentice finds a sound leading for all 297 patterns. `stet test` tries 12 of them, and
+The apprentice finds a sound leading for all 297 patterns. `stet test` tries 16 of them, and
 `slow/every-pattern.sh` tries them all. A search reached three stars on every one before there were
 limits on tiny panes and hooked seams. It hasn't been repeated, and no test keeps that true.
 
@@ -172,9 +174,8 @@ Searches that go wider than the tests found these.
 - Lead that Trace leaves, because it crosses a border or goes over 3 mm off, can close off a tiny pane
   or stick out past the border. A tiny pane can be mixed, since joints are rounded to the grid.
 - Tracing rough borders one by one left a tiny pane at a fork in about 5% of windows.
-- If two tabs hand in the same pattern at the same moment, the later window is kept, even if it's dearer.
-- The lead on the bench and the scores of all the patterns are saved as one text. If that's damaged, they all open bare with no warning, and
-  the browser keeps the old text as "portfolio.unread".
+- The lead on the bench and the scores of all the patterns are saved as one text. If that's damaged,
+  they all open bare with no warning, and the browser keeps the old text as "portfolio.unread".
 
 ## The code
 

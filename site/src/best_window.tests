@@ -38,6 +38,12 @@ fn hand_in(tab: BrowserTab, leading: Leading) {
   wait(1s)
 }
 
+// The page takes this as another tab's best window.
+fn keep_from_elsewhere(tab: BrowserTab, id: Str, leading: Leading) {
+  text = `{"lead":` + saved(leading) + "}"
+  tab.store_file("best-windows/{id}/{leading.millimeters()}", text.bytes)
+}
+
 fn offer(tab: BrowserTab) -> List<Text> { tab.texts(css(".open-best")) }
 fn offer_of(leading: Leading) -> Text { "Open my best, {leading.millimeters().with_commas()} mm" }
 
@@ -89,6 +95,17 @@ test "a window that's no dearer replaces it, in every tab, and one that fails ne
   }
 }
 
+test "if two tabs keep a window at the same moment, the cheaper stands, whichever is saved last" {
+  set_time_limit(3m)
+  (tab, cheap) = (open_tab("/?pattern=fruit-1"), sound_window())
+  hand_in(tab, cheap)
+  keep_from_elsewhere(tab, "fruit-1", sound_window(peak: (384, 582)))
+  wait(1s)
+  tab.reload()
+  expect offer(tab) == [offer_of(cheap)]
+  expect tab.stored_file("best-windows/fruit-1/{cheap.millimeters()}") is not none
+}
+
 test "a best score from before windows were kept stands, and doesn't stop a dearer window" {
   set_time_limit(3m)
   (tab, window) = (open_blank_tab(), sound_window(peak: (384, 582)))
@@ -106,9 +123,7 @@ test "there's room for both windows of every pattern" {
   ids = Subject.all.flat_map(it => List.filled_by(patterns_per_subject, i => "{it.name}-{i + 1}"))
   lead = saved(window)
   tab.store(:local, "portfolio", `{"lead":{` + ids.map(id => "\"{id}\":{lead}").join(",") + "}}")
-  for id in ids.filter(it => it != "fruit-1") {
-    tab.store_file("best-windows/{id}", (`{"lead":` + lead + "}").bytes)
-  }
+  for id in ids.filter(it => it != "fruit-1") { keep_from_elsewhere(tab, id, window) }
 
   tab.visit("/?pattern=fruit-1")
   tab.click("Hand it to the glazier")

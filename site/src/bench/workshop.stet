@@ -14,7 +14,8 @@ import ./work { Work }
 
 live portfolio = storage.slot("portfolio", Portfolio(), on.outside_change: follow_other_tab())
 
-// These go by the pattern's id. They're records, since a slot has no room for two windows of each.
+// These are records, since a slot has no room for two windows of each pattern. A key has the
+// pattern's id and the bill, so a dearer window can't overwrite one that another tab has just saved.
 live best_windows = storage.records<BestWindow>("best-windows")
 
 live asked_for = Pattern.from_id(router.query("pattern") else "") else first_pattern
@@ -47,7 +48,7 @@ pub live inspection = inspect(@shown, @design.picture)
 pub live is_bare = @leading.strips.is_empty()
 pub live findings = findings_of(@inspection)
 pub live best = @portfolio.value.best_for(@pattern)
-pub live best_window = @best_windows.all.get(@pattern.id())?.leading()
+pub live best_window = cheapest_for(@pattern)?.leading()
 pub live can_undo = @history.can_undo()
 pub live can_redo = @history.can_redo()
 
@@ -91,12 +92,18 @@ pub fn hand_in_or_take_back() {
 action keep_if_best(judged: Work) {
   queue if running
 
-  // Until they've been read, there's no telling whether a cheaper one is kept.
   await until not @best_windows.is_loading
-  id = judged.pattern.id()
-  if replacement_for(@best_windows.all.get(id), judged) is some(window) {
-    @best_windows.set(id, window)
-  }
+  window = replacement_for(cheapest_for(judged.pattern), judged) else return
+  for key in keys_for(judged.pattern) { @best_windows.remove(key) }
+  @best_windows.set("{judged.pattern.id()}/{judged.leading.millimeters()}", window)
+}
+
+fn keys_for(chosen: Pattern) -> List<Text> {
+  @best_windows.all.keys().filter(key => key.starts_with("{chosen.id()}/"))
+}
+
+fn cheapest_for(chosen: Pattern) -> BestWindow? {
+  keys_for(chosen).map(key => @best_windows.all[key]).min_by(it => it.leading().millimeters())
 }
 
 pub fn open_best() {
