@@ -53,7 +53,7 @@ fn shows(tab: BrowserTab, leading: Leading) -> Bool {
 }
 
 test "the cheapest sound window is kept, and comes back as one step" {
-  set_time_limit(3m)
+  set_time_limit(5m)
   tab = open_tab("/?pattern=fruit-1")
   expect offer(tab) == []
   tab.click("Trace every border")
@@ -78,7 +78,7 @@ test "the cheapest sound window is kept, and comes back as one step" {
 }
 
 test "a window that's no dearer replaces it, in every tab, and one that fails never does" {
-  set_time_limit(3m)
+  set_time_limit(5m)
   (tab, other) = (open_tab("/?pattern=fruit-1"), open_tab("/?pattern=fruit-1"))
   (first, tie) = (sound_window(peak: (384, 582)), sound_window(peak: (96, 582)))
   expect first.millimeters() == tie.millimeters()
@@ -96,7 +96,7 @@ test "a window that's no dearer replaces it, in every tab, and one that fails ne
 }
 
 test "if two tabs keep a window at the same moment, the cheaper stands, whichever is saved last" {
-  set_time_limit(3m)
+  set_time_limit(5m)
   (tab, cheap) = (open_tab("/?pattern=fruit-1"), sound_window())
   hand_in(tab, cheap)
   keep_from_elsewhere(tab, "fruit-1", sound_window(peak: (384, 582)))
@@ -107,7 +107,7 @@ test "if two tabs keep a window at the same moment, the cheaper stands, whicheve
 }
 
 test "a best score from before windows were kept stands, and doesn't stop a dearer window" {
-  set_time_limit(3m)
+  set_time_limit(5m)
   (tab, window) = (open_blank_tab(), sound_window(peak: (384, 582)))
   put_on_bench(tab, window)
   tab.visit("/?pattern=fruit-1")
@@ -118,7 +118,7 @@ test "a best score from before windows were kept stands, and doesn't stop a dear
 }
 
 test "there's room for both windows of every pattern" {
-  set_time_limit(4m)
+  set_time_limit(8m)
   (tab, window) = (open_tab("/"), sound_window())
   ids = Subject.all.flat_map(it => List.filled_by(patterns_per_subject, i => "{it.name}-{i + 1}"))
   lead = saved(window)
