@@ -15,7 +15,8 @@ import ./work { Work }
 live portfolio = storage.slot("portfolio", Portfolio(), on.outside_change: follow_other_tab())
 
 // These are records, since a slot has no room for two windows of each pattern. A key has the
-// pattern's id and the bill, so a dearer window can't overwrite one that another tab has just saved.
+// pattern's id and the bill, so a dearer window can't overwrite one that another tab has just
+// saved.
 live best_windows = storage.records<BestWindow>("best-windows")
 
 live asked_for = Pattern.from_id(router.query("pattern") else "") else first_pattern
