@@ -173,6 +173,8 @@ Searches that go wider than the tests found these.
   drawing one of them again was charged in 11 of about 47,000 tries.
 - Lead that Trace leaves, because it crosses a border or goes over 3 mm off, can close off a tiny pane
   or stick out past the border. A tiny pane can be mixed, since joints are rounded to the grid.
+- A border's new joints can nudge a line that runs 4 or 5 mm from it into reach, and Trace then moves
+  that stretch too. That happened to 5 of about 7,400 scribbles.
 - Tracing rough borders one by one left a tiny pane at a fork in about 5% of windows.
 - The lead on the bench and the scores of all the patterns are saved as one text. If that's damaged,
   they all open bare with no warning, and the browser keeps the old text as "portfolio.unread".
