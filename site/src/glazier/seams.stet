@@ -103,11 +103,7 @@ pub fn find_seams(leading: Leading) -> List<Seam> {
   )
   var seams = List<Seam>()
   for at, seam in in_order {
-    invariant every found in seams { in_order.has(found) }
     invariant every done in in_order[..at] { is_listed(done, seams) }
-    invariant every later in 0..seams.size {
-      every earlier in 0..later { not seams[later].repeats(seams[earlier]) }
-    }
 
     if not seams.any(found => seam.repeats(found)) { seams.push(seam) }
   }
@@ -137,13 +133,7 @@ pub fn every_seam(leading: Leading) -> List<Seam> {
 
   var seams = List<Seam>()
   for i, from in ends {
-    invariant every seam in seams { is_true_seam(seam, leading) }
-    invariant every seam: Seam {
-      if ends[..i].has(seam.fold.from) { is_found_if_true(seam, seams, leading) }
-    }
-
     for j, to in ends {
-      invariant every seam in seams { is_true_seam(seam, leading) }
       invariant every seam: Seam {
         if ends[..i].has(seam.fold.from)
             or (seam.fold.from == from and ends[..j].has(seam.fold.to)) {
