@@ -55,7 +55,7 @@ The brief is silent on some things, and these are the page's answers.
 - The glazier doesn't cut a mixed pane, so that doesn't crack, whatever else is wrong with it.
 - A border of 10 mm or less is hard to see between two forks. So Trace lays it along with the border
   next to it, once there's lead within 3 mm of both of its ends.
-- Stray color is hatched, and where lead covers it, it's hatched in a pale color on top of the lead.
+- Stray color is hatched. Where lead covers it, thin pale stripes go on top, and the lead shows between them.
 - The frame is free, and painted details such as eyes need no lead.
 
 ### Tracing over lead
@@ -97,6 +97,34 @@ place, that's a branch, and it's charged from where they began to part. In detai
 - Where lead stands in for a border, a line that's drawn to a fork of that border ends on the lead.
 - Bend puts lead just where you drag it, unless lead within 3 mm already joins the same two joints.
 - A saved window opens with the lead that it had.
+
+## Making it in glass
+
+While a window is lit, **Make this window** opens its papers. They're for the lit lead, close if the
+light goes out, and save nothing. They depend only on the panes' shapes and colors, so the order that
+the lead was drawn in makes no difference, and nor does a joint in the middle of a straight line.
+
+- **The cartoon** is 480 by 600 mm. Lead and frame are black, 2 mm wide and centered, and paint is thin
+  and gray. Each pane is one piece. Its number is where it has most room, and shrinks to clear the lines.
+- **Pieces are numbered** from 1 by their highest points, top first and then left first. Of several
+  highest points, the leftmost counts. Pieces that share it go from left to right below it.
+- **The cutting list** groups the pieces by the glazier's color for them, and colors go by their lowest
+  number. An area is the whole pane's, to the half mm². A blank is the smallest upright rectangle
+  round the pane, plus 5 mm on every side. Picking a piece shows it on the cartoon and on its sheet.
+- **Sheets** are small (305 by 305 mm), half (305 by 610) or large (610 by 610), and count as one, two
+  and four squares. A blank may be given a quarter turn, but is never flipped.
+- **Print** gives the cartoon at true size on nine pages of A4 or US Letter, and then the list and the
+  sheets. A page has its own 160 by 200 mm, and 10 mm more on each side. Print at 100%, and check the ruler.
+- **Download the cartoon** saves an SVG drawing at true size, such as birds-1-cartoon.svg. It has a
+  margin of 10 mm, so that the frame's lines are whole.
+
+### How the glass is laid out
+
+**Biggest first: buy the smallest sheet that takes the biggest blank that's left, and put in each
+corner the biggest that fits.** The bigger blank is the one that needs the larger sheet, or else the
+longer, or else the wider. A blank goes in the top left corner, whichever way round comes nearer to an
+edge. One cut takes off the deeper strip that's left, beside it or below it, and a second frees the
+blank. The two offcuts are filled in the same way, the second cut's first.
 
 ## What's proved
 
