@@ -55,7 +55,7 @@ The brief is silent on some things, and these are the page's answers.
 - The glazier doesn't cut a mixed pane, so that doesn't crack, whatever else is wrong with it.
 - A border of 10 mm or less is hard to see between two forks. So Trace lays it along with the border
   next to it, once there's lead within 3 mm of both of its ends.
-- Stray color is hatched. Where lead covers it, thin pale stripes go on top, and the lead shows between them.
+- Stray color is hatched. Where lead covers it, thin pale stripes go on top, and leave its edges unbroken.
 - The frame is free, and painted details such as eyes need no lead.
 
 ### Tracing over lead

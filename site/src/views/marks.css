@@ -2,13 +2,16 @@
 .faded { opacity: 0.1; }
 
 .culprit { fill: var(--rule); fill-opacity: 0.35; stroke: var(--rule); stroke-width: 2; }
-.leaded { fill: none; stroke: white; stroke-width: 5; }
 .ruler, .depth { fill: none; stroke: #c42b1c; stroke-width: 1; opacity: 0.75; }
 .depth { stroke-dasharray: 2 4; stroke-width: 1.4; }
 .culprit ~ .ruler, .culprit ~ .depth { stroke: white; stroke-width: 2.5; opacity: 1; filter: drop-shadow(0 0 1px black); }
 .shadow { fill: none; stroke: #2a0f0b; stroke-width: 3.2; opacity: 0.7; }
 .chalk { fill: none; stroke: var(--rule); stroke-width: 1.8; }
 .rule-seam .chalk { stroke-width: 3; stroke-dasharray: 9 7; }
+
+/* Hatching keeps to the middle of the lead, so that both of its edges run on unbroken. */
+.leaded { fill: none; stroke: white; stroke-width: 3.4; }
+.edging { fill: var(--lead); }
 
 @media (max-width: 30rem) {
   .tag > * { scale: 1.25; }

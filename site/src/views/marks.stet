@@ -21,14 +21,18 @@ pub view Marks() {
     >
       <rect width="1.4" height="7" fill="#5b2a9d" opacity="0.55"/>
     </pattern>
+
+    // These stripes carry on the dark ones. They're edged with lead, so that they show on chalk.
     <pattern
       id="pale-hatching"
-      width="4.5"
+      x="-1.6"
+      width="7"
       height="7"
       patternUnits="userSpaceOnUse"
       patternTransform="rotate(40)"
     >
-      <rect width="3.2" height="7" fill="#d9b8ff"/>
+      <rect class="edging" width="4.6" height="7"/>
+      <rect x="1.6" width="1.4" height="7" fill="#d9b8ff"/>
     </pattern>
     <mask id="on-lead" maskUnits="userSpaceOnUse">
       <path class="leaded" d="{strips_path(workshop.shown.strips)}{line_path(frame_corners)}Z"/>
