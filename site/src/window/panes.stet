@@ -10,7 +10,7 @@ import ./parting {
   any_has_side, has_side, is_lead, is_lead_or_frame, is_one_piece, lifts_out, stops_only_at_lead,
 }
 import ./plane { Vec, center_of }
-import ./triangle { Side, Triangle }
+import ./triangle { Side, Triangle, halves_in }
 import ./triangulate { triangulate }
 
 // `edge` has the sides that are lead or frame, in no particular order.
@@ -18,6 +18,8 @@ pub data Pane { triangles: List<Triangle>, edge: List<Side> }
 
 // In square millimeters.
 pub fn Pane.area(self) -> F64 { @triangles.sum(triangle => triangle.area()) }
+
+pub fn Pane.halves(self) -> Int { halves_in(@triangles) }
 
 // A place that's well inside the pane, whatever its shape.
 pub fn Pane.middle(self) -> Vec {

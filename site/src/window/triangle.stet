@@ -28,5 +28,8 @@ pub fn Triangle.holds(self, point: Point) -> Bool {
   turn(@a, @b, point) >= 0 and turn(@b, @c, point) >= 0 and turn(@c, @a, point) >= 0
 }
 
+// The area of some triangles in half square millimeters, which is exact.
+pub fn halves_in(triangles: [Triangle]) -> Int { triangles.sum(t => turn(t.a, t.b, t.c)) }
+
 // In square millimeters.
 pub fn Triangle.area(self) -> F64 { F64(turn(@a, @b, @c)) / 2.0 }
