@@ -9,10 +9,14 @@ pub data Shape { glass: Glass, corners: List<Point>, halves: Int }
 
 pub data Template { number: Int, shape: Shape }
 
+// Every pane is one piece, and the numbers run from 1.
+pub spec fn are_numbered(templates: [Template], pieces: [Piece]) -> Bool {
+  is_permutation(templates.map(it => it.shape), pieces.map(Shape.of))
+    and every i, template in templates { template.number == i + 1 }
+}
+
 pub fn templates_of(pieces: [Piece]) -> List<Template> {
-  // Every pane is one piece, and the numbers run from 1.
-  claim is_permutation(result.map(it => it.shape), pieces.map(Shape.of))
-  claim every i, template in result { template.number == i + 1 }
+  claim are_numbered(result, pieces)
   claim result.sum(it => it.shape.halves) == pieces.sum(it => it.pane.halves())
 
   shapes = pieces.map(Shape.of).sorted_by(Shape.rank)

@@ -1,0 +1,70 @@
+// All that it takes to make a window in glass.
+import ../glazier/inspection { Piece, inspect }
+import ../window/glass { Glass }
+import ../window/grid { window_height, window_width }
+import ../window/leading { Leading }
+import ../window/picture { Patch }
+import ./blanks { Blank }
+import ./sheets { Sheet, lay_out, times_laid }
+import ./templates { Shape, Template, are_numbered, templates_of }
+
+pub const frame_length = 2 * (window_width + window_height)
+
+// The pieces of one color, and the sheets to buy for them.
+pub data Batch { glass: Glass, pieces: List<Template>, sheets: List<Sheet> }
+
+// `lead` is in millimeters.
+pub data Papers { pieces: List<Template>, batches: List<Batch>, lead: Int }
+
+pub fn Papers.of(leading: Leading, picture: [Patch]) -> Papers {
+  claim are_numbered(result.pieces, inspect(leading, picture).pieces)
+  claim halves_of(result.pieces) == 2 * 288_000
+  claim are_batches_of(result.batches, result.pieces)
+  claim result.lead == leading.millimeters()
+
+  pieces = templates_of(inspect(leading, picture).pieces)
+  Papers { batches: batches_of(pieces), pieces, lead: leading.millimeters() }
+}
+
+pub fn halves_of(pieces: [Template]) -> Int { pieces.sum(it => it.shape.halves) }
+
+pub fn Batch.squares(self) -> Int { @sheets.sum(it => it.stock.squares) }
+pub fn Papers.squares(self) -> Int { @batches.sum(Batch.squares) }
+
+// Each color has one batch, and they go by their lowest numbers.
+spec fn are_batches_of(batches: [Batch], pieces: [Template]) -> Bool {
+  (every batch in batches { is_batch_of(batch, pieces) })
+    and (every piece in pieces {
+      any batch in batches { batch.glass == piece.shape.glass }
+    })
+    and every j, b in batches {
+      every i in 0..j { batches[i].glass != b.glass }
+    }
+}
+
+// Its sheets have one blank for each piece of its color, and no other.
+spec fn is_batch_of(batch: Batch, pieces: [Template]) -> Bool {
+  batch.pieces == pieces.filter(it => it.shape.glass == batch.glass) and every blank: Blank {
+    times_laid(blank, batch.sheets) == batch.pieces.map(Blank.of).count(it => it == blank)
+  }
+}
+
+fn batches_of(pieces: [Template]) -> List<Batch> {
+  claim are_batches_of(result, pieces)
+
+  var batches = List<Batch>()
+  for piece in pieces {
+    if not batches.any(it => it.glass == piece.shape.glass) {
+      batches.push(Batch.of(piece.shape.glass, pieces))
+    }
+  }
+
+  batches
+}
+
+fn Batch.of(glass: Glass, all: [Template]) -> Batch {
+  claim result.glass == glass and is_batch_of(result, all)
+
+  pieces = all.filter(it => it.shape.glass == glass)
+  Batch { glass, sheets: lay_out(pieces.map(Blank.of)), pieces }
+}

@@ -1,0 +1,104 @@
+import random
+import ../designs/catalog { Pattern, Subject, first_pattern }
+import ../window/grid { turn }
+import ../window/samples { at, ring }
+import ./cutter { expect_good_layout }
+import ./windows { crisscrossed, mended }
+
+fn papers_for(pattern: Pattern) -> Papers { Papers.of(mended(pattern), pattern.design().picture) }
+
+fn batch_of(glass: Glass, papers: Papers) -> Batch {
+  papers.batches.first_where(it => it.glass == glass) else panic("there's no such color")
+}
+
+// Each piece's number, area, and blank across and down.
+fn listed(batch: Batch) -> List<(Int, F64, Int, Int)> {
+  batch.pieces.map(it => {
+    (it.number, F64(it.shape.halves) / 2.0, Int(Blank.of(it).across), Int(Blank.of(it).down))
+  })
+}
+
+fn bought(batch: Batch) -> Text { batch.sheets.map(it => it.stock.name).join(" ") }
+
+test "the apprentice's Birds 1 has 12 colors, which go by their lowest numbers" {
+  set_time_limit(1m)
+  papers = papers_for(first_pattern)
+  expect papers.lead == 6481 and frame_length == 2160 and papers.squares() <= 18
+  expect papers.batches.map(it => it.glass) == [
+    :sky, :lime, :gold, :emerald, :cobalt, :ruby, :turquoise, :amber, :teal, :umber, :violet, :plum,
+  ]
+
+  [sky, lime, ruby, plum] = [Glass.sky, :lime, :ruby, :plum].map(it => batch_of(it, papers)) else {
+    panic("there are four")
+  }
+
+  expect sky.pieces.map(it => it.number)
+    == [1, 2, 3, 4, 9, 10, 16, 21, 24, 25, 29, 31, 35, 38, 39, 40]
+  expect halves_of(sky.pieces) == 2 * 128_925 and listed(sky)[0] == (1, 12_129.5, 164, 111)
+  expect listed(ruby) is [(12, _, 81, 44)] and bought(ruby) == "small"
+  expect listed(plum) == [(43, 20_213.0, 490, 71)] and bought(plum) == "half"
+  expect lime.pieces.size == 5 and bought(lime) == "small"
+}
+
+test "a pane with a little stray color is listed once, with its whole area" {
+  set_time_limit(1m)
+  papers = papers_for(Pattern { subject: :fruit, number: 1 })
+  expect papers.pieces.size == 39 and papers.squares() <= 18
+  expect listed(batch_of(:umber, papers)) == [(39, 25_356.0, 490, 63)]
+  expect papers.batches.flat_map(listed).count(it => it.0 == 38) == 1
+  expect listed(batch_of(:amber, papers)).any(it => it.0 == 38 and it.1 == 16_710.0)
+}
+
+test "the apprentice's Boats 33 has a very small piece" {
+  set_time_limit(1m)
+  papers = papers_for(Pattern { subject: :boats, number: 33 })
+  expect papers.pieces.size == 40 and papers.squares() <= 14
+
+  // It has a fourth joint, which is on its long side.
+  expect papers.pieces[1].shape.corners == ring([(193, 0), (223, 0), (220, 12)])
+  expect turn(at(220, 12), at(202, 4), at(193, 0)) == 0
+  expect papers.batches.flat_map(listed).has((2, 180.0, 40, 22))
+}
+
+// The same lead in another order, with a joint halfway along each strip that can have one.
+fn redrawn(leading: Leading, seed: Int) -> Leading {
+  var strips = copy leading.strips, rng = random.new(seed)
+  for strip in leading.strips {
+    (x, y) = (strip.from.x + strip.to.x, strip.from.y + strip.to.y)
+    if x % 2 != 0 or y % 2 != 0 { continue }
+    middle = at(x / 2, y / 2)
+
+    // A joint that's within a millimeter of other lead would bend it.
+    if strips.count(it => it.touches(middle)) > 1 { continue }
+    halves = strip.by_way_of(middle)
+    if strips.any(it => halves.any(half => half.grazes(it.from) or half.grazes(it.to))) { continue }
+    strips = strips.filter(it => it != strip) + halves
+  }
+
+  rng.shuffle(edit strips)
+  Leading.of(strips)
+}
+
+fn expect_good_papers(papers: Papers) {
+  expect halves_of(papers.pieces) == 2 * 288_000
+  expect papers.batches.flat_map(it => it.pieces).sorted_by(it => it.number) == papers.pieces
+  for batch in papers.batches { expect_good_layout(batch.pieces.map(Blank.of), batch.sheets) }
+}
+
+// slow/papers.sh runs this on the whole book.
+fn has_good_papers(pattern: Pattern) -> Bool {
+  (leading, picture) = (mended(pattern), pattern.design().picture)
+  (papers, again) = (Papers.of(leading, picture), redrawn(leading, pattern.number))
+  expect_good_papers(papers)
+  again.strips.size > leading.strips.size and Papers.of(again, picture) == papers
+}
+
+test "the apprentice's windows can be cut, and have the same papers however they're drawn" {
+  set_time_limit(3m)
+  expect has_good_papers(Pattern { subject: each(Subject.all), number: each(1, 2) })
+}
+
+test "any window's pieces each have one blank, on a sheet of their color" (seed: Int) {
+  set_time_limit(2m)
+  expect_good_papers(Papers.of(crisscrossed(seed), first_pattern.design().picture))
+}
