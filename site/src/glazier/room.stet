@@ -1,5 +1,5 @@
 // Nobody can hold a splinter to cut it, so a pane needs room for a small circle.
-import ../window/grid { Point }
+import ../window/grid { Point, window_width }
 import ../window/outline { sides_of }
 import ../window/picture { Bounds }
 import ../window/plane { Vec, is_inside, nearest_whole }
@@ -20,12 +20,12 @@ data Square { middle: Vec, half: F64, width: F64, most: F64 }
 pub fn find_cramping(rim: [Point]) -> Room? {
   claim if result is some(room) { room.width < least_room }
 
-  room = widest_circle(rim)
+  room = widest_circle(rim, enough: least_room)
   if room.width < least_room { room } else { none }
 }
 
 // Quarters the most promising square until none could do better, or until there's room enough.
-fn widest_circle(rim: [Point]) -> Room {
+pub fn widest_circle(rim: [Point], enough: Int = window_width) -> Room {
   (sides, polygon) = (sides_of(rim), rim.map(Vec.of))
   Bounds { least, most } = Bounds.of(rim)
   half = F64(max(most.x - least.x, most.y - least.y)) / 2.0
@@ -34,7 +34,7 @@ fn widest_circle(rim: [Point]) -> Room {
   squares.push(best, is_likelier)
   while squares.pop(is_likelier) is some(square) {
     if square.width > best.width { best = square }
-    if best.width >= F64(least_room) { break }
+    if best.width >= F64(enough) { break }
 
     // It goes on to a tenth of a millimeter, so that the circle is marked in the right place.
     could_round_up = nearest_whole(square.most + hair / 2.0) > nearest_whole(best.width + hair)

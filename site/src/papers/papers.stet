@@ -5,6 +5,7 @@ import ../window/grid { window_height, window_width }
 import ../window/leading { Leading }
 import ../window/picture { Patch }
 import ./blanks { Blank }
+import ./labels { Label }
 import ./sheets { Sheet, lay_out, times_laid }
 import ./templates { Shape, Template, are_numbered, templates_of }
 
@@ -13,8 +14,8 @@ pub const frame_length = 2 * (window_width + window_height)
 // The pieces of one color, and the sheets to buy for them.
 pub data Batch { glass: Glass, pieces: List<Template>, sheets: List<Sheet> }
 
-// `lead` is in millimeters.
-pub data Papers { pieces: List<Template>, batches: List<Batch>, lead: Int }
+// `pieces` and `labels` are in order of number, and `lead` is in millimeters.
+pub data Papers { pieces: List<Template>, labels: List<Label>, batches: List<Batch>, lead: Int }
 
 pub fn Papers.of(leading: Leading, picture: [Patch]) -> Papers {
   claim are_numbered(result.pieces, inspect(leading, picture).pieces)
@@ -23,7 +24,12 @@ pub fn Papers.of(leading: Leading, picture: [Patch]) -> Papers {
   claim result.lead == leading.millimeters()
 
   pieces = templates_of(inspect(leading, picture).pieces)
-  Papers { batches: batches_of(pieces), pieces, lead: leading.millimeters() }
+  Papers {
+    labels: pieces.map(Label.of),
+    batches: batches_of(pieces),
+    pieces,
+    lead: leading.millimeters(),
+  }
 }
 
 pub fn halves_of(pieces: [Template]) -> Int { pieces.sum(it => it.shape.halves) }

@@ -3,6 +3,7 @@ import ../designs/catalog { Pattern, Subject, first_pattern }
 import ../window/grid { turn }
 import ../window/samples { at, ring }
 import ./cutter { expect_good_layout }
+import ./labels { expect_clear_number }
 import ./windows { crisscrossed, mended }
 
 fn papers_for(pattern: Pattern) -> Papers { Papers.of(mended(pattern), pattern.design().picture) }
@@ -90,6 +91,7 @@ fn has_good_papers(pattern: Pattern) -> Bool {
   (leading, picture) = (mended(pattern), pattern.design().picture)
   (papers, again) = (Papers.of(leading, picture), redrawn(leading, pattern.number))
   expect_good_papers(papers)
+  for i, piece in papers.pieces { expect_clear_number(papers.labels[i], piece.shape.corners) }
   again.strips.size > leading.strips.size and Papers.of(again, picture) == papers
 }
 
