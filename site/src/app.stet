@@ -4,6 +4,7 @@ import ./bench/workshop
 import ./views/bill { Bill }
 import ./views/easel { Easel }
 import ./views/keys
+import ./views/making { MakeWindow }
 import ./views/pattern_book { PatternBook }
 import ./views/report { Report }
 import ./views/score { Score }
@@ -32,7 +33,12 @@ view Page() at "/" {
     <section class="desk" aria-label="The glazier's desk">
       <Bill/>
       <Verdict/>
-      if workshop.is_lit { <Score/> } else { <Report/> }
+      if workshop.is_lit {
+        <Score/>
+        <MakeWindow/>
+      } else {
+        <Report/>
+      }
     </section>
     <toasts.ToastList/>
   </main>

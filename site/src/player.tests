@@ -38,6 +38,11 @@ pub fn let_the_apprentice_finish(tab: BrowserTab) {
   panic("the apprentice never finished")
 }
 
+pub fn open_papers(tab: BrowserTab) {
+  tab.click("Hand it to the glazier")
+  tab.click("Make this window")
+}
+
 // The corners in a path such as "M0 0L10 0Z".
 pub fn corners(path: Str) -> List<(F64, F64)> {
   path.replace("M", "").replace("Z", "").split('L').list().filter_map(corner => {

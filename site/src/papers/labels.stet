@@ -10,6 +10,9 @@ pub const line_width = 2
 const digit_width = 0.64
 const digit_height = 1.2
 
+// How far below their middle the digits stand, as a share of the type's size.
+pub const baseline = 0.35
+
 pub data Label { number: Int, room: Room }
 
 pub fn Label.of(template: Template) -> Label {
@@ -29,6 +32,3 @@ fn Label.size_within(self, circle: Int) -> F64 {
   diagonal = (F64("{@number}".size) * digit_width).hypot(digit_height)
   (F64(circle - 1) / diagonal).round_to(2)
 }
-
-// Where the digits stand, if their middle is to be at `middle`.
-pub fn baseline(middle: F64, size: F64) -> F64 { (middle + 0.35 * size).round_to(2) }

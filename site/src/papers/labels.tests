@@ -20,7 +20,7 @@ pub fn expect_clear_box(least: Vec, most: Vec, corners: [Point]) {
 // These are the measures of DejaVu Sans, which is about as large as a sans-serif gets.
 pub fn expect_clear_number(label: Label, corners: [Point]) {
   (size, middle) = (label.size_on_cartoon(), label.room.center)
-  (half, foot) = (F64("{label.number}".size) * 0.318 * size, baseline(middle.y, size))
+  (half, foot) = (F64("{label.number}".size) * 0.318 * size, middle.y + baseline * size)
   expect size >= 1.7 and half <= 10.0
   expect_clear_box(
     Vec(middle.x - half, foot - 0.93 * size),

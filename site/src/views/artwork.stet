@@ -7,7 +7,7 @@ import ../window/glass { Glass }
 import ../window/grid { window_height, window_width }
 import ../window/leading { Leading }
 import ../window/outline { Outline }
-import ./svg { curve_path, dots_path, frame_width, outline_path, strips_path }
+import ./svg { curve_path, dot_radius, dots_path, frame_width, outline_path, strips_path }
 
 const grain_count = 5
 
@@ -105,7 +105,7 @@ view Paintwork(paint: List<Paint>) {
       match detail {
         :stroke(line) => <path d={curve_path(line)}/>
         :dot(center) => {
-          <circle cx={center.x} cy={center.y} r="6.5"/>
+          <circle cx={center.x} cy={center.y} r={dot_radius}/>
           <circle class="glint" cx={center.x + 1.5} cy={center.y - 2.0} r="1.8"/>
         }
       }

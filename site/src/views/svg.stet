@@ -10,6 +10,9 @@ pub const drawing_width = window_width + 2 * frame_width
 pub const drawing_height = window_height + 2 * frame_width
 pub const view_box = "{-frame_width} {-frame_width} {drawing_width} {drawing_height}"
 
+// The size of a painted eye.
+pub const dot_radius = 6.5
+
 pub fn line_path(points: [Point]) -> Text {
   "M" + points.map(point => "{point.x} {point.y}").join("L")
 }

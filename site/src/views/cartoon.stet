@@ -1,0 +1,70 @@
+// The drawing that the glass is cut from, in the window's own millimeters.
+import ../designs/sketch { Paint }
+import ../papers/labels { baseline, line_width }
+import ../papers/papers { Papers }
+import ../window/grid { window_height, window_width }
+import ../window/plane { Vec }
+import ./svg { curve_path, dot_radius, line_path }
+
+// There's white paper round the frame, whose lines are centered on the window's edges.
+const border = 10
+const paper_width = window_width + 2 * border
+const paper_height = window_height + 2 * border
+const paper_box = "{-border} {-border} {paper_width} {paper_height}"
+
+const paint_color = "#888"
+const paint_width = 0.5
+const typeface = "Arial, Helvetica, sans-serif"
+
+// Numbers are set large and then scaled down, since a browser rounds the measures of small type.
+const type_size = 100.0
+
+pub view Cartoon(papers: Papers, paint: List<Paint>) {
+  <svg class="whole-cartoon" viewBox={paper_box} role="img" aria-label="The cartoon">
+    <Drawing papers={papers} paint={paint}/>
+  </svg>
+}
+
+view Drawing(papers: Papers, paint: List<Paint>) {
+  <g fill="none" stroke="black" stroke-width={line_width} stroke-linejoin="round">
+    <path class="painted" stroke={paint_color} stroke-width={paint_width} d={paint_path(paint)}/>
+    <path class="lines" d={lines_path(papers)}/>
+    <rect class="edge" width={window_width} height={window_height} stroke-linejoin="miter"/>
+  </g>
+  for label in papers.labels key label.number {
+    <Numeral number={label.number} middle={label.room.center} size={label.size_on_cartoon()}/>
+  }
+}
+
+pub view Numeral(number: Int, middle: Vec, size: F64) {
+  <text
+    font-family={typeface}
+    font-size={type_size}
+    text-anchor="middle"
+    transform={numeral_transform(middle, size)}
+  >
+    "{number}"
+  </text>
+}
+
+fn numeral_transform(middle: Vec, size: F64) -> Text {
+  (x, y) = (middle.x.round_to(2), (middle.y + baseline * size).round_to(2))
+  "translate({x} {y}) scale({(size / type_size).round_to(4)})"
+}
+
+// A sound window has no lead but the edges of its pieces.
+fn lines_path(papers: Papers) -> Text {
+  papers.pieces.map(piece => "{line_path(piece.shape.corners)}Z").join("")
+}
+
+fn paint_path(paint: [Paint]) -> Text {
+  arc = "a{dot_radius} {dot_radius} 0 0 0"
+  paths = paint.map(detail => match detail {
+    :stroke(line) => curve_path(line)
+    :dot(center) => {
+      "{curve_path([center])}m{-dot_radius} 0{arc} {2.0 * dot_radius} 0{arc} {-2.0 * dot_radius} 0"
+    }
+  })
+
+  paths.join("")
+}

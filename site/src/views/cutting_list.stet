@@ -1,0 +1,57 @@
+// The pieces to cut, color by color.
+import fields
+import extra/data_table { Query }
+import ../papers/blanks { Blank }
+import ../papers/papers { Batch, Papers, halves_of }
+import ../window/glass { Glass }
+
+data Entry { number: Int, area: Text, blank: Text }
+
+Entry is fields.Fields
+
+pub view CuttingList(papers: Papers) {
+  for batch in papers.batches key batch.glass { <BatchList batch={batch}/> }
+}
+
+view BatchList(batch: Batch) {
+  live columns = [
+    data_table.column("number", "Piece", sortable: false),
+    data_table.column("area", "Area, mm²", sortable: false, numeric: true),
+    data_table.column("blank", "Blank, across by down", sortable: false, numeric: true),
+  ]
+
+  live entries = batch.pieces.map(piece => {
+    Blank { across, down, .. } = Blank.of(piece)
+    Entry {
+      number: piece.number,
+      area: area_text(piece.shape.halves),
+      blank: "{across} by {down} mm",
+    }
+  })
+
+  // A table that isn't in pages only draws the rows in view, and all of these have to print.
+  live one_page = Query { page_size: batch.pieces.size }
+  live table = data_table.table(@entries, entry => "{entry.number}", @columns, @one_page)
+
+  <div class="batch">
+    <ColorHeading glass={batch.glass}>
+      "{batch.pieces.size.with_noun("piece", "pieces")}, {area_text(halves_of(batch.pieces))} mm²"
+    </ColorHeading>
+    <data_table.Table table={@table} label="{batch.glass.label} pieces" cards={false}/>
+  </div>
+}
+
+pub view ColorHeading(glass: Glass, children: view()) {
+  <h4>
+    <svg viewBox="0 0 1 1" aria-hidden="true">
+      <rect width="1" height="1" fill="hsl({glass.hue} {glass.saturation}% {glass.lightness}%)"/>
+    </svg>
+    "{glass.label} " <small>children()</small>
+  </h4>
+}
+
+pub fn area_text(halves: Int) -> Text {
+  "{(halves / 2).with_commas()}{if halves % 2 == 1 { ".5" } else { "" }}"
+}
+
+expect area_text(24_259) == "12,129.5" and area_text(3474) == "1,737"

@@ -1,0 +1,35 @@
+.papers { color: var(--foreground); }
+header { display: flex; align-items: center; gap: 0.5rem; }
+h2 { flex: 1; margin: 0; font-size: 1.5rem; font-weight: 400; outline: none; }
+h3 { margin: 0 0 0.5rem; font: 1.2rem var(--font-heading); }
+
+.totals { display: flex; flex-wrap: wrap; gap: 0.4rem 1.8rem; margin: 0.4rem 0 1rem; }
+dt { font-size: 0.8rem; color: var(--muted-foreground); }
+dd { margin: 0; font-weight: 600; }
+
+/* In their usual corner, these would cover a number. */
+.overview :global(.zoomable-buttons) { position: static; justify-content: end; margin-top: 0.3rem; }
+
+@media screen {
+  .papers { width: min(90rem, 100vw - 2rem); max-width: none; height: calc(100dvh - 2rem); max-height: none; }
+  .spread { display: grid; grid-template-columns: minmax(0, 1fr); gap: 1.5rem; }
+  :root:has(.papers) { overflow: hidden; }
+}
+
+/* Each paper scrolls by itself, so the cartoon stays beside the list. */
+@media screen and (width > 63rem) and (height > 32rem) {
+  .papers { display: flex; flex-direction: column; gap: 0; }
+
+  .spread {
+    flex: 1;
+    min-height: 0;
+    grid-template: minmax(0, 1fr) / min((100dvh - 17.5rem) * 500 / 620, 40%) 20rem minmax(0, 1fr);
+  }
+
+  section { position: relative; overflow-y: auto; scrollbar-width: thin; }
+}
+
+@media screen and (max-width: 40rem) {
+  .papers { width: 100vw; height: 100dvh; margin: 0; padding: 0.8rem; border-radius: 0; }
+  h2 { font-size: 1.2rem; }
+}
