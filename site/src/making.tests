@@ -1,9 +1,12 @@
 // Making a window's papers, as a player does it.
-import test_tabs { BrowserTab, css, open_tab, wait }
+import test_tabs { BoundingBox, BrowserTab, css, open_tab, wait }
 import ./designs/catalog { Pattern }
+import ./papers/cutter { Box, expect_good_sheet }
 import ./papers/labels { expect_clear_box }
 import ./papers/windows { mended }
-import ./player { corners, draw, let_the_apprentice_finish, open_papers, open_with_lead }
+import ./player {
+  corners, draw, enclosed_area, let_the_apprentice_finish, open_papers, open_with_lead,
+}
 import ./window/plane { Vec }
 
 with test_tabs
@@ -40,7 +43,7 @@ test "only a lit window has papers, and they close when the light goes out" {
   tab.click("Hand it to the glazier")
   saved = tab.stored(:local, "portfolio")
   tab.click("Make this window")
-  expect totals(tab)[..4] == ["43 in 12 colors", "288,000 mm²", "6,481 mm", "2,160 mm"]
+  expect totals(tab) == ["43 in 12 colors", "288,000 mm²", "6,481 mm", "2,160 mm", "17 squares"]
   tab.click("Close")
   expect tab.count(css(".papers")) == 0 and tab.count(css(".lit")) == 1
   tab.click("Make this window")
@@ -88,4 +91,110 @@ test "each number is drawn inside its own piece, clear of the black lines" {
     most = least.plus(Vec(box.width, box.height).times(500.0 / paper.width))
     expect_clear_box(least, most, outlines[i].map(((x, y)) => Vec(x, y).rounded()))
   }
+}
+
+fn measure(selector: Str, name: Str, tab: BrowserTab) -> Int {
+  tab.attribute(css(selector), name)?.to_int() else panic("{selector} has no {name}")
+}
+
+// Reads the blanks of one drawn sheet as the list would give them, and checks that it can be cut.
+fn read_sheet(sheet: Str, tab: BrowserTab) -> List<(Text, F64, List<Int>)> {
+  var boxes = List<Box>(), read = List<(Text, F64, List<Int>)>()
+  for i, number in tab.texts(css("{sheet} .blank")) {
+    blank = "{sheet} .blank:nth-of-type({i + 1})"
+    [left, top, width, height] = ["x", "y", "width", "height"].map(
+      name => measure("{blank} rect", name, tab)
+    ) else panic("there are four")
+    boxes.push(Box { left, top, right: left + width, bottom: top + height })
+
+    // An outline that was flipped would have a negative area.
+    outline = tab.attribute(css("{blank} path"), "d") else ""
+    (xs, ys) = (corners(outline).map(it => it.0), corners(outline).map(it => it.1))
+    expect [xs.min(), ys.min(), xs.max(), ys.max()]
+      == [left + 5, top + 5, left + width - 5, top + height - 5].map(it => some(F64(it)))
+    read.push((number, enclosed_area(outline), [width, height].sorted()))
+  }
+
+  stock = "{sheet} .stock"
+  expect_good_sheet(measure(stock, "width", tab), measure(stock, "height", tab), boxes)
+  read
+}
+
+fn read_row(row: Str) -> (Text, F64, List<Int>) {
+  words = row.replace(",", "").words().list().map(it => "{it}")
+  (words[0], words[1].to_float() else 0.0, words[2..].filter_map(it => it.to_int()).sorted())
+}
+
+test "each piece in the list is drawn once on a sheet of its color, and never flipped" {
+  set_time_limit(3m)
+  tab = papers_of("birds-1")
+  orders = tab.texts(css(".purchase h4"))
+  expect orders.size == 12 and orders[0] == "Sky blue 3 small sheets"
+  for order in ["Lime 1 small sheet", "Ruby 1 small sheet", "Plum 1 half sheet"] {
+    expect orders.has(order)
+  }
+
+  expect [("small", 1), ("half", 2), ("large", 4)].sum(it => it.1 * tab.count(css("figure.{it.0}")))
+    == 17
+  for i in 1..=orders.size {
+    sheets = ".purchase:nth-of-type({i}) figure"
+    drawn = List.filled_by(tab.count(css(sheets)), j => "{sheets}:nth-child({j + 1})")
+    listed = tab.texts(css(".batch:nth-of-type({i}) tbody tr")).map(it => read_row(it))
+    expect drawn.flat_map(it => read_sheet(it, tab)).sorted_by(it => it.0.to_int() else 0) == listed
+  }
+}
+
+fn all_papers(tab: BrowserTab) -> List<Text> {
+  drawn = [".overview .lines", "figure.half[id=picked-sheet] .picked path"]
+  tab.click("Piece 43")
+  tab.texts(css(".papers")) + drawn.map(it => tab.attribute(css(it), "d") else panic("no {it}"))
+}
+
+test "the papers are for the lit lead, and the best window has the same ones when it's opened" {
+  set_time_limit(3m)
+  tab = papers_of("birds-1")
+  first = all_papers(tab)
+  tab.click("Close")
+  tab.click("Back to the bench")
+  draw(tab, [(240, 557), (240, 600)])
+  open_papers(tab)
+  expect totals(tab)[..3] == ["44 in 12 colors", "288,000 mm²", "6,524 mm"]
+  expect rows_of("Plum", tab) == ["43 13,175.5 250 by 71 mm", "44 7,037.5 250 by 53 mm"]
+  expect tab.texts(css(".purchase h4")).last() == "Plum 1 small sheet"
+  expect tab.texts(css(".purchase:last-child .blank")) == ["43", "44"]
+
+  tab.reload()
+  wait(1s)
+  tab.click("Open my best, 6,481 mm")
+  open_papers(tab)
+  expect all_papers(tab) == first
+}
+
+fn is_on_screen(box: BoundingBox, width: Int, height: Int) -> Bool {
+  0.0 <= box.x <= F64(width) - box.width and 0.0 <= box.y <= F64(height) - box.height
+}
+
+test "picking a piece shows it on the cartoon and on its sheet, on a desk or a phone" {
+  set_time_limit(3m)
+  (width, height, cartoon, sheet) =
+    each((1280, 800, ".overview", ".buying"), (360, 740, ".whereabouts", ".whereabouts"))
+
+  tab = papers_of("birds-1")
+  tab.resize(width, height)
+  expect tab.count(css(".picked")) == 0 and not tab.overflows_horizontally(css(".papers"))
+  for (number, area) in [(43, 20_213.0), (21, 4216.5)] {
+    tab.click("Piece {number}")
+    wait(1s)
+    (on_cartoon, on_sheet) = (css("{cartoon} path.picked"), css("{sheet} .blank.picked"))
+    expect enclosed_area(tab.attribute(on_cartoon, "d") else "") == area
+    expect tab.texts(on_sheet) == ["{number}"]
+    for target in [on_cartoon, on_sheet, "Piece {number}", "Close"] {
+      expect is_on_screen(tab.bounding_box(target), width, height)
+    }
+
+    expect not tab.bounding_box(on_sheet).overlaps(tab.bounding_box("Piece {number}"))
+  }
+
+  tab.click("Piece 21")
+  expect tab.count(css(".picked")) == 0
 }

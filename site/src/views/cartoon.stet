@@ -19,8 +19,11 @@ const typeface = "Arial, Helvetica, sans-serif"
 // Numbers are set large and then scaled down, since a browser rounds the measures of small type.
 const type_size = 100.0
 
-pub view Cartoon(papers: Papers, paint: List<Paint>) {
+pub view Cartoon(papers: Papers, paint: List<Paint>, picked: Int?) {
   <svg class="whole-cartoon" viewBox={paper_box} role="img" aria-label="The cartoon">
+    if picked is some(number) {
+      <path class="picked" d="{line_path(papers.pieces[number - 1].shape.corners)}Z"/>
+    }
     <Drawing papers={papers} paint={paint}/>
   </svg>
 }

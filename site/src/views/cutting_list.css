@@ -4,3 +4,7 @@
 h4 { display: flex; align-items: center; gap: 0.45rem; margin: 0 0 0.3rem; font-size: 0.95rem; break-after: avoid; }
 h4 svg { flex: none; width: 1rem; height: 1rem; border: 1px solid rgb(0 0 0 / 30%); border-radius: 3px; }
 small { margin-left: auto; font-size: 0.85rem; font-weight: 400; text-align: end; }
+
+@media screen {
+  .batch :global(tr:has([aria-pressed="true"])) { --row-background: #f8dfa9; }
+}

@@ -9,11 +9,13 @@ data Entry { number: Int, area: Text, blank: Text }
 
 Entry is fields.Fields
 
-pub view CuttingList(papers: Papers) {
-  for batch in papers.batches key batch.glass { <BatchList batch={batch}/> }
+pub view CuttingList(papers: Papers, picked: Int?, on.pick: Int) {
+  for batch in papers.batches key batch.glass {
+    <BatchList batch={batch} picked={picked} on.pick={on.pick(value)}/>
+  }
 }
 
-view BatchList(batch: Batch) {
+view BatchList(batch: Batch, picked: Int?, on.pick: Int) {
   live columns = [
     data_table.column("number", "Piece", sortable: false),
     data_table.column("area", "Area, mm²", sortable: false, numeric: true),
@@ -37,7 +39,23 @@ view BatchList(batch: Batch) {
     <ColorHeading glass={batch.glass}>
       "{batch.pieces.size.with_noun("piece", "pieces")}, {area_text(halves_of(batch.pieces))} mm²"
     </ColorHeading>
-    <data_table.Table table={@table} label="{batch.glass.label} pieces" cards={false}/>
+    <data_table.Table table={@table} label="{batch.glass.label} pieces" cards={false}>
+      view cell(entry, field) {
+        if field == "number" {
+          <button
+            id={if picked == entry.number { "picked-row" }}
+            class="link row-link"
+            aria-label="Piece {entry.number}"
+            aria-pressed={picked == entry.number}
+            on.click={on.pick(entry.number)}
+          >
+            "{entry.number}"
+          </button>
+        } else {
+          "{@table.cell_text(entry, field)}"
+        }
+      }
+    </data_table.Table>
   </div>
 }
 

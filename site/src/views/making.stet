@@ -1,11 +1,15 @@
 // The papers of the lit window. They're only drawn while it's lit, so they close when it isn't.
 import icons { Icon }
-import extra/zoomable { Zoomable }
+import extra/zoomable { Zoom, Zoomable }
 import widgets/dialog
 import ../bench/workshop
 import ../papers/papers { Papers, frame_length, halves_of }
 import ./cartoon { Cartoon }
 import ./cutting_list { CuttingList, area_text }
+import ./glass_to_buy { GlassToBuy, SheetOf }
+
+// When making.css puts the papers side by side.
+const is_wide = "(width > 63rem) and (height > 32rem)"
 
 pub view MakeWindow() {
   var is_open = false
@@ -17,6 +21,21 @@ pub view MakeWindow() {
 view PapersDialog(on.close) {
   live papers = Papers.of(workshop.leading, workshop.design.picture)
   live name = "{workshop.pattern.subject.label} {workshop.pattern.number}: {workshop.design.title}"
+  var picked: Int? = none
+  var zoom = Zoom()
+
+  // Side by side, the piece's sheet scrolls into view. Otherwise a card shows it under the list.
+  action pick(number: Int) {
+    restart if running
+
+    @picked = if @picked == number { none } else { number }
+    if @picked is none { return }
+    @zoom = Zoom()
+    await next_draw()
+    Window.scroll_into_view(
+      if Window.matches_media(is_wide) { "picked-sheet" } else { "picked-row" }
+    )
+  }
 
   <dialog.Dialog aria-label="Make this window" class="papers light" on.close={on.close()}>
     <header>
@@ -29,13 +48,27 @@ view PapersDialog(on.close) {
     <div class="spread">
       <section class="overview" aria-label="The cartoon">
         <h3>"The cartoon"</h3>
-        <Zoomable label="The cartoon, to zoom in on">
-          <Cartoon papers={@papers} paint={workshop.design.paint}/>
+        <Zoomable label="The cartoon, to zoom in on" zoom={edit @zoom}>
+          <Cartoon papers={@papers} paint={workshop.design.paint} picked={@picked}/>
         </Zoomable>
       </section>
       <section class="cutting" aria-label="The cutting list">
         <h3>"The cutting list"</h3>
-        <CuttingList papers={@papers}/>
+        <p class="muted hint">"Pick a piece to see it on the cartoon and on its sheet."</p>
+        <CuttingList papers={@papers} picked={@picked} on.pick={pick(value)}/>
+        if @picked is some(number) {
+          <aside class="whereabouts" aria-label="Where piece {number} is">
+            <Cartoon papers={@papers} paint={workshop.design.paint} picked={number}/>
+            <SheetOf number={number} papers={@papers}/>
+          </aside>
+        }
+      </section>
+      <section class="buying" aria-label="Glass to buy">
+        <h3>"Glass to buy"</h3>
+        <p class="muted">
+          "{squares_text(@papers)} in all. A small sheet counts as one, a half as two, and a large as four."
+        </p>
+        <GlassToBuy papers={@papers} picked={@picked}/>
       </section>
     </div>
   </dialog.Dialog>
@@ -52,5 +85,8 @@ view Totals(papers: Papers) {
     <div><dt>"Area"</dt><dd>"{area_text(halves_of(papers.pieces))} mm²"</dd></div>
     <div><dt>"Lead"</dt><dd>"{papers.lead.with_commas()} mm"</dd></div>
     <div><dt>"Frame"</dt><dd>"{frame_length.with_commas()} mm"</dd></div>
+    <div><dt>"Glass"</dt><dd>{squares_text(papers)}</dd></div>
   </dl>
 }
+
+fn squares_text(papers: Papers) -> Text { papers.squares().with_noun("square", "squares") }

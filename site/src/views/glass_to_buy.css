@@ -1,0 +1,17 @@
+.purchase { margin-bottom: 1.2rem; break-inside: avoid; }
+.sheets { display: flex; flex-wrap: wrap; align-items: start; gap: 0.6rem; max-width: 160mm; }
+
+/* All the sheets are drawn to one scale. */
+figure { width: calc(50% - 0.3rem); margin: 0; font-size: 0.8rem; break-inside: avoid; }
+figure.large { width: calc(100% - 0.6rem); }
+figcaption { margin: 0.2rem 0 0; color: var(--muted-foreground); }
+
+.layout { display: block; width: 100%; overflow: visible; }
+rect, path { stroke: black; stroke-width: 1; }
+.blank rect { fill: white; fill-opacity: 0.5; }
+.blank path { fill: white; stroke: #555; }
+
+@media screen {
+  .picked rect { stroke-width: 5; }
+  .picked path { fill: var(--brass); }
+}
