@@ -198,3 +198,23 @@ test "picking a piece shows it on the cartoon and on its sheet, on a desk or a p
   tab.click("Piece 21")
   expect tab.count(css(".picked")) == 0
 }
+
+test "the downloaded cartoon has the same lines and numbers, at true size" {
+  set_time_limit(2m)
+  tab = papers_of("birds-1")
+  tab.click("Download the cartoon")
+  [file] = tab.downloads() else panic("there should be one file")
+  drawing = file.text().replace("'", "\"")
+  expect file.name == "birds-1-cartoon.svg" and drawing.starts_with("<svg xmlns=")
+  expect drawing.contains(`width="500mm" height="620mm" viewBox="-10 -10 500 620"`)
+  expect drawing.contains(`<rect width="480" height="600"`)
+  for path in [".lines", ".painted"] {
+    expect drawing.contains(" d=\"{tab.attribute(css(".overview {path}"), "d") else "none"}\"")
+  }
+
+  expect drawing.split_text("<text").list().size == 1 + 43
+  for number in numbers_to(43) {
+    place = tab.attribute(css(".overview text", text: number), "transform") else "none"
+    expect drawing.contains("<text transform=\"{place}\">{number}</text>")
+  }
+}

@@ -1,4 +1,5 @@
 // The drawing that the glass is cut from, in the window's own millimeters.
+import markup
 import ../designs/sketch { Paint }
 import ../papers/labels { baseline, line_width }
 import ../papers/papers { Papers }
@@ -48,6 +49,29 @@ pub view Numeral(number: Int, middle: Vec, size: F64) {
   >
     "{number}"
   </text>
+}
+
+// The same drawing as a file, which opens by itself at true size.
+pub fn cartoon_file(name: Str, papers: Papers, paint: [Paint]) -> Text {
+  var numbers = List<Html>()
+  for label in papers.labels {
+    transform = numeral_transform(label.room.center, label.size_on_cartoon())
+    numbers.push("<text transform='{transform}'>{label.number}</text>")
+  }
+
+  drawing: Html = """
+    <svg xmlns="http://www.w3.org/2000/svg" width="{paper_width}mm" height="{paper_height}mm" viewBox="{paper_box}">
+    <title>{name}</title>
+    <rect x="{-border}" y="{-border}" width="{paper_width}" height="{paper_height}" fill="white"/>
+    <g fill="none" stroke="black" stroke-width="{line_width}" stroke-linecap="round" stroke-linejoin="round">
+    <path stroke="{paint_color}" stroke-width="{paint_width}" d="{paint_path(paint)}"/>
+    <path d="{lines_path(papers)}"/>
+    <rect width="{window_width}" height="{window_height}" stroke-linejoin="miter"/>
+    </g>
+    <g font-family="{typeface}" font-size="{type_size}" text-anchor="middle">{numbers}</g>
+    </svg>
+    """
+  drawing.xml()
 }
 
 fn numeral_transform(middle: Vec, size: F64) -> Text {

@@ -3,7 +3,8 @@ header { display: flex; align-items: center; gap: 0.5rem; }
 h2 { flex: 1; margin: 0; font-size: 1.5rem; font-weight: 400; outline: none; }
 h3 { margin: 0 0 0.5rem; font: 1.2rem var(--font-heading); }
 
-.totals { display: flex; flex-wrap: wrap; gap: 0.4rem 1.8rem; margin: 0.4rem 0 1rem; }
+.summary { display: flex; flex-wrap: wrap; align-items: center; justify-content: space-between; gap: 0.8rem; margin-bottom: 1rem; }
+.totals { display: flex; flex-wrap: wrap; gap: 0.4rem 1.8rem; margin: 0; }
 dt { font-size: 0.8rem; color: var(--muted-foreground); }
 dd { margin: 0; font-weight: 600; }
 p { margin: 0 0 0.8rem; font-size: 0.85rem; }

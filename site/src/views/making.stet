@@ -4,7 +4,7 @@ import extra/zoomable { Zoom, Zoomable }
 import widgets/dialog
 import ../bench/workshop
 import ../papers/papers { Papers, frame_length, halves_of }
-import ./cartoon { Cartoon }
+import ./cartoon { Cartoon, cartoon_file }
 import ./cutting_list { CuttingList, area_text }
 import ./glass_to_buy { GlassToBuy, SheetOf }
 
@@ -37,6 +37,12 @@ view PapersDialog(on.close) {
     )
   }
 
+  fn download() {
+    drawing = cartoon_file(@name, @papers, workshop.design.paint)
+    file_name = "{workshop.pattern.id()}-cartoon.svg"
+    Files.download(Files.from_bytes(file_name, "image/svg+xml", drawing.bytes))
+  }
+
   <dialog.Dialog aria-label="Make this window" class="papers light" on.close={on.close()}>
     <header>
       <h2 tabindex="-1" autofocus>{@name}</h2>
@@ -44,7 +50,12 @@ view PapersDialog(on.close) {
         <Icon name={icons.x}/>
       </button>
     </header>
-    <Totals papers={@papers}/>
+    <div class="summary">
+      <Totals papers={@papers}/>
+      <div class="row taking-away">
+        <button on.click={download()}><Icon name={icons.download}/>"Download the cartoon"</button>
+      </div>
+    </div>
     <div class="spread">
       <section class="overview" aria-label="The cartoon">
         <h3>"The cartoon"</h3>
