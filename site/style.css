@@ -73,3 +73,10 @@ body { background: radial-gradient(ellipse at 50% 35%, #33281e, #14100d 75%) fix
   .masthead h1 { font-size: 1.9rem; }
   .desk { max-height: none; }
 }
+
+/* Nothing prints with the papers. The look would only cover the page up, and its glow is slow to print. */
+@media print {
+  :root:has(.papers) { page: papers; }
+  :root:has(.papers), body:has(.papers), .workshop:has(.papers) { background: none; transition: none; }
+  .workshop:has(.papers) > :not(.desk), .desk:has(.papers) > :not(.papers) { display: none; }
+}

@@ -218,3 +218,20 @@ test "the downloaded cartoon has the same lines and numbers, at true size" {
     expect drawing.contains("<text transform=\"{place}\">{number}</text>")
   }
 }
+
+test "the nine pages of the cartoon show only on paper, and the screen's own parts don't" {
+  set_time_limit(2m)
+  tab = papers_of("birds-1")
+  tab.click("Piece 21")
+  expect tab.texts(css(".page .heading")) == [] and tab.is_visible("Print")
+  tab.set_printing(true)
+  expect tab.texts(css(".page .heading b")).size == 9
+  expect tab.attribute(css(".page:nth-child(5) .tile"), "viewBox") == "150 190 180 220"
+  expect tab.attribute(css(".page:nth-child(5) .lines"), "d")
+    == tab.attribute(css(".overview .lines"), "d")
+  for hidden in [
+    css(".taking-away"), "Close", css(".whole-cartoon"), css(".masthead"), css(".score"),
+  ] {
+    expect not tab.is_visible(hidden)
+  }
+}

@@ -29,7 +29,7 @@ pub view Cartoon(papers: Papers, paint: List<Paint>, picked: Int?) {
   </svg>
 }
 
-view Drawing(papers: Papers, paint: List<Paint>) {
+pub view Drawing(papers: Papers, paint: List<Paint>) {
   <g fill="none" stroke="black" stroke-width={line_width} stroke-linejoin="round">
     <path class="painted" stroke={paint_color} stroke-width={paint_width} d={paint_path(paint)}/>
     <path class="lines" d={lines_path(papers)}/>

@@ -15,3 +15,13 @@ rect, path { stroke: black; stroke-width: 1; }
   .picked rect { stroke-width: 5; }
   .picked path { fill: var(--brass); }
 }
+
+/* On paper, colors that take one narrow sheet go two abreast. */
+@media print {
+  .purchases { display: grid; grid-template-columns: 70mm 70mm; column-gap: 12mm; }
+  .purchase { margin-bottom: 3mm; }
+  .purchase:has(.large, figure + figure) { grid-column: span 2; }
+  figure { width: 69mm; }
+  figure.large { width: 138mm; }
+  .stock { fill-opacity: 0.5; }
+}

@@ -9,19 +9,21 @@ import ./cutting_list { ColorHeading }
 import ./svg { curve_path }
 
 pub view GlassToBuy(papers: Papers, picked: Int?) {
-  for batch in papers.batches key batch.glass {
-    <div class="purchase">
-      <ColorHeading glass={batch.glass}>{order_for(batch)}</ColorHeading>
-      <div class="sheets">
-        for i, sheet in batch.sheets key i {
-          <figure id={if holds(sheet, picked) { "picked-sheet" }} class={sheet.stock.name}>
-            <Layout sheet={sheet} glass={batch.glass} papers={papers} picked={picked}/>
-            <figcaption>{caption_for(sheet.stock)}</figcaption>
-          </figure>
-        }
+  <div class="purchases">
+    for batch in papers.batches key batch.glass {
+      <div class="purchase">
+        <ColorHeading glass={batch.glass}>{order_for(batch)}</ColorHeading>
+        <div class="sheets">
+          for i, sheet in batch.sheets key i {
+            <figure id={if holds(sheet, picked) { "picked-sheet" }} class={sheet.stock.name}>
+              <Layout sheet={sheet} glass={batch.glass} papers={papers} picked={picked}/>
+              <figcaption>{caption_for(sheet.stock)}</figcaption>
+            </figure>
+          }
+        </div>
       </div>
-    </div>
-  }
+    }
+  </div>
 }
 
 // Only the sheet that a piece is cut from.

@@ -64,3 +64,10 @@ p { margin: 0 0 0.8rem; font-size: 0.85rem; }
   .papers { width: 100vw; height: 100dvh; margin: 0; padding: 0 0.8rem; border-radius: 0; }
   h2 { font-size: 1.2rem; }
 }
+
+/* On paper, the list and the sheets follow the nine pages of the cartoon. */
+@media print {
+  .papers { padding: 0; background: none; animation: none; }
+  .close, .taking-away, .overview, .hint { display: none; }
+  .buying { break-before: page; }
+}

@@ -7,6 +7,7 @@ import ../papers/papers { Papers, frame_length, halves_of }
 import ./cartoon { Cartoon, cartoon_file }
 import ./cutting_list { CuttingList, area_text }
 import ./glass_to_buy { GlassToBuy, SheetOf }
+import ./printout { Printout }
 
 // When making.css puts the papers side by side.
 const is_wide = "(width > 63rem) and (height > 32rem)"
@@ -44,6 +45,7 @@ view PapersDialog(on.close) {
   }
 
   <dialog.Dialog aria-label="Make this window" class="papers light" on.close={on.close()}>
+    <Printout name={@name} papers={@papers} paint={workshop.design.paint}/>
     <header>
       <h2 tabindex="-1" autofocus>{@name}</h2>
       <button class="ghost icon close" aria-label="Close" on.click={on.close()}>
@@ -53,6 +55,9 @@ view PapersDialog(on.close) {
     <div class="summary">
       <Totals papers={@papers}/>
       <div class="row taking-away">
+        <button class="primary" on.click={Window.print()}>
+          <Icon name={icons.printer}/>"Print"
+        </button>
         <button on.click={download()}><Icon name={icons.download}/>"Download the cartoon"</button>
       </div>
     </div>
