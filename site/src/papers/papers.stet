@@ -19,7 +19,7 @@ pub data Papers { pieces: List<Template>, labels: List<Label>, batches: List<Bat
 
 pub fn Papers.of(leading: Leading, picture: [Patch]) -> Papers {
   claim are_numbered(result.pieces, inspect(leading, picture).pieces)
-  claim halves_of(result.pieces) == 2 * 288_000
+  claim result.pieces.sum(it => it.shape.halves) == 2 * 288_000
   claim are_batches_of(result.batches, result.pieces)
   claim result.lead == leading.millimeters()
 

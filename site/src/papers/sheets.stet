@@ -61,6 +61,14 @@ spec fn are_parted(first: [Laid], rest: [Laid]) -> Bool {
     }
 }
 
+proof fn come_apart_together(first: [Laid], rest: [Laid]) {
+  require comes_apart(first) and comes_apart(rest) and are_parted(first, rest)
+  claim comes_apart(first + rest)
+
+  spec all = first + rest
+  prove identical(all[..first.size], first) and identical(all[first.size..], rest)
+}
+
 pub spec fn times_laid(blank: Blank, sheets: [Sheet]) -> Int {
   sheets.sum(sheet => sheet.blanks.count(laid => laid.blank == blank))
 }
@@ -71,6 +79,11 @@ pub fn lay_out(blanks: [Blank]) -> List<Sheet> {
 
   var waiting = blanks.sorted_by(biggest_first), sheets = List<Sheet>()
   while waiting.first() is some(biggest) {
+    invariant every blank: Blank {
+      times_laid(blank, sheets) + waiting.count(it => it == blank)
+        == blanks.count(it => it == blank)
+    }
+
     stock = smallest_for(biggest)
     sheets.push(Sheet { stock, blanks: fill(whole(stock), edit waiting) })
   }
@@ -115,6 +128,8 @@ fn fill(part: Part, edit waiting: List<Blank>) -> List<Laid> {
   (next_to, beyond) = part.offcuts(laid)
   near = fill(next_to, edit waiting)
   far = fill(beyond, edit waiting)
+  proof come_apart_together([laid], near)
+  proof come_apart_together([laid] + near, far)
   [laid] + near + far
 }
 

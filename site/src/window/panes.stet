@@ -19,7 +19,11 @@ pub data Pane { triangles: List<Triangle>, edge: List<Side> }
 // In square millimeters.
 pub fn Pane.area(self) -> F64 { @triangles.sum(triangle => triangle.area()) }
 
-pub fn Pane.halves(self) -> Int { halves_in(@triangles) }
+pub fn Pane.halves(self) -> Int {
+  claim result == halves_in(@triangles)
+
+  @triangles.sum(t => turn(t.a, t.b, t.c))
+}
 
 // A place that's well inside the pane, whatever its shape.
 pub fn Pane.middle(self) -> Vec {
@@ -32,6 +36,8 @@ pub fn cut_panes(leading: Leading) -> List<Pane> {
   claim every spot: Spot {
     glass_over(result, spot) == if is_in_window(spot) { 1 } else { 0 }
   }
+
+  claim result.sum(pane => halves_in(pane.triangles)) == 2 * 288_000
 
   // The panes part just where the lead is, and no lead runs through a triangle.
   spec glass = result.flat_map(pane => pane.triangles)
@@ -80,6 +86,7 @@ fn sheets_of(triangles: [Triangle], doors: [List<Size>], leading: Leading) -> Li
     result.sum(group => layers(group, spot)) == layers(triangles, spot)
   }
 
+  claim result.sum(group => halves_in(group)) == halves_in(triangles)
   claim every triangle in triangles {
     any group in result { group.has(triangle) }
   }
@@ -112,6 +119,7 @@ fn gather(triangles: [Triangle], numbers: [Size]) -> List<List<Triangle>> {
     result.sum(group => layers(group, spot)) == layers(triangles, spot)
   }
 
+  claim result.sum(group => halves_in(group)) == halves_in(triangles)
   claim is_gathered(result, triangles, numbers)
 
   var groups = List<List<Triangle>>()
@@ -119,6 +127,8 @@ fn gather(triangles: [Triangle], numbers: [Size]) -> List<List<Triangle>> {
     invariant every spot: Spot {
       groups.sum(group => layers(group, spot)) == layers(triangles[..index], spot)
     }
+
+    invariant groups.sum(group => halves_in(group)) == halves_in(triangles[..index])
 
     if numbers[index] == groups.size { groups.push([]) }
     groups[numbers[index]].push(triangle)

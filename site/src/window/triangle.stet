@@ -29,7 +29,7 @@ pub fn Triangle.holds(self, point: Point) -> Bool {
 }
 
 // The area of some triangles in half square millimeters, which is exact.
-pub fn halves_in(triangles: [Triangle]) -> Int { triangles.sum(t => turn(t.a, t.b, t.c)) }
+pub spec fn halves_in(triangles: [Triangle]) -> Int { triangles.sum(t => turn(t.a, t.b, t.c)) }
 
 // In square millimeters.
 pub fn Triangle.area(self) -> F64 { F64(turn(@a, @b, @c)) / 2.0 }
