@@ -16,18 +16,25 @@ function serve(folder) {
   }).listen(0, "127.0.0.1");
 }
 
-// Returns a function that sends one DevTools command, and waits for its answer.
+// Returns a function that sends one DevTools command, and waits for its answer. One that loads a page
+// waits for that too, or the next might reach the page that's going.
 function connect(browser) {
   const waiting = new Map();
   let unread = "", lastId = 0;
   browser.stdio[4].setEncoding("utf8").on("data", chunk => {
     const messages = (unread + chunk).split("\0");
     unread = messages.pop();
-    for (const reply of messages.map(text => JSON.parse(text))) waiting.get(reply.id)?.(reply);
+    for (const reply of messages.map(text => JSON.parse(text))) waiting.get(reply.id ?? reply.method)?.(reply);
   });
 
   return (method, params, sessionId) => new Promise((resolve, reject) => {
-    waiting.set(++lastId, ({ result, error }) => error ? reject(new Error(error.message)) : resolve(result));
+    const loadsPage = method === "Page.navigate" || method === "Page.reload";
+    if (loadsPage) waiting.set("Page.loadEventFired", resolve);
+    waiting.set(++lastId, ({ result, error }) => {
+      if (error) reject(new Error(error.message));
+      else if (!loadsPage) resolve(result);
+    });
+
     browser.stdio[3].write(JSON.stringify({ id: lastId, method, params, sessionId }) + "\0");
   });
 }
@@ -75,6 +82,7 @@ export async function withPage(address, check) {
     const { targetId } = await send("Target.createTarget", { url: "about:blank" });
     const { sessionId } = await send("Target.attachToTarget", { targetId, flatten: true });
     const page = pageOf((method, params) => send(method, params, sessionId));
+    await page.send("Page.enable");
     await page.send("Emulation.setDeviceMetricsOverride", { width: 1280, height: 860, deviceScaleFactor: 1, mobile: false });
     await page.send("Page.navigate", { url: `http://127.0.0.1:${server.address().port}${address}` });
     await page.waitFor(".sheet");
