@@ -8,16 +8,16 @@ import ./player {
   corners, draw, enclosed_area, let_the_apprentice_finish, open_papers, open_with_lead,
 }
 import ./window/plane { Vec }
+import ./window/samples { line }
+import ./window/strip { Strip }
 
 with test_tabs
 
-// The papers of the apprentice's window.
-fn papers_of(id: Str) -> BrowserTab {
-  strips = mended(Pattern.from_id(id) else panic("there's no such pattern")).strips
-  tab = open_with_lead(
-    id,
-    strips.map(it => "[{it.from.x},{it.from.y},{it.to.x},{it.to.y}]").join(","),
-  )
+// The papers of the apprentice's window, with any more lead.
+fn papers_of(id: Str, more: List<Strip> = []) -> BrowserTab {
+  leading = mended(Pattern.from_id(id) else panic("there's no such pattern")).plus(more)
+  saved = leading.strips.map(it => "[{it.from.x},{it.from.y},{it.to.x},{it.to.y}]")
+  tab = open_with_lead(id, saved.join(","))
   open_papers(tab)
   tab
 }
@@ -75,6 +75,14 @@ test "the list gives each piece under its color, with each color's total" {
   expect rows_of("Lime", tab).any(it => it.starts_with("23 1,741.5 "))
   expect rows_of("Plum", tab) == ["43 20,213 490 by 71 mm"]
   expect tab.count(css(".batch tbody tr")) == 43
+}
+
+test "a color is listed whole, even with more pieces than a table's usual page" {
+  set_time_limit(2m)
+  teeth = line(List.filled_by(57, i => (16 + 8 * i, 600 - 14 * (i % 2))))
+  tab = papers_of("fruit-1", more: teeth)
+  expect rows_of("Umber", tab).size == 1 + 28
+    and rows_of("Umber", tab).last() == "67 112 26 by 24 mm"
 }
 
 test "each number is drawn inside its own piece, clear of the black lines" {
@@ -181,7 +189,8 @@ test "picking a piece shows it on the cartoon and on its sheet, on a desk or a p
 
   tab = papers_of("birds-1")
   tab.resize(width, height)
-  expect tab.count(css(".picked")) == 0 and not tab.overflows_horizontally(css(".papers"))
+  expect tab.count(css(".picked")) == 0
+    and not tab.overflows_horizontally(css(".papers, .papers section, .data-table"))
   for (number, area) in [(43, 20_213.0), (21, 4216.5)] {
     tab.click("Piece {number}")
     wait(1s)

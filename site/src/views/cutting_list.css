@@ -1,4 +1,5 @@
 .batch { margin-bottom: 1.2rem; break-inside: avoid; }
+.batch :global(.data-table) { margin-inline: 0; }
 .batch :global(:is(th, td)) { height: auto; padding: 0.3rem 0.5rem; font-size: 0.85rem; }
 
 h4 { display: flex; align-items: center; gap: 0.45rem; margin: 0 0 0.3rem; font-size: 0.95rem; break-after: avoid; }

@@ -53,10 +53,10 @@ p { margin: 0 0 0.8rem; font-size: 0.85rem; }
   .spread {
     flex: 1;
     min-height: 0;
-    grid-template: minmax(0, 1fr) / min((100dvh - 16.5rem) * 500 / 620, 40%) 20rem minmax(0, 1fr);
+    grid-template: minmax(0, 1fr) / min((100dvh - 16.5rem) * 500 / 620, 40%) 21rem minmax(0, 1fr);
   }
 
-  section { position: relative; overflow-y: auto; scrollbar-width: thin; }
+  section { position: relative; padding: 0 0.4rem 0 1px; overflow-y: auto; scrollbar-width: thin; }
   .whereabouts { display: none; }
 }
 
