@@ -27,6 +27,7 @@ pub fn templates_of(pieces: [Piece]) -> List<Template> {
   claim result.sum(it => it.shape.halves) == pieces.sum(it => halves_in(it.pane.triangles))
 
   shapes = pieces.map(Shape.of).sorted_by(Shape.rank)
+  prove every shape in shapes { shape.corners.size > 0 }
   templates = List.filled_by(shapes.size, i => Template { number: i + 1, shape: shapes[i] })
   prove identical(templates.map(it => it.shape), shapes)
   proof permutation_sum(shapes, pieces.map(Shape.of), it => it.halves)
@@ -37,6 +38,7 @@ pub fn templates_of(pieces: [Piece]) -> List<Template> {
 
 pub fn Shape.of(piece: Piece) -> Shape {
   claim result.glass == piece.glass and result.halves == halves_in(piece.pane.triangles)
+  claim result.corners.size > 0
 
   Shape { glass: piece.glass, corners: corners_of(piece.outline.rim), halves: piece.pane.halves() }
 }
