@@ -10,6 +10,7 @@ in Chromium.
 
     stet run --watch    # serves the page, and needs Node 22.15 or later
     stet test           # the tests of the pointer need Chromium too
+    stet test --scripts # also prints the papers, and measures them
     stet prove
     stet release        # writes the site to site/dist
 
@@ -106,11 +107,13 @@ the lead was drawn in makes no difference, and nor does a joint in the middle of
 
 - **The cartoon** is 480 by 600 mm. Lead and frame are black, 2 mm wide and centered, and paint is thin
   and gray. Each pane is one piece. Its number is where it has most room, and shrinks to clear the lines.
+  That's about 3 mm type in the smallest pane that passes, so the cartoon can be zoomed.
 - **Pieces are numbered** from 1 by their highest points, top first and then left first. Of several
   highest points, the leftmost counts. Pieces that share it go from left to right below it.
 - **The cutting list** groups the pieces by the glazier's color for them, and colors go by their lowest
   number. An area is the whole pane's, to the half mm². A blank is the smallest upright rectangle
-  round the pane, plus 5 mm on every side. Picking a piece shows it on the cartoon and on its sheet.
+  round the pane, plus 5 mm on every side. Picking a piece shows it on the cartoon and on its sheet,
+  which on a phone are in a card under the list.
 - **Sheets** are small (305 by 305 mm), half (305 by 610) or large (610 by 610), and count as one, two
   and four squares. A blank may be given a quarter turn, but is never flipped.
 - **Print** gives the cartoon at true size on nine pages of A4 or US Letter, and then the list and the
@@ -147,8 +150,11 @@ one is only tested.
 | **A best score only comes from a sound window** of that pattern, and is the lower of its bill and the old best. The stars for a bill are as given above | The apprentice's own score is only tested |
 | **Only a sound window that's no dearer replaces your best window,** and such a one always does. It comes back strip for strip, by way of JSON | That the page finds the pattern's cheapest saved window, even when two tabs save at once, and opens that one, is only tested |
 | **Saved lead comes back the same,** strip for strip, by way of JSON. Saving it changes no other pattern's lead, and no score | That the page saves after each change, and opens what it saved, is only tested |
+| **Every pane is one piece of the papers,** with the glazier's color and its exact area. The areas add up to 288,000 mm². The numbers run from 1 by the pieces' highest points | The order of pieces that share that point, keeping the rest of a pane's corners, and where a number is put, are only tested. So is that the same lead always gives the same papers |
+| **Every piece has exactly one blank, on a sheet of its own color,** and there are no others. A blank is the smallest upright rectangle round the piece's corners, plus 5 mm on every side. Each color is listed once, with just its own pieces, in order of number | The order of the colors, their totals, and that an outline is turned with its blank and never flipped, are only tested |
+| **Every sheet can be cut.** Its blanks are wholly on it, no two overlap, and it comes apart by straight cuts from edge to edge. None is empty, and each has a blank that no smaller sheet would take | That few squares are used is only tested, on three windows |
 
-No proof says what's drawn on the screen.
+No proof says what's drawn on the screen, printed or downloaded.
 
 ## What's checked as it runs
 
@@ -191,6 +197,15 @@ The apprentice finds a sound leading for all 297 patterns. `stet test` tries 16 
 `slow/every-pattern.sh` tries them all. A search reached three stars on every one before there were
 limits on tiny panes and hooked seams. It hasn't been repeated, and no test keeps that true.
 
+The papers have a slow model that looks for its own cuts, and is tried on generated blanks and windows.
+For the apprentice's windows, every number has to clear the black lines, and the papers have to be the
+same when the lead is shuffled and given more joints. `stet test` tries 6 patterns, and `slow/papers.sh`
+all of them. Page tests read back the list, measure each number's box, and match each drawn blank to its row.
+
+Two scripts in test/ drive Chromium themselves, since a page test sees no pixels or paper. One prints
+Birds 1 to A4 and US Letter and measures the PDFs, and opens the download and measures that. The other
+reads the screen along a line of lead that has stray color on both sides. No real printer has been tried.
+
 ### What can still go wrong
 
 Searches that go wider than the tests found these.
@@ -204,6 +219,8 @@ Searches that go wider than the tests found these.
 - A border's new joints can nudge a line that runs 4 or 5 mm from it into reach, and Trace then moves
   that stretch too. That happened to 5 of about 7,400 scribbles.
 - Tracing rough borders one by one left a tiny pane at a fork in about 5% of windows.
+- Stray color that's wholly under lead can fall between two stripes of the hatching, if that lead runs
+  just the way that they do.
 - The lead on the bench and the scores of all the patterns are saved as one text. If that's damaged,
   they all open bare with no warning, and the browser keeps the old text as "portfolio.unread".
 
@@ -215,10 +232,13 @@ Searches that go wider than the tests found these.
 | glazier/ | The limits, the five measures, the report, its tags and the ranks. calipers.tests, coins.tests and ruler.tests have the slow models |
 | designs/ | The generators of birds, fruit and boats |
 | apprentice/ | A greedy solver |
+| papers/ | A lit window's numbered pieces, their blanks, and the sheets to buy. cutter.tests has the slow model |
 | bench/ | Gestures, snapping, saving, and the page's state. Best windows are kept in the browser's database, apart from the rest |
 | views/ | What's drawn |
 
-The page uses Stet's look, icons, dialog, toasts, shortcuts and undo. It leaves extra/zoomable,
-which pans on the drags and arrow keys that draw here. It leaves tabs, since the subjects are links
-to addresses, and data_table, since the report is short lists of buttons with no columns. It leaves
-tooltips, since each tool's directions are always on show.
+The page uses Stet's look, icons, dialog, toasts, shortcuts and undo, and the papers use data_table and
+zoomable. The cutting list has a table for each color, since a grouped one only draws the rows in view,
+and they all have to print. The bench leaves zoomable, which pans on the drags and arrow keys that draw
+there, and the report leaves data_table, since it's short lists of buttons with no columns. The page
+leaves tabs, since the subjects are links to addresses, and a picked piece has to show on all the papers
+at once. It leaves tooltips, since each tool's directions are always on show.
