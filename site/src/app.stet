@@ -34,8 +34,8 @@ view Page() at "/" {
       <Bill/>
       <Verdict/>
       if workshop.is_lit {
-        <Score/>
         <MakeWindow/>
+        <Score/>
       } else {
         <Report/>
       }
