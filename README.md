@@ -102,8 +102,9 @@ place, that's a branch, and it's charged from where they began to part. In detai
 ## Making it in glass
 
 While a window is lit, **Make this window** opens its papers. They're for the lit lead, close if the
-light goes out, and save nothing. They depend only on the panes' shapes and colors, so the order that
-the lead was drawn in makes no difference, and nor does a joint in the middle of a straight line.
+light goes out, and save nothing but your choice of sheet sizes. They depend only on that and on the
+panes' shapes and colors, so the order that the lead was drawn in makes no difference, and nor does a
+joint in the middle of a straight line.
 
 - **The cartoon** is 480 by 600 mm. Lead and frame are black, 2 mm wide and centered, and paint is thin
   and gray. Each pane is one piece. Its number is where it has most room, and shrinks to clear the lines.
@@ -116,18 +117,30 @@ the lead was drawn in makes no difference, and nor does a joint in the middle of
   which on a phone are in a card under the list.
 - **Sheets** are small (305 by 305 mm), half (305 by 610) or large (610 by 610), and count as one, two
   and four squares. A blank may be given a quarter turn, but is never flipped.
+- **Check the sizes that you'd like to buy,** above the sheets. All three are checked at first, and the
+  last one can't be unchecked. The sheets, each color's order and both totals follow at once, and a
+  picked piece shows on its new sheet. The browser keeps one choice for all the patterns. It never
+  changes the cartoon, the cutting list, your lead, your scores or your best windows.
 - **Print** gives the cartoon at true size on nine pages of A4 or US Letter, and then the list and the
-  sheets. A page has its own 160 by 200 mm, and 10 mm more on each side. Print at 100%, and check the ruler.
+  sheets that are on show, without the checkboxes. A page has its own 160 by 200 mm, and 10 mm more on
+  each side. Print at 100%, and check the ruler.
 - **Download the cartoon** saves an SVG drawing at true size, such as birds-1-cartoon.svg. It has a
   margin of 10 mm, so that the frame's lines are whole.
 
 ### How the glass is laid out
 
-**Biggest first: buy the smallest sheet that takes the biggest blank that's left, and put in each
-corner the biggest that fits.** The bigger blank is the one that needs the larger sheet, or else the
-longer, or else the wider. A blank goes in the top left corner, whichever way round comes nearer to an
-edge. One cut takes off the deeper strip that's left, beside it or below it, and a second frees the
-blank. The two offcuts are filled in the same way, the second cut's first.
+**Biggest first: buy the smallest checked sheet that takes the biggest blank that's left, and put in
+each corner the biggest that fits.** The bigger blank is the one that needs the larger of the three
+sheets, whichever are checked, or else the longer, or else the wider. A blank goes in the top left
+corner, whichever way round comes nearer to an edge. One cut takes off the deeper strip that's left,
+beside it or below it, and a second frees the blank. The two offcuts are filled in the same way, the
+second cut's first.
+
+**A blank that fits no checked size still gets a sheet,** since every piece has to be cut from
+something. With only Small checked, that's so for pieces 41, 42 and 43 of the apprentice's Birds 1. It
+gets the smallest sheet that takes it, which is filled and counted like any other. The papers name
+those pieces and mark their sheets, on the screen and in print. The owner hasn't ruled on this case,
+and might rather have such pieces listed with no sheet.
 
 ## What's proved
 
