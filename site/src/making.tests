@@ -3,6 +3,7 @@ import test_tabs { BoundingBox, BrowserTab, css, open_tab, wait }
 import ./designs/catalog { Pattern }
 import ./papers/cutter { Box, expect_good_sheet }
 import ./papers/labels { expect_clear_box }
+import ./papers/sizes { Stock }
 import ./papers/windows { mended }
 import ./player {
   corners, draw, enclosed_area, let_the_apprentice_finish, open_papers, open_with_lead,
@@ -124,7 +125,7 @@ fn read_sheet(sheet: Str, tab: BrowserTab) -> List<(Text, F64, List<Int>)> {
   }
 
   stock = "{sheet} .stock"
-  expect_good_sheet(measure(stock, "width", tab), measure(stock, "height", tab), boxes)
+  expect_good_sheet(measure(stock, "width", tab), measure(stock, "height", tab), boxes, Stock.all)
   read
 }
 

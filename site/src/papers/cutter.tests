@@ -2,6 +2,7 @@
 // cuts, at every millimeter.
 import ./blanks { Blank }
 import ./sheets { Sheet }
+import ./sizes { Stock }
 
 pub data Box { left: Int, top: Int, right: Int, bottom: Int }
 
@@ -20,15 +21,29 @@ pub fn breaks_up(boxes: [Box]) -> Bool {
   false
 }
 
-// The layout has to come apart, and be on the smallest sheet that it would go on.
-pub fn expect_good_sheet(across: Int, down: Int, boxes: [Box]) {
+// The sheet for a rectangle is the smallest wanted one that it goes on, or else the smallest of
+// all.
+fn sheet_for(width: Int, height: Int, wanted: [Stock]) -> List<Int> {
+  fitting = [(Stock.small, 305, 305), (Stock.half, 305, 610), (Stock.large, 610, 610)].filter(
+    ((_, short, long)) => min(width, height) <= short and max(width, height) <= long
+  )
+
+  (_, short, long) = fitting.first_where(it => wanted.has(it.0)) else fitting[0]
+  [short, long]
+}
+
+// The layout has to come apart, and be on the right sheet for the blank in its corner.
+pub fn expect_good_sheet(across: Int, down: Int, boxes: [Box], wanted: [Stock]) {
   expect not boxes.is_empty() and breaks_up(boxes) and boxes.all(it => it.left >= 0 and it.top >= 0)
   reaches = [boxes.map(it => it.right).max() else 0, boxes.map(it => it.bottom).max() else 0]
   expect reaches[0] <= across and reaches[1] <= down
-  expect [across, down].sorted() == reaches.sorted().map(it => if it <= 305 { 305 } else { 610 })
+  expect [across, down] == sheet_for(boxes[0].right, boxes[0].bottom, wanted)
+
+  // Nor would the whole layout go on a smaller one.
+  expect [across, down] == sheet_for(reaches[0], reaches[1], wanted)
 }
 
-pub fn expect_good_layout(blanks: [Blank], sheets: [Sheet]) {
+pub fn expect_good_layout(blanks: [Blank], sheets: [Sheet], wanted: [Stock]) {
   expect sheets.flat_map(sheet => sheet.blanks.map(it => it.blank)).sorted_by(it => it.number)
     == blanks
   for sheet in sheets {
@@ -38,7 +53,7 @@ pub fn expect_good_layout(blanks: [Blank], sheets: [Sheet]) {
       Box { left: it.left, top: it.top, right: it.left + width, bottom: it.top + height }
     })
 
-    expect_good_sheet(sheet.stock.across, sheet.stock.down, boxes)
+    expect_good_sheet(sheet.stock.across, sheet.stock.down, boxes, wanted)
   }
 }
 

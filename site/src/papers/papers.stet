@@ -6,7 +6,8 @@ import ../window/leading { Leading }
 import ../window/picture { Patch }
 import ./blanks { Blank }
 import ./labels { Label }
-import ./sheets { Sheet, lay_out, times_laid }
+import ./sheets { Sheet, is_called_for, lay_out, times_laid }
+import ./sizes { Sizes }
 import ./templates { Shape, Template, are_numbered, templates_of }
 
 pub const frame_length = 2 * (window_width + window_height)
@@ -17,16 +18,16 @@ pub data Batch { glass: Glass, pieces: List<Template>, sheets: List<Sheet> }
 // `pieces` and `labels` are in order of number, and `lead` is in millimeters.
 pub data Papers { pieces: List<Template>, labels: List<Label>, batches: List<Batch>, lead: Int }
 
-pub fn Papers.of(leading: Leading, picture: [Patch]) -> Papers {
+pub fn Papers.of(leading: Leading, picture: [Patch], sizes: Sizes) -> Papers {
   claim are_numbered(result.pieces, inspect(leading, picture).pieces)
   claim result.pieces.sum(it => it.shape.halves) == 2 * 288_000
-  claim are_batches_of(result.batches, result.pieces)
+  claim are_batches_of(result.batches, result.pieces, sizes)
   claim result.lead == leading.millimeters()
 
   pieces = templates_of(inspect(leading, picture).pieces)
   Papers {
     labels: pieces.map(Label.of),
-    batches: batches_of(pieces),
+    batches: batches_of(pieces, sizes),
     pieces,
     lead: leading.millimeters(),
   }
@@ -38,8 +39,8 @@ pub fn Batch.squares(self) -> Int { @sheets.sum(it => it.stock.squares) }
 pub fn Papers.squares(self) -> Int { @batches.sum(Batch.squares) }
 
 // Each color has one batch, and they go by their lowest numbers.
-spec fn are_batches_of(batches: [Batch], pieces: [Template]) -> Bool {
-  (every batch in batches { is_batch_of(batch, pieces) })
+spec fn are_batches_of(batches: [Batch], pieces: [Template], sizes: Sizes) -> Bool {
+  (every batch in batches { is_batch_of(batch, pieces, sizes) })
     and (every piece in pieces {
       any batch in batches { batch.glass == piece.shape.glass }
     })
@@ -49,28 +50,30 @@ spec fn are_batches_of(batches: [Batch], pieces: [Template]) -> Bool {
 }
 
 // Its sheets have one blank for each piece of its color, and no other.
-spec fn is_batch_of(batch: Batch, pieces: [Template]) -> Bool {
-  batch.pieces == pieces.filter(it => it.shape.glass == batch.glass) and every blank: Blank {
-    times_laid(blank, batch.sheets) == batch.pieces.map(Blank.of).count(it => it == blank)
-  }
+spec fn is_batch_of(batch: Batch, pieces: [Template], sizes: Sizes) -> Bool {
+  batch.pieces == pieces.filter(it => it.shape.glass == batch.glass)
+    and (every sheet in batch.sheets { is_called_for(sheet, sizes) })
+    and every blank: Blank {
+      times_laid(blank, batch.sheets) == batch.pieces.map(Blank.of).count(it => it == blank)
+    }
 }
 
-fn batches_of(pieces: [Template]) -> List<Batch> {
-  claim are_batches_of(result, pieces)
+fn batches_of(pieces: [Template], sizes: Sizes) -> List<Batch> {
+  claim are_batches_of(result, pieces, sizes)
 
   var batches = List<Batch>()
   for piece in pieces {
     if not batches.any(it => it.glass == piece.shape.glass) {
-      batches.push(Batch.of(piece.shape.glass, pieces))
+      batches.push(Batch.of(piece.shape.glass, pieces, sizes))
     }
   }
 
   batches
 }
 
-fn Batch.of(glass: Glass, all: [Template]) -> Batch {
-  claim result.glass == glass and is_batch_of(result, all)
+fn Batch.of(glass: Glass, all: [Template], sizes: Sizes) -> Batch {
+  claim result.glass == glass and is_batch_of(result, all, sizes)
 
   pieces = all.filter(it => it.shape.glass == glass)
-  Batch { glass, sheets: lay_out(pieces.map(Blank.of)), pieces }
+  Batch { glass, sheets: lay_out(pieces.map(Blank.of), sizes), pieces }
 }

@@ -1,12 +1,6 @@
 // Which sheets of one color to buy, and how its blanks are laid out on them.
 import ./blanks { Blank, Laid }
-
-// These go from small to large.
-pub table Stock | label: Str | across: Int | down: Int | squares: Int {
-  small         | "Small"    | 305         | 305       | 1
-  half          | "Half"     | 305         | 610       | 2
-  large         | "Large"    | 610         | 610       | 4
-}
+import ./sizes { Sizes, Stock }
 
 // A rectangle of a sheet.
 data Part { left: Int, top: Int, right: Int, bottom: Int }
@@ -15,12 +9,23 @@ pub type Sheet { pub readonly stock: Stock, pub readonly blanks: List<Laid> }
   claim every laid in @blanks { is_within(laid, whole(@stock)) }
   claim are_apart(@blanks)
   claim comes_apart(@blanks)
-  // It isn't empty, and has a blank that no smaller sheet would take either way round.
-  claim any laid in @blanks {
+  claim not @blanks.is_empty()
+
+// It has a blank that no smaller checked sheet would take. If it isn't checked itself, then no
+// checked sheet would take that blank, and nor would any smaller one.
+pub spec fn is_called_for(sheet: Sheet, sizes: Sizes) -> Bool {
+  any laid in sheet.blanks {
     every other: Stock {
-      other.squares >= @stock.squares or not could_take(other, laid.blank)
+      if could_take(other, laid.blank) {
+        if sizes.has(sheet.stock) {
+          not sizes.has(other) or other.squares >= sheet.stock.squares
+        } else {
+          not sizes.has(other) and other.squares >= sheet.stock.squares
+        }
+      }
     }
   }
+}
 
 spec fn could_take(stock: Stock, blank: Blank) -> Bool {
   (blank.across <= stock.across and blank.down <= stock.down)
@@ -74,8 +79,14 @@ pub spec fn times_laid(blank: Blank, sheets: [Sheet]) -> Int {
 }
 
 // README.md gives the rule in words.
-pub fn lay_out(blanks: [Blank]) -> List<Sheet> {
+pub fn lay_out(blanks: [Blank], sizes: Sizes) -> List<Sheet> {
   claim every blank: Blank { times_laid(blank, result) == blanks.count(it => it == blank) }
+  claim every sheet in result { is_called_for(sheet, sizes) }
+
+  // The maker is never sent for a size that the shop lacks, if the checked ones would do.
+  claim if blanks.all(blank => Stock.all.any(it => sizes.has(it) and could_take(it, blank))) {
+    every sheet in result { sizes.has(sheet.stock) }
+  }
 
   var waiting = blanks.sorted_by(biggest_first), sheets = List<Sheet>()
   while waiting.first() is some(biggest) {
@@ -84,7 +95,7 @@ pub fn lay_out(blanks: [Blank]) -> List<Sheet> {
         == blanks.count(it => it == blank)
     }
 
-    stock = smallest_for(biggest)
+    stock = smallest_checked_for(biggest, sizes) else smallest_for(biggest)
     sheets.push(Sheet { stock, blanks: fill(whole(stock), edit waiting) })
   }
 
@@ -103,6 +114,10 @@ fn smallest_for(blank: Blank) -> Stock {
   } else {
     :large
   }
+}
+
+fn smallest_checked_for(blank: Blank, sizes: Sizes) -> Stock? {
+  Stock.all.first_where(stock => sizes.has(stock) and whole(stock).takes(blank))
 }
 
 fn whole(stock: Stock) -> Part {

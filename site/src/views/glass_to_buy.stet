@@ -1,7 +1,8 @@
 // The sheets of each color, with their blanks laid out.
 import ../papers/blanks { Laid }
 import ../papers/papers { Batch, Papers }
-import ../papers/sheets { Sheet, Stock }
+import ../papers/sheets { Sheet }
+import ../papers/sizes { Stock }
 import ../window/glass { Glass }
 import ../window/plane { Vec }
 import ./cartoon { Numeral }

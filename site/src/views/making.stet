@@ -4,6 +4,7 @@ import extra/zoomable { Zoom, Zoomable }
 import widgets/dialog
 import ../bench/workshop
 import ../papers/papers { Papers, frame_length, halves_of }
+import ../papers/sizes { Sizes }
 import ./cartoon { Cartoon, cartoon_file }
 import ./cutting_list { CuttingList, area_text }
 import ./glass_to_buy { GlassToBuy, SheetOf }
@@ -20,7 +21,7 @@ pub view MakeWindow() {
 }
 
 view PapersDialog(on.close) {
-  live papers = Papers.of(workshop.leading, workshop.design.picture)
+  live papers = Papers.of(workshop.leading, workshop.design.picture, Sizes.all())
   live name = "{workshop.pattern.subject.label} {workshop.pattern.number}: {workshop.design.title}"
   var picked: Int? = none
   var zoom = Zoom()
