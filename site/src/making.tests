@@ -15,7 +15,7 @@ import ./window/strip { Strip }
 with test_tabs
 
 // The papers of the apprentice's window, with any more lead.
-fn papers_of(id: Str, more: List<Strip> = []) -> BrowserTab {
+pub fn papers_of(id: Str, more: List<Strip> = []) -> BrowserTab {
   leading = mended(Pattern.from_id(id) else panic("there's no such pattern")).plus(more)
   saved = leading.strips.map(it => "[{it.from.x},{it.from.y},{it.to.x},{it.to.y}]")
   tab = open_with_lead(id, saved.join(","))
@@ -23,7 +23,7 @@ fn papers_of(id: Str, more: List<Strip> = []) -> BrowserTab {
   tab
 }
 
-fn totals(tab: BrowserTab) -> List<Text> { tab.texts(css(".totals dd")) }
+pub fn totals(tab: BrowserTab) -> List<Text> { tab.texts(css(".totals dd")) }
 
 fn rows_of(color: Str, tab: BrowserTab) -> List<Text> {
   tab.texts(css("table[aria-label='{color} pieces'] tbody tr"))
@@ -107,7 +107,7 @@ fn measure(selector: Str, name: Str, tab: BrowserTab) -> Int {
 }
 
 // Reads the blanks of one drawn sheet as the list would give them, and checks that it can be cut.
-fn read_sheet(sheet: Str, tab: BrowserTab) -> List<(Text, F64, List<Int>)> {
+fn read_sheet(sheet: Str, wanted: [Stock], tab: BrowserTab) -> List<(Text, F64, List<Int>)> {
   var boxes = List<Box>(), read = List<(Text, F64, List<Int>)>()
   for i, number in tab.texts(css("{sheet} .blank")) {
     blank = "{sheet} .blank:nth-of-type({i + 1})"
@@ -125,13 +125,23 @@ fn read_sheet(sheet: Str, tab: BrowserTab) -> List<(Text, F64, List<Int>)> {
   }
 
   stock = "{sheet} .stock"
-  expect_good_sheet(measure(stock, "width", tab), measure(stock, "height", tab), boxes, Stock.all)
+  expect_good_sheet(measure(stock, "width", tab), measure(stock, "height", tab), boxes, wanted)
   read
 }
 
 fn read_row(row: Str) -> (Text, F64, List<Int>) {
   words = row.replace(",", "").words().list().map(it => "{it}")
   (words[0], words[1].to_float() else 0.0, words[2..].filter_map(it => it.to_int()).sorted())
+}
+
+pub fn expect_listed_on_sheets(wanted: [Stock], tab: BrowserTab) {
+  for i in 1..=tab.count(css(".batch")) {
+    sheets = ".purchase:nth-of-type({i}) figure"
+    drawn = List.filled_by(tab.count(css(sheets)), j => "{sheets}:nth-child({j + 1})")
+    listed = tab.texts(css(".batch:nth-of-type({i}) tbody tr")).map(it => read_row(it))
+    expect drawn.flat_map(it => read_sheet(it, wanted, tab)).sorted_by(it => it.0.to_int() else 0)
+      == listed
+  }
 }
 
 test "each piece in the list is drawn once on a sheet of its color, and never flipped" {
@@ -145,12 +155,7 @@ test "each piece in the list is drawn once on a sheet of its color, and never fl
 
   expect [("small", 1), ("half", 2), ("large", 4)].sum(it => it.1 * tab.count(css("figure.{it.0}")))
     == 17
-  for i in 1..=orders.size {
-    sheets = ".purchase:nth-of-type({i}) figure"
-    drawn = List.filled_by(tab.count(css(sheets)), j => "{sheets}:nth-child({j + 1})")
-    listed = tab.texts(css(".batch:nth-of-type({i}) tbody tr")).map(it => read_row(it))
-    expect drawn.flat_map(it => read_sheet(it, tab)).sorted_by(it => it.0.to_int() else 0) == listed
-  }
+  expect_listed_on_sheets(Stock.all, tab)
 }
 
 fn all_papers(tab: BrowserTab) -> List<Text> {
@@ -179,7 +184,7 @@ test "the papers are for the lit lead, and the best window has the same ones whe
   expect all_papers(tab) == first
 }
 
-fn is_on_screen(box: BoundingBox, width: Int, height: Int) -> Bool {
+pub fn is_on_screen(box: BoundingBox, width: Int, height: Int) -> Bool {
   0.0 <= box.x <= F64(width) - box.width and 0.0 <= box.y <= F64(height) - box.height
 }
 

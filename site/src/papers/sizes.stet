@@ -1,4 +1,5 @@
 // The sizes of sheet that there are, and which of them the maker would like to buy.
+import json { Json }
 
 // These go from small to large.
 pub table Stock | label: Str | across: Int | down: Int | squares: Int {
@@ -10,6 +11,8 @@ pub table Stock | label: Str | across: Int | down: Int | squares: Int {
 // The sizes that are checked. It has no order, so the same boxes are always the same choice.
 pub type Sizes { small: Bool, half: Bool, large: Bool }
   claim @small or @half or @large
+
+pub Sizes is Json
 
 pub fn Sizes.all() -> Sizes {
   claim every stock: Stock { result.has(stock) }
@@ -39,4 +42,9 @@ pub fn Sizes.set(edit self, stock: Stock, is_checked: Bool) {
     :half => @half = is_checked
     :large => @large = is_checked
   }
+}
+
+// The browser keeps the choice as JSON.
+pub proof fn survives_storage(sizes: Sizes) {
+  claim json.try_decode<Sizes>(json.encode(sizes)) == some(sizes)
 }

@@ -1,17 +1,22 @@
 // The papers of the lit window. They're only drawn while it's lit, so they close when it isn't.
 import icons { Icon }
+import storage
 import extra/zoomable { Zoom, Zoomable }
 import widgets/dialog
 import ../bench/workshop
 import ../papers/papers { Papers, frame_length, halves_of }
-import ../papers/sizes { Sizes }
+import ../papers/sizes { Sizes, Stock }
 import ./cartoon { Cartoon, cartoon_file }
 import ./cutting_list { CuttingList, area_text }
 import ./glass_to_buy { GlassToBuy, SheetOf }
 import ./printout { Printout }
+import ./sheet_sizes { SheetSizes }
 
 // When making.css puts the papers side by side.
 const is_wide = "(width > 63rem) and (height > 32rem)"
+
+// One choice serves all the patterns.
+live sizes = storage.slot("sheet-sizes", Sizes.all())
 
 pub view MakeWindow() {
   var is_open = false
@@ -21,7 +26,7 @@ pub view MakeWindow() {
 }
 
 view PapersDialog(on.close) {
-  live papers = Papers.of(workshop.leading, workshop.design.picture, Sizes.all())
+  live papers = Papers.of(workshop.leading, workshop.design.picture, @sizes.value)
   live name = "{workshop.pattern.subject.label} {workshop.pattern.number}: {workshop.design.title}"
   var picked: Int? = none
   var zoom = Zoom()
@@ -38,6 +43,8 @@ view PapersDialog(on.close) {
       if Window.matches_media(is_wide) { "picked-sheet" } else { "picked-row" }
     )
   }
+
+  fn check_size(stock: Stock, is_checked: Bool) { @sizes.change(it => it.set(stock, is_checked)) }
 
   fn download() {
     drawing = cartoon_file(@name, @papers, workshop.design.paint)
@@ -85,6 +92,7 @@ view PapersDialog(on.close) {
         <p class="muted">
           "{squares_text(@papers)} in all. A small sheet counts as one, a half as two, and a large as four."
         </p>
+        <SheetSizes sizes={@sizes.value} on.check={check_size(value.0, value.1)}/>
         <GlassToBuy papers={@papers} picked={@picked}/>
       </section>
     </div>
