@@ -137,7 +137,7 @@ beside it or below it, and a second frees the blank. The two offcuts are filled 
 second cut's first.
 
 **A blank that fits no checked size still gets a sheet,** since every piece has to be cut from
-something. With only Small checked, that's so for pieces 41, 42 and 43 of the apprentice's Birds 1. It
+something. With only Small checked, that's so for pieces 41 and 43 of the apprentice's Birds 1. It
 gets the smallest sheet that takes it, which is filled and counted like any other. The papers name
 those pieces and mark their sheets, on the screen and in print. The owner hasn't ruled on this case,
 and might rather have such pieces listed with no sheet.

@@ -82,6 +82,23 @@ test "with no small sheets it takes halves, and then large ones, which can't be 
     and tab.attribute(css(".overview .lines"), "d") == cartoon
 }
 
+test "pieces that fit no checked size keep their sheets, and the papers say so" {
+  set_time_limit(3m)
+  tab = papers_of("birds-1")
+  tab.click(half)
+  expect tab.count(css(".too-big, figcaption strong")) == 0
+  tab.click(large)
+  expect tab.texts(css(".too-big"))
+    == ["Pieces 41, 43 are too big for the sizes that you chose, so they're on larger sheets."]
+  expect checked_boxes(tab) == [small] and sheet_counts(tab) == [13, 2, 0]
+  expect tab.texts(css("figure.half strong")) == List.filled(2, "Not a size that you chose")
+  expect tab.count(css("figure.small strong")) == 0
+  expect_squares(17, tab)
+  expect_listed_on_sheets([:small], tab)
+  tab.click(half)
+  expect tab.count(css(".too-big, figcaption strong")) == 0
+}
+
 test "the browser keeps one choice for all the patterns" {
   set_time_limit(5m)
   tab = papers_of("birds-1")

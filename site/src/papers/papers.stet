@@ -6,7 +6,7 @@ import ../window/leading { Leading }
 import ../window/picture { Patch }
 import ./blanks { Blank }
 import ./labels { Label }
-import ./sheets { Sheet, is_called_for, lay_out, times_laid }
+import ./sheets { Sheet, is_called_for, is_too_big, lay_out, times_laid }
 import ./sizes { Sizes }
 import ./templates { Shape, Template, are_numbered, templates_of }
 
@@ -37,6 +37,11 @@ pub fn halves_of(pieces: [Template]) -> Int { pieces.sum(it => it.shape.halves) 
 
 pub fn Batch.squares(self) -> Int { @sheets.sum(it => it.stock.squares) }
 pub fn Papers.squares(self) -> Int { @batches.sum(Batch.squares) }
+
+// The numbers of the pieces that no checked size takes.
+pub fn Papers.too_big_for(self, sizes: Sizes) -> List<Int> {
+  @pieces.filter(it => is_too_big(Blank.of(it), sizes)).map(it => it.number)
+}
 
 // Each color has one batch, and they go by their lowest numbers.
 spec fn are_batches_of(batches: [Batch], pieces: [Template], sizes: Sizes) -> Bool {

@@ -97,6 +97,12 @@ fn expect_good_papers(papers: Papers) {
     for batch in batches {
       expect_good_layout(batch.pieces.map(Blank.of), batch.sheets, wanted)
     }
+
+    // A sheet is of an unchecked size just when it has a piece that's named as too big.
+    too_big = papers.too_big_for(only(wanted))
+    for sheet in batches.flat_map(it => it.sheets) {
+      expect wanted.has(sheet.stock) != sheet.blanks.any(it => too_big.has(it.blank.number))
+    }
   }
 }
 

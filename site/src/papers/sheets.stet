@@ -102,6 +102,12 @@ pub fn lay_out(blanks: [Blank], sizes: Sizes) -> List<Sheet> {
   sheets
 }
 
+pub fn is_too_big(blank: Blank, sizes: Sizes) -> Bool {
+  claim result == not Stock.all.any(it => sizes.has(it) and could_take(it, blank))
+
+  smallest_checked_for(blank, sizes) is none
+}
+
 fn biggest_first(blank: Blank) -> (Int, Int, Int) {
   (-smallest_for(blank).squares, -max(blank.across, blank.down), -min(blank.across, blank.down))
 }

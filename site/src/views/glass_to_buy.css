@@ -1,3 +1,4 @@
+.too-big { margin: 0 0 0.8rem; font-size: 0.85rem; }
 .purchase { margin-bottom: 1.2rem; break-inside: avoid; }
 .sheets { display: flex; flex-wrap: wrap; align-items: start; gap: 0.6rem; max-width: 160mm; }
 
@@ -5,6 +6,7 @@
 figure { width: calc(50% - 0.3rem); margin: 0; font-size: 0.8rem; break-inside: avoid; }
 figure.large { width: calc(100% - 0.6rem); }
 figcaption { margin: 0.2rem 0 0; color: var(--muted-foreground); }
+figcaption strong { display: block; }
 
 .layout { display: block; width: 100%; overflow: visible; }
 rect, path { stroke: black; stroke-width: 1; }

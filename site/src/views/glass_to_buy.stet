@@ -2,14 +2,21 @@
 import ../papers/blanks { Laid }
 import ../papers/papers { Batch, Papers }
 import ../papers/sheets { Sheet }
-import ../papers/sizes { Stock }
+import ../papers/sizes { Sizes, Stock }
 import ../window/glass { Glass }
 import ../window/plane { Vec }
 import ./cartoon { Numeral }
 import ./cutting_list { ColorHeading }
 import ./svg { curve_path }
 
-pub view GlassToBuy(papers: Papers, picked: Int?) {
+pub view GlassToBuy(papers: Papers, sizes: Sizes, picked: Int?) {
+  live too_big = papers.too_big_for(sizes)
+
+  <div role="status">
+    if not @too_big.is_empty() {
+      <p class="alert warning too-big">{warning_for(@too_big)}</p>
+    }
+  </div>
   <div class="purchases">
     for batch in papers.batches key batch.glass {
       <div class="purchase">
@@ -18,7 +25,12 @@ pub view GlassToBuy(papers: Papers, picked: Int?) {
           for i, sheet in batch.sheets key i {
             <figure id={if holds(sheet, picked) { "picked-sheet" }} class={sheet.stock.name}>
               <Layout sheet={sheet} glass={batch.glass} papers={papers} picked={picked}/>
-              <figcaption>{caption_for(sheet.stock)}</figcaption>
+              <figcaption>
+                {caption_for(sheet.stock)}
+                if not sizes.has(sheet.stock) {
+                  <strong class="warning">"Not a size that you chose"</strong>
+                }
+              </figcaption>
             </figure>
           }
         </div>
@@ -50,6 +62,17 @@ fn order_for(batch: Batch) -> Text {
 
   counts.join(", ")
 }
+
+fn warning_for(too_big: [Int]) -> Text {
+  numbers = too_big.map(it => "{it}").join(", ")
+  if too_big.size == 1 {
+    "Piece {numbers} is too big for the sizes that you chose, so it's on a larger sheet."
+  } else {
+    "Pieces {numbers} are too big for the sizes that you chose, so they're on larger sheets."
+  }
+}
+
+expect warning_for([7]).starts_with("Piece 7 is too big")
 
 fn caption_for(stock: Stock) -> Text { "{stock.label}, {stock.across} by {stock.down} mm" }
 

@@ -93,7 +93,7 @@ view PapersDialog(on.close) {
           "{squares_text(@papers)} in all. A small sheet counts as one, a half as two, and a large as four."
         </p>
         <SheetSizes sizes={@sizes.value} on.check={check_size(value.0, value.1)}/>
-        <GlassToBuy papers={@papers} picked={@picked}/>
+        <GlassToBuy papers={@papers} sizes={@sizes.value} picked={@picked}/>
       </section>
     </div>
   </dialog.Dialog>
