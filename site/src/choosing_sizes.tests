@@ -99,6 +99,31 @@ test "pieces that fit no checked size keep their sheets, and the papers say so" 
   expect tab.count(css(".too-big, figcaption strong")) == 0
 }
 
+test "a picked piece stays picked, and shows on its new sheet beside the checkboxes" {
+  set_time_limit(4m)
+  (width, height, place) =
+    each((1280, 800, ".buying"), (1920, 600, ".buying"), (360, 740, ".whereabouts"))
+  tab = papers_of("birds-1")
+  tab.resize(width, height)
+  tab.click("Piece 12")
+  wait(1s)
+  (sheet, blank) = (css("{place} .layout:has(.picked)"), css("{place} .blank.picked"))
+  expect tab.attribute(sheet, "viewBox") == "0 0 305 305"
+
+  // The sheets above Ruby's grow, and then shrink.
+  for shape in ["0 0 305 610", "0 0 305 305"] {
+    tab.click(small)
+    wait(1s)
+    expect tab.attribute("Piece 12", "aria-pressed") == "true"
+      and tab.count(css(".overview .picked")) == 1
+    expect tab.attribute(sheet, "aria-label") == "Ruby, with 12"
+      and tab.attribute(sheet, "viewBox") == shape
+    (shown, boxes) = (tab.bounding_box(blank), tab.bounding_box(css("fieldset")))
+    expect is_on_screen(shown, width, height) and is_on_screen(boxes, width, height)
+    expect not shown.overlaps(boxes) and (place != ".buying" or shown.y > boxes.y)
+  }
+}
+
 test "the browser keeps one choice for all the patterns" {
   set_time_limit(5m)
   tab = papers_of("birds-1")

@@ -24,7 +24,7 @@ pub view GlassToBuy(papers: Papers, sizes: Sizes, picked: Int?) {
         <div class="sheets">
           for i, sheet in batch.sheets key i {
             <figure id={if holds(sheet, picked) { "picked-sheet" }} class={sheet.stock.name}>
-              <Layout sheet={sheet} glass={batch.glass} papers={papers} picked={picked}/>
+              <Layout sheet={sheet} glass={batch.glass} papers={papers} picked={picked} picked_id="picked-blank"/>
               <figcaption>
                 {caption_for(sheet.stock)}
                 if not sizes.has(sheet.stock) {
@@ -76,7 +76,7 @@ expect warning_for([7]).starts_with("Piece 7 is too big")
 
 fn caption_for(stock: Stock) -> Text { "{stock.label}, {stock.across} by {stock.down} mm" }
 
-view Layout(sheet: Sheet, glass: Glass, papers: Papers, picked: Int?) {
+view Layout(sheet: Sheet, glass: Glass, papers: Papers, picked: Int?, picked_id: HtmlName? = none) {
   <svg
     class="layout"
     viewBox="0 0 {sheet.stock.across} {sheet.stock.down}"
@@ -90,7 +90,8 @@ view Layout(sheet: Sheet, glass: Glass, papers: Papers, picked: Int?) {
       fill="hsl({glass.hue} {glass.saturation}% {55 + glass.lightness * 2 / 5}%)"
     />
     for laid in sheet.blanks key laid.blank.number {
-      <g class="blank" class.picked={picked == laid.blank.number}>
+      is_picked = picked == laid.blank.number
+      <g id={if is_picked { picked_id } else { none }} class="blank" class.picked={is_picked}>
         <BlankDrawing laid={laid} papers={papers}/>
       </g>
     }

@@ -57,6 +57,8 @@ p { margin: 0 0 0.8rem; font-size: 0.85rem; }
   }
 
   section { position: relative; padding: 0 0.4rem 0 1px; overflow-y: auto; scrollbar-width: thin; }
+  .buying :global(fieldset) { position: sticky; top: 0; z-index: 1; margin-left: -1px; padding-left: 1px; background: var(--background); }
+  .buying :global(:is(figure, .blank)) { scroll-margin-top: 5.5rem; }
   .whereabouts { display: none; }
 }
 

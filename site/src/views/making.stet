@@ -39,12 +39,24 @@ view PapersDialog(on.close) {
     if @picked is none { return }
     @zoom = Zoom()
     await next_draw()
-    Window.scroll_into_view(
-      if Window.matches_media(is_wide) { "picked-sheet" } else { "picked-row" }
-    )
+    if Window.matches_media(is_wide) { show_picked_sheet() } else { Window.scroll_into_view("picked-row") }
   }
 
-  fn check_size(stock: Stock, is_checked: Bool) { @sizes.change(it => it.set(stock, is_checked)) }
+  // Side by side, the checkboxes stay put while the picked piece's new sheet scrolls into view.
+  action check_size(stock: Stock, is_checked: Bool) {
+    restart if running
+
+    @sizes.change(it => it.set(stock, is_checked))
+    if @picked is none or not Window.matches_media(is_wide) { return }
+    await next_draw()
+    show_picked_sheet()
+  }
+
+  // A sheet may be taller than its column, and then it's the blank that has to show.
+  fn show_picked_sheet() {
+    Window.scroll_into_view("picked-sheet")
+    Window.scroll_into_view("picked-blank")
+  }
 
   fn download() {
     drawing = cartoon_file(@name, @papers, workshop.design.paint)
