@@ -1,5 +1,6 @@
 #!/usr/bin/env node
 // Prints the apprentice's Birds 1 on A4 and on US Letter, opens its download, and measures them.
+// It also prints it on other sizes of sheet.
 import assert from "node:assert/strict";
 import { withPage } from "./support/chromium.mjs";
 import { pagesOf } from "./support/pdf.mjs";
@@ -36,7 +37,42 @@ function checkPrintout(pages) {
   const [list, sheets] = pages.slice(9).map(it => it.text).join("").split("Glass to buy");
   assert.equal(list.match(/\d+ by \d+ mm/g).length, 43);
   assert.equal(numbersIn(sheets).size, 43);
-  assert.doesNotMatch(list + sheets, /Print|Download|Pick a piece|The cartoon|Leading|Lead used|bench/);
+  assert.doesNotMatch(list + sheets, /Print|Download|Pick a piece|The cartoon|Leading|Lead used|bench|Sizes to buy/);
+}
+
+async function print(page, paperWidth, paperHeight) {
+  const { data } = await page.send("Page.printToPDF", { paperWidth, paperHeight });
+  const pdf = Buffer.from(data, "base64");
+  assert(!pdf.includes("/Subtype /Image"), "the lit window has been printed");
+  const pages = pagesOf(pdf);
+  checkPrintout(pages);
+  return pages;
+}
+
+// Only the sheets and the total follow the choice. A checkbox that printed would add its measures.
+async function checkOtherSizes(page) {
+  const partsOf = pages => pages.map(it => it.text).join("").split("Glass to buy");
+  const [cartoonAndList] = partsOf(await print(page, 8.5, 11));
+  for (const [choice, squares, captions, marked] of [
+    [[false, true, true], 26, { Half: 13 }, 0],
+    [[false, false, true], 48, { Large: 12 }, 0],
+    [[true, false, false], 17, { Small: 13, Half: 2 }, 2],
+    [[true, true, true], 17, { Small: 13, Half: 2 }, 0],
+  ]) {
+    await page.run(async wanted => {
+      for (const [i, box] of document.querySelectorAll("fieldset input").entries()) {
+        if (box.checked !== wanted[i]) box.click();
+        await new Promise(requestAnimationFrame);
+      }
+    }, choice);
+
+    const [rest, sheets] = partsOf(await print(page, 8.5, 11)), printed = {};
+    assert.equal(rest, cartoonAndList.replace("17 squares", `${squares} squares`));
+    for (const [, size] of sheets.matchAll(/(?:(\w+), )?\d+ by \d+ mm/g)) printed[size] = (printed[size] ?? 0) + 1;
+    assert.deepEqual(printed, captions);
+    assert.equal(sheets.split("Not a size that you chose").length - 1, marked);
+    assert.equal(sheets.includes("Pieces 41, 43 are too big"), marked > 0);
+  }
 }
 
 async function checkDownload(page) {
@@ -70,13 +106,11 @@ await withPage("/", async page => {
   for (const width of [1280, 360]) {
     await page.send("Emulation.setDeviceMetricsOverride", { width, height: 740, deviceScaleFactor: 1, mobile: width < 400 });
     for (const [paperWidth, paperHeight] of [[210 / 25.4, 297 / 25.4], [8.5, 11]]) {
-      const { data } = await page.send("Page.printToPDF", { paperWidth, paperHeight });
-      const pdf = Buffer.from(data, "base64");
-      assert(!pdf.includes("/Subtype /Image"), "the lit window has been printed");
-      checkPrintout(pagesOf(pdf));
+      await print(page, paperWidth, paperHeight);
     }
   }
 
   await page.send("Emulation.clearDeviceMetricsOverride");
+  await checkOtherSizes(page);
   await checkDownload(page);
 });

@@ -124,6 +124,17 @@ test "a picked piece stays picked, and shows on its new sheet beside the checkbo
   }
 }
 
+test "the downloaded cartoon is the same whatever is checked" {
+  set_time_limit(2m)
+  tab = papers_of("birds-1")
+  tab.click("Download the cartoon")
+  tab.click("Piece 12")
+  tab.click(small)
+  tab.click("Download the cartoon")
+  [before, after] = tab.downloads() else panic("there should be two files")
+  expect after == before
+}
+
 test "the browser keeps one choice for all the patterns" {
   set_time_limit(5m)
   tab = papers_of("birds-1")
