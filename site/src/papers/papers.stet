@@ -18,19 +18,28 @@ pub data Batch { glass: Glass, pieces: List<Template>, sheets: List<Sheet> }
 // `pieces` and `labels` are in order of number, and `lead` is in millimeters.
 pub data Papers { pieces: List<Template>, labels: List<Label>, batches: List<Batch>, lead: Int }
 
-pub fn Papers.of(leading: Leading, picture: [Patch], sizes: Sizes) -> Papers {
+// The glass is laid out on all three sizes of sheet.
+pub fn Papers.of(leading: Leading, picture: [Patch]) -> Papers {
   claim are_numbered(result.pieces, inspect(leading, picture).pieces)
   claim result.pieces.sum(it => it.shape.halves) == 2 * 288_000
-  claim are_batches_of(result.batches, result.pieces, sizes)
+  claim are_batches_of(result.batches, result.pieces, Sizes.all())
   claim result.lead == leading.millimeters()
 
   pieces = templates_of(inspect(leading, picture).pieces)
   Papers {
     labels: pieces.map(Label.of),
-    batches: batches_of(pieces, sizes),
+    batches: batches_of(pieces, Sizes.all()),
     pieces,
     lead: leading.millimeters(),
   }
+}
+
+// The same papers, with the glass laid out afresh. That's much quicker than making them again.
+pub fn Papers.laid_out_on(self, sizes: Sizes) -> Papers {
+  claim identical(result, Papers { ..self, batches: result.batches })
+  claim are_batches_of(result.batches, result.pieces, sizes)
+
+  Papers { ..self, batches: batches_of(@pieces, sizes) }
 }
 
 pub fn halves_of(pieces: [Template]) -> Int { pieces.sum(it => it.shape.halves) }

@@ -7,9 +7,7 @@ import ./labels { expect_clear_number }
 import ./sizes { Stock, every_choice, only }
 import ./windows { crisscrossed, mended }
 
-fn papers_for(pattern: Pattern) -> Papers {
-  Papers.of(mended(pattern), pattern.design().picture, Sizes.all())
-}
+fn papers_for(pattern: Pattern) -> Papers { Papers.of(mended(pattern), pattern.design().picture) }
 
 fn batch_of(glass: Glass, papers: Papers) -> Batch {
   papers.batches.first_where(it => it.glass == glass) else panic("there's no such color")
@@ -90,9 +88,11 @@ fn expect_good_papers(papers: Papers) {
     expect_good_layout(batch.pieces.map(Blank.of), batch.sheets, Stock.all)
   }
 
+  expect papers.laid_out_on(Sizes.all()) == papers
+
   // Another choice of sizes gives the same list, on other sheets.
   for wanted in every_choice[1..] {
-    batches = batches_of(papers.pieces, only(wanted))
+    batches = papers.laid_out_on(only(wanted)).batches
     expect batches.map(it => it.pieces) == papers.batches.map(it => it.pieces)
     for batch in batches {
       expect_good_layout(batch.pieces.map(Blank.of), batch.sheets, wanted)
@@ -109,10 +109,10 @@ fn expect_good_papers(papers: Papers) {
 // slow/papers.sh runs this on the whole book.
 fn has_good_papers(pattern: Pattern) -> Bool {
   (leading, picture) = (mended(pattern), pattern.design().picture)
-  (papers, again) = (Papers.of(leading, picture, Sizes.all()), redrawn(leading, pattern.number))
+  (papers, again) = (Papers.of(leading, picture), redrawn(leading, pattern.number))
   expect_good_papers(papers)
   for i, piece in papers.pieces { expect_clear_number(papers.labels[i], piece.shape.corners) }
-  again.strips.size > leading.strips.size and Papers.of(again, picture, Sizes.all()) == papers
+  again.strips.size > leading.strips.size and Papers.of(again, picture) == papers
 }
 
 test "the apprentice's windows can be cut, and have the same papers however they're drawn" {
@@ -122,5 +122,5 @@ test "the apprentice's windows can be cut, and have the same papers however they
 
 test "any window's pieces each have one blank, on a sheet of their color" (seed: Int) {
   set_time_limit(2m)
-  expect_good_papers(Papers.of(crisscrossed(seed), first_pattern.design().picture, Sizes.all()))
+  expect_good_papers(Papers.of(crisscrossed(seed), first_pattern.design().picture))
 }

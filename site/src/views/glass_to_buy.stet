@@ -24,7 +24,13 @@ pub view GlassToBuy(papers: Papers, sizes: Sizes, picked: Int?) {
         <div class="sheets">
           for i, sheet in batch.sheets key i {
             <figure id={if holds(sheet, picked) { "picked-sheet" }} class={sheet.stock.name}>
-              <Layout sheet={sheet} glass={batch.glass} papers={papers} picked={picked} picked_id="picked-blank"/>
+              <Layout
+                sheet={sheet}
+                glass={batch.glass}
+                papers={papers}
+                picked={picked}
+                picked_id="picked-blank"
+              />
               <figcaption>
                 {caption_for(sheet.stock)}
                 if not sizes.has(sheet.stock) {

@@ -26,7 +26,8 @@ pub view MakeWindow() {
 }
 
 view PapersDialog(on.close) {
-  live papers = Papers.of(workshop.leading, workshop.design.picture, @sizes.value)
+  live on_all_sizes = Papers.of(workshop.leading, workshop.design.picture)
+  live papers = @on_all_sizes.laid_out_on(@sizes.value)
   live name = "{workshop.pattern.subject.label} {workshop.pattern.number}: {workshop.design.title}"
   var picked: Int? = none
   var zoom = Zoom()
@@ -39,7 +40,11 @@ view PapersDialog(on.close) {
     if @picked is none { return }
     @zoom = Zoom()
     await next_draw()
-    if Window.matches_media(is_wide) { show_picked_sheet() } else { Window.scroll_into_view("picked-row") }
+    if Window.matches_media(is_wide) {
+      show_picked_sheet()
+    } else {
+      Window.scroll_into_view("picked-row")
+    }
   }
 
   // Side by side, the checkboxes stay put while the picked piece's new sheet scrolls into view.
