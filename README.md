@@ -120,7 +120,8 @@ joint in the middle of a straight line.
 - **Check the sizes that you'd like to buy,** above the sheets. All three are checked at first, and the
   last one can't be unchecked. The sheets, each color's order and both totals follow at once, and a
   picked piece shows on its new sheet. The browser keeps one choice for all the patterns. It never
-  changes the cartoon, the cutting list, your lead, your scores or your best windows.
+  changes the cartoon, the cutting list, your lead, your scores or your best windows. If what it kept
+  can't be read, all three are checked again.
 - **Print** gives the cartoon at true size on nine pages of A4 or US Letter, and then the list and the
   sheets that are on show, without the checkboxes. A page has its own 160 by 200 mm, and 10 mm more on
   each side. Print at 100%, and check the ruler.
@@ -165,7 +166,9 @@ one is only tested.
 | **Saved lead comes back the same,** strip for strip, by way of JSON. Saving it changes no other pattern's lead, and no score | That the page saves after each change, and opens what it saved, is only tested |
 | **Every pane is one piece of the papers,** with the glazier's color and its exact area. The areas add up to 288,000 mm². The numbers run from 1 by the pieces' highest points | The order of pieces that share that point, keeping the rest of a pane's corners, and where a number is put, are only tested. So is that the same lead always gives the same papers |
 | **Every piece has exactly one blank, on a sheet of its own color,** and there are no others. A blank is the smallest upright rectangle round the piece's corners, plus 5 mm on every side. Each color is listed once, with just its own pieces, in order of number | The order of the colors, their totals, and that an outline is turned with its blank and never flipped, are only tested |
-| **Every sheet can be cut.** Its blanks are wholly on it, no two overlap, and it comes apart by straight cuts from edge to edge. None is empty, and each has a blank that no smaller sheet would take | That few squares are used is only tested, on three windows |
+| **Every sheet can be cut.** Its blanks are wholly on it, no two overlap, and it comes apart by straight cuts from edge to edge. None is empty | That few squares are used is only tested, on three windows |
+| **Every sheet is a size that you checked, unless it has a blank that fits none of those.** Then it's the smallest that takes such a blank. A checked sheet has a blank that no smaller checked one would take | That the biggest blank goes first, and that the warning names the right pieces, are only tested |
+| **Your choice of sizes changes only the layout,** and never the pieces, their numbers or the lead. One size always stays checked, and changing a box leaves the others alone. The choice comes back the same, by way of JSON | That the page saves it and nothing else, and that the colors keep their order, are only tested |
 
 No proof says what's drawn on the screen, printed or downloaded.
 
@@ -210,14 +213,17 @@ The apprentice finds a sound leading for all 297 patterns. `stet test` tries 16 
 `slow/every-pattern.sh` tries them all. A search reached three stars on every one before there were
 limits on tiny panes and hooked seams. It hasn't been repeated, and no test keeps that true.
 
-The papers have a slow model that looks for its own cuts, and is tried on generated blanks and windows.
-For the apprentice's windows, every number has to clear the black lines, and the papers have to be the
-same when the lead is shuffled and given more joints. `stet test` tries 6 patterns, and `slow/papers.sh`
-all of them. Page tests read back the list, measure each number's box, and match each drawn blank to its row.
+The papers have a slow model that looks for its own cuts, and is tried on generated blanks and windows,
+with all seven choices of sheet sizes. For the apprentice's windows, every number has to clear the black
+lines, and the papers have to be the same when the lead is shuffled and given more joints. `stet test`
+tries 6 patterns, and `slow/papers.sh` all of them. Page tests read back the list, measure each number's
+box, and match each drawn blank to its row. They change the sizes by mouse, finger and keyboard, from two
+tabs, and with a piece picked, and read back the sheets, the totals and what's saved.
 
 Two scripts in test/ drive Chromium themselves, since a page test sees no pixels or paper. One prints
-Birds 1 to A4 and US Letter and measures the PDFs, and opens the download and measures that. The other
-reads the screen along a line of lead that has stray color on both sides. No real printer has been tried.
+Birds 1 to A4 and US Letter and measures the PDFs, prints it on other sizes of sheet, and opens the
+download and measures that. The other reads the screen along a line of lead that has stray color on both
+sides. No real printer has been tried.
 
 ### What can still go wrong
 
@@ -245,7 +251,7 @@ Searches that go wider than the tests found these.
 | glazier/ | The limits, the five measures, the report, its tags and the ranks. calipers.tests, coins.tests and ruler.tests have the slow models |
 | designs/ | The generators of birds, fruit and boats |
 | apprentice/ | A greedy solver |
-| papers/ | A lit window's numbered pieces, their blanks, and the sheets to buy. cutter.tests has the slow model |
+| papers/ | A lit window's numbered pieces, their blanks, the choice of sizes, and the sheets to buy. cutter.tests has the slow model |
 | bench/ | Gestures, snapping, saving, and the page's state. Best windows are kept in the browser's database, apart from the rest |
 | views/ | What's drawn |
 
@@ -254,4 +260,5 @@ zoomable. The cutting list has a table for each color, since a grouped one only 
 and they all have to print. The bench leaves zoomable, which pans on the drags and arrow keys that draw
 there, and the report leaves data_table, since it's short lists of buttons with no columns. The page
 leaves tabs, since the subjects are links to addresses, and a picked piece has to show on all the papers
-at once. It leaves tooltips, since each tool's directions are always on show.
+at once. It leaves tooltips, since each tool's directions are always on show. The sizes of sheet are plain
+checkboxes and not a MultiSelect, since there are only three and they should all be in view.
