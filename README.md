@@ -145,32 +145,48 @@ and might rather have such pieces listed with no sheet.
 
 ## What's proved
 
-These hold for any lead and any picture, whenever the code gives an answer. That it always does give
-one is only tested.
+The rules below are proved for any lead and any picture. They share four gaps, which are only tested.
 
-| Proved | Where the proof stops |
+- **The page.** The proofs cover the code that works out each answer. They don't cover what the page
+  draws, prints or downloads, or that it saves and opens the right thing at the right time.
+- **Always getting an answer.** A rule holds whenever the code finishes, and no proof says that it will.
+- **The limits' numbers.** The proofs use whatever limits the page prints. They don't say that those
+  are the numbers in this file.
+- **A pane's outline.** Finding its rim and its holes isn't proved. Notches, necks, room and the
+  papers' shapes all start from those.
+
+| The lead and the panes | Only tested |
 |-|-|
-| **The panes cover the window exactly.** Every place in it, on the millimeter grid or off it, is under one layer of glass, and none is inside two panes | A pane here is a set of triangles. Putting its edge in order, as a rim and holes, is only tested |
-| **The panes part just where the lead is.** A pane stops only at lead or the frame, and is one piece that never jumps over lead. Its slits are the strips that have it on both sides | This relies on the checks of the mesh, below |
-| **No stretch of lead is listed twice.** No two strips overlap or cross, and none lies along the frame | That a line isn't laid again just beside old lead is only tested |
-| **The bill is the sum of the strips,** each counted once and measured to a millionth of a mm, with the total rounded to the nearest mm | |
-| **Laying a line joins its two ends,** by lead or along the frame, and breaks no old lead. A line that needs no joints is laid exactly | If its joints never settle, nothing is laid. That they do settle, and that the lead stays near the line, are only tested. So are snapping, bending, choosing which parts of a line to lay, pegging it, making and tidying its joins to old lead, and all that Trace moves |
-| **The window folds just where it has a straight seam.** Each one reported is unbroken lead within 5 mm of its fold. Any other repeats one of those, and none is listed twice | Which two seams count as one is only tested |
-| **Every dip that's over 25 mm deep is a notch,** marked at its deepest corner with its true depth | Finding the corners that a ruler rests on is only tested |
-| **A neck that's reported is under 15 mm,** and its number is the distance between its two marks | That the marks are on a real neck, and that none is missed, are only tested |
-| **A pane that's called tiny has a measure under 8 mm** | That this is its widest circle, and that none is missed, are only tested |
-| **A pane is rejected just when a flaw was found in it.** It shows all of those, and no others. Each flaw and seam is in the report under its own rule, and a notch's, a neck's or a tiny pane's tag has its measure | Measuring the colors, and the rest of the wording, are only tested |
-| **Only a sound window is lit,** and a sound one that's handed in always is | Sound means that nothing above was found in it |
-| **A best score only comes from a sound window** of that pattern, and is the lower of its bill and the old best. The stars for a bill are as given above | The apprentice's own score is only tested |
-| **Only a sound window that's no dearer replaces your best window,** and such a one always does. It comes back strip for strip, by way of JSON | That the page finds the pattern's cheapest saved window, even when two tabs save at once, and opens that one, is only tested |
-| **Saved lead comes back the same,** strip for strip, by way of JSON. Saving it changes no other pattern's lead, and no score | That the page saves after each change, and opens what it saved, is only tested |
-| **Every pane is one piece of the papers,** with the glazier's color and its exact area. The areas add up to 288,000 mm². The numbers run from 1 by the pieces' highest points | The order of pieces that share that point, keeping the rest of a pane's corners, and where a number is put, are only tested. So is that the same lead always gives the same papers |
-| **Every piece has exactly one blank, on a sheet of its own color,** and there are no others. A blank is the smallest upright rectangle round the piece's corners, plus 5 mm on every side. Each color is listed once, with just its own pieces, in order of number | The order of the colors, their totals, and that an outline is turned with its blank and never flipped, are only tested |
-| **Every sheet can be cut.** Its blanks are wholly on it, no two overlap, and it comes apart by straight cuts from edge to edge. None is empty | That few squares are used is only tested, on three windows |
-| **Every sheet is a size that you checked, unless it has a blank that fits none of those.** Then it's the smallest that takes such a blank. A checked sheet has a blank that no smaller checked one would take | That the biggest blank goes first, and that the warning names the right pieces, are only tested |
-| **Your choice of sizes changes only the layout,** and never the pieces, their numbers or the lead. One size always stays checked, and changing a box leaves the others alone. The choice comes back the same, by way of JSON | That the page saves it and nothing else, and that the colors keep their order, are only tested |
+| **The panes cover the window exactly,** with no gap or overlap, however small | |
+| **The panes part just where the lead is.** Each is one piece, which stops only at lead or the frame. Lead with the same pane on both sides is a slit. This relies on the checks in the next section | |
+| **No two strips overlap or cross without a joint,** and none lies along the frame | That a line isn't laid again just beside old lead |
+| **The bill is the sum of the strips,** each counted once. Only the total is rounded to the nearest mm | |
+| **New lead joins its two ends, and breaks no old lead.** It may do so along the frame. This is proved for just the step that lays strips and makes their joints. If that can't make the joints, it lays nothing | All the rest of Draw, Bend and Trace: snapping, choosing what to lay or move, and tidying the joins. Also that lead stays near where you put it |
 
-No proof says what's drawn on the screen, printed or downloaded.
+| The glazier | Only tested |
+|-|-|
+| **Every straight seam is found,** and each one that's reported is real | Which seams are listed as one |
+| **Every dip that's over 25 mm below the ruler is a notch,** marked at its deepest corner with its true depth | Finding where the ruler rests |
+| **A neck that's reported is under 15 mm,** and its number is the distance between its two marks | That the marks are on a real neck, and that none is missed |
+| **A pane that's called tiny has a measure under 8 mm** | That this is its widest circle, and that none is missed |
+| **A pane is rejected just when a flaw was found in it.** The report has every flaw and seam, under its own rule, and nothing else. The tag of a notch, a neck or a tiny pane gives its measure | Measuring the colors, and the rest of the wording |
+| **A window that's handed in is lit just when it's sound,** which means that the glazier found no flaw and no seam | That the glazier misses nothing, as far as the rows above leave that open |
+
+| Scores and saving | Only tested |
+|-|-|
+| **A best score only comes from a sound window** of that pattern, and is the lowest such bill. The stars follow the rule under "Playing" | The apprentice's score, which the stars go by |
+| **Only a sound window that's no dearer replaces your best window,** and such a one always does | Finding the cheapest saved window to compare it with, and removing the old one, even when two tabs save at once |
+| **What's saved reads back the same:** your lead and your best window, strip for strip, and your choice of sizes. Saving lead changes no score, and no other pattern's lead | |
+
+| The papers | Only tested |
+|-|-|
+| **Every pane is one piece,** with the glazier's color and its exact area. The areas add up to 288,000 mm² | That a piece has its pane's shape, and that the same lead always gives the same papers |
+| **Pieces are numbered from 1 by their highest points.** The numbering and the sorting are proved | That the point that's used is the pane's highest, the order of pieces that share it, and where a number is put |
+| **Each color is listed once,** with just its own pieces, in order of number | The order of the colors, and their totals |
+| **Every piece has exactly one blank, on a sheet of its own color,** and there are no others. A blank is the smallest upright rectangle round the piece, plus 5 mm on every side | That the piece is turned with its blank, and never flipped |
+| **Every sheet can be cut.** Its blanks are wholly on it, no two overlap, and it comes apart by straight cuts from edge to edge. None is empty | That the space a blank gets on its sheet is the size in the list |
+| **Every sheet is a size that you checked,** and has a blank that no smaller checked size would take. The exception is a blank that fits no checked size, which gets the smallest sheet that takes it | That the biggest blank goes first, and that the warning names the right pieces. That few squares are used is tested on just three windows |
+| **Your choice of sizes changes only the layout,** and never the pieces, their numbers or the lead. One size always stays checked, and changing a box leaves the others alone | |
 
 ## What's checked as it runs
 
