@@ -65,3 +65,59 @@ README.md names the first three.
   about a second at most.
 
 Not tried: another browser, a real printer, or stray color that falls between two stripes of hatching.
+
+## 2027-01-08, at 9363ae1
+
+A second look at the same code, in the places that the review above left. Its bugs and questions still
+stand. I found one more bug, which only spoils a picture.
+
+### Bug
+
+**The blue jay at noon has lost a tail feather, and its branch is cut in two.**
+
+- Input: open Birds 19. The others with that title are 7, 31, 43, 55, 67, 79 and 91.
+- Right: a bird with two tail feathers, in front of one unbroken branch, as in the other 91 birds.
+- Seen: there's one feather. Beside it is a gap of open sky in the branch, from about (273, 365) to
+  (330, 358), so the far end hangs in the air. The hill has a dent where the missing feather would end.
+  The lit window has the same gap. The glazier judges the picture correctly as it stands.
+- Players may have lead, scores and best windows saved for these eight patterns.
+
+### For the owner to decide
+
+README.md names the first two.
+
+- **Should a long slot pass as a shallow notch?** On bare Fruit 1, at 2560 by 1440, drag from each of
+  these to the next: (130, 600), (130, 560), (150, 560), (150, 585), (360, 585), (360, 576), (160, 576),
+  (160, 561), (360, 561), (380, 560), (380, 600). That pane turns to glass, with a slot 9 mm wide that
+  runs 210 mm into it and turns a corner. Nobody could cut it, and SPEC.md cracks "a deep inward notch".
+- **May a mixed pane show no stray color?** On Boats 1, take lead from (187, 0) by (124, 77) and
+  (136, 87) to (207, 0). That pane fails with "207 mm² stray, 164 allowed" and has its tag, but it looks
+  all one color and has no hatching. SPEC.md says that it shows the color that failed. I put this lead
+  straight into storage, since Draw snaps to the border there, so it should be rare in play.
+- **Should picking a flaw on a phone bring the window into view?** "How to play" says to click a line
+  of the list to see its pane. On traced Boats 7 at 390 by 750, the window is wholly off the screen by
+  the time that the first line is on it.
+
+### Tried, and found right
+
+- **Every pattern, in Chromium.** I looked over all 297 pictures as thumbnails. On each, the
+  apprentice's score came within about 4 seconds, and its button alone led from a bare pattern to a
+  lit window.
+- **Three stars** can still be earned on all 297. README.md says that this search hadn't been repeated.
+  Mine bent and lifted the apprentice's lead through the rules, and not the page.
+- **Colors.** 120 windows were spoiled by eight mouse gestures each, and read back. Their 3,055 panes,
+  251 of them mixed, matched separate geometry for stray area and allowance. So did the bill, and the
+  areas added up to the window's.
+- **Where lead goes,** through the rules. In 3,000 runs of six bends, lines and traces, lead never ended
+  up over 4.5 mm from where it was put. Drawing two lines before tracing left no loose end in 3,000
+  runs. Lifting a border of the apprentice's window and tracing it back to the same place left no slit,
+  tiny pane or mixed pane, on any pattern.
+- **Saving.** With all 297 windows saved, which is 2.6 MB, a load or a drag took under a second. With
+  site data blocked, the page plays on, and says that it couldn't save. "Open my best" undoes and redoes.
+- **Controls.** Drawing by a chain of clicks, letting go outside the frame, handing in halfway through a
+  bend, bending and lifting by keyboard, keys after Clear and with the help open, and forced colors.
+
+Two tabs that a script made save in the same millisecond, on different patterns, lost one of the two
+changes in all 15 tries. One player can't do that, so I don't count it.
+
+Not tried: another browser, a real printer, or a screen reader.
