@@ -1,6 +1,6 @@
 // Saved work that can't be read, as a player meets it.
-import test_tabs { BrowserTab, css, open_tab, wait }
-import ./player { lead_used, let_the_apprentice_finish }
+import test_tabs { BrowserTab, css, open_blank_tab, open_tab, wait }
+import ./player { draw, lead_used, let_the_apprentice_finish }
 
 with test_tabs
 
@@ -58,4 +58,71 @@ test "a first visit has no warning" {
   tab = open_tab("/")
   wait(1s)
   expect warnings(tab) == ""
+}
+
+// Three patterns, with 100, 200 and 300 mm of lead, and best scores of 101, 202 and 303.
+const book = `{"lead":{"birds-1":[[9,9,109,9]],"fruit-1":[[9,9,209,9]],"boats-1":[[9,9,309,9]]},`
+  + `"best":{"birds-1":101,"fruit-1":202,"boats-1":303}}`
+
+// Turns to each of them, and reads its lead and its best score.
+fn leaf_through(tab: BrowserTab) -> Text {
+  ["Birds", "Fruit", "Boats"]
+    .map(subject => {
+      tab.click(subject)
+      ([lead_used(tab)].list() + best(tab)).join("/").replace(" mm", "")
+    })
+    .join(" ")
+}
+
+// A change to the text, what's left after it, and what the page has to say was lost.
+const damages = [
+  ("209,9]", "209,-1]", "100/101 0/202 300/303", "the lead of Fruit 1"),
+  ("109,9]", "109]", "0/101 200/202 300/303", "the lead of Birds 1"),
+  ("309,", `"x",`, "100/101 200/202 0/303", "the lead of Boats 1"),
+  ("[[9,9,209,9]]", "null", "100/101 0/202 300/303", "the lead of Fruit 1"),
+  ("202", "20.2", "100/101 200 300/303", "the best score of Fruit 1"),
+  ("303", "-303", "100/101 200/202 300", "the best score of Boats 1"),
+  (`"fruit-1":[`, `"fruit-100":[`, "100/101 0/202 300/303", "the lead of an unknown pattern"),
+  (`"boats-1":303`, `"birds-1":303`, "100/101 200/202 300", "a second best score of Birds 1"),
+  (`"best"`, `"bust"`, "100 200 300", "a part that names no pattern"),
+  (
+    `{"birds-1":101,"fruit-1":202,"boats-1":303}`,
+    "7",
+    "100 200 300",
+    "a part that names no pattern",
+  ),
+]
+
+type When = before_opening | in_another_tab | unheard
+
+test "whatever is damaged, and whenever, only that is lost, and the page says what it was" {
+  set_time_limit(8m)
+  (sound, spoiled, left, lost) = each(damages)
+  (tab, damaged, when) = (open_blank_tab(), book.replace(sound, spoiled), each(When.all))
+  tab.store(:local, "portfolio", if when == :before_opening { damaged } else { book })
+  tab.visit("/?pattern=boats-2")
+  if when != :before_opening {
+    expect warnings(tab) == ""
+    tab.store(:local, "portfolio", damaged, is_heard: when == :in_another_tab)
+  }
+
+  // The page has to have said it by the time that it saves over the damage.
+  message = "Some saved work couldn't be read: {lost}. The rest is as you left it."
+  if when != :unheard { expect warnings(tab) == message }
+  draw(tab, [(0, 40), (30, 0)])
+  expect warnings(tab) == message and tab.stored(:local, "portfolio.unread") == damaged
+  tab.visit("/")
+  expect leaf_through(tab) == left and warnings(tab) == ""
+}
+
+test "a best window that can't be read is named too, and costs nothing else" {
+  set_time_limit(2m)
+  tab = open_tab("/")
+  tab.store(:local, "portfolio", book)
+  tab.store_file("best-windows/birds-1/100", `{"lead":[[9,9,109,9]]}`.bytes)
+  tab.store_file("best-windows/fruit-1/200", `{"lead":[[999,9,209,9]]}`.bytes)
+  tab.reload()
+  wait(1s)
+  expect warnings(tab).contains("couldn't be read: the best window of Fruit 1.")
+  expect tab.is_visible("Open my best, 100 mm") and leaf_through(tab) == "100/101 200/202 300/303"
 }
