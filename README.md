@@ -28,6 +28,17 @@ It also keeps your best window: the sound one with the least lead that you've ha
 the later. **Open my best** puts that back on the bench, as one step that Undo takes back. A best score
 from before windows were kept still stands, and doesn't stop a dearer window from being kept.
 
+**Saved work that can't be read costs only itself:** one pattern's lead, one score or one best window.
+The page names it when it opens, and the warning stays until you dismiss it. In detail:
+
+- The lead and the scores are saved as one text. If that's no longer JSON, it can't be read at all, so
+  every pattern opens bare and the page says so. Best windows are kept apart, and still open.
+- A score below zero, a name that's no pattern's and a name that comes twice are damage too. A number
+  that has changed to another possible one can't be noticed.
+- At your next change, the damaged text is put aside as "portfolio.unread", and the warning doesn't come
+  again. A best window that can't be read is named until its pattern has another.
+- If the page was open when the damage was done, it warns you then, and keeps what it had already read.
+
 ## The rules
 
 The window is 480 by 600 mm, and everything is measured to the nearest mm or mm².
@@ -176,7 +187,7 @@ The rules below are proved for any lead and any picture. They share four gaps, w
 |-|-|
 | **A best score only comes from a sound window** of that pattern, and is the lowest such bill. The stars follow the rule under "Playing" | The apprentice's score, which the stars go by |
 | **Only a sound window that's no dearer replaces your best window,** and such a one always does | Finding the cheapest saved window to compare it with, and removing the old one, even when two tabs save at once |
-| **What's saved reads back the same:** your lead and your best window, strip for strip, and your choice of sizes. Saving lead changes no score, and no other pattern's lead | |
+| **What's saved reads back the same:** your lead and your best window, strip for strip, and your choice of sizes. Saving lead changes no score, and no other pattern's lead | Reading what's left of damaged work, and the warning |
 
 | The papers | Only tested |
 |-|-|
@@ -206,6 +217,9 @@ Page tests draw shapes whose answers were worked out by hand, and read back the 
 marks and the cracks. On traced patterns they measure each notch's and neck's mark against its tag.
 They also try interrupted gestures, two tabs, reloading, a phone's width, and saving both windows of
 all 297 patterns. After each of their events, a lit window has to show the lead that was judged.
+
+Saved work is damaged in ten ways, before the page opens and while it's open, and the tests read back the
+warning, each pattern's lead and score, and what was put aside. They also try full storage and two tabs.
 
 On generated patterns and scribbles, every mark has to show beside its tag. Tags may overlap each
 other only where a scribble has crowded them, and picking one from the list fades the rest. Each flaw
@@ -256,8 +270,8 @@ Searches that go wider than the tests found these.
 - Tracing rough borders one by one left a tiny pane at a fork in about 5% of windows.
 - Stray color that's wholly under lead can fall between two stripes of the hatching, if that lead runs
   just the way that they do.
-- The lead on the bench and the scores of all the patterns are saved as one text. If that's damaged,
-  they all open bare with no warning, and the browser keeps the old text as "portfolio.unread".
+- With lead on nearly all 297 patterns, the browser has no room to put a damaged text aside. The rest
+  of it still opens, but it isn't overwritten, so the page says that your changes couldn't be saved.
 
 ## The code
 

@@ -63,6 +63,9 @@ body { background: radial-gradient(ellipse at 50% 35%, #33281e, #14100d 75%) fix
 .stage { grid-area: stage; }
 .desk { grid-area: desk; position: relative; display: flex; flex-direction: column; gap: 0.9rem; max-height: max(100dvh - 3rem, 32rem); }
 
+/* A warning of damaged work may have to name every pattern in the book. */
+[data-kind="warning"] { align-items: start; max-height: 40dvh; overflow-y: auto; }
+
 @media (max-width: 63rem) {
   .workshop {
     grid-template: "masthead" "patterns" "stage" "tools" "desk" / minmax(0, clamp(22rem, 72dvh, 40rem));

@@ -19,7 +19,10 @@ fn finish_fruit_and_birds() -> BrowserTab {
 
 fn saved_text(tab: BrowserTab) -> Text { tab.stored(:local, "portfolio") else "" }
 fn best(tab: BrowserTab) -> List<Text> { tab.texts(css(".best dd")) }
-fn warnings(tab: BrowserTab) -> Text { tab.texts(css("[data-kind=warning]")).join(" ") }
+
+fn warnings(tab: BrowserTab) -> Text {
+  tab.texts(css("[data-kind=warning]")).join(" ").replace(" ×", "")
+}
 
 test "one damaged number costs just that pattern's lead, and the page names the pattern" {
   set_time_limit(5m)
@@ -99,7 +102,7 @@ test "whatever is damaged, and whenever, only that is lost, and the page says wh
   set_time_limit(8m)
   (sound, spoiled, left, lost) = each(damages)
   (tab, damaged, when) = (open_blank_tab(), book.replace(sound, spoiled), each(When.all))
-  tab.store(:local, "portfolio", if when == :before_opening { damaged } else { book })
+  if when == :before_opening { tab.store(:local, "portfolio", damaged) }
   tab.visit("/?pattern=boats-2")
   if when != :before_opening {
     expect warnings(tab) == ""
@@ -109,7 +112,7 @@ test "whatever is damaged, and whenever, only that is lost, and the page says wh
   // The page has to have said it by the time that it saves over the damage.
   message = "Some saved work couldn't be read: {lost}. The rest is as you left it."
   if when != :unheard { expect warnings(tab) == message }
-  draw(tab, [(0, 40), (30, 0)])
+  tab.click("Trace every border")
   expect warnings(tab) == message and tab.stored(:local, "portfolio.unread") == damaged
   tab.visit("/")
   expect leaf_through(tab) == left and warnings(tab) == ""
@@ -125,4 +128,49 @@ test "a best window that can't be read is named too, and costs nothing else" {
   wait(1s)
   expect warnings(tab).contains("couldn't be read: the best window of Fruit 1.")
   expect tab.is_visible("Open my best, 100 mm") and leaf_through(tab) == "100/101 200/202 300/303"
+}
+
+test "damage costs no more when nothing can be saved" {
+  set_time_limit(2m)
+  (tab, damaged) = (open_blank_tab(), book.replace("209", "999"))
+  tab.store(:local, "portfolio", damaged)
+  tab.visit("/?pattern=fruit-1")
+  tab.set_storage_full(true)
+  draw(tab, [(0, 40), (30, 0)])
+  tab.click("Boats")
+  draw(tab, [(0, 540), (80, 600)])
+  expect leaf_through(tab) == "100/101 50/202 400/303" and saved_text(tab) == damaged
+
+  tab.set_storage_full(false)
+  draw(tab, [(450, 600), (480, 560)])
+  tab.visit("/")
+  expect leaf_through(tab) == "100/101 50/202 450/303"
+  expect tab.stored(:local, "portfolio.unread") == damaged
+}
+
+test "two tabs that both found the damage keep each other's new work" {
+  set_time_limit(2m)
+  (first, damaged) = (open_blank_tab(), book.replace("209", "999"))
+  first.store(:local, "portfolio", damaged)
+  first.visit("/?pattern=fruit-1")
+  second = open_tab("/?pattern=boats-1")
+  draw(first, [(0, 40), (30, 0)])
+  draw(second, [(0, 540), (80, 600)])
+  for tab in [first, second] {
+    expect warnings(tab).contains("Fruit 1") and leaf_through(tab) == "100/101 50/202 400/303"
+  }
+
+  expect first.stored(:local, "portfolio.unread") == damaged
+}
+
+test "a page that read the work before it was damaged saves all of it again" {
+  set_time_limit(2m)
+  (tab, damaged) = (open_blank_tab(), each(book.replace("209", "999"), book.first_bytes(50)))
+  tab.store(:local, "portfolio", book)
+  tab.visit("/?pattern=boats-2")
+  tab.store(:local, "portfolio", damaged)
+  tab.click("Trace every border")
+  expect warnings(tab).contains("couldn't be read")
+  tab.visit("/")
+  expect leaf_through(tab) == "100/101 200/202 300/303"
 }

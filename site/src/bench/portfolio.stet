@@ -11,11 +11,21 @@ pub type Portfolio {
   lead: Map<Text, List<(Across, Down, Across, Down)>> = Map(),
   best: Map<Text, Int> = Map(),
 }
+  // Saved text that breaks these is damaged, and isn't read as it stands.
+  claim every id, _ in @lead { is_an_id(id) }
+  claim every id, score in @best { is_an_id(id) and score >= 0 }
   claim every method except [record_score] { identical(@best, old @best) }
 
 pub Portfolio is Json
 
 pub fn Portfolio.new() -> Portfolio { Portfolio {} }
+
+fn is_an_id(id: Str) -> Bool { Pattern.from_id(id) is some(pattern) and pattern.id() == id }
+
+// This is none if any of the text would be lost. See salvage.stet for what's done then.
+pub fn Portfolio.read(text: Str) -> Portfolio? {
+  json.decode_strict<Portfolio>(text) catch _ { return none }
+}
 
 // The lead is laid afresh, so it keeps its rules even if the saved text was edited by hand.
 pub fn Portfolio.leading_for(self, pattern: Pattern) -> Leading {
@@ -58,7 +68,7 @@ pub proof fn ends_read_back(strips: [Strip]) {
 
 // The browser keeps a portfolio as JSON.
 pub proof fn survives_storage(portfolio: Portfolio) {
-  claim json.try_decode<Portfolio>(json.encode(portfolio)) == some(portfolio)
+  claim Portfolio.read(json.encode(portfolio)) == some(portfolio)
 }
 
 pub fn Portfolio.best_for(self, pattern: Pattern) -> Int? { @best.get(pattern.id()) }

@@ -2,6 +2,7 @@
 import router
 import storage
 import extra/undo { History }
+import widgets/toasts
 import ../designs/catalog { Pattern, first_pattern }
 import ../glazier/findings { findings_of }
 import ../glazier/inspection { inspect }
@@ -10,9 +11,24 @@ import ../window/tracing { traced }
 import ./best_window { BestWindow, replacement_for }
 import ./hand { Aim, Hand, Tool }
 import ./portfolio { Portfolio }
+import ./salvage { Salvage, name_in, warning_of }
 import ./work { Work }
 
-live portfolio = storage.slot("portfolio", Portfolio(), on.outside_change: follow_other_tab())
+const portfolio_key = "portfolio"
+
+// At the next save, the slot puts aside any text that it couldn't read.
+live saved = storage.slot(
+  portfolio_key,
+  Portfolio(),
+  from_text: Portfolio.read,
+  on.outside_change: follow_saved_work(),
+)
+
+// The damaged text that's in the slot, and what was rescued from it and hasn't been saved yet.
+var unread: Text? = none
+var rescued: Portfolio? = none
+
+live portfolio = @rescued else @saved.value
 
 // These are records, since a slot has no room for two windows of each pattern. A key has the
 // pattern's id and the bill, so a dearer window can't overwrite one that another tab has just
@@ -21,7 +37,7 @@ live best_windows = storage.records<BestWindow>("best-windows")
 
 live asked_for = Pattern.from_id(router.query("pattern") else "") else first_pattern
 
-var work = Work(@asked_for, @portfolio.value.leading_for(@asked_for))
+var work = Work(@asked_for, @portfolio.leading_for(@asked_for))
 pub var hand = Hand(:trace)
 var history = History<Leading>.new(max_steps: 200)
 
@@ -48,7 +64,7 @@ pub live shown = match @intent {
 pub live inspection = inspect(@shown, @design.picture)
 pub live is_bare = @leading.strips.is_empty()
 pub live findings = findings_of(@inspection)
-pub live best = @portfolio.value.best_for(@pattern)
+pub live best = @portfolio.best_for(@pattern)
 pub live best_window = cheapest_for(@pattern)?.leading()
 pub live can_undo = @history.can_undo()
 pub live can_redo = @history.can_redo()
@@ -65,12 +81,49 @@ task follow_address {
   if @asked_for != @pattern { open(@asked_for) }
 }
 
-fn follow_other_tab() {
-  if not @portfolio.value.leading_for(@pattern).is_same_as(@leading) { open(@pattern) }
+// The slot doesn't count text that it can't read as an outside change.
+task follow_damage {
+  run while @saved.is_unreadable
+
+  follow_saved_work()
 }
 
+fn follow_saved_work() {
+  look_for_damage()
+  if not @portfolio.leading_for(@pattern).is_same_as(@leading) { open(@pattern) }
+}
+
+fn look_for_damage() {
+  text = if @saved.is_unreadable { Storage.get(:local, portfolio_key) } else { none }
+  if text == @unread { return }
+  salvage = text.map(it => Salvage.of(it, @portfolio))
+  (@unread, @rescued) = (text, salvage?.portfolio)
+  if salvage is some(found) { warn(found.warning) }
+}
+
+// The text may have been damaged since it was read, and nothing is saved over it without a word.
+fn save(change: pure fn(edit Portfolio)) {
+  @saved.read_again()
+  look_for_damage()
+  start = @rescued.take()
+  @saved.change(it => {
+    if start is some(portfolio) { it = copy portfolio }
+    change(edit it)
+  })
+}
+
+// A window that can't be read stays where it is, and is missed until its pattern has another.
+task tell_of_damaged_windows {
+  await until not @best_windows.is_loading
+  ids = @best_windows.unreadable.map(key => key.cut('/').0)
+  missed = ids.filter(id => keys_for(id).is_empty()).map(id => "the best window of {name_in(id)}")
+  if not missed.is_empty() { warn(warning_of(missed)) }
+}
+
+fn warn(message: Str) { toasts.show(message, kind: :warning, duration: 0s) }
+
 fn open(chosen: Pattern) {
-  @work = Work(chosen, @portfolio.value.leading_for(chosen))
+  @work = Work(chosen, @portfolio.leading_for(chosen))
   @hand = Hand(if @is_bare { :trace } else { @hand.tool })
   @history.clear()
   return_to_bench()
@@ -86,7 +139,7 @@ pub fn hand_in_or_take_back() {
   @hand = Hand(@hand.tool)
   judged = @work
   if not @is_lit { return }
-  @portfolio.change(it => it.record_score(judged))
+  save(it => it.record_score(judged))
   keep_if_best(judged)
 }
 
@@ -95,16 +148,16 @@ action keep_if_best(judged: Work) {
 
   await until not @best_windows.is_loading
   window = replacement_for(cheapest_for(judged.pattern), judged) else return
-  for key in keys_for(judged.pattern) { @best_windows.remove(key) }
+  for key in keys_for(judged.pattern.id()) { @best_windows.remove(key) }
   @best_windows.set("{judged.pattern.id()}/{judged.leading.millimeters()}", window)
 }
 
-fn keys_for(chosen: Pattern) -> List<Text> {
-  @best_windows.all.keys().filter(key => key.starts_with("{chosen.id()}/"))
+fn keys_for(id: Str) -> List<Text> {
+  @best_windows.all.keys().filter(key => key.starts_with("{id}/"))
 }
 
 fn cheapest_for(chosen: Pattern) -> BestWindow? {
-  keys_for(chosen).map(key => @best_windows.all[key]).min_by(it => it.leading().millimeters())
+  keys_for(chosen.id()).map(key => @best_windows.all[key]).min_by(it => it.leading().millimeters())
 }
 
 pub fn open_best() {
@@ -169,7 +222,7 @@ fn relead(take next: Leading) {
 fn put_on_bench(lead: Leading) {
   changed = @pattern
   (@work, @singled_out) = (Work(changed, lead), none)
-  @portfolio.change(it => it.keep(changed, lead))
+  save(it => it.keep(changed, lead))
 }
 
 fn return_to_bench() {

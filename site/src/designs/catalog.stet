@@ -26,6 +26,8 @@ pub fn Pattern.id(self) -> Text {
   "{@subject.name}-{@number}"
 }
 
+pub fn Pattern.name(self) -> Text { "{@subject.label} {@number}" }
+
 pub fn Pattern.from_id(id: Str) -> Pattern? {
   (subject, some(number)) = id.cut('-') else return none
   Pattern {
