@@ -2,7 +2,7 @@
 import test_tabs { BrowserTab, becomes_true, css, open_blank_tab, open_tab, wait }
 import ./apprentice/attempt { Attempt }
 import ./designs/catalog { Pattern, Subject, patterns_per_subject }
-import ./player { lead_used }
+import ./player { draw, lead_used, let_the_apprentice_finish }
 import ./window/grid { Across, Down }
 import ./window/leading { Leading }
 import ./window/samples { line }
@@ -115,6 +115,36 @@ test "a best score from before windows were kept stands, and doesn't stop a dear
   expect tab.texts(css(".best dd")) == ["6,000 mm"] and offer(tab) == []
   tab.click("Hand it to the glazier")
   expect tab.texts(css(".best dd")) == ["6,000 mm"] and offer(tab) == [offer_of(window)]
+}
+
+// The apprentice's Birds 19, as it was saved when that picture had only one tail feather.
+const one_feathered_jay: [u8] = embed "one_feathered_jay.json"
+
+test "a best window that's no longer sound gives way to a dearer one, and its score stands" {
+  set_time_limit(5m)
+  (tab, lead) = (open_tab("/"), one_feathered_jay.utf8_lossy())
+  tab.store(:local, "portfolio", `{"lead":{"birds-19":` + lead + `},"best":{"birds-19":6201}}`)
+  tab.store_file("best-windows/birds-19/6201", (`{"lead":` + lead + "}").bytes)
+  tab.visit("/?pattern=birds-19")
+  tab.click("Hand it to the glazier")
+  expect lead_used(tab) == "6,201 mm" and tab.has_text(css(".remark"), "of mixed colors")
+  expect offer(tab) == ["Open my best, 6,201 mm"]
+
+  let_the_apprentice_finish(tab)
+  mended = lead_used(tab)
+  expect mended > "6,201 mm"
+  for _ in 0..2 {
+    tab.click("Hand it to the glazier")
+    wait(1s)
+    expect tab.count(css(".lit")) == 1 and tab.texts(css(".best dd")) == ["6,201 mm"]
+    tab.click("Clear")
+    tab.click("Open my best, {mended}")
+    expect lead_used(tab) == mended
+
+    // One more pane makes it dearer still.
+    draw(tab, [(360, 600), (384, 582), (408, 600)])
+    expect lead_used(tab) > mended
+  }
 }
 
 test "there's room for both windows of every pattern" {

@@ -36,6 +36,11 @@ test "it leaves no slanting neck in Birds 22, which was once lit with one" {
   expect is_solved(Pattern { subject: :birds, number: 22 })
 }
 
+test "it leads each jay at noon soundly" {
+  set_time_limit(3m)
+  expect is_solved(Pattern { subject: :birds, number: each(7, 19, 31, 43, 55, 67, 79, 91) })
+}
+
 test "it leaves no tiny pane, even where every cut across a neck would make one" {
   set_time_limit(3m)
   expect is_solved(Pattern { subject: :birds, number: each(13, 14, 43) })
