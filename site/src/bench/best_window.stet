@@ -29,10 +29,17 @@ pub spec fn BestWindow.holds(self, leading: Leading) -> Bool {
 // What to keep in place of `kept`, now that this work has been judged. It's none if that stays.
 pub fn replacement_for(kept: BestWindow?, work: Work) -> BestWindow? {
   spec bill = work.leading.millimeters()
-  spec is_dearer = kept is some(best) and bill > best.leading().millimeters()
+  spec is_beaten = kept is some(best)
+    and is_sound(best.leading(), work.pattern)
+    and best.leading().millimeters() < bill
 
   // On a tie, the later window is kept.
-  claim (result is not none) == (work.stage == :lit and not is_dearer)
+  claim (result is not none) == (work.stage == :lit and not is_beaten)
+
+  // A sound window is never turned away for one that the glazier would reject.
+  claim if work.stage == :lit and result is none {
+    kept is some(best) and is_sound(best.leading(), work.pattern)
+  }
 
   // What's kept is that very lead, and it's sound.
   claim if result is some(window) {

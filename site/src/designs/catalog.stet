@@ -4,6 +4,7 @@ import ./birds { sketch_bird }
 import ./boats { sketch_boat }
 import ./design { Design }
 import ./fruit { sketch_fruit }
+import ./sketch { Sketch }
 
 pub const patterns_per_subject = 99
 
@@ -41,7 +42,9 @@ pub fn Pattern.turned(self, pages: Int) -> Pattern {
   Pattern { ..self, number: (@number - 1 + pages).floor_mod(patterns_per_subject) + 1 }
 }
 
-pub fn Pattern.design(self) -> Design {
+pub fn Pattern.design(self) -> Design { Design.of(@sketch()) }
+
+fn Pattern.sketch(self) -> Sketch {
   var rng = random.stream(@number, Int(@subject))
   var sketch = match @subject {
     :birds => sketch_bird(@number, edit rng)
@@ -50,5 +53,5 @@ pub fn Pattern.design(self) -> Design {
   }
 
   if rng.chance(0.5) { sketch.mirror() }
-  Design.of(sketch)
+  sketch
 }
