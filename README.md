@@ -28,6 +28,10 @@ It also keeps your best window: the sound one with the least lead that you've ha
 the later. **Open my best** puts that back on the bench, as one step that Undo takes back. A best score
 from before windows were kept still stands, and doesn't stop a dearer window from being kept.
 
+**If a picture has been mended** since you worked on it, as the blue jay's at noon has, your lead opens as it
+was and is judged against the new picture. Your best score stands. A best window that the glazier would now
+reject still opens, and gives way to the next sound one that you hand in, even a dearer one.
+
 **Saved work that can't be read costs only itself:** one pattern's lead, one score or one best window.
 The page names it when it opens, and the warning stays until you dismiss it. In detail:
 
@@ -186,7 +190,7 @@ The rules below are proved for any lead and any picture. They share four gaps, w
 | Scores and saving | Only tested |
 |-|-|
 | **A best score only comes from a sound window** of that pattern, and is the lowest such bill. The stars follow the rule under "Playing" | The apprentice's score, which the stars go by |
-| **Only a sound window that's no dearer replaces your best window,** and such a one always does | Finding the cheapest saved window to compare it with, and removing the old one, even when two tabs save at once |
+| **Only a sound window replaces your best window.** It does so just when it's no dearer, or the kept one is no longer sound | Finding the cheapest saved window to compare it with, and removing the old one, even when two tabs save at once |
 | **What's saved reads back the same:** your lead and your best window, strip for strip, and your choice of sizes. Saving lead changes no score, and no other pattern's lead | Reading what's left of damaged work, and the warning |
 
 | The papers | Only tested |
@@ -239,7 +243,9 @@ roughly, and round one whose lead has shifted. Tracing over those again has to c
 Tracing just the borders that show, in any order, has to give each color its own pane. `stet test`
 tries that on 12 patterns, and `slow/tracing.sh` on all of them.
 
-The apprentice finds a sound leading for all 297 patterns. `stet test` tries 16 of them, and
+In all 297 pictures, no shape may be seen against its own color, but for a crest on its head.
+
+The apprentice finds a sound leading for all 297 patterns. `stet test` tries 23 of them, and
 `slow/every-pattern.sh` tries them all. A search reached three stars on every one before there were
 limits on tiny panes and hooked seams. It hasn't been repeated, and no test keeps that true.
 

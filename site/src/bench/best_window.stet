@@ -47,8 +47,10 @@ pub fn replacement_for(kept: BestWindow?, work: Work) -> BestWindow? {
   }
 
   if work.stage != :lit { return none }
-  if kept is some(best) and best.leading().millimeters() < work.leading.millimeters() {
-    return none
+
+  // It was sound when it was kept, but its picture may have been mended since.
+  if kept?.leading() is some(best) and best.millimeters() < work.leading.millimeters() {
+    if is_sound(best, work.pattern) { return none }
   }
 
   BestWindow { lead: work.leading.strips.map(ends_of) }

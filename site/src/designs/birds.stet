@@ -110,5 +110,8 @@ fn add_wing(edit sketch: Sketch, bird: Bird, pose: Pose) {
 // Two long feathers, which point to the right until they're posed.
 fn add_tail(edit sketch: Sketch, bird: Bird, pose: Pose) {
   sketch.fill(bird.quills, pose.path("M 0 0 L 0 -20 L 136 -32 C 162 -32 164 -8 148 0 L 0 0"))
-  sketch.fill(bird.wing, pose.path("M 0 0 L 0 20 L 136 32 C 162 32 164 8 148 0 L 0 0"))
+
+  // The wing is seen against the body and the sun, but this feather would be lost in the sky.
+  glass = if bird.wing == sketch.ground { Glass.turquoise } else { bird.wing }
+  sketch.fill(glass, pose.path("M 0 0 L 0 20 L 136 32 C 162 32 164 8 148 0 L 0 0"))
 }
