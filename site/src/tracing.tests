@@ -77,6 +77,22 @@ test "the apprentice mends a pane whose lead is 3 mm off its border" {
   expect tab.count(css(".finding")) == 0
 }
 
+test "the apprentice lays all of a lifted border, even the end of a leg that a line has cut" {
+  set_time_limit(3m)
+  tab = drawn_on("boats-86", [])
+  tab.click("Trace every border")
+  draw(tab, [(259, 316), (162, 461)])
+  tab.click("Lift")
+  drag(tab, [(224, 413)])
+  expect lead_used(tab) == "5,245 mm" and tab.count(css(".rule-color .finding")) == 1
+  for _ in 0..20 {
+    if tab.is_disabled("Have the apprentice mend one") { break }
+    tab.click("Have the apprentice mend one")
+  }
+
+  expect tab.texts(css(".finding")) == []
+}
+
 test "stray color that lead covers is hatched in a pale color, on top of the lead and its seam" {
   set_time_limit(2m)
   tab = drawn_on("fruit-1", [(0, 544), (480, 544)])
