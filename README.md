@@ -77,7 +77,8 @@ The brief is silent on some things, and these are the page's answers.
 ### Tracing over lead
 
 Trace puts lead on the border itself, and takes up any lead that ran along it. Tracing the same thing
-again changes nothing. The apprentice traces in the same way.
+again changes nothing. The apprentice traces in the same way, and doesn't give up while a click of Trace,
+or tracing every border, would leave fewer mixed panes.
 
 **Lead runs along a border if it's within 3 mm from one joint to the next.** A strip that goes farther
 off moves only where it's beside the border for at least 20 mm, and slants from it by no more than 1
@@ -248,6 +249,9 @@ In all 297 pictures, no shape may be seen against its own color, but for a crest
 The apprentice finds a sound leading for all 297 patterns. `stet test` tries 23 of them, and
 `slow/every-pattern.sh` tries them all. A search reached three stars on every one before there were
 limits on tiny panes and hooked seams. It hasn't been repeated, and no test keeps that true.
+
+It also takes over traced patterns that twelve random gestures have spoiled. It has to come to a stop, with
+no mixed pane left that Trace would mend. `stet test` tries 9 patterns, and `slow/mending.sh` all of them.
 
 The papers have a slow model that looks for its own cuts, and is tried on generated blanks and windows,
 with all seven choices of sheet sizes. For the apprentice's windows, every number has to clear the black

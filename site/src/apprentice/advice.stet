@@ -40,6 +40,9 @@ pub fn advise(leading: Leading, design: Design) -> Advice? {
     if not advice.applied_to(leading, design.borders).is_same_as(leading) { return advice }
   }
 
+  mixed = inspection.pieces.count(Piece.is_mixed)
+  if mixed > 0 and mending_trace(leading, design, mixed) is some(advice) { return advice }
+
   seam = try inspection.seams.first()
   kinks_in(seam).first_where(kink => {
     after = inspect(kink.applied_to(leading, design.borders), design.picture)
@@ -92,8 +95,25 @@ fn runs_along(from: Point, to: Point, lines: [Strip]) -> Bool {
   lines.any(line => line.touches(from) and line.touches(to))
 }
 
-fn runs_through(strip: Strip, piece: Piece) -> Bool {
-  piece.pane.triangles.any(triangle => triangle.holds(halfway(strip.from, strip.to)))
+// Lead may cut a leg anywhere, and leave just one end of it in the pane.
+fn runs_through(leg: Strip, piece: Piece) -> Bool {
+  if piece.pane.triangles.any(triangle => triangle.holds(halfway(leg.from, leg.to))) { return true }
+  piece.pane.edge.any(side => {
+    leg.grazes(side.from) or Strip.between(side.from, side.to)?.crosses(leg) == true
+  })
+}
+
+// Before it gives up on a mixed pane, it tries what a player could: each border, and then them all.
+fn mending_trace(leading: Leading, design: Design, mixed: Int) -> Advice? {
+  var borders = List<List<Strip>>()
+  for leg in design.borders.minus(leading.strips).strips {
+    if not borders.any(border => border.has(leg)) { borders.push(run_through(leg, design.borders)) }
+  }
+
+  (borders + [design.borders.strips]).map(legs => Advice.trace(legs)).first_where(advice => {
+    after = inspect(advice.applied_to(leading, design.borders), design.picture)
+    after.pieces.count(Piece.is_mixed) < mixed
+  })
 }
 
 // Ways to pull a seam just out of line, starting from its middle.

@@ -45,19 +45,28 @@ fn trace_would_mend(leading: Leading, design: Design) -> Bool {
   choices.any(legs => mixed_panes(Change.trace(legs).applied_to(leading, borders), design) < mixed)
 }
 
-fn take_over(pattern: Pattern, seed: Int) {
-  design = pattern.design()
-  var leading = spoiled(design, 100 * seed + pattern.number), steps = 0
-  while advise(leading, design) is some(advice) {
-    leading = advice.applied_to(leading, design.borders)
-    steps += 1
-    expect steps < 200
+fn finished(take leading: Leading, design: Design) -> Leading {
+  for _ in 0..200 {
+    leading = (advise(leading, design) else return leading).applied_to(leading, design.borders)
   }
 
+  panic("the apprentice is going round in circles")
+}
+
+fn take_over(pattern: Pattern, seed: Int) {
+  design = pattern.design()
+  leading = finished(spoiled(design, 100 * seed + pattern.number), design)
   expect not trace_would_mend(leading, design)
 }
 
 test "it never gives up on a mixed pane that Trace would mend" {
   set_time_limit(3m)
   take_over(Pattern { subject: each(Subject.all), number: each(3, 6, 7) }, each(0..2))
+}
+
+test "that goes for a gap of 2 or 3 mm in a border too" {
+  set_time_limit(2m)
+  (id, seed) = each(("fruit-48", 4003), ("boats-63", 4643))
+  design = (Pattern.from_id(id) else panic("no such pattern")).design()
+  expect mixed_panes(finished(spoiled(design, seed), design), design) == 0
 }
