@@ -1,6 +1,9 @@
 // Going over lead that's already there, as a player does it.
 import test_tabs { BrowserTab, css, open_tab }
-import ./player { drag, draw, lead_used }
+import ./player { corners, drag, draw, lead_used }
+import ./window/drift { has_stayed }
+import ./window/plane { Vec }
+import ./window/strip { Strip, strips_through }
 
 with test_tabs
 
@@ -105,5 +108,28 @@ test "the same drag snaps to the same joint on the frame, and is charged once" {
   for _ in 0..2 {
     draw(tab, [(0, 439), (480, 502)])
     expect lead_used(tab) == "5,968 mm"
+  }
+}
+
+fn strips_on_show(tab: BrowserTab) -> List<Strip> {
+  path = tab.attribute(css(".leadwork .lead"), "d") else ""
+  path.split('M').list().flat_map(ends => {
+    strips_through(corners(ends).map(((x, y)) => Vec(x, y).rounded()))
+  })
+}
+
+test "a line that's crossed at a narrow angle stays where it is, and is charged once" {
+  set_time_limit(2m)
+  tab = open_pattern("fruit-52")
+  tab.click("Trace every border")
+  (first, second) = ([(0, 86), (480, 422)], [(0, 111), (480, 392)])
+  draw(tab, first)
+  before = strips_on_show(tab)
+  draw(tab, second)
+  expect has_stayed(before, strips_on_show(tab))
+  (bill, remark) = (lead_used(tab), tab.texts(css(".remark")))
+  for again in [first, second] {
+    draw(tab, again)
+    expect lead_used(tab) == bill and tab.texts(css(".remark")) == remark
   }
 }
