@@ -1,0 +1,61 @@
+// However new lead meets old lead, it leaves that within 3 mm of where it was.
+// slow/crossing.sh tries the fans on the whole book.
+import random
+import ../designs/catalog { Pattern, Subject }
+import ../window/drift { has_stayed }
+import ../window/grid { Across, Down }
+import ../window/leading { Leading }
+import ../window/routes { link_along_frame, route_along }
+import ../window/samples { line }
+import ./hand { Change }
+
+// Laying nothing would move nothing, so the line has to be there too.
+fn drawn(ends: [(Across, Down)], before: Leading, borders: Leading) -> Leading {
+  after = Change.lay(line(ends)).applied_to(before, borders)
+  expect has_stayed(before.strips, after.strips)
+  for new in line(ends) {
+    var joints = after.joints()
+    link_along_frame(edit joints, joints.keys() + [new.from, new.to])
+    expect route_along(new, 8, joints) is not none
+  }
+
+  after
+}
+
+// Each fan is five lines from side to side, which cross one another at under 12°.
+fn draw_fans_on(pattern: Pattern, count: Int) {
+  borders = pattern.design().borders
+  var rng = random.stream(pattern.number, Int(pattern.subject))
+  for _ in 0..count {
+    (start, end, is_upright) = (rng.between(50, 430), rng.between(50, 430), rng.chance(0.5))
+    var leading = borders
+    for _ in 0..5 {
+      (from, to) = (start + rng.between(-25, 25), end + rng.between(-25, 25))
+      ends: List<(Across, Down)> = if is_upright {
+        [(from, 0), (to, 600)]
+      } else {
+        [(0, from), (480, to)]
+      }
+
+      leading = drawn(ends, leading, borders)
+    }
+  }
+}
+
+test "no line of a narrow fan moves the others, or the borders" {
+  set_time_limit(3m)
+  id = each("birds-14", "birds-36", "fruit-59", "boats-2", "boats-94")
+  draw_fans_on(Pattern.from_id(id) else panic("no such pattern"), 20)
+}
+
+test "no line of a scribble moves the others, even in a narrow band" (places: [(Across, Down); 9]) {
+  in_band: List<(Across, Down)> = places.map(((x, y)) => (x, 300 + y % 16))
+  for scribble in [places.list(), in_band] {
+    var leading = Leading()
+    for i in 1..scribble.size {
+      after = Change.lay(line(scribble[i - 1..i + 1])).applied_to(leading, Leading())
+      expect has_stayed(leading.strips, after.strips)
+      leading = after
+    }
+  }
+}
