@@ -115,6 +115,11 @@ place, that's a branch, and it's charged from where they began to part. In detai
 - Bend puts lead just where you drag it, unless lead within 3 mm already joins the same two joints.
 - A saved window opens with the lead that it had.
 
+**A line that crosses old lead leaves it within 3 mm of where it was.** If the line's joints would drag it
+farther, it's pegged down too. If even that failed, the line wouldn't be laid, but no search has found one
+like that. The limit is for each line, so several can add up: two could move the same lead 6 mm, three 9 mm,
+and so on. In 15,000 fans of five lines at narrow angles, the first line never moved 3 mm in all.
+
 ## Making it in glass
 
 While a window is lit, **Make this window** opens its papers. They're for the lit lead, close if the
@@ -177,7 +182,7 @@ The rules below are proved for any lead and any picture. They share four gaps, w
 | **The panes part just where the lead is.** Each is one piece, which stops only at lead or the frame. Lead with the same pane on both sides is a slit. This relies on the checks in the next section | |
 | **No two strips overlap or cross without a joint,** and none lies along the frame | That a line isn't laid again just beside old lead |
 | **The bill is the sum of the strips,** each counted once. Only the total is rounded to the nearest mm | |
-| **New lead joins its two ends, and breaks no old lead.** It may do so along the frame. This is proved for just the step that lays strips and makes their joints. If that can't make the joints, it lays nothing | All the rest of Draw, Bend and Trace: snapping, choosing what to lay or move, and tidying the joins. Also that lead stays near where you put it |
+| **New lead joins its two ends, and breaks no old lead.** It may do so along the frame. This is proved for just the step that lays strips and makes their joints. If that can't make the joints, it lays nothing | All the rest of Draw, Bend and Trace: snapping, choosing what to lay or move, and tidying the joins. Also that lead stays near where you put it, and that a crossing leaves it there |
 
 | The glazier | Only tested |
 |-|-|
@@ -209,6 +214,9 @@ The rules below are proved for any lead and any picture. They share four gaps, w
 Every time that the panes are cut, the code checks that each strip is a side of the mesh's triangles,
 and that each triangle's neighbors really are next to it. It panics if not.
 
+Every time that a line is drawn or bent, the code checks that its joints have left the old lead within 3 mm
+of where it was. It lays nothing if it can't find such joints.
+
 ## What's tested
 
 The measures are tried at each limit and just past it. Necks, notches, seams and room each have a slow
@@ -234,7 +242,9 @@ Going over lead is tested, and not proved. Generated lines go over any part of a
 nothing, join up any pieces of one with no slit or hidden pane, pay in full for a narrow branch or
 crossing, and leave unbroken lead from end to end. On traced patterns, lines are dragged with a mouse's
 reach and a finger's, and then dragged again, gone over in part and carried on. `stet test` does that
-on 12 patterns, and `slow/going-over.sh` on all of them.
+on 12 patterns, and `slow/going-over.sh` on all of them. After each line of a narrow fan or a scribble, a slow
+model looks for all the older lead within 3 mm of where it was. `stet test` draws fans on 6 patterns, and
+`slow/crossing.sh` on all of them.
 
 Tracing over lead is tested too. Wobbly lead has to end up on the border, with each line that met it
 still joined. Real patterns are traced after a bend, and also over scribbles, over borders that were drawn
@@ -271,8 +281,9 @@ Searches that go wider than the tests found these.
 
 - A drag that's made again can snap to a crossing that the first one made, and so be a slightly
   different line. That cost lead once in about 29,000 tries.
-- Later lines can nudge an earlier one over 3 mm off. After eight lines across a traced pattern,
-  drawing one of them again was charged in 11 of about 47,000 tries.
+- Later lines can change which stretches of an earlier one count as going over other lead, though they
+  move it by only a millimeter. Drawing it again then changes the lead. On traced patterns that happened in 4 of
+  60,000 tries with two lines at a narrow angle, and in 36 of 75,000 with five.
 - Lead that Trace leaves, because it crosses a border or goes over 3 mm off, can close off a tiny pane
   or stick out past the border. A tiny pane can be mixed, since joints are rounded to the grid.
 - A border's new joints can nudge a line that runs 4 or 5 mm from it into reach, and Trace then moves

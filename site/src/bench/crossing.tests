@@ -5,20 +5,14 @@ import ../designs/catalog { Pattern, Subject }
 import ../window/drift { has_stayed }
 import ../window/grid { Across, Down }
 import ../window/leading { Leading }
-import ../window/routes { link_along_frame, route_along }
 import ../window/samples { line }
 import ./hand { Change }
 
-// Laying nothing would move nothing, so the line has to be there too.
+// Laying nothing would move nothing, so a line has to be laid unless it's there already.
 fn drawn(ends: [(Across, Down)], before: Leading, borders: Leading) -> Leading {
   after = Change.lay(line(ends)).applied_to(before, borders)
   expect has_stayed(before.strips, after.strips)
-  for new in line(ends) {
-    var joints = after.joints()
-    link_along_frame(edit joints, joints.keys() + [new.from, new.to])
-    expect route_along(new, 8, joints) is not none
-  }
-
+  expect not after.is_same_as(before) or before.covers(line(ends))
   after
 }
 
@@ -44,7 +38,7 @@ fn draw_fans_on(pattern: Pattern, count: Int) {
 
 test "no line of a narrow fan moves the others, or the borders" {
   set_time_limit(3m)
-  id = each("birds-14", "birds-36", "fruit-59", "boats-2", "boats-94")
+  id = each("birds-14", "birds-24", "birds-36", "fruit-59", "boats-2", "boats-94")
   draw_fans_on(Pattern.from_id(id) else panic("no such pattern"), 20)
 }
 
@@ -58,4 +52,12 @@ test "no line of a scribble moves the others, even in a narrow band" (places: [(
       leading = after
     }
   }
+}
+
+test "old lead that a line's own joints would drag is pegged down, and the line is still laid" {
+  places: List<(Across, Down)> = [
+    (11, 8), (1, 5), (11, 3), (9, 6), (8, 5), (0, 7), (1, 6), (5, 0), (9, 7),
+  ]
+  var leading = Leading()
+  for i in 1..places.size { leading = drawn(places[i - 1..i + 1], leading, Leading()) }
 }

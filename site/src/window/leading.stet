@@ -51,7 +51,7 @@ pub fn Leading.plus(self, lines: [Strip]) -> Leading {
   claim if @strips.is_empty() and is_settled(lines) { result.strips == lines }
 
   new = @not_yet_laid(lines)
-  laid_on_course(new, new, plan => @settled_with(plan) else copy self)
+  laid_on_course(new, new, self, plan => @settled_with(plan) else copy self)
 }
 
 // Lays lines that were drawn or traced, but for the stretches where they go over old lead. A line
@@ -83,10 +83,16 @@ pub fn Leading.joined_with(self, rest: [Strip]) -> Leading {
 // would lie right beside it, and be charged too.
 pub fn Leading.not_yet_laid(self, lines: [Strip], slack: Int = most_nudge) -> List<Strip> {
   if @strips.is_empty() or lines.is_empty() { return lines.list() }
+  joints = @joints_for(lines)
+  lines.filter(line => route_along(line, slack, joints) is none)
+}
+
+// The joints by which to look for routes along these lines, which may follow the frame too.
+pub fn Leading.joints_for(self, lines: [Strip]) -> Joints {
   var joints = @joints()
   ends = lines.flat_map(line => [line.from, line.to])
   link_along_frame(edit joints, joints.keys() + ends + frame_corners.list())
-  lines.filter(line => route_along(line, slack, joints) is none)
+  joints
 }
 
 // All lead is laid through here. This is none if it won't settle.

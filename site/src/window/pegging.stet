@@ -1,40 +1,51 @@
-// Keeps new lead on its course. A joint nudges a strip by a millimeter at most, but that can bring
-// it within reach of another joint, and so on, all the way round a curved border.
+// Keeps new lead on its course, and old lead in its place. A joint nudges a strip by a millimeter
+// at most, but that can bring it within reach of another joint, and so on, all the way round a
+// curved border.
 import ./course { most_nudge }
 import ./leading { Leading }
 import ./plane { Vec }
+import ./routes { route_between }
 import ./strip { Strip, strips_through }
 
 const part_counts = [2, 3, 4, 6, 8, 12, 16, 24, 32, 64, 128]
 
-// Lays the `plan` that was made for some `lines`. If it's dragged too far off, this tries again
-// with its strips pegged to their course at more and more places.
-pub fn laid_on_course(plan: [Strip], lines: [Strip], lay: fn([Strip]) -> Leading) -> Leading {
+// Lays the `plan` that was made for some `lines`. If it's dragged too far off, or drags lead that
+// was there `before`, this tries again with those strips pegged down at more and more places. If
+// every try drags old lead, nothing is laid.
+pub fn laid_on_course(
+  plan: [Strip],
+  lines: [Strip],
+  before: Leading,
+  lay: fn([Strip]) -> Leading,
+) -> Leading {
   claim if lay(plan).strips == plan { result.strips == plan }
 
   var best = lay(plan)
   if best.strips == plan { return best }
-  var least = straying_of(best, plan, lines)
+  var least = straying_of(best, plan, lines, before)
   if least == :on_course { return best }
+  to_hold = dragged(before, best)
 
   // Pegs nudge other lead too, so they're tried first on just the strips that are far off.
   for strays in [most_nudge, 0].map(slack => best.not_yet_laid(plan, slack: slack)) {
-    if strays.is_empty() { continue }
+    if strays.is_empty() and to_hold.is_empty() { continue }
     for parts in part_counts {
-      laid = lay(plan.flat_map(strip => pegged(strip, if strays.has(strip) { parts } else { 1 })))
-      straying = straying_of(laid, plan, lines)
+      new = plan.flat_map(strip => pegged(strip, if strays.has(strip) { parts } else { 1 }))
+      laid = lay(to_hold.flat_map(strip => pegged(strip, parts)) + new)
+      straying = straying_of(laid, plan, lines, before)
       if straying == :on_course { return laid }
       if Int(straying) < Int(least) { (best, least) = (laid, straying) }
     }
   }
 
-  best
+  if least == :moves_old_lead { copy before } else { best }
 }
 
 // From best to worst.
-type Straying = on_course | off_its_plan | off_its_line | would_be_charged_again
+type Straying = on_course | off_its_plan | off_its_line | would_be_charged_again | moves_old_lead
 
-fn straying_of(laid: Leading, plan: [Strip], lines: [Strip]) -> Straying {
+fn straying_of(laid: Leading, plan: [Strip], lines: [Strip], before: Leading) -> Straying {
+  if not dragged(before, laid).is_empty() { return :moves_old_lead }
   unrouted = laid.not_yet_laid(lines)
   if unrouted.is_empty() { return :on_course }
   if not laid.covers(unrouted) { return :would_be_charged_again }
@@ -42,6 +53,19 @@ fn straying_of(laid: Leading, plan: [Strip], lines: [Strip]) -> Straying {
   // A line that ends partway along a strip has no route, however much slack it's given.
   if laid.not_yet_laid(unrouted, slack: 2 * most_nudge) != unrouted { return :off_its_line }
   if laid.not_yet_laid(plan).is_empty() { :on_course } else { :off_its_plan }
+}
+
+// The old strips that no longer have lead from end to end, within 3 mm of where they were.
+fn dragged(before: Leading, laid: Leading) -> List<Strip> {
+  kept = Set.of(laid.strips)
+  nudged = before.strips.filter(strip => not kept.has(strip))
+  if nudged.is_empty() { return [] }
+  joints = laid.joints_for(nudged)
+  nudged.filter(strip => {
+    route_between(strip.from, strip.to, joints, joint => {
+      Vec.of(joint).distance_to_line(strip.from, strip.to) <= F64(most_nudge)
+    }) is none
+  })
 }
 
 fn pegged(strip: Strip, parts: Int) -> List<Strip> {

@@ -33,3 +33,11 @@ test "a line that the rest of its own drawing would drag off is pegged too" {
 
   expect Leading.of(lines).plus(lines).is_same_as(Leading.of(lines))
 }
+
+test "nothing is laid if every try would move old lead over 3 mm" {
+  (before, new) = (leaded([[(0, 300), (480, 300)]]), line([(240, 0), (240, 600)]))
+  for (y, is_laid) in [(303, true), (304, false)] {
+    laid = leaded([[(0, 300), (240, y), (480, 300)], [(240, 0), (240, 600)]])
+    expect laid_on_course(new, new, before, _ => copy laid) == if is_laid { laid } else { before }
+  }
+}

@@ -49,7 +49,7 @@ pub fn laid_neatly(rest: [Strip], job: Job) -> Leading {
 }
 
 fn Outcome.of(plan: [Strip], job: Job) -> Outcome {
-  laid = laid_on_course(plan, job.lines, pegged => job.before.joined_with(pegged))
+  laid = laid_on_course(plan, job.lines, job.before, pegged => job.before.joined_with(pegged))
   panes = cut_panes(laid)
   var blemishes = panes.filter(is_hidden).map(pane => pane.edge.map(side => side.from))
   panes_on_show = panes.size - blemishes.size
