@@ -101,3 +101,14 @@ test "stray color that lead covers is hatched in a pale color, on top of the lea
   expect enclosed_area(hatched).is_near(1440.0, 5.0)
   expect tab.attribute(css("#on-lead path"), "d")?.starts_with(lead_path(tab)) == true
 }
+
+// test/stray_marks.mjs looks at this pane on the screen.
+test "a pane whose stray color is all under one strip of lead is mixed" {
+  set_time_limit(2m)
+  tab = drawn_on("boats-1", [(167, 0), (104, 77), (136, 87), (207, 0)])
+  tab.click("Bend")
+  drag(tab, [(167, 0), (187, 0)])
+  drag(tab, [(97, 76), (124, 77)])
+  expect lead_used(tab) == "227 mm" and tab.is_visible("Sky blue: 207 mm² stray, 164 allowed")
+  expect lead_path(tab).contains("M124 77L187 0")
+}
