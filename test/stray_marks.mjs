@@ -44,15 +44,22 @@ async function unmarked(page) {
     // A mark has to be on the pane's own stray color, or on the lead that's right beside it.
     Object.assign(pen, { lineWidth: 3.4, lineJoin: "round" });
     const steps = Array.from({ length: 4 * reach + 1 }, (_, i) => i / 2 - reach);
+    const offsets = steps.flatMap(dx => steps.map(dy => [dx, dy])).filter(it => Math.hypot(...it) <= reach);
+    offsets.sort((a, b) => Math.hypot(...a) - Math.hypot(...b));
     return [...document.querySelectorAll(".mark:not(.faded) .strays")].flatMap(element => {
       const path = element.getAttribute("d"), strays = new Path2D(path);
       const shows = (x, y) => isMark(x, y) && (pen.isPointInPath(strays, x, y) || pen.isPointInStroke(strays, x, y));
-      return path.split("Z").slice(0, -1).flatMap(scrap => {
+      const places = path.split("Z").slice(0, -1).flatMap(scrap => {
         const corners = scrap.slice(1).split("L").map(corner => corner.split(" ").map(Number));
         const middle = [0, 1].map(axis => corners.reduce((sum, corner) => sum + corner[axis], 0) / corners.length);
-        return corners.map(corner => corner.map((it, axis) => (it + middle[axis]) / 2));
-      }).filter(([x, y]) => !steps.some(dx => steps.some(dy => Math.hypot(dx, dy) <= reach && shows(x + dx, y + dy))));
-    }).map(place => place.map(Math.round).join());
+        return corners.map(corner => corner.map((it, axis) => Math.round((it + middle[axis]) / 2)).join());
+      });
+
+      return [...new Set(places)].filter(place => {
+        const [x, y] = place.split(",").map(Number);
+        return !offsets.some(([dx, dy]) => shows(x + dx, y + dy));
+      });
+    });
   }, screens, reach);
 }
 
@@ -68,4 +75,27 @@ await withPage("/", async page => {
   assert.deepEqual(await unmarked(page), [], "a sliver under slanting lead isn't marked");
   await pick(page, "207 mm² stray, 164 allowed");
   assert.deepEqual(await unmarked(page), [], "the sliver isn't marked when its pane is picked");
+
+  // This stray color is under the chalk of a tiny pane.
+  const faults = {};
+  await open(page, "fruit-1", [[200, 544, 205, 544], [205, 544, 205, 548], [200, 548, 205, 548], [200, 544, 200, 548]]);
+  faults["a tiny pane"] = await unmarked(page);
+
+  for (const id of ["birds-1", "boats-3"]) {
+    // With next to no lead, the picture's own thin points are stray.
+    await open(page, id, [[0, 20, 20, 0]]);
+    faults[id] = await unmarked(page);
+
+    // Lead that's just beside every border leaves slivers under it that run every way.
+    await page.click("Clear");
+    await page.click("Trace every border");
+    const borders = await page.run(id => JSON.parse(localStorage.getItem("portfolio")).lead[id], id);
+    for (const shift of [[2, 1], [-1, 2]]) {
+      const shifted = (it, i) => it % [480, 600][i % 2] === 0 ? it : Math.min(Math.max(it + shift[i % 2], 0), [480, 600][i % 2]);
+      await open(page, id, borders.map(strip => strip.map(shifted)));
+      faults[`${id}, shifted by ${shift}`] = await unmarked(page);
+    }
+  }
+
+  assert.deepEqual(Object.entries(faults).filter(([, places]) => places.length > 0), []);
 });
