@@ -71,7 +71,8 @@ The brief is silent on some things, and these are the page's answers.
 - The glazier doesn't cut a mixed pane, so that doesn't crack, whatever else is wrong with it.
 - A border of 10 mm or less is hard to see between two forks. So Trace lays it along with the border
   next to it, once there's lead within 3 mm of both of its ends.
-- Stray color is hatched. Where lead covers it, thin pale stripes go on top, and leave its edges unbroken.
+- Stray color is crosshatched. Where it meets lead or the frame, pale ticks go on top, about 7 mm apart and at
+  least one to each stretch, however thin or short it is. They leave the lead's edges unbroken.
 - The frame is free, and painted details such as eyes need no lead.
 
 ### Tracing over lead
@@ -270,10 +271,11 @@ tries 6 patterns, and `slow/papers.sh` all of them. Page tests read back the lis
 box, and match each drawn blank to its row. They change the sizes by mouse, finger and keyboard, from two
 tabs, and with a piece picked, and read back the sheets, the totals and what's saved.
 
-Two scripts in test/ drive Chromium themselves, since a page test sees no pixels or paper. One prints
+Three scripts in test/ drive Chromium themselves, since a page test sees no pixels or paper. One prints
 Birds 1 to A4 and US Letter and measures the PDFs, prints it on other sizes of sheet, and opens the
-download and measures that. The other reads the screen along a line of lead that has stray color on both
-sides. No real printer has been tried.
+download and measures that. The second reads the screen along a line of lead that has stray color on both
+sides. The third hides slivers of stray color under lead at every slant, and looks for a mark within 8 mm of
+each. No real printer has been tried.
 
 ### What can still go wrong
 
@@ -289,8 +291,6 @@ Searches that go wider than the tests found these.
 - A border's new joints can nudge a line that runs 4 or 5 mm from it into reach, and Trace then moves
   that stretch too. That happened to 5 of about 7,400 scribbles.
 - Tracing rough borders one by one left a tiny pane at a fork in about 5% of windows.
-- Stray color that's wholly under lead can fall between two stripes of the hatching, if that lead runs
-  just the way that they do.
 - With lead on nearly all 297 patterns, the browser has no room to put a damaged text aside. The rest
   of it still opens, but it isn't overwritten, so the page says that your changes couldn't be saved.
 

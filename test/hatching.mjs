@@ -31,7 +31,7 @@ await withPage("/?pattern=fruit-1", async page => {
   await page.send("Emulation.setDeviceMetricsOverride", { width: 1280, height: 860, deviceScaleFactor: 3, mobile: false });
   await page.run(() => localStorage.setItem("portfolio", '{"lead": {"fruit-1": [[0, 544, 480, 544]]}}'));
   await page.send("Page.reload");
-  await page.waitFor(".covered");
+  await page.waitFor(".ticks");
 
   // The lead is 5 mm wide, and the table's edge is at 547.
   for (const edge of [541.85, 546.15]) assert((await colorsAlong(page, edge)).every(isDark), `the lead is broken at ${edge}`);

@@ -93,13 +93,16 @@ test "the apprentice lays all of a lifted border, even the end of a leg that a l
   expect tab.texts(css(".finding")) == []
 }
 
-test "stray color that lead covers is hatched in a pale color, on top of the lead and its seam" {
+test "stray color that lead covers has ticks from end to end, on top of the lead and its seam" {
   set_time_limit(2m)
   tab = drawn_on("fruit-1", [(0, 544), (480, 544)])
   tab.click("Umber: 1,440 mm² stray, 400 allowed")
-  hatched = tab.attribute(css(".rule-seam ~ .rule-color .culprit ~ .covered"), "d") else ""
-  expect enclosed_area(hatched).is_near(1440.0, 5.0)
-  expect tab.attribute(css("#on-lead path"), "d")?.starts_with(lead_path(tab)) == true
+  expect enclosed_area(tab.attribute(css(".culprit ~ .strays"), "d") else "").is_near(1440.0, 5.0)
+  path = tab.attribute(css(".rule-seam ~ .rule-color:not(.faded) .ticks"), "d") else ""
+  ticks = path.split('M').list()[1..].map(corners)
+
+  // There's one for every 7 mm of the lead, and one on the frame at each end.
+  expect ticks.size == 69 + 2 and ticks.count(ends => ends.map(it => it.1) == [543.5, 545.7]) == 69
 }
 
 // test/stray_marks.mjs looks at this pane on the screen.

@@ -9,9 +9,10 @@
 .chalk { fill: none; stroke: var(--rule); stroke-width: 1.8; }
 .rule-seam .chalk { stroke-width: 3; stroke-dasharray: 9 7; }
 
-/* Hatching keeps to the middle of the lead, so that both of its edges run on unbroken. */
-.leaded { fill: none; stroke: white; stroke-width: 3.4; }
-.edging { fill: var(--lead); }
+/* Ticks are edged with lead, so that they show on a seam's chalk and on a picked pane's outline. */
+.edging, .ticks { fill: none; stroke-linecap: butt; }
+.edging { stroke: var(--lead); stroke-width: 4.6; }
+.ticks { stroke: var(--rule); stroke-width: 1.5; }
 
 @media (max-width: 30rem) {
   .tag > * { scale: 1.25; }

@@ -4,12 +4,14 @@ import ../glazier/findings { Finding, Rule }
 import ../glazier/inspection { Flaw }
 import ../glazier/limits { least_room }
 import ../glazier/tags { tag_places }
-import ../window/grid { Point, frame_corners }
+import ../glazier/ticks { ticks_for }
+import ../window/grid { Point }
 import ../window/plane { Vec }
-import ./svg { curve_path, line_path, outline_path, strips_path }
+import ./svg { curve_path, line_path, outline_path }
 
 pub view Marks() {
   live places = tag_places(workshop.findings)
+  live ticks = workshop.findings.map(ticks_path)
 
   <defs>
     <pattern
@@ -19,28 +21,13 @@ pub view Marks() {
       patternUnits="userSpaceOnUse"
       patternTransform="rotate(40)"
     >
-      <rect width="1.4" height="7" fill="#5b2a9d" opacity="0.55"/>
+      // The stripes run both ways, so that nothing long and thin can lie between them.
+      <path d="M0 0H7V1H1V7H0Z" fill="#5b2a9d" opacity="0.55"/>
     </pattern>
-
-    // These stripes carry on the dark ones. They're edged with lead, so that they show on chalk.
-    <pattern
-      id="pale-hatching"
-      x="-1.6"
-      width="7"
-      height="7"
-      patternUnits="userSpaceOnUse"
-      patternTransform="rotate(40)"
-    >
-      <rect class="edging" width="4.6" height="7"/>
-      <rect x="1.6" width="1.4" height="7" fill="#d9b8ff"/>
-    </pattern>
-    <mask id="on-lead" maskUnits="userSpaceOnUse">
-      <path class="leaded" d="{strips_path(workshop.shown.strips)}{line_path(frame_corners)}Z"/>
-    </mask>
   </defs>
 
-  // A seam's chalk would hide the stray color under its lead, so it goes first. A neck often ends
-  // at a notch's tip. Its dots are the smaller, so they go on top.
+  // A seam's chalk would hide the marks on its lead, so it goes first. A neck often ends at a
+  // notch's tip. Its dots are the smaller, so they go on top.
   for rule in Rule.all.sorted_by(it => it != :seam) {
     for i, finding in workshop.findings key i {
       if finding.rule != rule { continue }
@@ -49,10 +36,18 @@ pub view Marks() {
           :flawed(piece, flaw) => {
             if workshop.singled_out == i { <path class="culprit" d={outline_path(piece.outline)}/> }
             <Evidence flaw={flaw} rim={piece.outline.rim}/>
+            if flaw is :mixed(_) { <path class="edging" d={@ticks.get(i) else ""}/> }
           }
           :folds(seam) => <Chalk line={line_path(seam.joints)}/>
         }
       </g>
+    }
+  }
+
+  // Ticks are the smallest marks, so they go over all the others. Their edging would hide too much.
+  for i, path in @ticks key i {
+    if not path.is_empty() {
+      <g class="mark rule-color" class.faded={is_faded(i)}><path class="ticks" d={path}/></g>
     }
   }
   for i, finding in workshop.findings key i {
@@ -62,6 +57,11 @@ pub view Marks() {
   }
 }
 
+fn ticks_path(finding: Finding) -> Text {
+  :flawed(piece, :mixed(coloring)) = finding.fault else return ""
+  ticks_for(coloring.strays, piece.pane).map(ends => curve_path(ends)).join("")
+}
+
 fn is_faded(finding: Int) -> Bool { workshop.singled_out is some(chosen) and chosen != finding }
 
 view Evidence(flaw: Flaw, rim: List<Point>) {
@@ -69,15 +69,6 @@ view Evidence(flaw: Flaw, rim: List<Point>) {
     :mixed(coloring) => {
       strays = coloring.strays.map(scrap => "{curve_path(scrap.corners)}Z").join("")
       <path class="strays" fill="url(#hatching)" d={strays}/>
-
-      // Dark hatching doesn't show on lead. The stroke is for strays that are a mere hair wide.
-      <path
-        class="covered"
-        fill="url(#pale-hatching)"
-        stroke="url(#pale-hatching)"
-        mask="url(#on-lead)"
-        d={strays}
-      />
     }
     :notch(notch) => {
       <path class="ruler" d={line_path([notch.mouth.from, notch.mouth.to])}/>
