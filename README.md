@@ -162,8 +162,7 @@ second cut's first.
 **A blank that fits no checked size still gets a sheet,** since every piece has to be cut from
 something. With only Small checked, that's so for pieces 41 and 43 of the apprentice's Birds 1. It
 gets the smallest sheet that takes it, which is filled and counted like any other. The papers name
-those pieces and mark their sheets, on the screen and in print. The owner hasn't ruled on this case,
-and might rather have such pieces listed with no sheet.
+those pieces and mark their sheets, on the screen and in print.
 
 ## What's proved
 
@@ -290,7 +289,9 @@ Searches that go wider than the tests found these.
   or stick out past the border. A tiny pane can be mixed, since joints are rounded to the grid.
 - A border's new joints can nudge a line that runs 4 or 5 mm from it into reach, and Trace then moves
   that stretch too. That happened to 5 of about 7,400 scribbles.
-- Tracing rough borders one by one left a tiny pane at a fork in about 5% of windows.
+- Trace may leave a tiny pane when it tidies rough lead, and the glazier reports it. With each joint up to
+  2 mm off each way, tracing the borders one by one did so in 20 to 30% of windows: 5 of 24 in one trial, and
+  43 of 150 in another.
 - With lead on nearly all 297 patterns, the browser has no room to put a damaged text aside. The rest
   of it still opens, but it isn't overwritten, so the page says that your changes couldn't be saved.
 
