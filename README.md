@@ -40,7 +40,8 @@ The page names it when it opens, and the warning stays until you dismiss it. In 
 - A score below zero, a name that's no pattern's and a name that comes twice are damage too. A number
   that has changed to another possible one can't be noticed.
 - At your next change, the damaged text is put aside as "portfolio.unread", and the warning doesn't come
-  again. A best window that can't be read is named until its pattern has another.
+  again. A best window that can't be read is named until its pattern has another. If the browser won't
+  open their database, the page says that too, once you have a score.
 - If the page was open when the damage was done, it warns you then, and keeps what it had already read.
 
 ## The rules
@@ -270,11 +271,11 @@ tries 6 patterns, and `slow/papers.sh` all of them. Page tests read back the lis
 box, and match each drawn blank to its row. They change the sizes by mouse, finger and keyboard, from two
 tabs, and with a piece picked, and read back the sheets, the totals and what's saved.
 
-Three scripts in test/ drive Chromium themselves, since a page test sees no pixels or paper. One prints
+Four scripts in test/ drive Chromium themselves, for what a page test can't do. One prints
 Birds 1 to A4 and US Letter and measures the PDFs, prints it on other sizes of sheet, and opens the
 download and measures that. The second reads the screen along a line of lead that has stray color on both
 sides. The third hides slivers of stray color under lead at every slant, and looks for a mark within 8 mm of
-each. No real printer has been tried.
+each. The fourth shuts the page out of the browser's database. No real printer has been tried.
 
 ### What can still go wrong
 
@@ -300,11 +301,11 @@ Searches that go wider than the tests found these.
 | In site/src | What it has |
 |-|-|
 | window/ | The grid, the lead, what a new line shares with it, how it's moved onto a border, and the mesh of triangles that's cut into panes. cover.stet, parting.stet and unbroken.stet define what's proved of them |
-| glazier/ | The limits, the five measures, the report, its tags and the ranks. calipers.tests, coins.tests and ruler.tests have the slow models |
+| glazier/ | The limits, the five measures, the report, its tags and ticks, and the ranks. calipers.tests, coins.tests and ruler.tests have the slow models |
 | designs/ | The generators of birds, fruit and boats |
 | apprentice/ | A greedy solver |
 | papers/ | A lit window's numbered pieces, their blanks, the choice of sizes, and the sheets to buy. cutter.tests has the slow model |
-| bench/ | Gestures, snapping, saving, and the page's state. Best windows are kept in the browser's database, apart from the rest |
+| bench/ | Gestures, snapping, saving, the salvage of damaged work, and the page's state. Best windows are kept in the browser's database, apart from the rest |
 | views/ | What's drawn |
 
 The page uses Stet's look, icons, dialog, toasts, shortcuts and undo, and the papers use data_table and

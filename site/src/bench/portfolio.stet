@@ -73,6 +73,8 @@ pub proof fn survives_storage(portfolio: Portfolio) {
 
 pub fn Portfolio.best_for(self, pattern: Pattern) -> Int? { @best.get(pattern.id()) }
 
+pub fn Portfolio.has_scores(self) -> Bool { not @best.is_empty() }
+
 pub fn Portfolio.record_score(edit self, work: Work) {
   spec before = (old self).best_for(work.pattern)
   spec bill = work.leading.millimeters()

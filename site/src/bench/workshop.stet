@@ -112,9 +112,15 @@ fn save(change: pure fn(edit Portfolio)) {
   })
 }
 
-// A window that can't be read stays where it is, and is missed until its pattern has another.
-task tell_of_damaged_windows {
+task tell_of_unread_windows {
   await until not @best_windows.is_loading
+
+  // With no score, there can't be a window to miss.
+  if @best_windows.is_unavailable and @portfolio.has_scores() {
+    return warn("Your best windows couldn't be read.")
+  }
+
+  // One that can't be read stays where it is, and is missed until its pattern has another.
   ids = @best_windows.unreadable.map(key => key.cut('/').0)
   missed = ids.filter(id => keys_for(id).is_empty()).map(id => "the best window of {name_in(id)}")
   if not missed.is_empty() { warn(warning_of(missed)) }
