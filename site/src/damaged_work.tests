@@ -174,3 +174,15 @@ test "a page that read the work before it was damaged saves all of it again" {
   tab.visit("/")
   expect leaf_through(tab) == "100/101 200/202 300/303"
 }
+
+test "a step that's the first to notice another's save, sound or damaged, stays on the bench" {
+  set_time_limit(2m)
+  tab = open_tab("/?pattern=fruit-2")
+  tab.store(:local, "portfolio", each(book, book.replace("209", "999")), is_heard: false)
+  tab.click("Trace every border")
+  wait(1s)
+  traced = lead_used(tab)
+  expect traced != "0 mm" and not tab.is_disabled("Undo")
+  tab.reload()
+  expect lead_used(tab) == traced
+}

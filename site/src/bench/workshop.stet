@@ -225,10 +225,11 @@ fn relead(take next: Leading) {
   put_on_bench(next)
 }
 
+// Saving comes first, since it may take in another tab's save, which resets the bench to match.
 fn put_on_bench(lead: Leading) {
   changed = @pattern
-  (@work, @singled_out) = (Work(changed, lead), none)
   save(it => it.keep(changed, lead))
+  (@work, @singled_out) = (Work(changed, lead), none)
 }
 
 fn return_to_bench() {
