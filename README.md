@@ -258,8 +258,8 @@ tries that on 12 patterns, and `slow/tracing.sh` on all of them.
 In all 297 pictures, no shape may be seen against its own color, but for a crest on its head.
 
 The apprentice finds a sound leading for all 297 patterns. `stet test` tries 23 of them, and
-`slow/every-pattern.sh` tries them all. A search reached three stars on every one before there were
-limits on tiny panes and hooked seams. It hasn't been repeated, and no test keeps that true.
+`slow/every-pattern.sh` tries them all. A review's search reached three stars on every one, but that was before
+the eight jays at noon were mended, and no test keeps it true.
 
 It also takes over traced patterns that twelve random gestures have spoiled. It has to come to a stop, with
 no mixed pane left that Trace would mend. `stet test` tries 9 patterns, and `slow/mending.sh` all of them.
