@@ -1,11 +1,11 @@
 // Keeping the best window, as a player does it.
 import test_tabs { BrowserTab, becomes_true, css, open_blank_tab, open_tab, wait }
-import ./apprentice/attempt { Attempt }
-import ./designs/catalog { Pattern, Subject, patterns_per_subject }
+import ./designs/catalog { Pattern }
 import ./player { draw, lead_used, let_the_apprentice_finish }
+import ./testing/book { par_window, whole_book }
+import ./testing/samples { line }
 import ./window/grid { Across, Down }
 import ./window/leading { Leading }
-import ./window/samples { line }
 
 with test_tabs
 
@@ -14,10 +14,7 @@ const fruit = Pattern { subject: :fruit, number: 1 }
 // The apprentice's window, with one more pane on the bottom of the frame if there's a `peak` for
 // it.
 fn sound_window(peak: (Across, Down)? = none) -> Leading {
-  design = fruit.design()
-  var attempt = Attempt(design)
-  while attempt.advance(design) {}
-  leading = attempt.sound_leading(design) else panic("the apprentice failed")
+  leading = par_window(fruit)
   (x, y) = peak else return leading
   leading.plus(line([(x - 24, 600), (x, y), (x + 24, 600)]))
 }
@@ -150,7 +147,7 @@ test "a best window that's no longer sound gives way to a dearer one, and its sc
 test "there's room for both windows of every pattern" {
   set_time_limit(8m)
   (tab, window) = (open_tab("/"), sound_window())
-  ids = Subject.all.flat_map(it => List.filled_by(patterns_per_subject, i => "{it.name}-{i + 1}"))
+  ids = whole_book().map(Pattern.id)
   lead = saved(window)
   tab.store(:local, "portfolio", `{"lead":{` + ids.map(id => "\"{id}\":{lead}").join(",") + "}}")
   for id in ids.filter(it => it != "fruit-1") { keep_from_elsewhere(tab, id, window) }

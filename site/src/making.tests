@@ -1,22 +1,21 @@
 // Making a window's papers, as a player does it.
 import test_tabs { BoundingBox, BrowserTab, css, open_tab, wait }
-import ./designs/catalog { Pattern }
 import ./papers/cutter { Box, expect_good_sheet }
 import ./papers/labels { expect_clear_box }
 import ./papers/sizes { Stock }
-import ./papers/windows { mended }
 import ./player {
   corners, draw, enclosed_area, let_the_apprentice_finish, open_papers, open_with_lead,
 }
+import ./testing/book { mended, pattern_named }
+import ./testing/samples { line }
 import ./window/plane { Vec }
-import ./window/samples { line }
 import ./window/strip { Strip }
 
 with test_tabs
 
 // The papers of the apprentice's window, with any more lead.
 pub fn papers_of(id: Str, more: List<Strip> = []) -> BrowserTab {
-  leading = mended(Pattern.from_id(id) else panic("there's no such pattern")).plus(more)
+  leading = mended(pattern_named(id)).plus(more)
   saved = leading.strips.map(it => "[{it.from.x},{it.from.y},{it.to.x},{it.to.y}]")
   tab = open_with_lead(id, saved.join(","))
   open_papers(tab)

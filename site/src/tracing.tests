@@ -2,9 +2,9 @@
 import test_tabs { BrowserTab, css, open_tab }
 import ./designs/catalog { first_pattern }
 import ./player { corners, drag, draw, enclosed_area, lead_used, let_the_apprentice_finish }
+import ./testing/samples { line }
 import ./window/plane { Vec }
 import ./window/reworking { run_through }
-import ./window/samples { line }
 
 with test_tabs
 

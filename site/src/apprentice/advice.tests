@@ -3,8 +3,9 @@ import ../designs/sketch { Sketch }
 import ../glazier/breakage { cracks_in }
 import ../glazier/findings { findings_of }
 import ../glazier/tags { tag_places }
+import ../testing/book { finished, follow_advice }
+import ../testing/samples { Wobble, crowded, leaded }
 import ../window/grid { Across, Down }
-import ../window/samples { crowded, leaded }
 
 fn seascape() -> Design {
   var sketch = Sketch { title: "Sea and sky", ground: :sky }
@@ -14,13 +15,8 @@ fn seascape() -> Design {
 
 test "it traces a border, lifts a loose end, kinks the seam and then stops" {
   design = seascape()
-  var leading = leaded([[(0, 50), (90, 50)]]), given = List<Advice>()
-  while advise(leading, design) is some(advice) {
-    leading = advice.applied_to(leading, design.borders)
-    given.push(advice)
-  }
-
-  expect given is [:trace(_), :lift(_), :kink(_, _)]
+  var leading = leaded([[(0, 50), (90, 50)]])
+  expect follow_advice(edit leading, design) is [:trace(_), :lift(_), :kink(_, _)]
   expect inspect(leading, design.picture).is_sound()
 }
 
@@ -43,16 +39,10 @@ test "any scribble can be reported on, cracked and advised on" (places: [(Across
   }
 }
 
-type Wobble = Int where -3 <= it <= 3
-
 test "it leaves no pane mixed, however lead wobbles along a border" (wobbles: [Wobble; 6]) {
   set_time_limit(2m)
   design = seascape()
-  var leading = leaded([List.filled_by(6, i => (96 * i, 400 + wobbles[i]))])
-  while advise(leading, design) is some(advice) {
-    leading = advice.applied_to(leading, design.borders)
-  }
-
+  leading = finished(leaded([List.filled_by(6, i => (96 * i, 400 + wobbles[i]))]), design)
   expect not inspect(leading, design.picture).pieces.any(piece => piece.is_mixed())
 }
 

@@ -1,11 +1,11 @@
 // However new lead meets old lead, it leaves that within 3 mm of where it was.
 // slow/crossing.sh tries the fans on the whole book.
-import random
-import ../designs/catalog { Pattern, Subject }
+import ../designs/catalog { Pattern }
+import ../testing/book { pattern_named, rng_for }
+import ../testing/samples { in_a_band, line }
 import ../window/drift { has_stayed }
 import ../window/grid { Across, Down }
 import ../window/leading { Leading }
-import ../window/samples { line }
 import ./hand { Change }
 
 // Laying nothing would move nothing, so a line has to be laid unless it's there already.
@@ -19,7 +19,7 @@ fn drawn(ends: [(Across, Down)], before: Leading, borders: Leading) -> Leading {
 // Each fan is five lines from side to side, which cross one another at under 12°.
 fn draw_fans_on(pattern: Pattern, count: Int) {
   borders = pattern.design().borders
-  var rng = random.stream(pattern.number, Int(pattern.subject))
+  var rng = rng_for(pattern)
   for _ in 0..count {
     (start, end, is_upright) = (rng.between(50, 430), rng.between(50, 430), rng.chance(0.5))
     var leading = borders
@@ -39,12 +39,11 @@ fn draw_fans_on(pattern: Pattern, count: Int) {
 test "no line of a narrow fan moves the others, or the borders" {
   set_time_limit(3m)
   id = each("birds-14", "birds-24", "birds-36", "fruit-59", "boats-2", "boats-94")
-  draw_fans_on(Pattern.from_id(id) else panic("no such pattern"), 20)
+  draw_fans_on(pattern_named(id), 20)
 }
 
 test "no line of a scribble moves the others, even in a narrow band" (places: [(Across, Down); 9]) {
-  in_band: List<(Across, Down)> = places.map(((x, y)) => (x, 300 + y % 16))
-  for scribble in [places.list(), in_band] {
+  for scribble in [places.list(), in_a_band(places)] {
     var leading = Leading()
     for i in 1..scribble.size {
       after = Change.lay(line(scribble[i - 1..i + 1])).applied_to(leading, Leading())

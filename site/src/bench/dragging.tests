@@ -2,10 +2,9 @@
 // slow/going-over.sh tries each of these on the whole book.
 import random { Rng }
 import ../designs/catalog { Pattern, Subject }
-import ../window/grid { Point }
+import ../testing/book { rng_for }
+import ../testing/samples { has_slit }
 import ../window/leading { Leading }
-import ../window/outline { Outline }
-import ../window/panes { cut_panes }
 import ../window/plane { Vec }
 import ../window/routes { link_along_frame, route_along }
 import ../window/strip { Strip }
@@ -58,13 +57,9 @@ fn is_laid(line: Strip, leading: Leading) -> Bool {
   bare_length(line, leading, 3.5) < 60 and route_along(line, 6, joints) is not none
 }
 
-fn has_slit(leading: Leading) -> Bool {
-  cut_panes(leading).any(pane => not Outline.of(pane).slits.is_empty())
-}
-
 fn go_over_lines_on(pattern: Pattern, count: Int) {
   borders = pattern.design().borders
-  var rng = random.stream(pattern.number, Int(pattern.subject))
+  var rng = rng_for(pattern)
   for _ in 0..count {
     drag = Drag.across_the_window(edit rng)
 

@@ -1,4 +1,4 @@
-import ../window/samples { at, leaded, line }
+import ../testing/samples { at, leaded, line }
 
 fn lead() -> Leading { leaded([[(0, 100), (480, 100)], [(200, 100), (200, 0)]]) }
 fn borders() -> Leading { leaded([[(0, 400), (480, 400)], [(300, 400), (300, 600)]]) }

@@ -1,18 +1,16 @@
 // What Draw and Trace must do to any old lead: never charge for it again, and never leave a gap.
 import ../designs/catalog { Pattern, Subject }
+import ../testing/samples { Wobble, at, has_slit, in_a_band, leaded, line }
 import ../window/grid { Across, Down, Point, frame_corners }
 import ../window/leading { Leading }
-import ../window/outline { Outline }
 import ../window/panes { cut_panes }
 import ../window/plane { Vec }
 import ../window/reworking { bend, run_through, strips_held_at }
-import ../window/samples { at, crowded, leaded, line }
 import ../window/strip { Strip }
 import ./hand { Change }
 import ./snapping { snap }
 
 type Level = Int where 40 <= it <= 440
-type Wobble = Int where -3 <= it <= 3
 
 // A straight line from the left of the frame to the right, or if it's upright, from top to bottom.
 data Ruler { start: Level, end: Level, is_upright: Bool }
@@ -39,10 +37,6 @@ fn snapped(place: (Across, Down), leading: Leading) -> Point {
 fn drawn(leading: Leading, from: (Across, Down), to: (Across, Down)) -> Leading {
   strip = Strip.between(snapped(from, leading), snapped(to, leading)) else return leading
   laid(leading, [strip], Leading())
-}
-
-fn has_slit(leading: Leading) -> Bool {
-  cut_panes(leading).any(pane => not Outline.of(pane).slits.is_empty())
 }
 
 test "going over any part of a line adds nothing" (
@@ -120,9 +114,7 @@ fn distance(point: Point, strip: Strip) -> F64 {
 test "each line of any scribble leaves unbroken lead from end to end" (
   places: [(Across, Down); 9],
 ) {
-  // In a narrow band, most lines go over others.
-  in_band: List<(Across, Down)> = places.map(((x, y)) => (x, 300 + y % 16))
-  for scribble in [places.list(), in_band] {
+  for scribble in [places.list(), in_a_band(places)] {
     var leading = Leading()
     for i in 1..scribble.size {
       new = Strip.between(snapped(scribble[i - 1], leading), snapped(scribble[i], leading))

@@ -1,10 +1,10 @@
 // The apprentice takes over a traced pattern that a player has spoiled.
 // slow/mending.sh tries this on the whole book.
 import random
-import ../apprentice/advice { advise }
 import ../designs/catalog { Pattern, Subject }
 import ../designs/design { Design }
 import ../glazier/inspection { Piece, inspect }
+import ../testing/book { finished, pattern_named }
 import ../window/leading { Leading }
 import ../window/plane { Vec }
 import ../window/reworking { run_through }
@@ -45,14 +45,6 @@ fn trace_would_mend(leading: Leading, design: Design) -> Bool {
   choices.any(legs => mixed_panes(Change.trace(legs).applied_to(leading, borders), design) < mixed)
 }
 
-fn finished(take leading: Leading, design: Design) -> Leading {
-  for _ in 0..200 {
-    leading = (advise(leading, design) else return leading).applied_to(leading, design.borders)
-  }
-
-  panic("the apprentice is going round in circles")
-}
-
 fn take_over(pattern: Pattern, seed: Int) {
   design = pattern.design()
   leading = finished(spoiled(design, 100 * seed + pattern.number), design)
@@ -67,6 +59,6 @@ test "it never gives up on a mixed pane that Trace would mend" {
 test "that goes for a gap of 2 or 3 mm in a border too" {
   set_time_limit(2m)
   (id, seed) = each(("fruit-48", 4003), ("boats-63", 4643))
-  design = (Pattern.from_id(id) else panic("no such pattern")).design()
+  design = pattern_named(id).design()
   expect mixed_panes(finished(spoiled(design, seed), design), design) == 0
 }

@@ -1,5 +1,5 @@
 import ../designs/catalog { first_pattern }
-import ../window/samples { leaded }
+import ../testing/samples { leaded }
 
 test "a window opens with the lead that it was saved with, even if some lies beside the rest" {
   doubled = leaded([[(300, 457), (0, 455), (480, 455)]])

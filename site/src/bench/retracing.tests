@@ -3,14 +3,14 @@
 import random { Rng }
 import ../designs/catalog { Pattern, Subject }
 import ../glazier/inspection { inspect }
+import ../testing/book { rng_for }
+import ../testing/samples { Wobble, has_slit, leaded, line, scattered }
 import ../window/blemishes { is_hidden }
 import ../window/course { courses_of }
 import ../window/grid { Across, Down, Point }
 import ../window/leading { Leading }
-import ../window/outline { Outline }
 import ../window/panes { cut_panes }
 import ../window/plane { Vec }
-import ../window/samples { leaded, line, scattered }
 import ../window/strip { Strip, strips_through }
 import ./hand { Change }
 import ./snapping { snap }
@@ -30,11 +30,6 @@ fn is_within(gap: F64, place: Vec, strips: [Strip]) -> Bool {
   strips.any(strip => place.distance_to_line(strip.from, strip.to) <= gap)
 }
 
-fn has_slit(leading: Leading) -> Bool {
-  cut_panes(leading).any(pane => not Outline.of(pane).slits.is_empty())
-}
-
-type Wobble = Int where -3 <= it <= 3
 type Lean = Int where -45 <= it <= 45
 type Branch = above | below | both | through
 
@@ -88,7 +83,7 @@ fn drawn_roughly(borders: Leading, shake: F64, edit rng: Rng) -> Leading {
 fn trace_over_rough_lead(pattern: Pattern) {
   design = pattern.design()
   borders = design.borders
-  var rng = random.stream(pattern.number, Int(pattern.subject))
+  var rng = rng_for(pattern)
   before = drawn_roughly(borders, 2.4, edit rng)
 
   // All at once, nothing is left of it but a line that joined two borders across a neck.
@@ -118,7 +113,7 @@ test "tracing over borders that were drawn roughly gives each color its own pane
 // One border's lead is up to 3 mm off, so it hides that border, and only the others are traced.
 fn trace_round_shifted_lead(pattern: Pattern) {
   design = pattern.design()
-  var rng = random.stream(pattern.number, Int(pattern.subject))
+  var rng = rng_for(pattern)
   var courses = courses_of(design.borders.strips, Map())
   rng.shuffle(edit courses)
   shift = Vec.heading(360.0 * rng.float()).times(1.0 + 1.8 * rng.float())

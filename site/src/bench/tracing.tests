@@ -3,10 +3,10 @@
 import random
 import ../designs/catalog { Pattern, Subject }
 import ../glazier/inspection { inspect }
+import ../testing/samples { line, shifted_by }
 import ../window/leading { Leading }
 import ../window/plane { Vec }
 import ../window/reworking { run_through }
-import ../window/samples { line }
 import ../window/strip { Strip }
 import ./hand { Aim, Hand }
 
@@ -46,7 +46,5 @@ test "that goes for a short border whose neighbor's lead has shifted, too" {
   set_time_limit(2m)
   pattern = Pattern { subject: :birds, number: 1 }
   neighbor = run_through(line([(303, 317), (309, 318)])[0], pattern.design().borders)
-  shifted =
-    neighbor.flat_map(it => line([(it.from.x + 1, it.from.y + 2), (it.to.x + 1, it.to.y + 2)]))
-  trace_what_shows(pattern, 0, leading: Leading.of(shifted))
+  trace_what_shows(pattern, 0, leading: Leading.of(shifted_by(1, 2, neighbor)))
 }

@@ -1,8 +1,8 @@
+import ../testing/samples { leaded, scattered }
 import ../window/grid { Across, Down }
 import ../window/leading { Leading }
 import ../window/panes { cut_panes }
 import ../window/picture { Patch }
-import ../window/samples { leaded, scattered }
 import ./inspection { inspect }
 
 fn is_on_pane(place: Vec, piece: Piece) -> Bool {

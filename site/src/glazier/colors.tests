@@ -1,7 +1,7 @@
 import ../designs/catalog { Pattern }
+import ../testing/samples { leaded, scattered }
 import ../window/panes { cut_panes }
 import ../window/plane { Vec, area_of, center_of, is_inside }
-import ../window/samples { leaded, scattered }
 
 fn holds(pane: Pane, place: Vec) -> Bool {
   pane.triangles.any(it => is_inside(place, [it.a, it.b, it.c].map(Vec.of)))

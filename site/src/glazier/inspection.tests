@@ -1,5 +1,5 @@
+import ../testing/samples { leaded }
 import ../window/grid { Across, Down }
-import ../window/samples { leaded }
 
 // Sky above a level horizon at y = 400, and sea below it.
 fn seascape() -> List<Patch> {

@@ -1,4 +1,4 @@
-import ../window/samples { odd_rims, ring }
+import ../testing/samples { odd_rims, ring }
 import ./calipers { expect_true_neck }
 
 fn hourglass(waist: Int) -> List<Point> {

@@ -1,4 +1,4 @@
-import ../window/samples { at, odd_rims, ring }
+import ../testing/samples { at, odd_rims, ring }
 import ./ruler { expect_true_notches }
 
 test "a convex pane has no notch" {

@@ -1,5 +1,5 @@
+import ../testing/samples { odd_rims, ring }
 import ../window/grid { Across, Down }
-import ../window/samples { odd_rims, ring }
 import ./coins { expect_true_room }
 
 fn room_in(places: [(Across, Down)]) -> Int? { find_cramping(ring(places))?.width }

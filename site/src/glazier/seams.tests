@@ -1,5 +1,5 @@
+import ../testing/samples { at, leaded, scattered }
 import ../window/grid { Across, Down }
-import ../window/samples { at, leaded, scattered }
 import ./ruler { expect_true_seams }
 
 fn folds(lines: [List<(Across, Down)>]) -> Int { find_seams(leaded(lines)).size }

@@ -1,7 +1,7 @@
 import ../designs/catalog { Pattern }
+import ../testing/samples { leaded, line, scattered }
 import ../window/grid { Point }
 import ../window/leading { Leading }
-import ../window/samples { leaded, line, scattered }
 import ./findings { findings_of }
 import ./inspection { inspect }
 

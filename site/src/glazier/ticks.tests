@@ -1,7 +1,7 @@
 import ../designs/catalog { Pattern }
+import ../testing/samples { leaded, scattered }
 import ../window/panes { cut_panes }
 import ../window/plane { is_inside }
-import ../window/samples { leaded, scattered }
 import ./colors { Coloring }
 
 test "there are ticks wherever stray color meets a pane's edge, and nowhere else" (

@@ -1,4 +1,4 @@
-import ../window/samples { at, ring }
+import ../testing/samples { at, ring }
 import ./templates { Shape }
 
 const corners = ring([(193, 0), (223, 0), (220, 12), (202, 4)])

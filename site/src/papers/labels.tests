@@ -1,8 +1,8 @@
 import ../glazier/room { find_cramping }
+import ../testing/samples { odd_rims, ring }
 import ../window/grid { Point }
 import ../window/outline { sides_of }
 import ../window/plane { Vec, is_inside }
-import ../window/samples { odd_rims, ring }
 import ./templates { Shape }
 
 // Every place along the edge of this box has to be in the pane, and off its black lines.

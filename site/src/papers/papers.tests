@@ -1,11 +1,12 @@
 import random
 import ../designs/catalog { Pattern, Subject, first_pattern }
+import ../testing/book { mended }
+import ../testing/samples { at, ring }
 import ../window/grid { turn }
-import ../window/samples { at, ring }
 import ./cutter { expect_good_layout }
 import ./labels { expect_clear_number }
 import ./sizes { Stock, every_choice, only }
-import ./windows { crisscrossed, mended }
+import ./windows { crisscrossed }
 
 fn papers_for(pattern: Pattern) -> Papers { Papers.of(mended(pattern), pattern.design().picture) }
 

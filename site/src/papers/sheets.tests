@@ -1,4 +1,4 @@
-import ../window/samples { at }
+import ../testing/samples { at }
 import ./blanks { Length }
 import ./cutter { expect_good_layout }
 import ./sizes { every_choice, only }

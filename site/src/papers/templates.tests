@@ -1,8 +1,9 @@
 import ../designs/catalog { first_pattern }
+import ../testing/book { mended }
+import ../testing/samples { at, leaded, ring }
 import ../window/leading { Leading }
 import ../window/plane { Vec, area_of }
-import ../window/samples { at, leaded, ring }
-import ./windows { crisscrossed, mended, pieces_of }
+import ./windows { crisscrossed, pieces_of }
 
 fn corners_in(leading: Leading) -> List<List<Point>> {
   templates_of(pieces_of(leading)).map(it => it.shape.corners)

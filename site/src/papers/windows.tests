@@ -1,20 +1,8 @@
 // Windows for tests to make papers from.
-import ../apprentice/advice { advise }
-import ../designs/catalog { Pattern, first_pattern }
+import ../designs/catalog { first_pattern }
 import ../glazier/inspection { Piece, inspect }
+import ../testing/samples { line, scattered }
 import ../window/leading { Leading }
-import ../window/samples { line, scattered }
-
-// What "Trace every border" and then "Have the apprentice mend one" give.
-pub fn mended(pattern: Pattern) -> Leading {
-  design = pattern.design()
-  var leading = design.borders
-  while advise(leading, design) is some(advice) {
-    leading = advice.applied_to(leading, design.borders)
-  }
-
-  leading
-}
 
 // Lines from side to side and from top to bottom, which leave no slit or hole. Several of them fan
 // out from one place.

@@ -1,5 +1,5 @@
+import ../testing/samples { at, crowded, leaded, line }
 import ./grid { Across, Down }
-import ./samples { at, crowded, leaded, line }
 
 test "lead is charged by its length" {
   expect Leading().millimeters() == 0

@@ -1,6 +1,6 @@
+import ../testing/samples { at }
 import ./grid { Across, Down }
 import ./plane { Vec, nearest_whole }
-import ./samples { at }
 
 fn off_a_slope(x: Across, y: Down) -> Int { millimeters_off(at(x, y), at(10, 10), at(90, 70)) }
 

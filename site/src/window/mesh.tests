@@ -1,4 +1,4 @@
-import ./samples { at }
+import ../testing/samples { at }
 
 fn areas(mesh: Mesh) -> List<F64> { mesh.triangles.map(triangle => triangle.area()) }
 

@@ -1,7 +1,7 @@
+import ../testing/samples { crowded, leaded, scattered }
 import ./grid { Across, Down }
 import ./leading { Leading }
 import ./panes { cut_panes }
-import ./samples { crowded, leaded, scattered }
 
 fn largest(leading: Leading) -> Outline {
   Outline.of(cut_panes(leading).max_by(pane => pane.area()) else panic("there's always a pane"))

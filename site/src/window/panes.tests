@@ -1,5 +1,5 @@
+import ../testing/samples { crowded, leaded }
 import ./grid { Across, Down, share_a_frame_side }
-import ./samples { crowded, leaded }
 import ./strip { Strip }
 
 fn areas(leading: Leading) -> List<Int> {

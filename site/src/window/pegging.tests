@@ -1,6 +1,6 @@
-import ../designs/catalog { Pattern, Subject }
+import ../testing/book { borders_of }
+import ../testing/samples { leaded, line }
 import ./routes { route_along }
-import ./samples { leaded, line }
 
 test "a line that a curved border would drag over 3 mm off is kept on course, and charged once" {
   set_time_limit(2m)
@@ -12,7 +12,7 @@ test "a line that a curved border would drag over 3 mm off is kept on course, an
     ("birds-73", line([(0, 449), (480, 365)])),
   )
 
-  borders = (Pattern.from_id(id) else panic("no such pattern")).design().borders
+  borders = borders_of(id)
   drawn = borders.plus_rest_of(new, borders)
   expect route_along(new[0], 3, drawn.joints()) is not none
   expect drawn.plus_rest_of(new, borders).is_same_as(drawn)

@@ -1,6 +1,6 @@
+import ../testing/samples { leaded, line }
 import ./grid { Across, Down }
 import ./leading { Leading }
-import ./samples { leaded, line }
 
 // The strips that are new once this line has been laid over the old lead.
 fn added(old_lead: [List<(Across, Down)>], new: [(Across, Down)]) -> List<Strip> {

@@ -1,4 +1,4 @@
-import ./samples { at, leaded, line }
+import ../testing/samples { at, leaded, line }
 
 test "a run goes round corners, and stops at a fork or the frame" {
   leading = leaded([[(90, 9), (0, 50), (30, 50), (30, 90), (200, 90)], [(80, 90), (80, 300)]])

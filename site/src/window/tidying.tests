@@ -1,19 +1,10 @@
-import ../designs/catalog { Pattern }
+import ../testing/book { borders_of }
+import ../testing/samples { at, has_slit, leaded, line, shifted_by }
 import ./grid { Across, Down }
-import ./outline { Outline }
 import ./reworking { run_through }
-import ./samples { at, leaded, line }
 
 fn drawn(before: Leading, places: [(Across, Down)]) -> Leading {
   before.plus_rest_of(line(places), Leading())
-}
-
-fn has_slit(leading: Leading) -> Bool {
-  cut_panes(leading).any(pane => not Outline.of(pane).slits.is_empty())
-}
-
-fn borders_of(id: Str) -> Leading {
-  (Pattern.from_id(id) else panic("no such pattern")).design().borders
 }
 
 test "a tie that would only be a slit is left out, unless it's drawn by itself" {
@@ -57,10 +48,7 @@ test "tracing round a border whose lead has shifted leaves no stub or extra pane
   )
 
   borders = borders_of(id)
-  shifted = run_through(strip, borders).flat_map(it => {
-    line([(it.from.x + across, it.from.y + down), (it.to.x + across, it.to.y + down)])
-  })
-
+  shifted = shifted_by(across, down, run_through(strip, borders))
   traced = Leading.of(shifted).plus_rest_of(borders.strips, borders)
   expect not has_slit(traced) and cut_panes(traced).size == cut_panes(borders).size
   expect traced.plus_rest_of(borders.strips, borders).is_same_as(traced)
