@@ -1,5 +1,5 @@
 import test_tabs { css, open_tab }
-import ./player { drag, draw, lead_used, point }
+import ./testing/player { drag, draw, lead_path, lead_used }
 
 with test_tabs
 
@@ -13,7 +13,7 @@ test "the page opens on a pattern with no lead" {
 test "a line is drawn where it was dragged, and charged once however often it's drawn" {
   tab = open_tab("/")
   draw(tab, [(-8, 40), (30, 4)])
-  expect tab.attribute(css(".leadwork .lead"), "d") == "M0 40L30 0"
+  expect lead_path(tab) == "M0 40L30 0"
   expect lead_used(tab) == "50 mm" and tab.count(css(".pane")) == 1
   draw(tab, [(30, 0), (0, 40)])
   expect lead_used(tab) == "50 mm"

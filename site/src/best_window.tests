@@ -1,8 +1,11 @@
 // Keeping the best window, as a player does it.
 import test_tabs { BrowserTab, becomes_true, css, open_blank_tab, open_tab, wait }
 import ./designs/catalog { Pattern }
-import ./player { draw, lead_used, let_the_apprentice_finish }
 import ./testing/book { par_window, whole_book }
+import ./testing/player {
+  as_saved, best_on_offer, best_score, draw, lead_path, lead_used, let_the_apprentice_finish,
+  open_pattern,
+}
 import ./testing/samples { line }
 import ./window/grid { Across, Down }
 import ./window/leading { Leading }
@@ -19,13 +22,9 @@ fn sound_window(peak: (Across, Down)? = none) -> Leading {
   leading.plus(line([(x - 24, 600), (x, y), (x + 24, 600)]))
 }
 
-fn saved(leading: Leading) -> Text {
-  "[" + leading.strips.map(it => "[{it.from.x},{it.from.y},{it.to.x},{it.to.y}]").join(",") + "]"
-}
-
 // The page takes this as another tab's work, and puts it on the bench. It has a best of 6,000 mm.
 fn put_on_bench(tab: BrowserTab, leading: Leading) {
-  lead = `"lead":{"fruit-1":` + saved(leading) + "}"
+  lead = `"lead":{"fruit-1":` + as_saved(leading) + "}"
   tab.store(:local, "portfolio", "\{{lead}," + `"best":{"fruit-1":6000}}`)
 }
 
@@ -37,46 +36,47 @@ fn hand_in(tab: BrowserTab, leading: Leading) {
 
 // The page takes this as another tab's best window.
 fn keep_from_elsewhere(tab: BrowserTab, id: Str, leading: Leading) {
-  text = `{"lead":` + saved(leading) + "}"
+  text = `{"lead":` + as_saved(leading) + "}"
   tab.store_file("best-windows/{id}/{leading.millimeters()}", text.bytes)
 }
 
-fn offer(tab: BrowserTab) -> List<Text> { tab.texts(css(".open-best")) }
 fn offer_of(leading: Leading) -> Text { "Open my best, {leading.millimeters().with_commas()} mm" }
 
 fn shows(tab: BrowserTab, leading: Leading) -> Bool {
   path = leading.strips.map(it => "M{it.from.x} {it.from.y}L{it.to.x} {it.to.y}").join("")
-  tab.attribute(css(".leadwork .lead"), "d") == path
+  lead_path(tab) == path
 }
 
 test "the cheapest sound window is kept, and comes back as one step" {
   set_time_limit(5m)
-  tab = open_tab("/?pattern=fruit-1")
-  expect offer(tab) == []
+  tab = open_pattern("fruit-1")
+  expect best_on_offer(tab) == []
   tab.click("Trace every border")
   tab.click("Hand it to the glazier")
-  expect offer(tab) == []
+  expect best_on_offer(tab) == []
 
   (cheap, dear) = (sound_window(), sound_window(peak: (384, 582)))
   for window in [cheap, dear] {
     hand_in(tab, window)
-    expect tab.count(css(".lit")) == 1 and offer(tab) == [offer_of(cheap)]
+    expect tab.count(css(".lit")) == 1 and best_on_offer(tab) == [offer_of(cheap)]
   }
 
   tab.click("Clear")
   tab.click("Next pattern")
-  expect offer(tab) == []
+  expect best_on_offer(tab) == []
   tab.click("Previous pattern")
   tab.reload()
   tab.click(offer_of(cheap))
   expect shows(tab, cheap) and tab.count(css(".lit")) == 0
   tab.click("Undo")
-  expect lead_used(tab) == "0 mm" and tab.is_disabled("Undo") and offer(tab) == [offer_of(cheap)]
+  expect lead_used(tab) == "0 mm"
+    and tab.is_disabled("Undo")
+    and best_on_offer(tab) == [offer_of(cheap)]
 }
 
 test "a window that's no dearer replaces it, in every tab, and one that fails never does" {
   set_time_limit(5m)
-  (tab, other) = (open_tab("/?pattern=fruit-1"), open_tab("/?pattern=fruit-1"))
+  (tab, other) = (open_pattern("fruit-1"), open_pattern("fruit-1"))
   (first, tie) = (sound_window(peak: (384, 582)), sound_window(peak: (96, 582)))
   expect first.millimeters() == tie.millimeters()
   for (window, best) in [
@@ -94,12 +94,12 @@ test "a window that's no dearer replaces it, in every tab, and one that fails ne
 
 test "if two tabs keep a window at the same moment, the cheaper stands, whichever is saved last" {
   set_time_limit(5m)
-  (tab, cheap) = (open_tab("/?pattern=fruit-1"), sound_window())
+  (tab, cheap) = (open_pattern("fruit-1"), sound_window())
   hand_in(tab, cheap)
   keep_from_elsewhere(tab, "fruit-1", sound_window(peak: (384, 582)))
   wait(1s)
   tab.reload()
-  expect offer(tab) == [offer_of(cheap)]
+  expect best_on_offer(tab) == [offer_of(cheap)]
   expect tab.stored_file("best-windows/fruit-1/{cheap.millimeters()}") is not none
 }
 
@@ -109,9 +109,9 @@ test "a best score from before windows were kept stands, and doesn't stop a dear
   put_on_bench(tab, window)
   tab.visit("/?pattern=fruit-1")
   expect shows(tab, window) and window.millimeters() > 6000
-  expect tab.texts(css(".best dd")) == ["6,000 mm"] and offer(tab) == []
+  expect best_score(tab) == ["6,000 mm"] and best_on_offer(tab) == []
   tab.click("Hand it to the glazier")
-  expect tab.texts(css(".best dd")) == ["6,000 mm"] and offer(tab) == [offer_of(window)]
+  expect best_score(tab) == ["6,000 mm"] and best_on_offer(tab) == [offer_of(window)]
 }
 
 // The apprentice's Birds 19, as it was saved when that picture had only one tail feather.
@@ -125,7 +125,7 @@ test "a best window that's no longer sound gives way to a dearer one, and its sc
   tab.visit("/?pattern=birds-19")
   tab.click("Hand it to the glazier")
   expect lead_used(tab) == "6,201 mm" and tab.has_text(css(".remark"), "of mixed colors")
-  expect offer(tab) == ["Open my best, 6,201 mm"]
+  expect best_on_offer(tab) == ["Open my best, 6,201 mm"]
 
   let_the_apprentice_finish(tab)
   mended = lead_used(tab)
@@ -133,7 +133,7 @@ test "a best window that's no longer sound gives way to a dearer one, and its sc
   for _ in 0..2 {
     tab.click("Hand it to the glazier")
     wait(1s)
-    expect tab.count(css(".lit")) == 1 and tab.texts(css(".best dd")) == ["6,201 mm"]
+    expect tab.count(css(".lit")) == 1 and best_score(tab) == ["6,201 mm"]
     tab.click("Clear")
     tab.click("Open my best, {mended}")
     expect lead_used(tab) == mended
@@ -148,7 +148,7 @@ test "there's room for both windows of every pattern" {
   set_time_limit(8m)
   (tab, window) = (open_tab("/"), sound_window())
   ids = whole_book().map(Pattern.id)
-  lead = saved(window)
+  lead = as_saved(window)
   tab.store(:local, "portfolio", `{"lead":{` + ids.map(id => "\"{id}\":{lead}").join(",") + "}}")
   for id in ids.filter(it => it != "fruit-1") { keep_from_elsewhere(tab, id, window) }
 
@@ -158,7 +158,7 @@ test "there's room for both windows of every pattern" {
   wait(1s)
   for address in ["/?pattern=fruit-1", "/?pattern=boats-99"] {
     tab.visit(address)
-    expect becomes_true(10s, () => offer(tab) == [offer_of(window)])
+    expect becomes_true(10s, () => best_on_offer(tab) == [offer_of(window)])
     expect shows(tab, window) == (address != "/?pattern=fruit-1")
   }
 }

@@ -1,8 +1,8 @@
 // Choosing the sizes of sheet to buy, as a maker does it.
 import test_tabs { BrowserTab, css, open_blank_tab, open_tab, wait }
-import ./making { expect_listed_on_sheets, is_on_screen, papers_of, totals }
 import ./papers/sizes { Stock }
-import ./player { lead_used, let_the_apprentice_finish, open_papers }
+import ./testing/maker { expect_listed_on_sheets, is_on_screen, open_papers, papers_of, totals }
+import ./testing/player { best_score, finish_pattern, lead_used }
 
 with test_tabs
 
@@ -31,8 +31,7 @@ fn pieces_on(sheet: Str, tab: BrowserTab) -> List<Int> {
 }
 
 fn mend_and_open_papers(tab: BrowserTab) {
-  tab.click("Trace every border")
-  let_the_apprentice_finish(tab)
+  finish_pattern(tab)
   open_papers(tab)
 }
 
@@ -165,7 +164,7 @@ test "the choice is all that the papers save, and the lead and the best window s
   tab.click(half)
   tab.reload()
   wait(1s)
-  expect lead_used(tab) == "6,481 mm" and tab.texts(css(".best dd")) == ["6,481 mm"]
+  expect lead_used(tab) == "6,481 mm" and best_score(tab) == ["6,481 mm"]
   expect tab.is_visible("Open my best, 6,481 mm")
   expect tab.stored_keys(:local).sorted() == ["portfolio", "sheet-sizes"]
   expect tab.stored(:local, "portfolio") == portfolio

@@ -1,6 +1,8 @@
 // Saved work that can't be read, as a player meets it.
 import test_tabs { BrowserTab, css, open_blank_tab, open_tab, wait }
-import ./player { draw, lead_used, let_the_apprentice_finish }
+import ./testing/player {
+  best_score, draw, finish_pattern, lead_used, open_pattern, open_with_saved,
+}
 
 with test_tabs
 
@@ -8,8 +10,7 @@ fn finish_fruit_and_birds() -> BrowserTab {
   tab = open_tab("/")
   for id in ["fruit-1", "birds-1"] {
     tab.visit("/?pattern={id}")
-    tab.click("Trace every border")
-    let_the_apprentice_finish(tab)
+    finish_pattern(tab)
     tab.click("Hand it to the glazier")
     wait(1s)
   }
@@ -18,7 +19,6 @@ fn finish_fruit_and_birds() -> BrowserTab {
 }
 
 fn saved_text(tab: BrowserTab) -> Text { tab.stored(:local, "portfolio") else "" }
-fn best(tab: BrowserTab) -> List<Text> { tab.texts(css(".best dd")) }
 
 fn warnings(tab: BrowserTab) -> Text {
   tab.texts(css("[data-kind=warning]")).join(" ").replace(" ×", "")
@@ -31,16 +31,16 @@ test "one damaged number costs just that pattern's lead, and the page names the 
   damaged = start + `"fruit-1":[[999,` + (numbers.cut(',').1 else "")
   tab.store(:local, "portfolio", damaged, is_heard: false)
   tab.visit("/?pattern=birds-1")
-  expect lead_used(tab) == "6,481 mm" and best(tab) == ["6,481 mm"]
+  expect lead_used(tab) == "6,481 mm" and best_score(tab) == ["6,481 mm"]
   expect warnings(tab).contains("couldn't be read: the lead of Fruit 1.")
 
   tab.click("Fruit")
-  expect lead_used(tab) == "0 mm" and best(tab) == ["6,251 mm"]
+  expect lead_used(tab) == "0 mm" and best_score(tab) == ["6,251 mm"]
   tab.click("Open my best, 6,251 mm")
   expect lead_used(tab) == "6,251 mm"
 
   tab.visit("/?pattern=birds-1")
-  expect lead_used(tab) == "6,481 mm" and best(tab) == ["6,481 mm"] and warnings(tab) == ""
+  expect lead_used(tab) == "6,481 mm" and best_score(tab) == ["6,481 mm"] and warnings(tab) == ""
   expect tab.stored(:local, "portfolio.unread") == damaged
 }
 
@@ -51,7 +51,7 @@ test "if the saved text can't be read at all, the page opens bare and says so" {
   damaged = whole.first_bytes(whole.size - 5)
   tab.store(:local, "portfolio", damaged, is_heard: false)
   tab.visit("/?pattern=birds-1")
-  expect lead_used(tab) == "0 mm" and best(tab) == []
+  expect lead_used(tab) == "0 mm" and best_score(tab) == []
   expect warnings(tab).contains("Your saved work couldn't be read")
   tab.click("Open my best, 6,481 mm")
   expect lead_used(tab) == "6,481 mm" and tab.stored(:local, "portfolio.unread") == damaged
@@ -72,7 +72,7 @@ fn leaf_through(tab: BrowserTab) -> Text {
   ["Birds", "Fruit", "Boats"]
     .map(subject => {
       tab.click(subject)
-      ([lead_used(tab)].list() + best(tab)).join("/").replace(" mm", "")
+      ([lead_used(tab)].list() + best_score(tab)).join("/").replace(" mm", "")
     })
     .join(" ")
 }
@@ -132,9 +132,8 @@ test "a best window that can't be read is named too, and costs nothing else" {
 
 test "damage costs no more when nothing can be saved" {
   set_time_limit(2m)
-  (tab, damaged) = (open_blank_tab(), book.replace("209", "999"))
-  tab.store(:local, "portfolio", damaged)
-  tab.visit("/?pattern=fruit-1")
+  damaged = book.replace("209", "999")
+  tab = open_with_saved("fruit-1", damaged)
   tab.set_storage_full(true)
   draw(tab, [(0, 40), (30, 0)])
   tab.click("Boats")
@@ -150,10 +149,9 @@ test "damage costs no more when nothing can be saved" {
 
 test "two tabs that both found the damage keep each other's new work" {
   set_time_limit(2m)
-  (first, damaged) = (open_blank_tab(), book.replace("209", "999"))
-  first.store(:local, "portfolio", damaged)
-  first.visit("/?pattern=fruit-1")
-  second = open_tab("/?pattern=boats-1")
+  damaged = book.replace("209", "999")
+  first = open_with_saved("fruit-1", damaged)
+  second = open_pattern("boats-1")
   draw(first, [(0, 40), (30, 0)])
   draw(second, [(0, 540), (80, 600)])
   for tab in [first, second] {
@@ -165,9 +163,8 @@ test "two tabs that both found the damage keep each other's new work" {
 
 test "a page that read the work before it was damaged saves all of it again" {
   set_time_limit(2m)
-  (tab, damaged) = (open_blank_tab(), each(book.replace("209", "999"), book.first_bytes(50)))
-  tab.store(:local, "portfolio", book)
-  tab.visit("/?pattern=boats-2")
+  damaged = each(book.replace("209", "999"), book.first_bytes(50))
+  tab = open_with_saved("boats-2", book)
   tab.store(:local, "portfolio", damaged)
   tab.click("Trace every border")
   expect warnings(tab).contains("couldn't be read")
@@ -177,7 +174,7 @@ test "a page that read the work before it was damaged saves all of it again" {
 
 test "a step that's the first to notice another's save, sound or damaged, stays on the bench" {
   set_time_limit(2m)
-  tab = open_tab("/?pattern=fruit-2")
+  tab = open_pattern("fruit-2")
   tab.store(:local, "portfolio", each(book, book.replace("209", "999")), is_heard: false)
   tab.click("Trace every border")
   wait(1s)

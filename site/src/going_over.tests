@@ -1,17 +1,9 @@
 // Going over lead that's already there, as a player does it.
-import test_tabs { BrowserTab, css, open_tab }
-import ./player { corners, drag, draw, lead_used }
+import test_tabs { BrowserTab, css }
+import ./testing/player { drag, draw, lead_used, open_pattern, strips_on_show }
 import ./window/drift { has_stayed }
-import ./window/plane { Vec }
-import ./window/strip { Strip, strips_through }
 
 with test_tabs
-
-fn open_pattern(id: Str) -> BrowserTab {
-  tab = open_tab("/?pattern={id}")
-  tab.resize(1280, 860)
-  tab
-}
 
 fn has_panes(tab: BrowserTab, count: Int) -> Bool {
   tab.has_text(css(".remark"), "of {count} panes")
@@ -109,13 +101,6 @@ test "the same drag snaps to the same joint on the frame, and is charged once" {
     draw(tab, [(0, 439), (480, 502)])
     expect lead_used(tab) == "5,968 mm"
   }
-}
-
-fn strips_on_show(tab: BrowserTab) -> List<Strip> {
-  path = tab.attribute(css(".leadwork .lead"), "d") else ""
-  path.split('M').list().flat_map(ends => {
-    strips_through(corners(ends).map(((x, y)) => Vec(x, y).rounded()))
-  })
 }
 
 test "a line that's crossed at a narrow angle stays where it is, and is charged once" {

@@ -1,28 +1,14 @@
 // Making a window's papers, as a player does it.
-import test_tabs { BoundingBox, BrowserTab, css, open_tab, wait }
-import ./papers/cutter { Box, expect_good_sheet }
+import test_tabs { BrowserTab, css, open_tab, wait }
 import ./papers/labels { expect_clear_box }
 import ./papers/sizes { Stock }
-import ./player {
-  corners, draw, enclosed_area, let_the_apprentice_finish, open_papers, open_with_lead,
-}
-import ./testing/book { mended, pattern_named }
+import ./testing/maker { expect_listed_on_sheets, is_on_screen, open_papers, papers_of, totals }
+import ./testing/paths { enclosed_area, subpaths }
+import ./testing/player { draw, let_the_apprentice_finish }
 import ./testing/samples { line }
 import ./window/plane { Vec }
-import ./window/strip { Strip }
 
 with test_tabs
-
-// The papers of the apprentice's window, with any more lead.
-pub fn papers_of(id: Str, more: List<Strip> = []) -> BrowserTab {
-  leading = mended(pattern_named(id)).plus(more)
-  saved = leading.strips.map(it => "[{it.from.x},{it.from.y},{it.to.x},{it.to.y}]")
-  tab = open_with_lead(id, saved.join(","))
-  open_papers(tab)
-  tab
-}
-
-pub fn totals(tab: BrowserTab) -> List<Text> { tab.texts(css(".totals dd")) }
 
 fn rows_of(color: Str, tab: BrowserTab) -> List<Text> {
   tab.texts(css("table[aria-label='{color} pieces'] tbody tr"))
@@ -92,54 +78,11 @@ test "each number is drawn inside its own piece, clear of the black lines" {
   wait(1s)
   expect tab.texts(css(".overview text")) == numbers_to(count)
   paper = tab.bounding_box(css(".overview .whole-cartoon"))
-  outlines =
-    (tab.attribute(css(".overview .lines"), "d") else "").split('M').list()[1..].map(corners)
+  outlines = subpaths(tab.attribute(css(".overview .lines"), "d") else "")
   for i, box in tab.bounding_boxes(css(".overview text")) {
     least = Vec(box.x - paper.x, box.y - paper.y).times(500.0 / paper.width).minus(Vec(10.0, 10.0))
     most = least.plus(Vec(box.width, box.height).times(500.0 / paper.width))
     expect_clear_box(least, most, outlines[i].map(((x, y)) => Vec(x, y).rounded()))
-  }
-}
-
-fn measure(selector: Str, name: Str, tab: BrowserTab) -> Int {
-  tab.attribute(css(selector), name)?.to_int() else panic("{selector} has no {name}")
-}
-
-// Reads the blanks of one drawn sheet as the list would give them, and checks that it can be cut.
-fn read_sheet(sheet: Str, wanted: [Stock], tab: BrowserTab) -> List<(Text, F64, List<Int>)> {
-  var boxes = List<Box>(), read = List<(Text, F64, List<Int>)>()
-  for i, number in tab.texts(css("{sheet} .blank")) {
-    blank = "{sheet} .blank:nth-of-type({i + 1})"
-    [left, top, width, height] = ["x", "y", "width", "height"].map(
-      name => measure("{blank} rect", name, tab)
-    ) else panic("there are four")
-    boxes.push(Box { left, top, right: left + width, bottom: top + height })
-
-    // An outline that was flipped would have a negative area.
-    outline = tab.attribute(css("{blank} path"), "d") else ""
-    (xs, ys) = (corners(outline).map(it => it.0), corners(outline).map(it => it.1))
-    expect [xs.min(), ys.min(), xs.max(), ys.max()]
-      == [left + 5, top + 5, left + width - 5, top + height - 5].map(it => some(F64(it)))
-    read.push((number, enclosed_area(outline), [width, height].sorted()))
-  }
-
-  stock = "{sheet} .stock"
-  expect_good_sheet(measure(stock, "width", tab), measure(stock, "height", tab), boxes, wanted)
-  read
-}
-
-fn read_row(row: Str) -> (Text, F64, List<Int>) {
-  words = row.replace(",", "").words().list().map(it => "{it}")
-  (words[0], words[1].to_float() else 0.0, words[2..].filter_map(it => it.to_int()).sorted())
-}
-
-pub fn expect_listed_on_sheets(wanted: [Stock], tab: BrowserTab) {
-  for i in 1..=tab.count(css(".batch")) {
-    sheets = ".purchase:nth-of-type({i}) figure"
-    drawn = List.filled_by(tab.count(css(sheets)), j => "{sheets}:nth-child({j + 1})")
-    listed = tab.texts(css(".batch:nth-of-type({i}) tbody tr")).map(it => read_row(it))
-    expect drawn.flat_map(it => read_sheet(it, wanted, tab)).sorted_by(it => it.0.to_int() else 0)
-      == listed
   }
 }
 
@@ -181,10 +124,6 @@ test "the papers are for the lit lead, and the best window has the same ones whe
   tab.click("Open my best, 6,481 mm")
   open_papers(tab)
   expect all_papers(tab) == first
-}
-
-pub fn is_on_screen(box: BoundingBox, width: Int, height: Int) -> Bool {
-  0.0 <= box.x <= F64(width) - box.width and 0.0 <= box.y <= F64(height) - box.height
 }
 
 test "picking a piece shows it on the cartoon and on its sheet, on a desk or a phone" {

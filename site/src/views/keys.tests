@@ -1,5 +1,5 @@
-import test_tabs { css, open_blank_tab, open_tab }
-import ../player { drag, lead_used, point }
+import test_tabs { css, open_tab }
+import ../testing/player { drag, lead_path, lead_used, open_with_lead, point }
 
 with test_tabs
 
@@ -13,7 +13,7 @@ test "a line can be drawn, undone and redone from the keyboard" {
     tab.press(key)
   }
 
-  expect tab.attribute(css(".leadwork .lead"), "d") == "M390 200L420 160"
+  expect lead_path(tab) == "M390 200L420 160"
   tab.press("ctrl+z")
   expect lead_used(tab) == "0 mm" and tab.count(css(".anchor")) == 0
   tab.press("ctrl+shift+z")
@@ -47,9 +47,7 @@ test "Space doesn't lift lead from the middle of the window after the mouse has 
 
 test "with any tool, a key acts only where the pointer was already showing" {
   set_time_limit(4m)
-  tab = open_blank_tab()
-  tab.store(:local, "portfolio", `{"lead": {"birds-1": [[200, 300, 280, 300]]}}`)
-  tab.visit("/")
+  tab = open_with_lead("birds-1", "[[200,300,280,300]]")
   tab.focus(css(".sheet"))
   tab.press(each("t", "d", "b", "l"))
 

@@ -1,10 +1,11 @@
-import test_tabs { css, open_tab }
+import test_tabs { css }
+import ../testing/player { open_pattern }
 
 with test_tabs
 
 test "no tag or other dot hides a dot, and no tag hides another, on a desk or a phone" {
   set_time_limit(3m)
-  tab = open_tab("/?pattern={each("fruit-4", "boats-2")}")
+  tab = open_pattern(each("fruit-4", "boats-2"))
   tab.click("Trace every border")
   for width in [1280, 360] {
     tab.resize(width, 860)

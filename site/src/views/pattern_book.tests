@@ -1,10 +1,10 @@
-import test_tabs { css, open_blank_tab, open_tab }
-import ../player { draw, lead_used }
+import test_tabs { css, open_tab }
+import ../testing/player { draw, lead_path, lead_used, open_pattern, open_with_lead }
 
 with test_tabs
 
 test "the book turns its pages, round the end too, and the address follows" {
-  tab = open_tab("/?pattern=boats-1")
+  tab = open_pattern("boats-1")
   tab.click("Previous pattern")
   expect tab.is_visible("No. 99 of 99") and tab.address() == "/?pattern=boats-99"
   tab.click("Next pattern")
@@ -15,7 +15,7 @@ test "the book turns its pages, round the end too, and the address follows" {
 
 test "an address that names no pattern opens the first" {
   for id in ["boats-0", "boats-100", "cats-1", "fruit"] {
-    expect open_tab("/?pattern={id}").texts(css(".book h2")) == ["Kingfisher at noon"]
+    expect open_pattern(id).texts(css(".book h2")) == ["Kingfisher at noon"]
   }
 }
 
@@ -33,16 +33,16 @@ test "each pattern keeps its own lead, and Undo never brings in another's" {
 
 test "a reload brings back the very same strips, with all their rounded joints" {
   set_time_limit(2m)
-  tab = open_tab("/?pattern=fruit-40")
+  tab = open_pattern("fruit-40")
   tab.click("Trace every border")
   draw(tab, [(0, 242), (480, 530), (33, 0), (251, 600)])
-  laid = tab.attribute(css(".leadwork .lead"), "d")
+  laid = lead_path(tab)
   tab.reload()
-  expect tab.attribute(css(".leadwork .lead"), "d") == laid and lead_used(tab) != "0 mm"
+  expect lead_path(tab) == laid and lead_used(tab) != "0 mm"
 }
 
 test "two tabs share a pattern, and leave each other's other patterns alone" {
-  (first, second, third) = (open_tab("/"), open_tab("/"), open_tab("/?pattern=boats-1"))
+  (first, second, third) = (open_tab("/"), open_tab("/"), open_pattern("boats-1"))
   third.click("Trace every border")
   first.click("Trace every border")
   expect lead_used(second) == lead_used(first)
@@ -52,13 +52,7 @@ test "two tabs share a pattern, and leave each other's other patterns alone" {
 }
 
 test "lead that was saved twice over is still charged once" {
-  tab = open_blank_tab()
-  tab.store(
-    :local,
-    "portfolio",
-    `{"lead": {"birds-1": [[9, 9, 109, 9], [159, 9, 59, 9], [5, 5, 5, 5]]}}`,
-  )
-  tab.visit("/")
+  tab = open_with_lead("birds-1", "[[9, 9, 109, 9], [159, 9, 59, 9], [5, 5, 5, 5]]")
   expect lead_used(tab) == "150 mm"
 }
 

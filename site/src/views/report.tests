@@ -1,5 +1,6 @@
 import test_tabs { BrowserTab, css, open_tab }
-import ../player { corners, drag, draw, enclosed_area, lead_used, open_with_lead, point }
+import ../testing/paths { corners, enclosed_area }
+import ../testing/player { drag, draw, lead_used, open_pattern, open_with_lead, point }
 import ../window/glass { Glass }
 
 with test_tabs
@@ -52,7 +53,7 @@ test "a loose end is a slit, and carried on to the frame it's a seam" {
 
 // In this pattern the table's edge is at y = 547, with a joint every 32 mm.
 test "a traced seam is cured by a kink, which is judged as it's bent" {
-  tab = open_tab("/?pattern=fruit-1")
+  tab = open_pattern("fruit-1")
   drag(tab, [(100, 550)])
   expect lead_used(tab) == "480 mm"
   expect tab.texts(css(".rule-seam .finding")) == ["Straight from left to right"]
@@ -72,7 +73,7 @@ test "a traced seam is cured by a kink, which is judged as it's bent" {
 }
 
 test "the hatching covers just the stray color" {
-  tab = open_tab("/?pattern=fruit-1")
+  tab = open_pattern("fruit-1")
   draw(tab, [(0, 527), (60, 527), (60, 600)])
   tab.click("Umber: 1,200 mm² stray, 400 allowed")
   hatched = enclosed_area(tab.attribute(css(".culprit ~ .strays"), "d") else "")
@@ -98,7 +99,7 @@ fn is_on_ring(place: (F64, F64), ring: [(F64, F64)]) -> Bool {
 
 test "on a traced pattern, each notch and neck is drawn on its own pane, as long as it's said to be" {
   set_time_limit(2m)
-  tab = open_tab("/?pattern={each("birds-75", "fruit-40", "boats-94")}")
+  tab = open_pattern(each("birds-75", "fruit-40", "boats-94"))
   tab.click("Trace every border")
   for rule in ["notch", "neck"] {
     descriptions = tab.texts(css(".rule-{rule} .finding"))
@@ -124,8 +125,8 @@ test "on a traced pattern, each notch and neck is drawn on its own pane, as long
 
 test "a seam with a hook at each end is listed once, and marked between its hooks" {
   (lead, words, mark) = each(
-    ("[0,470,20,455],[20,455,460,455],[460,455,480,440]", "left to right", "M20 455L460 455"),
-    ("[225,0,240,20],[240,20,240,580],[240,580,255,600]", "top to bottom", "M240 20L240 580"),
+    ("[[0,470,20,455],[20,455,460,455],[460,455,480,440]]", "left to right", "M20 455L460 455"),
+    ("[[225,0,240,20],[240,20,240,580],[240,580,255,600]]", "top to bottom", "M240 20L240 580"),
   )
 
   tab = open_with_lead("birds-1", lead)
@@ -137,10 +138,10 @@ test "a seam with a hook at each end is listed once, and marked between its hook
 
 test "a tiny pane is listed with its room, outlined, tagged, and cracked on top of the lead" {
   (lead, room) = each(
-    ("[0,100,57,100],[57,100,57,102],[57,102,0,102]", 2),
-    ("[0,100,40,100],[40,100,40,107],[40,107,0,107]", 7),
-    ("[0,100,30,100],[30,100,30,120],[30,120,26,120],[26,120,26,104],[26,104,0,104]", 5),
-    ("[0,12,12,0]", 7),
+    ("[[0,100,57,100],[57,100,57,102],[57,102,0,102]]", 2),
+    ("[[0,100,40,100],[40,100,40,107],[40,107,0,107]]", 7),
+    ("[[0,100,30,100],[30,100,30,120],[30,120,26,120],[26,120,26,104],[26,104,0,104]]", 5),
+    ("[[0,12,12,0]]", 7),
   )
 
   tab = open_with_lead("birds-1", lead)
@@ -154,13 +155,13 @@ test "a tiny pane is listed with its room, outlined, tagged, and cracked on top 
 }
 
 test "a pane with room for 8 mm turns to glass" {
-  lead = each("[0,100,40,100],[40,100,40,108],[40,108,0,108]", "[0,13,13,0]")
+  lead = each("[[0,100,40,100],[40,100,40,108],[40,108,0,108]]", "[[0,13,13,0]]")
   tab = open_with_lead("birds-1", lead)
   expect tab.count(css(".rule-room .finding")) == 0 and tab.count(css(".pane")) == 1
 }
 
 test "a fork at the frame makes one seam, and a tiny pane" {
-  tab = open_with_lead("birds-1", "[0,455,477,455],[477,455,480,449],[477,455,480,461]")
+  tab = open_with_lead("birds-1", "[[0,455,477,455],[477,455,480,449],[477,455,480,461]]")
   expect tab.texts(css(".rule-seam .finding")) == ["Straight from left to right"]
   expect tab.texts(css(".tag.rule-room")) == ["3 mm"]
 }

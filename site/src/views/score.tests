@@ -1,11 +1,14 @@
 import test_tabs { BrowserTab, css, open_tab, wait }
-import ../player { corners, drag, draw, enclosed_area, lead_used, let_the_apprentice_finish, point }
+import ../testing/paths { enclosed_area, subpaths }
+import ../testing/player {
+  best_score, drag, draw, lead_path, lead_used, let_the_apprentice_finish, open_pattern, point,
+}
 
 with test_tabs
 
 fn drawn_lead(tab: BrowserTab) -> Int {
-  strips = (tab.attribute(css(".leadwork .lead"), "d") else "").split('M').list().map(corners)
-  length = strips[1..].sum(ends => (ends[0].0 - ends[1].0).hypot(ends[0].1 - ends[1].1))
+  strips = subpaths(lead_path(tab))
+  length = strips.sum(ends => (ends[0].0 - ends[1].0).hypot(ends[0].1 - ends[1].1))
   length.round().to_int_clamped()
 }
 
@@ -20,7 +23,7 @@ fn drawn_area(tab: BrowserTab) -> F64 {
 
 test "a sound window is lit, filled with glass, and charged for the lead that's drawn" {
   set_time_limit(2m)
-  tab = open_tab("/?pattern=fruit-1")
+  tab = open_pattern("fruit-1")
   let_the_apprentice_finish(tab)
   expect tab.count(css(".lit")) == 0 and tab.count(css(".best")) == 0
   tab.click("Hand it to the glazier")
@@ -28,7 +31,7 @@ test "a sound window is lit, filled with glass, and charged for the lead that's 
   expect drawn_area(tab) == 480.0 * 600.0
   expect tab.has_text(css(".remark"), "All {tab.count(css(".pane"))} panes")
   expect lead_used(tab) == "{drawn_lead(tab).with_commas()} mm"
-  expect tab.texts(css(".best dd")) == [lead_used(tab)]
+  expect best_score(tab) == [lead_used(tab)]
 }
 
 test "copying the apprentice earns one star, and an unsound window never counts as a best" {
@@ -47,7 +50,7 @@ test "copying the apprentice earns one star, and an unsound window never counts 
   expect tab.count(css(".lit")) == 0
   tab.click("Hand it to the glazier")
   tab.reload()
-  expect tab.texts(css(".best dd")) == [score] and lead_used(tab) != score
+  expect best_score(tab) == [score] and lead_used(tab) != score
 }
 
 test "the next pattern starts unlit, with no scores left over" {
@@ -74,12 +77,12 @@ test "a lit window ignores the tools, and a costlier one doesn't replace the bes
   tab.click("Hand it to the glazier")
   wait(5s)
   expect tab.is_visible("60 mm more than the apprentice used.") and tab.count(css(".earned")) == 1
-  expect tab.texts(css(".best dd")) == [score]
+  expect best_score(tab) == [score]
 }
 
 test "a bend that's half made is neither lit nor scored" {
   set_time_limit(2m)
-  tab = open_tab("/?pattern=fruit-1")
+  tab = open_pattern("fruit-1")
   let_the_apprentice_finish(tab)
   score = lead_used(tab)
   tab.click("Bend")
@@ -89,7 +92,7 @@ test "a bend that's half made is neither lit nor scored" {
   tab.press("g")
   point(tab, (96, 500))
   expect tab.count(css(".lit")) == 1 and tab.count(css(".tag")) == 0
-  expect lead_used(tab) == score and tab.texts(css(".best dd")) == [score]
+  expect lead_used(tab) == score and best_score(tab) == [score]
 }
 
 test "the light goes out when another tab changes the lead" {
@@ -102,6 +105,6 @@ test "the light goes out when another tab changes the lead" {
   other.click("Clear")
   other.click("Hand it to the glazier")
   for each_tab in [tab, other] {
-    expect each_tab.count(css(".lit")) == 0 and each_tab.texts(css(".best dd")) == [score]
+    expect each_tab.count(css(".lit")) == 0 and best_score(each_tab) == [score]
   }
 }

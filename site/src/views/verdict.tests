@@ -1,5 +1,5 @@
 import test_tabs { css, open_tab }
-import ../player { draw }
+import ../testing/player { draw, open_pattern }
 
 with test_tabs
 
@@ -26,8 +26,7 @@ test "a notch cracks its pane from the tip to the far side" {
 
 test "a pane cracks from an island that stands on its rim" {
   set_time_limit(2m)
-  tab = open_tab("/")
-  tab.resize(1280, 860)
+  tab = open_pattern("birds-1")
   draw(tab, [(350, 110), (465, 110), (465, 250), (350, 250), (350, 110)])
   draw(tab, [(410, 250), (390, 210), (430, 210), (410, 250)])
   tab.click("Hand it to the glazier")
