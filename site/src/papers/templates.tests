@@ -45,7 +45,7 @@ test "the apprentice's Birds 1 has 43 pieces, and three of them share a highest 
     == [(at(410, 276), :sky, 8433), (at(410, 276), :emerald, 3474), (at(410, 276), :lime, 3483)]
 }
 
-// This goes by the ticket's words, and looks just below the highest point to settle a tie.
+// This goes by the rule in README.md, and looks just below the highest point to settle a tie.
 fn place_in_order(rim: [Point]) -> (Int, Int, F64) {
   y = rim.map(it => it.y).sorted()[0]
   x = rim.filter(it => it.y == y).map(it => it.x).sorted()[0]

@@ -1,5 +1,6 @@
 import test_tabs { css }
-import ../testing/player { open_pattern }
+import ../testing/paths { enclosed_area, subpaths }
+import ../testing/player { drag, draw, lead_path, lead_used, open_pattern }
 
 with test_tabs
 
@@ -32,4 +33,29 @@ test "no tag or other dot hides a dot, and no tag hides another, on a desk or a 
       }
     }
   }
+}
+
+test "stray color that lead covers has ticks from end to end, on top of the lead and its seam" {
+  set_time_limit(2m)
+  tab = open_pattern("fruit-1")
+  draw(tab, [(0, 544), (480, 544)])
+  tab.click("Umber: 1,440 mm² stray, 400 allowed")
+  expect enclosed_area(tab.attribute(css(".culprit ~ .strays"), "d") else "").is_near(1440.0, 5.0)
+  path = tab.attribute(css(".rule-seam ~ .rule-color:not(.faded) .ticks"), "d") else ""
+  ticks = subpaths(path)
+
+  // There's one for every 7 mm of the lead, and one on the frame at each end.
+  expect ticks.size == 69 + 2 and ticks.count(ends => ends.map(it => it.1) == [543.5, 545.7]) == 69
+}
+
+// test/stray_marks.mjs looks at this pane on the screen.
+test "a pane whose stray color is all under one strip of lead is mixed" {
+  set_time_limit(2m)
+  tab = open_pattern("boats-1")
+  draw(tab, [(167, 0), (104, 77), (136, 87), (207, 0)])
+  tab.click("Bend")
+  drag(tab, [(167, 0), (187, 0)])
+  drag(tab, [(97, 76), (124, 77)])
+  expect lead_used(tab) == "227 mm" and tab.is_visible("Sky blue: 207 mm² stray, 164 allowed")
+  expect lead_path(tab).contains("M124 77L187 0")
 }

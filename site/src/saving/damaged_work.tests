@@ -1,6 +1,6 @@
 // Saved work that can't be read, as a player meets it.
 import test_tabs { BrowserTab, css, open_blank_tab, open_tab, wait }
-import ./testing/player {
+import ../testing/player {
   best_score, draw, finish_pattern, lead_used, open_pattern, open_with_saved,
 }
 

@@ -1,12 +1,12 @@
 // Making a window's papers, as a player does it.
 import test_tabs { BrowserTab, css, open_tab, wait }
-import ./papers/labels { expect_clear_box }
-import ./papers/sizes { Stock }
-import ./testing/maker { expect_listed_on_sheets, is_on_screen, open_papers, papers_of, totals }
-import ./testing/paths { enclosed_area, subpaths }
-import ./testing/player { draw, let_the_apprentice_finish }
-import ./testing/samples { line }
-import ./window/plane { Vec }
+import ../papers/labels { expect_clear_box }
+import ../papers/sizes { Stock }
+import ../testing/maker { expect_listed_on_sheets, is_on_screen, open_papers, papers_of, totals }
+import ../testing/paths { enclosed_area, subpaths }
+import ../testing/player { draw, let_the_apprentice_finish }
+import ../testing/samples { line }
+import ../window/plane { Vec }
 
 with test_tabs
 

@@ -1,14 +1,14 @@
 // Keeping the best window, as a player does it.
 import test_tabs { BrowserTab, becomes_true, css, open_blank_tab, open_tab, wait }
-import ./designs/catalog { Pattern }
-import ./testing/book { par_window, whole_book }
-import ./testing/player {
+import ../designs/catalog { Pattern }
+import ../testing/book { par_window, whole_book }
+import ../testing/player {
   as_saved, best_on_offer, best_score, draw, lead_path, lead_used, let_the_apprentice_finish,
   open_pattern,
 }
-import ./testing/samples { line }
-import ./window/grid { Across, Down }
-import ./window/leading { Leading }
+import ../testing/samples { line }
+import ../window/grid { Across, Down }
+import ../window/leading { Leading }
 
 with test_tabs
 

@@ -1,8 +1,8 @@
 // Choosing the sizes of sheet to buy, as a maker does it.
 import test_tabs { BrowserTab, css, open_blank_tab, open_tab, wait }
-import ./papers/sizes { Stock }
-import ./testing/maker { expect_listed_on_sheets, is_on_screen, open_papers, papers_of, totals }
-import ./testing/player { best_score, finish_pattern, lead_used }
+import ../papers/sizes { Stock }
+import ../testing/maker { expect_listed_on_sheets, is_on_screen, open_papers, papers_of, totals }
+import ../testing/player { best_score, finish_pattern, lead_used }
 
 with test_tabs
 
