@@ -1,5 +1,5 @@
 import test_tabs { css, open_tab }
-import ./testing/player { drag, draw, lead_path, lead_used }
+import ./testing/player { drag, draw, lead_path, lead_used, open_pattern }
 
 with test_tabs
 
@@ -21,6 +21,19 @@ test "a line is drawn where it was dragged, and charged once however often it's 
   expect lead_used(tab) == "0 mm"
   tab.click("Redo")
   expect lead_used(tab) == "50 mm"
+}
+
+test "a line along the frame is no step at all, and a new line leaves nothing to redo" {
+  set_time_limit(2m)
+  tab = open_pattern("birds-1")
+  draw(tab, [(0, 100), (0, 300)])
+  expect lead_used(tab) == "0 mm" and tab.is_disabled("Undo") and tab.stored_keys(:local) == []
+  draw(tab, [(0, 40), (30, 0)])
+  tab.click("Undo")
+  draw(tab, [(350, 150), (430, 150)])
+  expect lead_used(tab) == "80 mm" and tab.is_disabled("Redo")
+  tab.click("Undo")
+  expect lead_used(tab) == "0 mm"
 }
 
 test "a line can be bent, and then lifted" {

@@ -1,6 +1,9 @@
 // Asking the apprentice for a hand, as a player does it.
-import test_tabs { css }
-import ../testing/player { drag, draw, lead_used, let_the_apprentice_finish, open_pattern }
+import test_tabs { css, wait }
+import ../testing/paths { subpaths }
+import ../testing/player {
+  drag, draw, lead_path, lead_used, let_the_apprentice_finish, open_pattern,
+}
 
 with test_tabs
 
@@ -22,4 +25,20 @@ test "the apprentice lays all of a lifted border, even the end of a leg that a l
   expect lead_used(tab) == "5,245 mm" and tab.count(css(".rule-color .finding")) == 1
   let_the_apprentice_finish(tab, within: 20)
   expect tab.texts(css(".finding")) == []
+}
+
+test "the lead that it lays gleams for a moment, and is one step" {
+  set_time_limit(2m)
+  tab = open_pattern("birds-1")
+  tab.click("Trace every border")
+  before = subpaths(lead_path(tab))
+  expect lead_used(tab) == "5,534 mm" and tab.count(css(".fresh")) == 0
+  tab.click("Have the apprentice mend one")
+  expect lead_used(tab) == "5,548 mm"
+  expect subpaths(tab.attribute(css(".fresh"), "d") else "")
+    == subpaths(lead_path(tab)).filter(strip => not before.has(strip))
+  wait(2s)
+  expect tab.count(css(".fresh")) == 0
+  tab.click("Undo")
+  expect lead_used(tab) == "5,534 mm"
 }

@@ -1,7 +1,7 @@
 // Saved work that can't be read, as a player meets it.
 import test_tabs { BrowserTab, css, open_blank_tab, open_tab, wait }
 import ../testing/player {
-  best_score, draw, finish_pattern, lead_used, open_pattern, open_with_saved,
+  best_on_offer, best_score, draw, finish_pattern, lead_used, open_pattern, open_with_saved,
 }
 
 with test_tabs
@@ -182,4 +182,35 @@ test "a step that's the first to notice another's save, sound or damaged, stays 
   expect traced != "0 mm" and not tab.is_disabled("Undo")
   tab.reload()
   expect lead_used(tab) == traced
+}
+
+test "two losses are named in one warning" {
+  set_time_limit(2m)
+  tab = open_with_saved(
+    "birds-1",
+    `{"lead":{"birds-1":[[9,9,109,9]],"fruit-1":[[999,9,209,9]]},"best":{"birds-1":-1,"fruit-1":202}}`,
+  )
+
+  wait(1s)
+  expect warnings(tab)
+    == "Some saved work couldn't be read: the lead of Fruit 1, the best score of Birds 1. The rest is as you left it."
+  expect leaf_through(tab) == "100 0/202 0"
+}
+
+test "a best window that can't be read is named until its pattern has another" {
+  set_time_limit(3m)
+  tab = open_pattern("fruit-1")
+  tab.store_file("best-windows/fruit-1/200", `{"lead":[[999,9,209,9]]}`.bytes)
+  for _ in 0..2 {
+    tab.reload()
+    wait(1s)
+    expect warnings(tab).contains("the best window of Fruit 1") and best_on_offer(tab) == []
+  }
+
+  finish_pattern(tab)
+  tab.click("Hand it to the glazier")
+  wait(1s)
+  tab.reload()
+  wait(1s)
+  expect warnings(tab) == "" and best_on_offer(tab) == ["Open my best, 6,251 mm"]
 }

@@ -59,3 +59,16 @@ test "a pane whose stray color is all under one strip of lead is mixed" {
   expect lead_used(tab) == "227 mm" and tab.is_visible("Sky blue: 207 mm² stray, 164 allowed")
   expect lead_path(tab).contains("M124 77L187 0")
 }
+
+test "picking a flaw outlines its pane and fades the other tags, until it's picked again" {
+  set_time_limit(2m)
+  tab = open_pattern("birds-1")
+  draw(tab, [(360, 120), (410, 160), (460, 120), (460, 240), (360, 240), (360, 120)])
+  tab.click("Sky blue: a notch 40 mm deep")
+  expect enclosed_area(tab.attribute(css(".culprit"), "d") else "") == 10_000.0
+  expect tab.texts(css(".tag:not(.faded)")) == ["40 mm"]
+  expect tab.texts(css(".tag.faded")).sorted() == ["hole", "mixed"]
+  tab.click("Sky blue: a notch 40 mm deep")
+  expect tab.count(css(".culprit, .faded")) == 0
+  expect tab.texts(css(".tag")).sorted() == ["40 mm", "hole", "mixed"]
+}

@@ -1,7 +1,8 @@
 import test_tabs { BrowserTab, css, open_tab, wait }
 import ../testing/paths { enclosed_area, subpaths }
 import ../testing/player {
-  best_score, drag, draw, lead_path, lead_used, let_the_apprentice_finish, open_pattern, point,
+  best_score, drag, draw, finish_pattern, lead_path, lead_used, let_the_apprentice_finish,
+  open_pattern, point,
 }
 
 with test_tabs
@@ -107,4 +108,20 @@ test "the light goes out when another tab changes the lead" {
   for each_tab in [tab, other] {
     expect each_tab.count(css(".lit")) == 0 and best_score(each_tab) == [score]
   }
+}
+
+test "a bend that saves lead on the apprentice's window earns two stars" {
+  set_time_limit(3m)
+  tab = open_pattern("birds-1")
+  finish_pattern(tab)
+  expect lead_used(tab) == "6,481 mm"
+  tab.click("Bend")
+  drag(tab, [(410, 276), (410, 282)])
+  tab.click("Hand it to the glazier")
+  wait(5s)
+  expect tab.count(css(".lit")) == 1
+  expect lead_used(tab) == "6,459 mm" and best_score(tab) == ["6,459 mm"]
+  expect tab.count(css(".earned")) == 2 and tab.is_visible("Journeyman's work")
+  expect tab.is_visible("22 mm less than the apprentice used.")
+  expect tab.has_text(css(".score"), "Get down to 6,351 mm for another star.")
 }

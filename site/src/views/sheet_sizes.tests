@@ -2,7 +2,7 @@
 import test_tabs { BrowserTab, css, open_blank_tab, open_tab, wait }
 import ../papers/sizes { Stock }
 import ../testing/maker { expect_listed_on_sheets, is_on_screen, open_papers, papers_of, totals }
-import ../testing/player { best_score, finish_pattern, lead_used }
+import ../testing/player { best_score, finish_pattern, lead_used, open_pattern }
 
 with test_tabs
 
@@ -96,6 +96,18 @@ test "pieces that fit no checked size keep their sheets, and the papers say so" 
   expect_listed_on_sheets([:small], tab)
   tab.click(half)
   expect tab.count(css(".too-big, figcaption strong")) == 0
+}
+
+test "pieces that are too big are named in order, and may share a sheet" {
+  set_time_limit(3m)
+  tab = open_pattern("fruit-1")
+  mend_and_open_papers(tab)
+  tab.click(half)
+  tab.click(large)
+  expect tab.texts(css(".too-big"))
+    == ["Pieces 11, 14, 39 are too big for the sizes that you chose, so they're on larger sheets."]
+  expect tab.texts(css("figure strong")) == List.filled(2, "Not a size that you chose")
+  expect_squares(17, tab)
 }
 
 test "a picked piece stays picked, and shows on its new sheet beside the checkboxes" {
