@@ -2,7 +2,7 @@
 # Draws 20 fans of lines across every traced pattern, and checks that no line moves older lead. Run it
 # from the top of the project after changing how lead is laid. It takes a few minutes.
 set -u
-answer=$(stet eval --for 30m site/src/bench/crossing.tests \
+answer=$(stet eval --for 30m site/src/leadwork/draw/crossing.tests \
   'draw_fans_on(Pattern { subject: each(Subject.all), number: each(1..=catalog.patterns_per_subject) }, 20)')
 echo "$answer"
 

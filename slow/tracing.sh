@@ -2,7 +2,7 @@
 # Traces every pattern by hand, in four orders, until no border shows. Run it from the top of the
 # project after changing a design, or how borders are traced. It takes a minute or two.
 set -u
-answer=$(stet eval --for 30m site/src/bench/tracing.tests \
+answer=$(stet eval --for 30m site/src/leadwork/trace/hidden_borders.tests \
   'trace_what_shows(Pattern { subject: each(Subject.all), number: each(1..=catalog.patterns_per_subject) }, each(0..4))')
 echo "$answer"
 

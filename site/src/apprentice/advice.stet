@@ -2,16 +2,13 @@
 import ../designs/design { Design }
 import ../glazier/inspection { Inspection, Piece, inspect }
 import ../glazier/limits { seam_slack }
-import ../glazier/room { find_cramping }
 import ../glazier/seams { Seam }
+import ../leadwork/trace/tracing { traced }
 import ../window/grid { Point }
 import ../window/leading { Leading }
-import ../window/outline { Outline }
-import ../window/panes { cut_panes }
 import ../window/plane { Vec }
 import ../window/reworking { bend, run_through }
 import ../window/strip { Strip }
-import ../window/tracing { traced }
 import ./relief { other_reliefs_for, relief_for }
 import ./splinters { best_to_lift, sides_round, splinters_in }
 

@@ -1,11 +1,11 @@
 // Turns presses, moves and releases into changes to the lead. Nothing changes until a release, so a
 // gesture that's interrupted can simply be forgotten.
+import ../leadwork/trace/tracing { traced }
 import ../window/grid { Point }
 import ../window/leading { Leading }
 import ../window/plane { Vec }
 import ../window/reworking { bend, run_through, strips_held_at }
 import ../window/strip { Strip }
-import ../window/tracing { traced }
 import ./snapping { snap, snap_to_lead, strip_near }
 
 pub type Tool = trace | draw | bend | lift

@@ -6,8 +6,8 @@ import widgets/toasts
 import ../designs/catalog { Pattern, first_pattern }
 import ../glazier/findings { findings_of }
 import ../glazier/inspection { inspect }
+import ../leadwork/trace/tracing { traced }
 import ../window/leading { Leading }
-import ../window/tracing { traced }
 import ./best_window { BestWindow, replacement_for }
 import ./hand { Aim, Hand, Tool }
 import ./portfolio { Portfolio }

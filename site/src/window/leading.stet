@@ -1,12 +1,12 @@
 // All the lead in a window, and what it's charged.
-import ./course { is_near, most_nudge }
+import ../leadwork/draw/course { is_near, most_nudge }
+import ../leadwork/draw/drawing { Job, laid_neatly, laid_whole }
+import ../leadwork/draw/remainder { jointed_for, remainder_of }
+import ../leadwork/draw/stretches { OldLead }
+import ../leadwork/pegging { laid_on_course }
 import ./grid { Point, frame_corners, share_a_frame_side }
-import ./pegging { laid_on_course }
-import ./remainder { jointed_for, remainder_of }
 import ./routes { Joints, joints_of, link_along_frame, route_along }
-import ./stretches { OldLead }
 import ./strip { Strip, nanometers_per_millimeter }
-import ./tidying { Job, laid_neatly, laid_whole }
 import ./unbroken { holds_together }
 
 // Rounding a joint to the grid nudges its strips, which may then need joints of their own. That

@@ -1,19 +1,19 @@
 // What Trace must do to any lead that's near a border: put it on the border, once and for all, and
 // harm nothing else. slow/retracing.sh tries the patterns' part of this on the whole book.
 import random { Rng }
-import ../designs/catalog { Pattern, Subject }
-import ../glazier/inspection { inspect }
-import ../testing/book { rng_for }
-import ../testing/samples { Wobble, has_slit, leaded, line, scattered }
-import ../window/blemishes { is_hidden }
-import ../window/course { courses_of }
-import ../window/grid { Across, Down, Point }
-import ../window/leading { Leading }
-import ../window/panes { cut_panes }
-import ../window/plane { Vec }
-import ../window/strip { Strip, strips_through }
-import ./hand { Change }
-import ./snapping { snap }
+import ../../bench/hand { Change }
+import ../../bench/snapping { snap }
+import ../../designs/catalog { Pattern, Subject }
+import ../../glazier/inspection { inspect }
+import ../../testing/book { rng_for }
+import ../../testing/samples { Wobble, has_slit, leaded, line, scattered }
+import ../../window/grid { Across, Down, Point }
+import ../../window/leading { Leading }
+import ../../window/panes { cut_panes }
+import ../../window/plane { Vec }
+import ../../window/strip { Strip, strips_through }
+import ../blemishes { is_hidden }
+import ../draw/course { courses_of }
 
 // Each tracing is done twice, and the second has to change nothing.
 fn traced_twice(legs: [Strip], before: Leading, borders: Leading) -> Leading {

@@ -1,14 +1,14 @@
 // Going over lead as a player does it: on a traced pattern, with a pointer that snaps.
 // slow/going-over.sh tries each of these on the whole book.
 import random { Rng }
-import ../designs/catalog { Pattern, Subject }
-import ../testing/book { rng_for }
-import ../testing/samples { has_slit }
-import ../window/leading { Leading }
-import ../window/plane { Vec }
-import ../window/routes { link_along_frame, route_along }
-import ../window/strip { Strip }
-import ./hand { Aim, Change, Hand }
+import ../../bench/hand { Aim, Change, Hand }
+import ../../designs/catalog { Pattern, Subject }
+import ../../testing/book { rng_for }
+import ../../testing/samples { has_slit }
+import ../../window/leading { Leading }
+import ../../window/plane { Vec }
+import ../../window/routes { link_along_frame, route_along }
+import ../../window/strip { Strip }
 
 // The reach of a mouse in a window of 1280 by 860, and of a finger on a phone.
 const reaches = [8.7, 22.0]

@@ -1,8 +1,8 @@
 // A line that's about to be laid, and the places where it's near old lead.
-import ./grid { Point }
-import ./plane { Vec, nearest_whole }
-import ./routes { Joints, joints_of }
-import ./strip { Strip, strips_through }
+import ../../window/grid { Point }
+import ../../window/plane { Vec, nearest_whole }
+import ../../window/routes { Joints, joints_of }
+import ../../window/strip { Strip, strips_through }
 
 // Lead that stays within this many millimeters of a line counts as that line.
 pub const most_nudge = 3

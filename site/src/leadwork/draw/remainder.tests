@@ -1,6 +1,6 @@
-import ../testing/samples { leaded, line }
-import ./grid { Across, Down }
-import ./leading { Leading }
+import ../../testing/samples { leaded, line }
+import ../../window/grid { Across, Down }
+import ../../window/leading { Leading }
 
 // The strips that are new once this line has been laid over the old lead.
 fn added(old_lead: [List<(Across, Down)>], new: [(Across, Down)]) -> List<Strip> {

@@ -1,14 +1,14 @@
 // Tracing a pattern by hand, with nothing to go by but what's on the screen.
 // slow/tracing.sh tries this on the whole book.
 import random
-import ../designs/catalog { Pattern, Subject }
-import ../glazier/inspection { inspect }
-import ../testing/samples { line, shifted_by }
-import ../window/leading { Leading }
-import ../window/plane { Vec }
-import ../window/reworking { run_through }
-import ../window/strip { Strip }
-import ./hand { Aim, Hand }
+import ../../bench/hand { Aim, Hand }
+import ../../designs/catalog { Pattern, Subject }
+import ../../glazier/inspection { inspect }
+import ../../testing/samples { line, shifted_by }
+import ../../window/leading { Leading }
+import ../../window/plane { Vec }
+import ../../window/reworking { run_through }
+import ../../window/strip { Strip }
 
 // The middle of the strip, unless lead hides it. Lead is drawn 5 mm wide.
 fn bare_place(strip: Strip, leading: Leading) -> Vec? {

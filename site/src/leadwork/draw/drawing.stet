@@ -1,14 +1,14 @@
 // Where new lead joins what it went over, rounding can leave a few millimeters that nobody drew.
 // This tries other ways to make such a join, and keeps the neatest.
-import ./blemishes { is_hidden, loose_ends, stubs_in, tiny_slits }
+import ../../window/grid { Point }
+import ../../window/leading { Leading }
+import ../../window/panes { cut_panes }
+import ../../window/reworking { strips_held_at }
+import ../../window/routes { Joints, joints_of, route_between }
+import ../../window/strip { Strip }
+import ../blemishes { is_hidden, loose_ends, stubs_in, tiny_slits }
+import ../pegging { laid_on_course }
 import ./course { is_near }
-import ./grid { Point }
-import ./leading { Leading }
-import ./panes { cut_panes }
-import ./pegging { laid_on_course }
-import ./reworking { strips_held_at }
-import ./routes { Joints, joints_of, route_between }
-import ./strip { Strip }
 
 // A join is only changed if it's within this many millimeters of a blemish.
 pub const reach_of_a_join = 6.0

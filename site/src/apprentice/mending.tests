@@ -1,6 +1,7 @@
 // The apprentice takes over a traced pattern that a player has spoiled.
 // slow/mending.sh tries this on the whole book.
 import random
+import ../bench/hand { Aim, Change, Hand, Tool }
 import ../designs/catalog { Pattern, Subject }
 import ../designs/design { Design }
 import ../glazier/inspection { Piece, inspect }
@@ -8,7 +9,6 @@ import ../testing/book { finished, pattern_named }
 import ../window/leading { Leading }
 import ../window/plane { Vec }
 import ../window/reworking { run_through }
-import ./hand { Aim, Change, Hand, Tool }
 
 // Each gesture begins near a joint, so that they all cut, shift or lift some lead.
 fn spoiled(design: Design, seed: Int) -> Leading {

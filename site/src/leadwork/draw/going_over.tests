@@ -1,14 +1,14 @@
 // What Draw and Trace must do to any old lead: never charge for it again, and never leave a gap.
-import ../designs/catalog { Pattern, Subject }
-import ../testing/samples { Wobble, at, has_slit, in_a_band, leaded, line }
-import ../window/grid { Across, Down, Point, frame_corners }
-import ../window/leading { Leading }
-import ../window/panes { cut_panes }
-import ../window/plane { Vec }
-import ../window/reworking { bend, run_through, strips_held_at }
-import ../window/strip { Strip }
-import ./hand { Change }
-import ./snapping { snap }
+import ../../bench/hand { Change }
+import ../../bench/snapping { snap }
+import ../../designs/catalog { Pattern, Subject }
+import ../../testing/samples { Wobble, at, has_slit, in_a_band, leaded, line }
+import ../../window/grid { Across, Down, Point, frame_corners }
+import ../../window/leading { Leading }
+import ../../window/panes { cut_panes }
+import ../../window/plane { Vec }
+import ../../window/reworking { bend, run_through, strips_held_at }
+import ../../window/strip { Strip }
 
 type Level = Int where 40 <= it <= 440
 

@@ -1,7 +1,7 @@
 // Going over lead that's already there, as a player does it.
 import test_tabs { BrowserTab, css }
-import ./testing/player { drag, draw, lead_used, open_pattern, strips_on_show }
-import ./window/drift { has_stayed }
+import ../../testing/player { drag, draw, lead_used, open_pattern, strips_on_show }
+import ./drift { has_stayed }
 
 with test_tabs
 

@@ -1,7 +1,7 @@
-import ../testing/book { borders_of }
-import ../testing/samples { at, has_slit, leaded, line, shifted_by }
-import ./grid { Across, Down }
-import ./reworking { run_through }
+import ../../testing/book { borders_of }
+import ../../testing/samples { at, has_slit, leaded, line, shifted_by }
+import ../../window/grid { Across, Down }
+import ../../window/reworking { run_through }
 
 fn drawn(before: Leading, places: [(Across, Down)]) -> Leading {
   before.plus_rest_of(line(places), Leading())

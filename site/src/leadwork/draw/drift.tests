@@ -1,7 +1,7 @@
 // A slow way to tell whether lead has moved, which shares no code with the laying of it.
-import ./grid { Point, frame_corners, share_a_frame_side }
-import ./plane { Vec }
-import ./strip { Strip }
+import ../../window/grid { Point, frame_corners, share_a_frame_side }
+import ../../window/plane { Vec }
+import ../../window/strip { Strip }
 
 // Whether each strip that was there `before` still has unbroken lead along it, within 3 mm. Lead
 // that has been pulled onto the frame is part of that.

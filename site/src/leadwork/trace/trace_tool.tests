@@ -1,13 +1,13 @@
 // Tracing the borders by hand, as a player does it.
 import test_tabs { css }
-import ./designs/catalog { first_pattern }
-import ./testing/paths { subpaths }
-import ./testing/player {
+import ../../designs/catalog { first_pattern }
+import ../../testing/paths { subpaths }
+import ../../testing/player {
   drag, draw, lead_path, lead_used, let_the_apprentice_finish, open_pattern,
 }
-import ./testing/samples { line }
-import ./window/plane { Vec }
-import ./window/reworking { run_through }
+import ../../testing/samples { line }
+import ../../window/plane { Vec }
+import ../../window/reworking { run_through }
 
 with test_tabs
 

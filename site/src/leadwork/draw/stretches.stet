@@ -1,8 +1,8 @@
 // Tells going over old lead from crossing it, ending on it or branching off it.
+import ../../window/grid { Point }
+import ../../window/routes { Joints, route_between }
+import ../../window/strip { Strip }
 import ./course { Contact, Course, Step, is_near }
-import ./grid { Point }
-import ./routes { Joints, route_between }
-import ./strip { Strip }
 
 // A line that's beside lead for fewer millimeters than this is only passing it.
 const shortest_stretch = 20.0

@@ -1,4 +1,4 @@
-import ../testing/samples { leaded, line, ring }
+import ../../testing/samples { leaded, line, ring }
 
 test "a course goes round corners, and stops at a fork or at a joint of the old lead" {
   lines = line([(10, 10), (40, 10), (40, 50), (90, 50), (90, 90)]) + line([(40, 50), (40, 90)])

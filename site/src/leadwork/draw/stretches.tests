@@ -1,6 +1,6 @@
-import ../testing/samples { leaded, line }
+import ../../testing/samples { leaded, line }
+import ../../window/grid { Across, Down }
 import ./course { courses_of }
-import ./grid { Across, Down }
 
 // How far across each stretch begins and ends, for a line right across the window at y = 455. The
 // answer has to be the same whether that's drawn, or traced with a point every 32 mm.

@@ -1,13 +1,13 @@
 // Faults in the lead that are too small to see, and that the glazier may still reject.
-import ./course { is_near }
-import ./grid { Point }
-import ./leading { Leading }
-import ./outline { Outline }
-import ./panes { Pane }
-import ./plane { Vec }
-import ./reworking { run_through }
-import ./routes { joints_of }
-import ./strip { Strip }
+import ../leadwork/draw/course { is_near }
+import ../window/grid { Point }
+import ../window/leading { Leading }
+import ../window/outline { Outline }
+import ../window/panes { Pane }
+import ../window/plane { Vec }
+import ../window/reworking { run_through }
+import ../window/routes { joints_of }
+import ../window/strip { Strip }
 
 // Lead is drawn 5 mm wide, so it hides this much glass on each side.
 const hidden_margin = 2.5

@@ -1,10 +1,10 @@
 // Works out what's left to lay of lines that go over old lead, and where that joins on.
+import ../../window/grid { Point, frame_corners }
+import ../../window/plane { Vec }
+import ../../window/routes { joints_of, link_along_frame, route_along, route_between }
+import ../../window/strip { Strip, strips_through }
 import ./course { Course, courses_of, is_near, most_nudge }
-import ./grid { Point, frame_corners }
-import ./plane { Vec }
-import ./routes { joints_of, link_along_frame, route_along, route_between }
 import ./stretches { OldLead, Stretch, meeting_gap, shared_stretches }
-import ./strip { Strip, strips_through }
 
 // New lead that begins to one side of its course is back on it after this many millimeters. If it
 // stayed to one side, its joints could nudge it too far off to count when the line is drawn again.

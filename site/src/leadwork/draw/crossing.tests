@@ -1,12 +1,12 @@
 // However new lead meets old lead, it leaves that within 3 mm of where it was.
 // slow/crossing.sh tries the fans on the whole book.
-import ../designs/catalog { Pattern }
-import ../testing/book { pattern_named, rng_for }
-import ../testing/samples { in_a_band, line }
-import ../window/drift { has_stayed }
-import ../window/grid { Across, Down }
-import ../window/leading { Leading }
-import ./hand { Change }
+import ../../bench/hand { Change }
+import ../../designs/catalog { Pattern }
+import ../../testing/book { pattern_named, rng_for }
+import ../../testing/samples { in_a_band, line }
+import ../../window/grid { Across, Down }
+import ../../window/leading { Leading }
+import ./drift { has_stayed }
 
 // Laying nothing would move nothing, so a line has to be laid unless it's there already.
 fn drawn(ends: [(Across, Down)], before: Leading, borders: Leading) -> Leading {

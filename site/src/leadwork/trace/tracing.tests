@@ -1,6 +1,6 @@
-import ../testing/samples { leaded, line }
-import ./grid { Across, Down }
-import ./panes { cut_panes }
+import ../../testing/samples { leaded, line }
+import ../../window/grid { Across, Down }
+import ../../window/panes { cut_panes }
 
 // A level border at y = 400 with a joint every 32 mm, and an upright one that ends on it.
 fn level() -> List<Strip> { line(List.filled_by(16, i => (32 * i, 400))) }

@@ -1,16 +1,15 @@
 // Once lead has been moved onto some legs of a border, this joins up the lines that met it.
-import ./blemishes { is_hidden, loose_ends, stubs_in }
-import ./course { courses_of, is_near }
-import ./grid { Point }
-import ./leading { Leading }
-import ./panes { cut_panes }
-import ./plane { Vec }
-import ./remainder { nearest_on }
-import ./reworking { run_through, strips_held_at }
-import ./routes { joints_of, route_along, route_between }
-import ./stretches { OldLead }
-import ./strip { Strip, strips_through }
-import ./tidying { reach_of_a_join }
+import ../../window/grid { Point }
+import ../../window/leading { Leading }
+import ../../window/panes { cut_panes }
+import ../../window/plane { Vec }
+import ../../window/reworking { run_through, strips_held_at }
+import ../../window/routes { joints_of, route_along, route_between }
+import ../../window/strip { Strip, strips_through }
+import ../blemishes { is_hidden, loose_ends, stubs_in }
+import ../draw/course { is_near }
+import ../draw/drawing { reach_of_a_join }
+import ../draw/remainder { nearest_on }
 
 // A joint that's nearer than this to a leg would pull the leg's lead aside.
 const shortest_tie = 2.0

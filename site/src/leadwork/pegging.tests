@@ -1,6 +1,6 @@
 import ../testing/book { borders_of }
 import ../testing/samples { leaded, line }
-import ./routes { route_along }
+import ../window/routes { route_along }
 
 test "a line that a curved border would drag over 3 mm off is kept on course, and charged once" {
   set_time_limit(2m)

@@ -1,16 +1,16 @@
 // Puts lead on a pattern's borders, and takes up the lead that ran along them. A leg is one of the
 // straight strips that a border is made of.
+import ../../window/leading { Leading }
+import ../../window/measure { millimeters_off }
+import ../../window/plane { Vec }
+import ../../window/routes { joints_of, route_along }
+import ../../window/strip { Strip, strips_through }
+import ../blemishes { hidden_gaps }
+import ../draw/course { most_nudge }
+import ../draw/drawing { reach_of_a_join }
+import ../draw/remainder { nearest_on }
 import ./alongside { divided }
-import ./blemishes { hidden_gaps }
-import ./course { most_nudge }
-import ./leading { Leading }
-import ./measure { millimeters_off }
-import ./plane { Vec }
 import ./rejoining { ended_on, is_near_any, landing_of, tidied, tied, without_pinches }
-import ./remainder { nearest_on }
-import ./routes { joints_of, route_along }
-import ./strip { Strip, strips_through }
-import ./tidying { reach_of_a_join }
 
 const max_passes = 12
 
