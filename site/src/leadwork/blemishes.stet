@@ -1,38 +1,18 @@
 // Faults in the lead that are too small to see, and that the glazier may still reject.
-import ../leadwork/draw/course { is_near }
 import ../window/grid { Point }
 import ../window/leading { Leading }
 import ../window/outline { Outline }
 import ../window/panes { Pane }
-import ../window/plane { Vec }
 import ../window/reworking { run_through }
-import ../window/routes { joints_of }
 import ../window/strip { Strip }
+import ./nearness { is_near }
 
 // Lead is drawn 5 mm wide, so it hides this much glass on each side.
-const hidden_margin = 2.5
-
-// The lead at its two ends hides at least half of a gap that's no longer than this.
-const longest_hidden_gap = 4.0 * hidden_margin
+pub const hidden_margin = 2.5
 
 // It's no wider, on average, than the lead hides.
 pub fn is_hidden(pane: Pane) -> Bool {
   2.0 * pane.area() <= hidden_margin * pane.edge.sum(side => side.from.distance(side.to))
-}
-
-// The short borders next to these traced lines that have lead at both ends.
-pub fn hidden_gaps(lines: [Strip], leading: Leading, borders: Leading) -> List<List<Strip>> {
-  ends = joints_of(lines)
-  beside = borders.minus(lines).strips.filter(strip => ends.has(strip.from) or ends.has(strip.to))
-  beside.map(strip => run_through(strip, borders)).filter(border => {
-    if border.sum(Strip.length) > longest_hidden_gap { return false }
-    tips = joints_of(border).filter((_, neighbors) => neighbors.size == 1).keys()
-    tips.all(tip => tip.is_on_frame() or has_lead_near(tip, leading))
-  })
-}
-
-fn has_lead_near(point: Point, leading: Leading) -> Bool {
-  leading.strips.any(strip => is_near(Vec.of(point).distance_to_line(strip.from, strip.to)))
 }
 
 pub fn loose_ends(leading: Leading) -> List<Point> {
@@ -51,6 +31,10 @@ pub fn stubs_in(leading: Leading) -> List<Stub> {
     is_rooted = loose.count(end => strips.any(it => it.ends_at(end))) == 1
     if is_rooted and is_near(strips.sum(Strip.length)) { Stub { tip, strips } } else { none }
   })
+}
+
+pub fn without_stubs(leading: Leading, is_spare: fn(Stub) -> Bool) -> Leading {
+  leading.minus(stubs_in(leading).filter(is_spare).flat_map(stub => stub.strips))
 }
 
 // Slits of 3 mm or less, whether they're stubs or ties. A tie that's part of a longer slit isn't

@@ -1,11 +1,11 @@
 // Keeps new lead on its course, and old lead in its place. A joint nudges a strip by a millimeter
 // at most, but that can bring it within reach of another joint, and so on, all the way round a
 // curved border.
-import ../leadwork/draw/course { most_nudge }
 import ../window/leading { Leading }
 import ../window/plane { Vec }
 import ../window/routes { route_between }
 import ../window/strip { Strip, strips_through }
+import ./nearness { most_nudge }
 
 const part_counts = [2, 3, 4, 6, 8, 12, 16, 24, 32, 64, 128]
 

@@ -1,8 +1,8 @@
 // All the lead in a window, and what it's charged.
-import ../leadwork/draw/course { is_near, most_nudge }
 import ../leadwork/draw/drawing { Job, laid_neatly, laid_whole }
 import ../leadwork/draw/remainder { jointed_for, remainder_of }
 import ../leadwork/draw/stretches { OldLead }
+import ../leadwork/nearness { is_near, most_nudge }
 import ../leadwork/pegging { laid_on_course }
 import ./grid { Point, frame_corners, share_a_frame_side }
 import ./routes { Joints, joints_of, link_along_frame, route_along }

@@ -1,13 +1,9 @@
 // A line that's about to be laid, and the places where it's near old lead.
 import ../../window/grid { Point }
-import ../../window/plane { Vec, nearest_whole }
+import ../../window/plane { Vec }
 import ../../window/routes { Joints, joints_of }
 import ../../window/strip { Strip, strips_through }
-
-// Lead that stays within this many millimeters of a line counts as that line.
-pub const most_nudge = 3
-
-pub fn is_near(distance: F64) -> Bool { nearest_whole(distance) <= most_nudge }
+import ../nearness { is_near, most_nudge }
 
 // A drawn course is one straight leg, and a traced one has many. `marks` has how far along the
 // course each point is.

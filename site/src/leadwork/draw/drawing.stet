@@ -6,12 +6,9 @@ import ../../window/panes { cut_panes }
 import ../../window/reworking { strips_held_at }
 import ../../window/routes { Joints, joints_of, route_between }
 import ../../window/strip { Strip }
-import ../blemishes { is_hidden, loose_ends, stubs_in, tiny_slits }
+import ../blemishes { is_hidden, loose_ends, stubs_in, tiny_slits, without_stubs }
+import ../nearness { is_near, reach_of_a_join }
 import ../pegging { laid_on_course }
-import ./course { is_near }
-
-// A join is only changed if it's within this many millimeters of a blemish.
-pub const reach_of_a_join = 6.0
 
 // `lines` are to be added to the lead that was there `before`. `awaited` has the joints of the
 // borders that are still to be traced, since lead that divides nothing yet may be needed there.
@@ -111,11 +108,10 @@ fn moved(plan: [Strip], join: Point, to: Point) -> List<Strip> {
   })
 }
 
+// A stub stays if it was there already, or if a border that's still to be traced may need it.
 fn without_new_stubs(laid: Leading, job: Job, may_cut: fn(Point) -> Bool) -> Leading {
   old_stubs = stubs_in(job.before)
-  spare = stubs_in(laid).filter(stub => {
+  without_stubs(laid, stub => {
     may_cut(stub.tip) and not old_stubs.has(stub) and not job.is_unfinished_at(stub.tip)
   })
-
-  laid.minus(spare.flat_map(stub => stub.strips))
 }

@@ -3,7 +3,8 @@ import ../../window/grid { Point, frame_corners }
 import ../../window/plane { Vec }
 import ../../window/routes { joints_of, link_along_frame, route_along, route_between }
 import ../../window/strip { Strip, strips_through }
-import ./course { Course, courses_of, is_near, most_nudge }
+import ../nearness { is_near, most_nudge, nearest_on, nearest_strip }
+import ./course { Course, courses_of }
 import ./stretches { OldLead, Stretch, meeting_gap, shared_stretches }
 
 // New lead that begins to one side of its course is back on it after this many millimeters. If it
@@ -109,13 +110,4 @@ pub fn jointed_for(rest: [Strip], lead: [Strip]) -> List<Strip> {
     on_it = ends.filter(end => strip.grazes(end)) + [strip.from, strip.to]
     strips_through(on_it.sorted_by(point => point.distance_squared(strip.from)))
   })
-}
-
-fn nearest_strip(strips: [Strip], point: Point) -> Strip {
-  strips.min_by(it => Vec.of(point).distance_to_line(it.from, it.to)) else panic("no strips")
-}
-
-pub fn nearest_on(strips: [Strip], point: Point) -> Point {
-  strip = nearest_strip(strips, point)
-  Vec.of(point).nearest_on(strip.from, strip.to).rounded()
 }

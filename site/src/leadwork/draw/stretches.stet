@@ -2,7 +2,8 @@
 import ../../window/grid { Point }
 import ../../window/routes { Joints, route_between }
 import ../../window/strip { Strip }
-import ./course { Contact, Course, Step, is_near }
+import ../nearness { is_near }
+import ./course { Contact, Course, Step }
 
 // A line that's beside lead for fewer millimeters than this is only passing it.
 const shortest_stretch = 20.0

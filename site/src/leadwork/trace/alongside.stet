@@ -1,7 +1,7 @@
 // Tells lead that runs along a border from lead that crosses it, ends on it or leaves it.
 import ../../window/plane { Vec }
 import ../../window/strip { Strip, strips_through }
-import ../draw/course { is_near, most_nudge }
+import ../nearness { is_near, most_nudge }
 
 // Lead that goes on out of a border's reach has to be beside it for this many millimeters, and to
 // slant from it by no more than this.

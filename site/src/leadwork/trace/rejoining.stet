@@ -6,16 +6,19 @@ import ../../window/plane { Vec }
 import ../../window/reworking { run_through, strips_held_at }
 import ../../window/routes { joints_of, route_along, route_between }
 import ../../window/strip { Strip, strips_through }
-import ../blemishes { is_hidden, loose_ends, stubs_in }
-import ../draw/course { is_near }
-import ../draw/drawing { reach_of_a_join }
-import ../draw/remainder { nearest_on }
+import ../blemishes { Stub, is_hidden, loose_ends }
+import ../nearness { is_near, is_near_any, nearest_on, reach_of_a_join }
 
 // A joint that's nearer than this to a leg would pull the leg's lead aside.
 const shortest_tie = 2.0
 
 // A line that crosses a leg within this many millimeters of a joint can do for that joint's tie.
 const longest_overshoot = 20.0
+
+// How far off a leg its new lead is looked for. Each joint that's made, even by an earlier tie, can
+// nudge that lead by a millimeter, so 1 may miss it. At 3, the old lead that's to be tied to it
+// could pass for it.
+const slack_of_new_lead = 2
 
 // A joint stays where it is, unless its tie would be too short to lay, or would lie along the
 // frame.
@@ -36,7 +39,7 @@ pub fn tied(joint: Point, legs: [Strip], leading: Leading) -> Leading {
   if lines.is_empty() or joint.is_on_frame() { return leading }
   joints = leading.joints()
   nearby = legs.filter(leg => Vec.of(joint).distance_to_line(leg.from, leg.to) < longest_overshoot)
-  routes = nearby.filter_map(leg => route_along(leg, 2, joints))
+  routes = nearby.filter_map(leg => route_along(leg, slack_of_new_lead, joints))
   on_legs = routes.flat_map(route => route)
   is_joined = lines.any(line => on_legs.any(it => line.ends_at(it)) and is_beside(line, legs))
   if on_legs.is_empty() or on_legs.has(joint) or is_joined { return leading }
@@ -46,7 +49,12 @@ pub fn tied(joint: Point, legs: [Strip], leading: Leading) -> Leading {
 
 // Takes up what's left beside the `moved` lead, where it now sticks out or closes off a hidden
 // pane.
-pub fn tidied(take leading: Leading, moved: [Strip], legs: [Strip], needed: Set<Strip>) -> Leading {
+pub fn without_leftovers(
+  take leading: Leading,
+  moved: [Strip],
+  legs: [Strip],
+  needed: Set<Strip>,
+) -> Leading {
   spare = leading.strips.filter(strip => {
     not needed.has(strip)
       and [strip.from, strip.to].any(end => is_near_any(Vec.of(end), moved))
@@ -87,23 +95,15 @@ pub fn ended_on(place: Point, fork: Point, take leading: Leading) -> Leading {
   leading
 }
 
-// New joints can pinch two strips together, so that their corner is left sticking out. It's cut
-// off, unless a border that's still to be traced ends there.
-pub fn without_pinches(laid: Leading, before: Leading, borders: Leading) -> Leading {
-  pinches = stubs_in(laid).filter(stub => {
-    legs = borders.strips.filter(leg => leg.ends_at(stub.tip))
-    if legs.is_empty() { return not loose_ends(before).has(stub.tip) }
-    laid.not_yet_laid(legs, slack: 1).is_empty()
-  })
-
-  laid.minus(pinches.flat_map(stub => stub.strips))
+// New joints can pinch two strips together, so that their corner is left sticking out. A stub
+// doesn't count as one if a border that's still to be traced ends at its tip.
+pub fn is_pinch(stub: Stub, laid: Leading, before: Leading, borders: Leading) -> Bool {
+  legs = borders.strips.filter(leg => leg.ends_at(stub.tip))
+  if legs.is_empty() { return not loose_ends(before).has(stub.tip) }
+  laid.not_yet_laid(legs, slack: 1).is_empty()
 }
 
 fn is_beside(strip: Strip, legs: [Strip]) -> Bool {
   (from, to) = (Vec.of(strip.from), Vec.of(strip.to))
   [0.0, 0.25, 0.5, 0.75, 1.0].all(share => is_near_any(from.toward(to, share), legs))
-}
-
-pub fn is_near_any(place: Vec, strips: [Strip]) -> Bool {
-  strips.any(strip => is_near(place.distance_to_line(strip.from, strip.to)))
 }

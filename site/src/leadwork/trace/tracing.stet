@@ -5,12 +5,11 @@ import ../../window/measure { millimeters_off }
 import ../../window/plane { Vec }
 import ../../window/routes { joints_of, route_along }
 import ../../window/strip { Strip, strips_through }
-import ../blemishes { hidden_gaps }
-import ../draw/course { most_nudge }
-import ../draw/drawing { reach_of_a_join }
-import ../draw/remainder { nearest_on }
+import ../blemishes { without_stubs }
+import ../nearness { is_near_any, most_nudge, nearest_on, reach_of_a_join }
 import ./alongside { divided }
-import ./rejoining { ended_on, is_near_any, landing_of, tidied, tied, without_pinches }
+import ./hidden_borders { hidden_beside }
+import ./rejoining { ended_on, is_pinch, landing_of, tied, without_leftovers }
 
 const max_passes = 12
 
@@ -29,9 +28,10 @@ pub fn traced(legs: [Strip], take leading: Leading, borders: Leading) -> Leading
 }
 
 fn traced_once(picked: [Strip], leading: Leading, borders: Leading) -> Leading {
-  legs = picked.list() + hidden_gaps(picked, leading, borders).flat_map(gap => gap)
+  legs = picked.list() + hidden_beside(picked, leading, borders).flat_map(border => border)
   moved = moved_onto(legs, leading, borders)
-  without_pinches(joined_at_forks(legs, moved, borders), leading, borders)
+  joined = joined_at_forks(legs, moved, borders)
+  without_stubs(joined, stub => is_pinch(stub, joined, leading, borders))
 }
 
 // Where the legs end on a border that isn't being traced, they have to meet any lead that stands in
@@ -86,7 +86,7 @@ fn moved_onto(legs: [Strip], leading: Leading, borders: Leading) -> Leading {
     if stops.has(joint) or not held.has(joint) { laid = tied(joint, legs, laid) }
   }
 
-  tidied(laid, along, legs, needed_by(borders, laid))
+  without_leftovers(laid, along, legs, needed_by(borders, laid))
 }
 
 // The lead that comes nearest to each leg, however new joints have nudged it.
