@@ -3,11 +3,13 @@ import ../designs/design { Design }
 import ../glazier/inspection { Inspection, Piece, inspect }
 import ../glazier/limits { seam_slack }
 import ../glazier/seams { Seam }
+import ../leadwork/bending { bend }
+import ../leadwork/pegging { laid_whole }
 import ../leadwork/trace/tracing { traced }
 import ../window/grid { Point }
 import ../window/leading { Leading }
 import ../window/plane { Vec }
-import ../window/reworking { bend, run_through }
+import ../window/runs { run_through }
 import ../window/strip { Strip }
 import ./relief { other_reliefs_for, relief_for }
 import ./splinters { best_to_lift, sides_round, splinters_in }
@@ -22,9 +24,9 @@ pub type Advice =
 pub fn Advice.applied_to(self, leading: Leading, borders: Leading) -> Leading {
   match self {
     :trace(strips) => traced(strips, copy leading, borders)
-    :relieve(strips) => leading.plus(strips)
+    :relieve(strips) => laid_whole(strips, leading)
     :lift(strips) => leading.minus(strips)
-    :blunt(laid, lifted) => leading.plus(laid).minus(lifted)
+    :blunt(laid, lifted) => laid_whole(laid, leading).minus(lifted)
     :kink(grip, to) => bend(leading, grip, to)
   }
 }
@@ -65,10 +67,10 @@ fn advice_for(piece: Piece, now: Inspection, leading: Leading, design: Design) -
   // If it cut off a splinter, it could only lift that line again, and would go round in circles.
   splinters = now.pieces.count(Piece.is_cramped)
   first = relief_for(piece)
-  if splinters_in(leading.plus(first)).size <= splinters { return :relieve(first) }
+  if splinters_in(laid_whole(first, leading)).size <= splinters { return :relieve(first) }
   others = other_reliefs_for(piece)
   for lines in others {
-    if splinters_in(leading.plus(lines)).size <= splinters { return :relieve(lines) }
+    if splinters_in(laid_whole(lines, leading)).size <= splinters { return :relieve(lines) }
   }
 
   for lines in [first].list() + others {
@@ -80,7 +82,7 @@ fn advice_for(piece: Piece, now: Inspection, leading: Leading, design: Design) -
 
 // Cuts a splinter off a pane, and gives it to the pane next door.
 fn blunting(lines: [Strip], leading: Leading, design: Design, most_mixed: Int) -> Advice? {
-  cut = leading.plus(lines)
+  cut = laid_whole(lines, leading)
   splinter = try splinters_in(cut)
     .first_where(pane => pane.edge.any(side => runs_along(side.from, side.to, lines)))
   old_sides =

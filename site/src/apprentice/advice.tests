@@ -29,7 +29,7 @@ test "any scribble can be reported on, cracked and advised on" (places: [(Across
   set_time_limit(3m)
   design = seascape()
   for scribble in [leaded([places.list()]), leaded([crowded(places)])] {
-    leading = design.borders.plus(scribble.strips)
+    leading = laid_whole(scribble.strips, design.borders)
     inspection = inspect(leading, design.picture)
     expect tag_places(findings_of(inspection)).all(place => place.x.is_finite())
     expect inspection.pieces.all(piece => piece.is_rejected() or cracks_in(piece).is_empty())
@@ -48,7 +48,8 @@ test "it leaves no pane mixed, however lead wobbles along a border" (wobbles: [W
 
 test "it lifts a splinter's side, and not the border that the splinter lies on" {
   design = seascape()
-  leading = design.borders.plus(leaded([[(100, 400), (100, 394), (150, 394), (150, 400)]]).strips)
+  leading =
+    laid_whole(leaded([[(100, 400), (100, 394), (150, 394), (150, 400)]]).strips, design.borders)
   mended = advise(leading, design)?.applied_to(leading, design.borders)
   expect mended?.millimeters() == 480
 }

@@ -8,7 +8,7 @@ import ../glazier/inspection { Piece, inspect }
 import ../testing/book { finished, pattern_named }
 import ../window/leading { Leading }
 import ../window/plane { Vec }
-import ../window/reworking { run_through }
+import ../window/runs { run_through }
 
 // Each gesture begins near a joint, so that they all cut, shift or lift some lead.
 fn spoiled(design: Design, seed: Int) -> Leading {

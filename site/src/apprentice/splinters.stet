@@ -5,8 +5,9 @@ import ../glazier/room { find_cramping }
 import ../window/leading { Leading }
 import ../window/outline { Outline }
 import ../window/panes { Pane, cut_panes }
-import ../window/reworking { run_through }
 import ../window/strip { Strip }
+
+import ../window/runs as reworking { run_through }
 
 pub fn splinters_in(leading: Leading) -> List<Pane> {
   cut_panes(leading).filter(pane => find_cramping(Outline.of(pane).rim) is not none)

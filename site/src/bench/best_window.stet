@@ -1,5 +1,6 @@
 // The sound window with the least lead that has been handed in for one pattern.
 import json { Json }
+import ../leadwork/pegging { leading_of }
 import ../window/grid { Across, Down }
 import ../window/leading { Leading }
 import ./portfolio { ends_of, ends_read_back, strip_with_ends }
@@ -19,7 +20,7 @@ pub fn BestWindow.leading(self) -> Leading {
     ends_read_back(kept.strips)
   }
 
-  Leading.of(@lead.filter_map(strip_with_ends))
+  leading_of(@lead.filter_map(strip_with_ends))
 }
 
 pub spec fn BestWindow.holds(self, leading: Leading) -> Bool {

@@ -1,10 +1,12 @@
 // Turns presses, moves and releases into changes to the lead. Nothing changes until a release, so a
 // gesture that's interrupted can simply be forgotten.
+import ../leadwork/bending { bend }
+import ../leadwork/draw/drawing { drawn }
 import ../leadwork/trace/tracing { traced }
 import ../window/grid { Point }
 import ../window/leading { Leading }
 import ../window/plane { Vec }
-import ../window/reworking { bend, run_through, strips_held_at }
+import ../window/runs { run_through, strips_held_at }
 import ../window/strip { Strip }
 import ./snapping { snap, snap_to_lead, strip_near }
 
@@ -19,7 +21,7 @@ pub type Change =
 pub fn Change.applied_to(self, leading: Leading, borders: Leading) -> Leading {
   match self {
     :trace(strips) => traced(strips, leading, borders)
-    :lay(strips) => leading.plus_rest_of(strips, borders)
+    :lay(strips) => drawn(strips, leading, borders)
     :lift(strips) => leading.minus(strips)
     :bend(grip, to) => bend(leading, grip, to)
   }

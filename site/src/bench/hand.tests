@@ -1,3 +1,4 @@
+import ../leadwork/pegging { leading_of }
 import ../testing/samples { at, leaded, line }
 
 fn lead() -> Leading { leaded([[(0, 100), (480, 100)], [(200, 100), (200, 0)]]) }
@@ -64,7 +65,7 @@ test "a border of up to 10 mm is traced with the next, once both of its ends hav
   short = line([(100, 400), (100 + length, 400)])
   forks = line([(100, 400), (100, 0)]) + line([(100 + length, 400), (200, 600)])
   (leading, pattern) =
-    (Leading.of(if is_leaded { far } else { [] }), Leading.of(near + short + far + forks))
+    (leading_of(if is_leaded { far } else { [] }), leading_of(near + short + far + forks))
   var hand = Hand(:trace)
   hand.press_at(aim(50, 400), leading, pattern)
   change = hand.release(leading, pattern) else panic("the click did nothing")

@@ -1,6 +1,7 @@
 // What's kept in the browser: the lead on each pattern that has been begun, and the best score.
 import json { Json }
 import ../designs/catalog { Pattern }
+import ../leadwork/pegging { leading_of }
 import ../window/grid { Across, Down, Point }
 import ../window/leading { Leading }
 import ../window/strip { Strip }
@@ -37,7 +38,7 @@ pub fn Portfolio.leading_for(self, pattern: Pattern) -> Leading {
   }
 
   ends = @lead.get(pattern.id()) else return Leading()
-  Leading.of(ends.filter_map(strip_with_ends))
+  leading_of(ends.filter_map(strip_with_ends))
 }
 
 pub fn Portfolio.keep(edit self, pattern: Pattern, leading: Leading) {

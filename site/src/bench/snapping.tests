@@ -1,6 +1,6 @@
 import ../designs/catalog { Pattern }
 import ../testing/samples { at, leaded }
-import ../window/reworking { run_through }
+import ../window/runs { run_through }
 
 fn snapped(x: F64, y: F64) -> Point {
   lead = leaded([[(100, 100), (200, 100), (200, 200)]])

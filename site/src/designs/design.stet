@@ -1,12 +1,13 @@
 // Turns a sketch into a design: patches of color that fit together, and the borders between them.
+import ../leadwork/pegging { leading_of }
 import ../window/glass { Glass }
 import ../window/grid { frame_corners }
 import ../window/leading { Leading }
+import ../window/outline { sides_of }
 import ../window/panes { Pane, cut_panes }
 import ../window/picture { Patch }
 import ../window/plane { Vec, clip }
 import ../window/strip { Strip }
-import ../window/outline { sides_of }
 import ../window/triangle { Side }
 import ./sketch { Paint, Sketch }
 
@@ -17,7 +18,7 @@ const smallest_patch = 220.0
 pub data Design { title: Text, picture: List<Patch>, borders: Leading, paint: List<Paint> }
 
 pub fn Design.of(sketch: Sketch) -> Design {
-  var borders = Leading.of(sketch.layers.flat_map(layer => edges_in_window(layer.shape)))
+  var borders = leading_of(sketch.layers.flat_map(layer => edges_in_window(layer.shape)))
   var picture = cut_panes(borders).map(pane => Patch(sketch.glass_at(pane.middle()), pane))
   loop {
     colors = colors_by_side(picture)

@@ -1,4 +1,5 @@
 import ../designs/catalog { Pattern }
+import ../leadwork/pegging { laid_whole, leading_of }
 import ../testing/samples { leaded, line, scattered }
 import ../window/grid { Point }
 import ../window/leading { Leading }
@@ -30,7 +31,7 @@ fn along(from: Point, to: Point) -> List<Vec> {
 
 fn expect_clear_marks(pattern: Pattern, scribble: Leading) {
   design = pattern.design()
-  findings = findings_of(inspect(design.borders.plus(scribble.strips), design.picture))
+  findings = findings_of(inspect(laid_whole(scribble.strips, design.borders), design.picture))
   tags = tag_places(findings)
   for i, finding in findings {
     // Both of a neck's jaws have to show, and some part of any other mark.
@@ -71,5 +72,5 @@ test "a tag doesn't hide a small island, a stub or a seam across a corner" {
     line([(0, 12), (12, 0)]),
   )
 
-  expect_clear_marks(Pattern { subject: :birds, number: 1 }, Leading.of(small))
+  expect_clear_marks(Pattern { subject: :birds, number: 1 }, leading_of(small))
 }

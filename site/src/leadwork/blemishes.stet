@@ -3,7 +3,7 @@ import ../window/grid { Point }
 import ../window/leading { Leading }
 import ../window/outline { Outline }
 import ../window/panes { Pane }
-import ../window/reworking { run_through }
+import ../window/runs { run_through }
 import ../window/strip { Strip }
 import ./nearness { is_near }
 

@@ -1,6 +1,8 @@
 // How near lead has to be to count as the same lead. Draw and Trace go by the same measures.
 import ../window/grid { Point }
+import ../window/leading { Leading }
 import ../window/plane { Vec, nearest_whole }
+import ../window/routes { route_along }
 import ../window/strip { Strip }
 
 // Lead that stays within this many millimeters of a line counts as that line.
@@ -23,4 +25,12 @@ pub fn nearest_strip(strips: [Strip], point: Point) -> Strip {
 pub fn nearest_on(strips: [Strip], point: Point) -> Point {
   strip = nearest_strip(strips, point)
   Vec.of(point).nearest_on(strip.from, strip.to).rounded()
+}
+
+// A line that has been nudged by its joints is still that line. If it were laid again, the copy
+// would lie right beside it, and be charged too.
+pub fn not_yet_laid(lines: [Strip], leading: Leading, slack: Int = most_nudge) -> List<Strip> {
+  if leading.strips.is_empty() or lines.is_empty() { return lines.list() }
+  joints = leading.joints_for(lines)
+  lines.filter(line => route_along(line, slack, joints) is none)
 }

@@ -1,6 +1,7 @@
 import ../testing/book { borders_of }
 import ../testing/samples { leaded, line }
 import ../window/routes { route_along }
+import ./draw/drawing { drawn }
 
 test "a line that a curved border would drag over 3 mm off is kept on course, and charged once" {
   set_time_limit(2m)
@@ -13,15 +14,17 @@ test "a line that a curved border would drag over 3 mm off is kept on course, an
   )
 
   borders = borders_of(id)
-  drawn = borders.plus_rest_of(new, borders)
-  expect route_along(new[0], 3, drawn.joints()) is not none
-  expect drawn.plus_rest_of(new, borders).is_same_as(drawn)
+  once = drawn(new, borders, borders)
+  expect route_along(new[0], 3, once.joints()) is not none
+  expect drawn(new, once, borders).is_same_as(once)
 }
 
 test "a line that's dragged just 3 mm off isn't pegged" {
-  before = leaded([[(0, 300), (3, 300), (18, 300), (480, 300)]])
-    .plus([63, 62, 40].flat_map(x => line([(x, 0), (x, 600)])))
-  expect before.plus_rest_of(line([(0, 300), (480, 331)]), Leading()).millimeters() == 2121
+  before = laid_whole(
+    [63, 62, 40].flat_map(x => line([(x, 0), (x, 600)])),
+    leaded([[(0, 300), (3, 300), (18, 300), (480, 300)]]),
+  )
+  expect drawn(line([(0, 300), (480, 331)]), before, Leading()).millimeters() == 2121
 }
 
 test "a line that the rest of its own drawing would drag off is pegged too" {
@@ -31,7 +34,7 @@ test "a line that the rest of its own drawing would drag off is pegged too" {
     line([(0, 0), (49, 152), (1, 0), (3, 0), (6, 1), (0, 13), (5, 3), (2, 0), (4, 1)]),
   )
 
-  expect Leading.of(lines).plus(lines).is_same_as(Leading.of(lines))
+  expect laid_whole(lines, leading_of(lines)).is_same_as(leading_of(lines))
 }
 
 test "nothing is laid if every try would move old lead over 3 mm" {

@@ -1,5 +1,6 @@
 import random
 import ../designs/catalog { Pattern, Subject, first_pattern }
+import ../leadwork/pegging { leading_of }
 import ../testing/book { mended }
 import ../testing/samples { at, ring }
 import ../window/grid { turn }
@@ -79,7 +80,7 @@ fn redrawn(leading: Leading, seed: Int) -> Leading {
   }
 
   rng.shuffle(edit strips)
-  Leading.of(strips)
+  leading_of(strips)
 }
 
 fn expect_good_papers(papers: Papers) {

@@ -1,6 +1,7 @@
 // Windows for tests to make papers from.
 import ../designs/catalog { first_pattern }
 import ../glazier/inspection { Piece, inspect }
+import ../leadwork/pegging { leading_of }
 import ../testing/samples { line, scattered }
 import ../window/leading { Leading }
 
@@ -10,7 +11,7 @@ pub fn crisscrossed(seed: Int) -> Leading {
   places = scattered(seed, 4, 480)
   across = places.flat_map(((left, right)) => line([(0, left), (480, right)]))
   down = places.flat_map(((_, bottom)) => line([(places[0].0, 0), (bottom, 600)]))
-  Leading.of(across + down)
+  leading_of(across + down)
 }
 
 pub fn pieces_of(leading: Leading) -> List<Piece> {

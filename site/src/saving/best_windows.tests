@@ -1,6 +1,7 @@
 // Keeping the best window, as a player does it.
 import test_tabs { BrowserTab, becomes_true, css, open_blank_tab, open_tab, wait }
 import ../designs/catalog { Pattern }
+import ../leadwork/pegging { laid_whole }
 import ../testing/book { par_window, whole_book }
 import ../testing/player {
   as_saved, best_on_offer, best_score, draw, lead_path, lead_used, let_the_apprentice_finish,
@@ -19,7 +20,7 @@ const fruit = Pattern { subject: :fruit, number: 1 }
 fn sound_window(peak: (Across, Down)? = none) -> Leading {
   leading = par_window(fruit)
   (x, y) = peak else return leading
-  leading.plus(line([(x - 24, 600), (x, y), (x + 24, 600)]))
+  laid_whole(line([(x - 24, 600), (x, y), (x + 24, 600)]), leading)
 }
 
 // The page takes this as another tab's work, and puts it on the bench. It has a best of 6,000 mm.

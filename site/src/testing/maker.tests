@@ -1,5 +1,6 @@
 // What a maker does and sees with a lit window's papers, for page tests.
 import test_tabs { BoundingBox, BrowserTab, css }
+import ../leadwork/pegging { laid_whole }
 import ../papers/cutter { Box, expect_good_sheet }
 import ../papers/sizes { Stock }
 import ../window/strip { Strip }
@@ -14,7 +15,7 @@ pub fn open_papers(tab: BrowserTab) {
 
 // The papers of the apprentice's window, with any more lead.
 pub fn papers_of(id: Str, more: List<Strip> = []) -> BrowserTab {
-  leading = mended(pattern_named(id)).plus(more)
+  leading = laid_whole(more, mended(pattern_named(id)))
   tab = open_with_lead(id, as_saved(leading))
   open_papers(tab)
   tab

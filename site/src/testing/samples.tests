@@ -1,5 +1,6 @@
 // Short ways for tests to write down lead, and to look at it.
 import random
+import ../leadwork/pegging { leading_of }
 import ../window/grid { Across, Down, Point }
 import ../window/leading { Leading }
 import ../window/outline { Outline }
@@ -14,7 +15,7 @@ pub fn at(x: Across, y: Down) -> Point { Point { x, y } }
 pub fn line(places: [(Across, Down)]) -> List<Strip> { strips_through(ring(places)) }
 
 pub fn leaded(lines: [List<(Across, Down)>]) -> Leading {
-  Leading.of(lines.flat_map(places => line(places)))
+  leading_of(lines.flat_map(places => line(places)))
 }
 
 // Squeezes places into a corner 12 mm square, where rounding does its worst.

@@ -1,11 +1,7 @@
-// All the lead in a window, and what it's charged.
-import ../leadwork/draw/drawing { Job, laid_neatly, laid_whole }
-import ../leadwork/draw/remainder { jointed_for, remainder_of }
-import ../leadwork/draw/stretches { OldLead }
-import ../leadwork/nearness { is_near, most_nudge }
-import ../leadwork/pegging { laid_on_course }
+// All the lead in a window, and what it's charged. This is the proved core, which only makes
+// joints. Choosing what to lay is left to the code in leadwork/.
 import ./grid { Point, frame_corners, share_a_frame_side }
-import ./routes { Joints, joints_of, link_along_frame, route_along }
+import ./routes { Joints, joints_of, link_along_frame }
 import ./strip { Strip, nanometers_per_millimeter }
 import ./unbroken { holds_together }
 
@@ -31,12 +27,6 @@ pub spec fn is_settled(strips: [Strip]) -> Bool {
 
 pub fn Leading.new() -> Leading { Leading { strips: [] } }
 
-pub fn Leading.of(lines: [Strip]) -> Leading {
-  claim if is_settled(lines) { result.strips == lines }
-
-  Leading().plus(lines)
-}
-
 // The lead that's charged, to the nearest millimeter.
 pub fn Leading.millimeters(self) -> Int {
   // Each strip is counted once, and only the total is rounded.
@@ -45,58 +35,8 @@ pub fn Leading.millimeters(self) -> Int {
   (@strips.sum(Strip.nanometers) + nanometers_per_millimeter / 2) / nanometers_per_millimeter
 }
 
-// Lays more lead, with a joint wherever it meets what's there. If it won't settle, none is laid.
-// For a line that may go over part of the old lead, use `plus_rest_of`.
-pub fn Leading.plus(self, lines: [Strip]) -> Leading {
-  claim if @strips.is_empty() and is_settled(lines) { result.strips == lines }
-
-  new = @not_yet_laid(lines)
-  laid_on_course(new, new, self, plan => @settled_with(plan) else copy self)
-}
-
-// Lays lines that were drawn or traced, but for the stretches where they go over old lead. A line
-// that ends at a fork of the `borders` is joined to any lead that stands in for them there.
-pub fn Leading.plus_rest_of(self, lines: [Strip], borders: Leading) -> Leading {
-  (new, untraced) = (@not_yet_laid(lines), @not_yet_laid(borders.strips))
-  awaited = joints_of(untraced.filter(border => not new.has(border))).keys()
-  job = Job { lines: new, before: copy self, awaited }
-  rest = remainder_of(new, @as_old_lead(), untraced) else return laid_whole(job)
-  if rest.is_empty() { copy self } else { laid_neatly(rest, job) }
-}
-
-// Whether going over these lines would find nothing more to lay than a tie.
-pub fn Leading.covers(self, lines: [Strip]) -> Bool {
-  new = @not_yet_laid(lines)
-  (remainder_of(new, @as_old_lead(), []) else new).all(strip => is_near(strip.length()))
-}
-
-fn Leading.as_old_lead(self) -> OldLead { OldLead { strips: @strips, joints: @joints() } }
-
-// Lays the rest of a line, with all the joints where it ends on old lead made first.
-pub fn Leading.joined_with(self, rest: [Strip]) -> Leading {
-  (present, wanted) = (Set.of(@strips), Set.of(jointed_for(rest, @strips) + rest))
-  kept = @only(strip => wanted.has(strip))
-  kept.settled_with(wanted.keys().filter(strip => not present.has(strip))) else copy self
-}
-
-// A line that has been nudged by its joints is still that line. If it were laid again, the copy
-// would lie right beside it, and be charged too.
-pub fn Leading.not_yet_laid(self, lines: [Strip], slack: Int = most_nudge) -> List<Strip> {
-  if @strips.is_empty() or lines.is_empty() { return lines.list() }
-  joints = @joints_for(lines)
-  lines.filter(line => route_along(line, slack, joints) is none)
-}
-
-// The joints by which to look for routes along these lines, which may follow the frame too.
-pub fn Leading.joints_for(self, lines: [Strip]) -> Joints {
-  var joints = @joints()
-  ends = lines.flat_map(line => [line.from, line.to])
-  link_along_frame(edit joints, joints.keys() + ends + frame_corners.list())
-  joints
-}
-
 // All lead is laid through here. This is none if it won't settle.
-fn Leading.settled_with(self, lines: [Strip]) -> Leading? {
+pub fn Leading.settled_with(self, lines: [Strip]) -> Leading? {
   // However its joints nudge it, each line is laid from end to end, and no old lead is broken.
   claim if result is some(laid) { holds_together(laid.strips, @strips + lines) }
 
@@ -190,3 +130,11 @@ pub fn Leading.only(self, is_kept: fn(Strip) -> Bool) -> Leading {
 pub fn Leading.is_same_as(self, other: Leading) -> Bool { Set.of(@strips) == Set.of(other.strips) }
 
 pub fn Leading.joints(self) -> Joints { joints_of(@strips) }
+
+// The joints by which to look for routes along these lines, which may follow the frame too.
+pub fn Leading.joints_for(self, lines: [Strip]) -> Joints {
+  var joints = @joints()
+  ends = lines.flat_map(line => [line.from, line.to])
+  link_along_frame(edit joints, joints.keys() + ends + frame_corners.list())
+  joints
+}

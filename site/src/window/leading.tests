@@ -1,3 +1,4 @@
+import ../leadwork/pegging { laid_whole, leading_of }
 import ../testing/samples { at, crowded, leaded, line }
 import ./grid { Across, Down }
 
@@ -60,16 +61,16 @@ fn are_joined(leading: Leading, points: [Point]) -> Bool {
 
 test "any scribble settles, in one piece" (places: List<(Across, Down)>) {
   for scribble in [line(places), line(crowded(places))] {
-    expect are_joined(Leading.of(scribble), scribble.flat_map(strip => [strip.from, strip.to]))
+    expect are_joined(leading_of(scribble), scribble.flat_map(strip => [strip.from, strip.to]))
   }
 }
 
 test "going over a drawing again costs nothing" (places: [(Across, Down); 12]) {
   drawn = leaded([places.list()])
-  expect drawn.plus(line(places)).is_same_as(drawn)
+  expect laid_whole(line(places), drawn).is_same_as(drawn)
 }
 
 test "going over lines that their joints have nudged costs nothing" {
   lines = line([(0, 0), (1, 1), (0, 0), (2, 2), (2, 1), (0, 2), (1, 2), (0, 0)])
-  expect Leading.of(lines).plus(lines).is_same_as(Leading.of(lines))
+  expect laid_whole(lines, leading_of(lines)).is_same_as(leading_of(lines))
 }

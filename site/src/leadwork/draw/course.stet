@@ -5,8 +5,8 @@ import ../../window/routes { Joints, joints_of }
 import ../../window/strip { Strip, strips_through }
 import ../nearness { is_near, most_nudge }
 
-// A drawn course is one straight leg, and a traced one has many. `marks` has how far along the
-// course each point is.
+// One drag makes a course of one straight leg, and lines that are laid together may make one of
+// many. `marks` has how far along the course each point is.
 pub data Course { points: List<Point>, marks: List<F64> }
 
 // A place on old lead, with how far `along` the course it is, and the `gap` between the two there.

@@ -7,12 +7,13 @@ import ../../testing/samples { in_a_band, line }
 import ../../window/grid { Across, Down }
 import ../../window/leading { Leading }
 import ./drift { has_stayed }
+import ./remainder { are_covered }
 
 // Laying nothing would move nothing, so a line has to be laid unless it's there already.
-fn drawn(ends: [(Across, Down)], before: Leading, borders: Leading) -> Leading {
+fn drawn_across(ends: [(Across, Down)], before: Leading, borders: Leading) -> Leading {
   after = Change.lay(line(ends)).applied_to(before, borders)
   expect has_stayed(before.strips, after.strips)
-  expect not after.is_same_as(before) or before.covers(line(ends))
+  expect not after.is_same_as(before) or are_covered(line(ends), before)
   after
 }
 
@@ -31,7 +32,7 @@ fn draw_fans_on(pattern: Pattern, count: Int) {
         [(0, from), (480, to)]
       }
 
-      leading = drawn(ends, leading, borders)
+      leading = drawn_across(ends, leading, borders)
     }
   }
 }
@@ -58,5 +59,7 @@ test "old lead that a line's own joints would drag is pegged down, and the line 
     (11, 8), (1, 5), (11, 3), (9, 6), (8, 5), (0, 7), (1, 6), (5, 0), (9, 7),
   ]
   var leading = Leading()
-  for i in 1..places.size { leading = drawn(places[i - 1..i + 1], leading, Leading()) }
+  for i in 1..places.size {
+    leading = drawn_across(places[i - 1..i + 1], leading, Leading())
+  }
 }

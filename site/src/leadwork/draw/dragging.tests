@@ -9,6 +9,7 @@ import ../../window/leading { Leading }
 import ../../window/plane { Vec }
 import ../../window/routes { link_along_frame, route_along }
 import ../../window/strip { Strip }
+import ./drawing { drawn }
 
 // The reach of a mouse in a window of 1280 by 860, and of a finger on a phone.
 const reaches = [8.7, 22.0]
@@ -64,22 +65,22 @@ fn go_over_lines_on(pattern: Pattern, count: Int) {
     drag = Drag.across_the_window(edit rng)
 
     // The line is laid from end to end, and costs no more than its length.
-    (line, drawn) = drag.made_on(borders, borders)
-    expect is_laid(line, drawn) and not has_slit(drawn)
-    expect F64(drawn.millimeters() - borders.millimeters()) < line.length() + 3.0
+    (line, laid) = drag.made_on(borders, borders)
+    expect is_laid(line, laid) and not has_slit(laid)
+    expect F64(laid.millimeters() - borders.millimeters()) < line.length() + 3.0
 
     // Neither it nor the borders that it has nudged are charged again.
-    expect drag.made_on(drawn, borders).1.is_same_as(drawn)
-    expect drawn.plus_rest_of(borders.strips, borders).is_same_as(drawn)
-    retraced = Change.trace(borders.strips).applied_to(drawn, borders)
-    expect retraced.millimeters() <= drawn.millimeters() + 1 and not has_slit(retraced)
+    expect drag.made_on(laid, borders).1.is_same_as(laid)
+    expect drawn(borders.strips, laid, borders).is_same_as(laid)
+    retraced = Change.trace(borders.strips).applied_to(laid, borders)
+    expect retraced.millimeters() <= laid.millimeters() + 1 and not has_slit(retraced)
 
     // Part of it costs at most a tie at each end, unless an end snaps to something else.
     (from, to) = (Vec.of(line.from), Vec.of(line.to))
     (start, end) = (from.toward(to, 0.4 * rng.float()), to.toward(from, 0.4 * rng.float()))
-    (part, redrawn) = Drag { ..drag, from: start, to: end }.made_on(drawn, borders)
-    if is_part_of(part, line) and bare_length(part, drawn, 2.0) == 0 {
-      expect redrawn.millimeters() - drawn.millimeters() <= 6 and not has_slit(redrawn)
+    (part, redrawn) = Drag { ..drag, from: start, to: end }.made_on(laid, borders)
+    if is_part_of(part, line) and bare_length(part, laid, 2.0) == 0 {
+      expect redrawn.millimeters() - laid.millimeters() <= 6 and not has_slit(redrawn)
     }
 
     // A line that stopped short is charged for just the rest, when it's drawn again to the frame.

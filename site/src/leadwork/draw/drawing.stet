@@ -1,18 +1,31 @@
-// Where new lead joins what it went over, rounding can leave a few millimeters that nobody drew.
-// This tries other ways to make such a join, and keeps the neatest.
+// Draw lays straight lines, but for the stretches where they go over old lead. Where new lead joins
+// what it went over, rounding can leave a few millimeters that nobody drew. So this tries other
+// ways to make such a join, and keeps the neatest.
 import ../../window/grid { Point }
 import ../../window/leading { Leading }
 import ../../window/panes { cut_panes }
-import ../../window/reworking { strips_held_at }
 import ../../window/routes { Joints, joints_of, route_between }
+import ../../window/runs { strips_held_at }
 import ../../window/strip { Strip }
 import ../blemishes { is_hidden, loose_ends, stubs_in, tiny_slits, without_stubs }
-import ../nearness { is_near, reach_of_a_join }
-import ../pegging { laid_on_course }
+import ../joining { joined_on }
+import ../nearness { is_near, not_yet_laid, reach_of_a_join }
+import ../pegging { laid_on_course, laid_whole }
+import ./remainder { are_covered, remainder_of }
+import ./stretches { OldLead }
+
+// A line that ends at a fork of the `borders` is joined to any lead that stands in for them there.
+pub fn drawn(lines: [Strip], leading: Leading, borders: Leading) -> Leading {
+  (new, untraced) = (not_yet_laid(lines, leading), not_yet_laid(borders.strips, leading))
+  awaited = joints_of(untraced.filter(border => not new.has(border))).keys()
+  job = Job { lines: new, before: copy leading, awaited }
+  rest = remainder_of(new, OldLead.of(leading), untraced) else return laid_as_drawn(job)
+  if rest.is_empty() { copy leading } else { laid_neatly(rest, job) }
+}
 
 // `lines` are to be added to the lead that was there `before`. `awaited` has the joints of the
 // borders that are still to be traced, since lead that divides nothing yet may be needed there.
-pub data Job { lines: [Strip], before: Leading, awaited: List<Point> }
+data Job { lines: [Strip], before: Leading, awaited: List<Point> }
 
 fn Job.is_unfinished_at(self, place: Point) -> Bool {
   @awaited.any(joint => joint.distance(place) <= reach_of_a_join)
@@ -29,14 +42,14 @@ data Outcome {
 
 // Lines that go over nothing are laid just as they are. But their joints can pinch two strips
 // together, so that a place on the old lead is left sticking out, and that's cut off.
-pub fn laid_whole(job: Job) -> Leading {
-  without_new_stubs(job.before.plus(job.lines), job, tip => {
+fn laid_as_drawn(job: Job) -> Leading {
+  without_new_stubs(laid_whole(job.lines, job.before), job, tip => {
     not strips_held_at(tip, job.before).is_empty() and not loose_ends(job.before).has(tip)
   })
 }
 
 // `rest` has the parts of the lines that have no lead along them.
-pub fn laid_neatly(rest: [Strip], job: Job) -> Leading {
+fn laid_neatly(rest: [Strip], job: Job) -> Leading {
   var best = Outcome.of(rest, job)
   loop {
     others = other_plans(best, job).map(it => Outcome.of(it, job))
@@ -46,7 +59,7 @@ pub fn laid_neatly(rest: [Strip], job: Job) -> Leading {
 }
 
 fn Outcome.of(plan: [Strip], job: Job) -> Outcome {
-  laid = laid_on_course(plan, job.lines, job.before, pegged => job.before.joined_with(pegged))
+  laid = laid_on_course(plan, job.lines, job.before, pegged => joined_on(pegged, job.before))
   panes = cut_panes(laid)
   var blemishes = panes.filter(is_hidden).map(pane => pane.edge.map(side => side.from))
   panes_on_show = panes.size - blemishes.size
@@ -54,7 +67,7 @@ fn Outcome.of(plan: [Strip], job: Job) -> Outcome {
   for slit in tiny_slits(panes) { blemishes.push([slit.from, slit.to]) }
   Outcome {
     plan: plan.list(),
-    covers_lines: laid.covers(job.lines),
+    covers_lines: are_covered(job.lines, laid),
     laid,
     panes_on_show,
     blemishes,

@@ -7,8 +7,11 @@ import ../../window/grid { Across, Down, Point, frame_corners }
 import ../../window/leading { Leading }
 import ../../window/panes { cut_panes }
 import ../../window/plane { Vec }
-import ../../window/reworking { bend, run_through, strips_held_at }
+import ../../window/runs { run_through, strips_held_at }
 import ../../window/strip { Strip }
+import ../bending { bend }
+import ../nearness { not_yet_laid }
+import ../pegging { laid_whole, leading_of }
 
 type Level = Int where 40 <= it <= 440
 
@@ -34,7 +37,7 @@ fn snapped(place: (Across, Down), leading: Leading) -> Point {
   snap(Vec.of(at(place.0, place.1)), 8.0, leading, Leading())
 }
 
-fn drawn(leading: Leading, from: (Across, Down), to: (Across, Down)) -> Leading {
+fn dragged(leading: Leading, from: (Across, Down), to: (Across, Down)) -> Leading {
   strip = Strip.between(snapped(from, leading), snapped(to, leading)) else return leading
   laid(leading, [strip], Leading())
 }
@@ -45,9 +48,9 @@ test "going over any part of a line adds nothing" (
   parts: [(Across, Across); 5],
 ) {
   // The part's ends snap to the lead, so this keeps all that's between them within 3 mm.
-  before = Leading.of(ruler.wobbly(wobbles.map(wobble => wobble / 2)))
+  before = leading_of(ruler.wobbly(wobbles.map(wobble => wobble / 2)))
   for (from, to) in parts {
-    expect drawn(before, ruler.place(from), ruler.place(to)).is_same_as(before)
+    expect dragged(before, ruler.place(from), ruler.place(to)).is_same_as(before)
   }
 }
 
@@ -57,7 +60,7 @@ test "a line over any pieces of old lead joins them up, and is charged for just 
   is_laid: [Bool; 5],
 ) {
   pieces = ruler.wobbly(wobbles)
-  before = Leading.of(pieces).only(piece => pieces.find(piece) is some(i) and is_laid[i])
+  before = leading_of(pieces).only(piece => pieces.find(piece) is some(i) and is_laid[i])
   whole = line([ruler.place(0), ruler.place(480)])
   after = laid(before, whole, Leading())
   stops = List.filled_by(6, i => i).filter_map(i => {
@@ -80,12 +83,12 @@ test "crossing straight lead or branching off it is charged in full, whatever jo
 ) {
   stops = (joints.list() + [0, 480]).sorted()
   crossing = crossed_at.flat_map(x => line([(x, 0), (x, 600)]))
-  before = Leading.of(line(stops.map(x => (x, 300))) + crossing)
+  before = leading_of(line(stops.map(x => (x, 300))) + crossing)
   rise = tilt / 5
   for new in [line([(0, 300 - rise), (480, 300 + rise)]), line([(fork, 300), (480, 300 + rise)])] {
     after = laid(before, new, Leading())
-    expect after.millimeters() == before.plus(new).millimeters()
-    expect cut_panes(after).size == cut_panes(before.plus(new)).size
+    expect after.millimeters() == laid_whole(new, before).millimeters()
+    expect cut_panes(after).size == cut_panes(laid_whole(new, before)).size
   }
 }
 
@@ -136,10 +139,10 @@ test "tracing again puts a joint back, whichever has been bent a little, and dra
     bent = bend(borders, joint, to)
     border = run_through(strips_held_at(joint, borders)[0], borders)
     retraced = Change.trace(border).applied_to(bent, borders)
-    expect retraced.not_yet_laid(border, slack: 1).is_empty() or borders.joints()[joint].size > 2
+    expect not_yet_laid(border, retraced, slack: 1).is_empty() or borders.joints()[joint].size > 2
     expect cut_panes(retraced).size == cut_panes(borders).size and not has_slit(retraced)
     restored = Change.trace(borders.strips).applied_to(bent, borders)
-    expect restored.not_yet_laid(borders.strips, slack: 0).is_empty()
+    expect not_yet_laid(borders.strips, restored, slack: 0).is_empty()
     expect (restored.millimeters() - borders.millimeters()) is 0 | 1
     expect laid(bent, borders.strips, borders).is_same_as(bent)
   }

@@ -1,9 +1,11 @@
 // Works out what's left to lay of lines that go over old lead, and where that joins on.
 import ../../window/grid { Point, frame_corners }
+import ../../window/leading { Leading }
 import ../../window/plane { Vec }
 import ../../window/routes { joints_of, link_along_frame, route_along, route_between }
 import ../../window/strip { Strip, strips_through }
-import ../nearness { is_near, most_nudge, nearest_on, nearest_strip }
+import ../joining { jointed_for }
+import ../nearness { is_near, most_nudge, nearest_on, nearest_strip, not_yet_laid }
 import ./course { Course, courses_of }
 import ./stretches { OldLead, Stretch, meeting_gap, shared_stretches }
 
@@ -20,6 +22,12 @@ pub fn remainder_of(lines: [Strip], lead: OldLead, untraced: [Strip]) -> List<St
   moved = moved_ends(courses + met.filter(it => not courses.has(it)), lead)
   rest = courses.flat_map(course => rest_of(course, moved, lead))
   if Set.of(rest) == Set.of(lines) { none } else { rest }
+}
+
+// Whether going over these lines would find nothing more to lay than a tie.
+pub fn are_covered(lines: [Strip], leading: Leading) -> Bool {
+  new = not_yet_laid(lines, leading)
+  (remainder_of(new, OldLead.of(leading), []) else new).all(strip => is_near(strip.length()))
 }
 
 fn rest_of(course: Course, moved: Map<Point, Point>, lead: OldLead) -> List<Strip> {
@@ -100,14 +108,4 @@ fn is_bridged(gap: Strip, leg: Strip, lead: [Strip]) -> Bool {
   })
 
   in_line is not none or route_along(gap, most_nudge, joints) is not none
-}
-
-// The old lead, with a joint wherever one of these strips ends on it. If they were made one at a
-// time, the first could nudge the lead away from the second.
-pub fn jointed_for(rest: [Strip], lead: [Strip]) -> List<Strip> {
-  ends = joints_of(rest).keys()
-  lead.flat_map(strip => {
-    on_it = ends.filter(end => strip.grazes(end)) + [strip.from, strip.to]
-    strips_through(on_it.sorted_by(point => point.distance_squared(strip.from)))
-  })
 }

@@ -1,11 +1,13 @@
 import ../../testing/samples { leaded, line }
 import ../../window/grid { Across, Down }
 import ../../window/leading { Leading }
+import ../pegging { laid_whole }
+import ./drawing { drawn }
 
 // The strips that are new once this line has been laid over the old lead.
 fn added(old_lead: [List<(Across, Down)>], new: [(Across, Down)]) -> List<Strip> {
   before = leaded(old_lead)
-  after = before.plus_rest_of(line(new), Leading())
+  after = drawn(line(new), before, Leading())
   after.minus(before.strips).strips.sorted_by(strip => (strip.from.x, strip.from.y))
 }
 
@@ -38,15 +40,17 @@ test "a dab on old lead adds nothing" {
 }
 
 test "a narrow branch or crossing is laid as it is, though other lead crosses where it's thin" {
-  before = leaded([[(0, 300), (210, 300), (244, 300), (480, 300)]])
-    .plus([40, 92, 221, 252].flat_map(x => line([(x, 0), (x, 600)])))
+  before = laid_whole(
+    [40, 92, 221, 252].flat_map(x => line([(x, 0), (x, 600)])),
+    leaded([[(0, 300), (210, 300), (244, 300), (480, 300)]]),
+  )
   new = line([each((2, 300), (0, 292), (477, 300)), (480, 308)])
-  expect before.plus_rest_of(new, Leading()).is_same_as(before.plus(new))
+  expect drawn(new, before, Leading()).is_same_as(laid_whole(new, before))
 }
 
 test "a border ends on the lead that stands in for the border that it meets" {
   borders = leaded([[(0, 400), (480, 400)], [(200, 0), (200, 400)]])
   y = each(397, 403)
-  after = leaded([[(0, y), (480, y)]]).plus_rest_of(line([(200, 0), (200, 400)]), borders)
+  after = drawn(line([(200, 0), (200, 400)]), leaded([[(0, y), (480, y)]]), borders)
   expect after.millimeters() == 480 + y and after.joints()[Point { x: 200, y }].size == 3
 }

@@ -1,5 +1,6 @@
 // Tells going over old lead from crossing it, ending on it or branching off it.
 import ../../window/grid { Point }
+import ../../window/leading { Leading }
 import ../../window/routes { Joints, route_between }
 import ../../window/strip { Strip }
 import ../nearness { is_near }
@@ -16,6 +17,10 @@ pub const meeting_gap = 1.0
 
 // The lead that's there already.
 pub data OldLead { strips: [Strip], joints: Joints }
+
+pub fn OldLead.of(leading: Leading) -> OldLead {
+  OldLead { strips: leading.strips, joints: leading.joints() }
+}
 
 // Unbroken old lead that a course goes over, from one end of what they share to the other.
 pub data Stretch { contacts: List<Contact> }

@@ -3,10 +3,10 @@ import ../../window/grid { Across, Down }
 import ./course { courses_of }
 
 // How far across each stretch begins and ends, for a line right across the window at y = 455. The
-// answer has to be the same whether that's drawn, or traced with a point every 32 mm.
+// answer has to be the same whether that's one strip, or has a point every 32 mm.
 fn shared_with(old_lead: [List<(Across, Down)>]) -> List<(Across, Across)> {
   leading = leaded(old_lead)
-  lead = OldLead { strips: leading.strips, joints: leading.joints() }
+  lead = OldLead.of(leading)
   step = each(480, 32)
   new = line(List.filled_by(480 / step + 1, i => (i * step, 455)))
   shared_stretches(courses_of(new, lead.joints)[0], lead)

@@ -2,8 +2,8 @@
 // lays it along with the border next to it.
 import ../../window/leading { Leading }
 import ../../window/plane { Vec }
-import ../../window/reworking { run_through }
 import ../../window/routes { joints_of }
+import ../../window/runs { run_through }
 import ../../window/strip { Strip }
 import ../blemishes { hidden_margin }
 import ../nearness { is_near_any }

@@ -7,8 +7,9 @@ import ../../glazier/inspection { inspect }
 import ../../testing/samples { line, shifted_by }
 import ../../window/leading { Leading }
 import ../../window/plane { Vec }
-import ../../window/reworking { run_through }
+import ../../window/runs { run_through }
 import ../../window/strip { Strip }
+import ../pegging { leading_of }
 
 // The middle of the strip, unless lead hides it. Lead is drawn 5 mm wide.
 fn bare_place(strip: Strip, leading: Leading) -> Vec? {
@@ -46,5 +47,5 @@ test "that goes for a short border whose neighbor's lead has shifted, too" {
   set_time_limit(2m)
   pattern = Pattern { subject: :birds, number: 1 }
   neighbor = run_through(line([(303, 317), (309, 318)])[0], pattern.design().borders)
-  trace_what_shows(pattern, 0, leading: Leading.of(shifted_by(1, 2, neighbor)))
+  trace_what_shows(pattern, 0, leading: leading_of(shifted_by(1, 2, neighbor)))
 }

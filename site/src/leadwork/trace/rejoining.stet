@@ -3,11 +3,13 @@ import ../../window/grid { Point }
 import ../../window/leading { Leading }
 import ../../window/panes { cut_panes }
 import ../../window/plane { Vec }
-import ../../window/reworking { run_through, strips_held_at }
 import ../../window/routes { joints_of, route_along, route_between }
 import ../../window/strip { Strip, strips_through }
 import ../blemishes { Stub, is_hidden, loose_ends }
-import ../nearness { is_near, is_near_any, nearest_on, reach_of_a_join }
+import ../joining { joined_on }
+import ../nearness { is_near, is_near_any, nearest_on, not_yet_laid, reach_of_a_join }
+
+import ../../window/runs as reworking { run_through, strips_held_at }
 
 // A joint that's nearer than this to a leg would pull the leg's lead aside.
 const shortest_tie = 2.0
@@ -44,7 +46,7 @@ pub fn tied(joint: Point, legs: [Strip], leading: Leading) -> Leading {
   is_joined = lines.any(line => on_legs.any(it => line.ends_at(it)) and is_beside(line, legs))
   if on_legs.is_empty() or on_legs.has(joint) or is_joined { return leading }
   landing = nearest_on(routes.flat_map(route => strips_through(route)), joint)
-  leading.joined_with(strips_through([joint, landing]))
+  joined_on(strips_through([joint, landing]), leading)
 }
 
 // Takes up what's left beside the `moved` lead, where it now sticks out or closes off a hidden
@@ -86,7 +88,7 @@ pub fn ended_on(place: Point, fork: Point, take leading: Leading) -> Leading {
     route_between(fork, end, joints, it => it.distance(fork) <= longest_overshoot) is not none
   })
 
-  if not is_joined { leading = leading.joined_with(strips_through([fork, place])) }
+  if not is_joined { leading = joined_on(strips_through([fork, place]), leading) }
   for tip in loose_ends(leading).filter(it => is_near(it.distance(fork))) {
     run = strips_held_at(tip, leading).flat_map(strip => run_through(strip, leading))
     if run.sum(Strip.length) <= reach_of_a_join { leading = leading.minus(run) }
@@ -100,7 +102,7 @@ pub fn ended_on(place: Point, fork: Point, take leading: Leading) -> Leading {
 pub fn is_pinch(stub: Stub, laid: Leading, before: Leading, borders: Leading) -> Bool {
   legs = borders.strips.filter(leg => leg.ends_at(stub.tip))
   if legs.is_empty() { return not loose_ends(before).has(stub.tip) }
-  laid.not_yet_laid(legs, slack: 1).is_empty()
+  not_yet_laid(legs, laid, slack: 1).is_empty()
 }
 
 fn is_beside(strip: Strip, legs: [Strip]) -> Bool {

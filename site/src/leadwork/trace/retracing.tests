@@ -14,6 +14,7 @@ import ../../window/plane { Vec }
 import ../../window/strip { Strip, strips_through }
 import ../blemishes { is_hidden }
 import ../draw/course { courses_of }
+import ../pegging { leading_of }
 
 // Each tracing is done twice, and the second has to change nothing.
 fn traced_twice(legs: [Strip], before: Leading, borders: Leading) -> Leading {
@@ -47,7 +48,7 @@ test "lead that wobbles along a border ends up on it, and each line that met it 
     if branch != :above { lines += line([(x, y), (foot, 350), (x, 600)]) }
   }
 
-  before = Leading.of(line(stops) + lines)
+  before = leading_of(line(stops) + lines)
   after = traced_twice(borders.strips, before, borders)
   level = after.only(strip => strip.from.y == 300 and strip.to.y == 300)
   expect level.millimeters() == 480
@@ -58,7 +59,7 @@ test "lead that wobbles along a border ends up on it, and each line that met it 
     expect is_within(1.5, place, after.strips)
   }
 
-  expect after.minus(level.strips).millimeters() <= Leading.of(lines).millimeters() + 4 * 4
+  expect after.minus(level.strips).millimeters() <= leading_of(lines).millimeters() + 4 * 4
 }
 
 // Half of the borders are drawn from joint to joint, by a hand that's up to `shake` mm out.
@@ -123,7 +124,7 @@ fn trace_round_shifted_lead(pattern: Pattern) {
     Vec.of(it).plus(shift).rounded()
   })
 
-  var leading = Leading.of(strips_through(shifted))
+  var leading = leading_of(strips_through(shifted))
   for course in courses[1..] {
     leading = traced_twice(strips_through(course.points), leading, design.borders)
   }

@@ -7,7 +7,7 @@ import ../../testing/player {
 }
 import ../../testing/samples { line }
 import ../../window/plane { Vec }
-import ../../window/reworking { run_through }
+import ../../window/runs { run_through }
 
 with test_tabs
 

@@ -6,6 +6,7 @@ import ../../window/plane { Vec }
 import ../../window/routes { joints_of, route_along }
 import ../../window/strip { Strip, strips_through }
 import ../blemishes { without_stubs }
+import ../joining { joined_on }
 import ../nearness { is_near_any, most_nudge, nearest_on, reach_of_a_join }
 import ./alongside { divided }
 import ./hidden_borders { hidden_beside }
@@ -65,7 +66,7 @@ fn moved_onto(legs: [Strip], leading: Leading, borders: Leading) -> Leading {
     .filter(strip => not placement.strips.has(strip))
     .map(strip => divided(strip, borders.strips, wanted, placement.leaded_legs))
   along = divisions.flat_map(division => division.along)
-  if along.is_empty() { return leading.joined_with(bare) }
+  if along.is_empty() { return joined_on(bare, leading) }
 
   // The lead that's on a border already holds its joints where they are.
   kept = leading.only(strip => placement.strips.has(strip))
@@ -78,7 +79,7 @@ fn moved_onto(legs: [Strip], leading: Leading, borders: Leading) -> Leading {
     strips_through([strip.from, strip.to].map(end => landings.get(end) else end))
   })
 
-  var laid = leading.only(it => placement.strips.has(it) or rest.has(it)).joined_with(bare + rest)
+  var laid = joined_on(bare + rest, leading.only(it => placement.strips.has(it) or rest.has(it)))
 
   // A joint on a border's own lead needs no tie, unless that lead stops there.
   stops = joints_of(borders.strips.filter(leg => not placement.leaded_legs.has(leg)))

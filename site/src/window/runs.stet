@@ -1,4 +1,4 @@
-// Ways to pick out and reshape lead that has been laid.
+// Ways to pick out lead that has been laid.
 import ./grid { Point }
 import ./leading { Leading }
 import ./strip { Strip }
@@ -23,12 +23,4 @@ pub fn run_through(start: Strip, leading: Leading) -> List<Strip> {
 // The strips that move if you take hold of the lead at this point.
 pub fn strips_held_at(grip: Point, leading: Leading) -> List<Strip> {
   leading.strips.filter(strip => strip.touches(grip))
-}
-
-// Pulls a joint, or the middle of a strip, to a new place.
-pub fn bend(leading: Leading, grip: Point, to: Point) -> Leading {
-  if grip == to { return leading }
-  held = strips_held_at(grip, leading)
-  far_ends = held.flat_map(strip => [strip.from, strip.to]).filter(end => end != grip)
-  leading.minus(held).plus(far_ends.filter_map(end => Strip.between(end, to)))
 }
