@@ -16,7 +16,8 @@ fn seascape() -> Design {
 test "it traces a border, lifts a loose end, kinks the seam and then stops" {
   design = seascape()
   var leading = leaded([[(0, 50), (90, 50)]])
-  expect follow_advice(edit leading, design) is [:trace(_), :lift(_), :kink(_, _)]
+  expect follow_advice(edit leading, design)
+    is [:make(:trace(_)), :make(:lift(_)), :make(:bend(_, _))]
   expect inspect(leading, design.picture).is_sound()
 }
 

@@ -1,10 +1,11 @@
 // The apprentice takes over a traced pattern that a player has spoiled.
 // slow/mending.sh tries this on the whole book.
 import random
-import ../bench/hand { Aim, Change, Hand, Tool }
+import ../bench/hand { Aim, Hand, Tool }
 import ../designs/catalog { Pattern, Subject }
 import ../designs/design { Design }
 import ../glazier/inspection { Piece, inspect }
+import ../leadwork/trace/tracing { traced }
 import ../testing/book { finished, pattern_named }
 import ../window/leading { Leading }
 import ../window/plane { Vec }
@@ -42,7 +43,7 @@ fn trace_would_mend(leading: Leading, design: Design) -> Bool {
     left = left.minus(run_through(leg, borders))
   }
 
-  choices.any(legs => mixed_panes(Change.trace(legs).applied_to(leading, borders), design) < mixed)
+  choices.any(legs => mixed_panes(traced(legs, leading, borders), design) < mixed)
 }
 
 fn take_over(pattern: Pattern, seed: Int) {

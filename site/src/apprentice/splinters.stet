@@ -5,6 +5,7 @@ import ../glazier/room { find_cramping }
 import ../window/leading { Leading }
 import ../window/outline { Outline }
 import ../window/panes { Pane, cut_panes }
+import ../window/runs { runs_of }
 import ../window/strip { Strip }
 
 import ../window/runs as reworking { run_through }
@@ -14,14 +15,8 @@ pub fn splinters_in(leading: Leading) -> List<Pane> {
 }
 
 pub fn sides_round(pane: Pane, leading: Leading) -> List<List<Strip>> {
-  var runs = List<List<Strip>>()
-  for strip in pane.edge.filter_map(side => Strip.between(side.from, side.to)) {
-    if leading.strips.has(strip) and not runs.any(run => run.has(strip)) {
-      runs.push(run_through(strip, leading))
-    }
-  }
-
-  runs
+  edge = pane.edge.filter_map(side => Strip.between(side.from, side.to))
+  runs_of(edge.filter(strip => leading.strips.has(strip)), leading)
 }
 
 // The one that leaves the least to mend, and mixes no more panes than `most_mixed`.

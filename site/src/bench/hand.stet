@@ -1,8 +1,7 @@
 // Turns presses, moves and releases into changes to the lead. Nothing changes until a release, so a
 // gesture that's interrupted can simply be forgotten.
 import ../leadwork/bending { bend }
-import ../leadwork/draw/drawing { drawn }
-import ../leadwork/trace/tracing { traced }
+import ../leadwork/change { Change }
 import ../window/grid { Point }
 import ../window/leading { Leading }
 import ../window/plane { Vec }
@@ -11,21 +10,6 @@ import ../window/strip { Strip }
 import ./snapping { snap, snap_to_lead, strip_near }
 
 pub type Tool = trace | draw | bend | lift
-
-pub type Change =
-  | trace(List<Strip>)
-  | lay(List<Strip>)
-  | lift(List<Strip>)
-  | bend(grip: Point, to: Point)
-
-pub fn Change.applied_to(self, leading: Leading, borders: Leading) -> Leading {
-  match self {
-    :trace(strips) => traced(strips, leading, borders)
-    :lay(strips) => drawn(strips, leading, borders)
-    :lift(strips) => leading.minus(strips)
-    :bend(grip, to) => bend(leading, grip, to)
-  }
-}
 
 // Where the pointer is, and how far from there it can pick things up.
 pub data Aim { place: Vec, reach: F64 }
@@ -99,7 +83,7 @@ pub fn Hand.change(self, leading: Leading, borders: Leading) -> Change? {
 
   (from, to) = (try @origin(leading, borders), try @target(leading, borders))
   strip = try Strip.between(from, to)
-  if @tool == :draw { :lay([strip]) } else { :bend(from, to) }
+  if @tool == :draw { :draw([strip]) } else { :bend(from, to) }
 }
 
 // Where the line that's being drawn begins, or where the lead that's being bent was gripped.

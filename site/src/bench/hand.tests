@@ -15,15 +15,15 @@ fn click(edit hand: Hand, x: Int, y: Int) -> Change? { drag(edit hand, [(x, y)])
 
 test "a drag draws one line, with both ends snapped" {
   var hand = Hand(:draw)
-  expect drag(edit hand, [(50, 104), (90, 200), (50, 395)]) == :lay(line([(50, 100), (50, 400)]))
+  expect drag(edit hand, [(50, 104), (90, 200), (50, 395)]) == :draw(line([(50, 100), (50, 400)]))
   expect hand.anchor is none
 }
 
 test "clicks draw a line that goes on until it meets lead or the frame" {
   var hand = Hand(:draw)
   expect click(edit hand, 50, 100) is none
-  expect click(edit hand, 80, 200) == :lay(line([(50, 100), (80, 200)]))
-  expect click(edit hand, 3, 250) == :lay(line([(80, 200), (0, 250)]))
+  expect click(edit hand, 80, 200) == :draw(line([(50, 100), (80, 200)]))
+  expect click(edit hand, 3, 250) == :draw(line([(80, 200), (0, 250)]))
   expect hand.anchor is none
 }
 
@@ -36,7 +36,7 @@ test "a second click in the same place gives up" {
 test "a drag ignores a stray click before it" {
   var hand = Hand(:draw)
   _ = click(edit hand, 400, 300)
-  expect drag(edit hand, [(50, 100), (50, 400)]) == :lay(line([(50, 100), (50, 400)]))
+  expect drag(edit hand, [(50, 100), (50, 400)]) == :draw(line([(50, 100), (50, 400)]))
 }
 
 test "a gesture that's let go of does nothing" {

@@ -97,7 +97,7 @@ view FreshLead() {
 // What's about to happen.
 view Preview() {
   match workshop.intent {
-    some(:trace(strips) | :lay(strips)) => {
+    some(:trace(strips) | :draw(strips)) => {
       <path class="outline" d={strips_path(strips)}/>
       <path class="laying" d={strips_path(strips)}/>
     }
@@ -106,7 +106,7 @@ view Preview() {
   }
   if workshop.origin is some(from) { <circle class="anchor" cx={from.x} cy={from.y} r="4.5"/> }
   if workshop.target is some(to) { <circle class="target" cx={to.x} cy={to.y} r="4.5"/> }
-  if workshop.hand.tool == :draw and workshop.intent is some(:lay([strip])) {
+  if workshop.hand.tool == :draw and workshop.intent is some(:draw([strip])) {
     middle = Vec.of(strip.from).toward(Vec.of(strip.to), 0.5)
     <text class="length" x={middle.x} y={middle.y - 10.0}>
       "{nearest_whole(strip.length())} mm"

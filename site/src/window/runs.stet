@@ -20,6 +20,16 @@ pub fn run_through(start: Strip, leading: Leading) -> List<Strip> {
   run
 }
 
+// The whole lines that these strips are part of, each once, in the order of their first strips.
+pub fn runs_of(strips: [Strip], leading: Leading) -> List<List<Strip>> {
+  var runs = List<List<Strip>>()
+  for strip in strips {
+    if not runs.any(run => run.has(strip)) { runs.push(run_through(strip, leading)) }
+  }
+
+  runs
+}
+
 // The strips that move if you take hold of the lead at this point.
 pub fn strips_held_at(grip: Point, leading: Leading) -> List<Strip> {
   leading.strips.filter(strip => strip.touches(grip))

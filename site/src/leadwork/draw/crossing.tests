@@ -1,17 +1,17 @@
 // However new lead meets old lead, it leaves that within 3 mm of where it was.
 // slow/crossing.sh tries the fans on the whole book.
-import ../../bench/hand { Change }
 import ../../designs/catalog { Pattern }
 import ../../testing/book { pattern_named, rng_for }
 import ../../testing/samples { in_a_band, line }
 import ../../window/grid { Across, Down }
 import ../../window/leading { Leading }
+import ./drawing { drawn }
 import ./drift { has_stayed }
 import ./remainder { are_covered }
 
 // Laying nothing would move nothing, so a line has to be laid unless it's there already.
 fn drawn_across(ends: [(Across, Down)], before: Leading, borders: Leading) -> Leading {
-  after = Change.lay(line(ends)).applied_to(before, borders)
+  after = drawn(line(ends), before, borders)
   expect has_stayed(before.strips, after.strips)
   expect not after.is_same_as(before) or are_covered(line(ends), before)
   after
@@ -47,7 +47,7 @@ test "no line of a scribble moves the others, even in a narrow band" (places: [(
   for scribble in [places.list(), in_a_band(places)] {
     var leading = Leading()
     for i in 1..scribble.size {
-      after = Change.lay(line(scribble[i - 1..i + 1])).applied_to(leading, Leading())
+      after = drawn(line(scribble[i - 1..i + 1]), leading, Leading())
       expect has_stayed(leading.strips, after.strips)
       leading = after
     }

@@ -1,7 +1,7 @@
 // Going over lead as a player does it: on a traced pattern, with a pointer that snaps.
 // slow/going-over.sh tries each of these on the whole book.
 import random { Rng }
-import ../../bench/hand { Aim, Change, Hand }
+import ../../bench/hand { Aim, Hand }
 import ../../designs/catalog { Pattern, Subject }
 import ../../testing/book { rng_for }
 import ../../testing/samples { has_slit }
@@ -9,6 +9,7 @@ import ../../window/leading { Leading }
 import ../../window/plane { Vec }
 import ../../window/routes { link_along_frame, route_along }
 import ../../window/strip { Strip }
+import ../trace/tracing { traced }
 import ./drawing { drawn }
 
 // The reach of a mouse in a window of 1280 by 860, and of a finger on a phone.
@@ -34,7 +35,7 @@ fn Drag.made_on(self, leading: Leading, borders: Leading) -> (Strip, Leading) {
   hand.press_at(Aim { place: @from, reach: @reach }, leading, borders)
   hand.move_to(Aim { place: @to, reach: @reach }, leading, borders)
   change = hand.release(leading, borders) else panic("the drag did nothing")
-  :lay([line]) = change else panic("the drag didn't draw a line")
+  :draw([line]) = change else panic("the drag didn't draw a line")
   (line, change.applied_to(leading, borders))
 }
 
@@ -72,7 +73,7 @@ fn go_over_lines_on(pattern: Pattern, count: Int) {
     // Neither it nor the borders that it has nudged are charged again.
     expect drag.made_on(laid, borders).1.is_same_as(laid)
     expect drawn(borders.strips, laid, borders).is_same_as(laid)
-    retraced = Change.trace(borders.strips).applied_to(laid, borders)
+    retraced = traced(borders.strips, laid, borders)
     expect retraced.millimeters() <= laid.millimeters() + 1 and not has_slit(retraced)
 
     // Part of it costs at most a tie at each end, unless an end snaps to something else.

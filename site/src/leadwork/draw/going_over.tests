@@ -1,17 +1,13 @@
-// What Draw and Trace must do to any old lead: never charge for it again, and never leave a gap.
-import ../../bench/hand { Change }
+// What Draw must do to any old lead: never charge for it again, and never leave a gap.
 import ../../bench/snapping { snap }
-import ../../designs/catalog { Pattern, Subject }
 import ../../testing/samples { Wobble, at, has_slit, in_a_band, leaded, line }
 import ../../window/grid { Across, Down, Point, frame_corners }
 import ../../window/leading { Leading }
 import ../../window/panes { cut_panes }
 import ../../window/plane { Vec }
-import ../../window/runs { run_through, strips_held_at }
 import ../../window/strip { Strip }
-import ../bending { bend }
-import ../nearness { not_yet_laid }
 import ../pegging { laid_whole, leading_of }
+import ./drawing { drawn }
 
 type Level = Int where 40 <= it <= 440
 
@@ -29,17 +25,13 @@ fn Ruler.wobbly(self, wobbles: [Wobble]) -> List<Strip> {
   line(List.filled_by(6, i => @place(i * 96, aside: wobbles[i])))
 }
 
-fn laid(leading: Leading, lines: [Strip], borders: Leading) -> Leading {
-  Change.lay(lines.list()).applied_to(leading, borders)
-}
-
 fn snapped(place: (Across, Down), leading: Leading) -> Point {
   snap(Vec.of(at(place.0, place.1)), 8.0, leading, Leading())
 }
 
 fn dragged(leading: Leading, from: (Across, Down), to: (Across, Down)) -> Leading {
   strip = Strip.between(snapped(from, leading), snapped(to, leading)) else return leading
-  laid(leading, [strip], Leading())
+  drawn([strip], leading, Leading())
 }
 
 test "going over any part of a line adds nothing" (
@@ -62,7 +54,7 @@ test "a line over any pieces of old lead joins them up, and is charged for just 
   pieces = ruler.wobbly(wobbles)
   before = leading_of(pieces).only(piece => pieces.find(piece) is some(i) and is_laid[i])
   whole = line([ruler.place(0), ruler.place(480)])
-  after = laid(before, whole, Leading())
+  after = drawn(whole, before, Leading())
   stops = List.filled_by(6, i => i).filter_map(i => {
     has_lead = (i > 0 and is_laid[i - 1]) or (i < 5 and is_laid[i])
     if has_lead { return ruler.place(i * 96, aside: wobbles[i]) }
@@ -72,7 +64,7 @@ test "a line over any pieces of old lead joins them up, and is charged for just 
   expect (after.millimeters() - leaded([stops]).millimeters()) is 0 | 1
   expect cut_panes(after).size == 2 and not has_slit(after)
   expect before.minus(after.strips).strips.is_empty()
-  expect laid(after, whole, Leading()).is_same_as(after)
+  expect drawn(whole, after, Leading()).is_same_as(after)
 }
 
 test "crossing straight lead or branching off it is charged in full, whatever joints it has" (
@@ -86,7 +78,7 @@ test "crossing straight lead or branching off it is charged in full, whatever jo
   before = leading_of(line(stops.map(x => (x, 300))) + crossing)
   rise = tilt / 5
   for new in [line([(0, 300 - rise), (480, 300 + rise)]), line([(fork, 300), (480, 300 + rise)])] {
-    after = laid(before, new, Leading())
+    after = drawn(new, before, Leading())
     expect after.millimeters() == laid_whole(new, before).millimeters()
     expect cut_panes(after).size == cut_panes(laid_whole(new, before)).size
   }
@@ -122,59 +114,10 @@ test "each line of any scribble leaves unbroken lead from end to end" (
     for i in 1..scribble.size {
       new = Strip.between(snapped(scribble[i - 1], leading), snapped(scribble[i], leading))
         else continue
-      leading = laid(leading, [new], Leading())
+      leading = drawn([new], leading, Leading())
       expect is_unbroken(new, leading)
     }
 
     expect cut_panes(leading).sum(pane => pane.area()) == 480.0 * 600.0
-  }
-}
-
-test "tracing again puts a joint back, whichever has been bent a little, and drawing adds nothing" {
-  set_time_limit(3m)
-  borders = Pattern { subject: each(Subject.all), number: 1 }.design().borders
-  for i, joint in borders.joints().keys() {
-    if joint.is_on_frame() or i % 4 != 0 { continue }
-    to = Vec.of(joint).plus(Vec.heading(F64(i * 25)).times(2.0)).rounded()
-    bent = bend(borders, joint, to)
-    border = run_through(strips_held_at(joint, borders)[0], borders)
-    retraced = Change.trace(border).applied_to(bent, borders)
-    expect not_yet_laid(border, retraced, slack: 1).is_empty() or borders.joints()[joint].size > 2
-    expect cut_panes(retraced).size == cut_panes(borders).size and not has_slit(retraced)
-    restored = Change.trace(borders.strips).applied_to(bent, borders)
-    expect not_yet_laid(borders.strips, restored, slack: 0).is_empty()
-    expect (restored.millimeters() - borders.millimeters()) is 0 | 1
-    expect laid(bent, borders.strips, borders).is_same_as(bent)
-  }
-}
-
-fn traced_one_by_one(take leading: Leading, borders: Leading) -> Leading {
-  var left = borders
-  while left.strips.first() is some(strip) {
-    border = run_through(strip, borders)
-    leading = Change.trace(border).applied_to(leading, borders)
-    left = left.minus(border)
-  }
-
-  leading
-}
-
-test "tracing the borders one by one lays just the borders" {
-  set_time_limit(2m)
-  borders = Pattern { subject: each(Subject.all), number: each(1..=2) }.design().borders
-  expect traced_one_by_one(Leading(), borders).is_same_as(borders)
-}
-
-// In this pattern a border comes down x = 28 and ends on another at y = 466.
-test "borders join lead that was drawn just beside one of them, however they're traced" {
-  set_time_limit(2m)
-  borders = Pattern { subject: :fruit, number: 1 }.design().borders
-  x = each(25, 26, 30, 31)
-  before = leaded([[(x, 240), (x, 466)]])
-  at_once = Change.trace(borders.strips).applied_to(before, borders)
-  expect at_once.is_same_as(borders)
-  for after in [laid(before, borders.strips, borders), traced_one_by_one(before, borders)] {
-    expect (after.millimeters() - borders.millimeters()).abs() <= 20
-    expect cut_panes(after).size == cut_panes(borders).size and not has_slit(after)
   }
 }

@@ -1,7 +1,6 @@
 // What Trace must do to any lead that's near a border: put it on the border, once and for all, and
 // harm nothing else. slow/retracing.sh tries the patterns' part of this on the whole book.
 import random { Rng }
-import ../../bench/hand { Change }
 import ../../bench/snapping { snap }
 import ../../designs/catalog { Pattern, Subject }
 import ../../glazier/inspection { inspect }
@@ -11,15 +10,20 @@ import ../../window/grid { Across, Down, Point }
 import ../../window/leading { Leading }
 import ../../window/panes { cut_panes }
 import ../../window/plane { Vec }
+import ../../window/runs { run_through, runs_of, strips_held_at }
 import ../../window/strip { Strip, strips_through }
+import ../bending { bend }
 import ../blemishes { is_hidden }
 import ../draw/course { courses_of }
+import ../draw/drawing { drawn }
+import ../nearness { not_yet_laid }
 import ../pegging { leading_of }
+import ./tracing { traced }
 
 // Each tracing is done twice, and the second has to change nothing.
 fn traced_twice(legs: [Strip], before: Leading, borders: Leading) -> Leading {
-  after = Change.trace(legs.list()).applied_to(before, borders)
-  expect Change.trace(legs.list()).applied_to(after, borders).is_same_as(after)
+  after = traced(legs, before, borders)
+  expect traced(legs, after, borders).is_same_as(after)
   after
 }
 
@@ -73,9 +77,7 @@ fn drawn_roughly(borders: Leading, shake: F64, edit rng: Rng) -> Leading {
       stops.push(snap(place, 2.0, leading, Leading()))
     }
 
-    for stroke in strips_through(stops) {
-      leading = Change.lay([stroke]).applied_to(leading, borders)
-    }
+    for stroke in strips_through(stops) { leading = drawn([stroke], leading, borders) }
   }
 
   leading
@@ -158,4 +160,47 @@ test "over any scribble, every border gets its lead, and lead that's clear of th
 ) {
   set_time_limit(3m)
   trace_over_scribble(pattern, seed)
+}
+
+test "tracing again puts a joint back, whichever has been bent a little, and drawing adds nothing" {
+  set_time_limit(3m)
+  borders = Pattern { subject: each(Subject.all), number: 1 }.design().borders
+  for i, joint in borders.joints().keys() {
+    if joint.is_on_frame() or i % 4 != 0 { continue }
+    to = Vec.of(joint).plus(Vec.heading(F64(i * 25)).times(2.0)).rounded()
+    bent = bend(borders, joint, to)
+    border = run_through(strips_held_at(joint, borders)[0], borders)
+    retraced = traced(border, bent, borders)
+    expect not_yet_laid(border, retraced, slack: 1).is_empty() or borders.joints()[joint].size > 2
+    expect cut_panes(retraced).size == cut_panes(borders).size and not has_slit(retraced)
+    restored = traced(borders.strips, bent, borders)
+    expect not_yet_laid(borders.strips, restored, slack: 0).is_empty()
+    expect (restored.millimeters() - borders.millimeters()) is 0 | 1
+    expect drawn(borders.strips, bent, borders).is_same_as(bent)
+  }
+}
+
+fn traced_one_by_one(take leading: Leading, borders: Leading) -> Leading {
+  for border in runs_of(borders.strips, borders) { leading = traced(border, leading, borders) }
+  leading
+}
+
+test "tracing the borders one by one lays just the borders" {
+  set_time_limit(2m)
+  borders = Pattern { subject: each(Subject.all), number: each(1..=2) }.design().borders
+  expect traced_one_by_one(Leading(), borders).is_same_as(borders)
+}
+
+// In this pattern a border comes down x = 28 and ends on another at y = 466.
+test "borders join lead that was drawn just beside one of them, however they're traced" {
+  set_time_limit(2m)
+  borders = Pattern { subject: :fruit, number: 1 }.design().borders
+  x = each(25, 26, 30, 31)
+  before = leaded([[(x, 240), (x, 466)]])
+  at_once = traced(borders.strips, before, borders)
+  expect at_once.is_same_as(borders)
+  for after in [drawn(borders.strips, before, borders), traced_one_by_one(before, borders)] {
+    expect (after.millimeters() - borders.millimeters()).abs() <= 20
+    expect cut_panes(after).size == cut_panes(borders).size and not has_slit(after)
+  }
 }
