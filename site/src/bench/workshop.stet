@@ -7,11 +7,11 @@ import ../designs/catalog { Pattern, first_pattern }
 import ../glazier/findings { findings_of }
 import ../glazier/inspection { inspect }
 import ../leadwork/trace/tracing { traced }
+import ../saving/best_window { BestWindow, replacement_for }
+import ../saving/portfolio { Portfolio }
+import ../saving/salvage { Salvage, name_in, warning_of }
 import ../window/leading { Leading }
-import ./best_window { BestWindow, replacement_for }
 import ./hand { Aim, Hand, Tool }
-import ./portfolio { Portfolio }
-import ./salvage { Salvage, name_in, warning_of }
 import ./work { Work }
 
 const portfolio_key = "portfolio"

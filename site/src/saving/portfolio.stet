@@ -1,17 +1,12 @@
 // What's kept in the browser: the lead on each pattern that has been begun, and the best score.
 import json { Json }
+import ../bench/work { Work, is_sound }
 import ../designs/catalog { Pattern }
-import ../leadwork/pegging { leading_of }
-import ../window/grid { Across, Down, Point }
 import ../window/leading { Leading }
-import ../window/strip { Strip }
-import ./work { Work, is_sound }
+import ./saved_lead { SavedStrip, restored, saved_form_of }
 
-// Both maps go by the pattern's id. A strip is saved as its two ends, and a score in millimeters.
-pub type Portfolio {
-  lead: Map<Text, List<(Across, Down, Across, Down)>> = Map(),
-  best: Map<Text, Int> = Map(),
-}
+// Both maps go by the pattern's id. A score is in millimeters.
+pub type Portfolio { lead: Map<Text, List<SavedStrip>> = Map(), best: Map<Text, Int> = Map() }
   // Saved text that breaks these is damaged, and isn't read as it stands.
   claim every id, _ in @lead { is_an_id(id) }
   claim every id, score in @best { is_an_id(id) and score >= 0 }
@@ -28,17 +23,14 @@ pub fn Portfolio.read(text: Str) -> Portfolio? {
   json.decode_strict<Portfolio>(text) catch _ { return none }
 }
 
-// The lead is laid afresh, so it keeps its rules even if the saved text was edited by hand.
 pub fn Portfolio.leading_for(self, pattern: Pattern) -> Leading {
   // Lead that was kept comes back as it was, strip for strip.
   claim every kept: Leading {
     if @holds(pattern, kept) { result.strips == kept.strips }
-  } by {
-    ends_read_back(kept.strips)
   }
 
   ends = @lead.get(pattern.id()) else return Leading()
-  leading_of(ends.filter_map(strip_with_ends))
+  restored(ends)
 }
 
 pub fn Portfolio.keep(edit self, pattern: Pattern, leading: Leading) {
@@ -47,24 +39,11 @@ pub fn Portfolio.keep(edit self, pattern: Pattern, leading: Leading) {
     other == pattern or @lead.get(other.id()) == (old @lead).get(other.id())
   }
 
-  @lead[pattern.id()] = leading.strips.map(ends_of)
+  @lead[pattern.id()] = saved_form_of(leading)
 }
 
 pub spec fn Portfolio.holds(self, pattern: Pattern, leading: Leading) -> Bool {
-  @lead.get(pattern.id()) is some(ends) and ends == leading.strips.map(ends_of)
-}
-
-pub fn ends_of(strip: Strip) -> (Across, Down, Across, Down) {
-  (strip.from.x, strip.from.y, strip.to.x, strip.to.y)
-}
-
-pub fn strip_with_ends(ends: (Across, Down, Across, Down)) -> Strip? {
-  (x1, y1, x2, y2) = ends
-  Strip.between(Point { x: x1, y: y1 }, Point { x: x2, y: y2 })
-}
-
-pub proof fn ends_read_back(strips: [Strip]) {
-  claim strips.map(ends_of).filter_map(strip_with_ends) == strips
+  @lead.get(pattern.id()) is some(ends) and ends == saved_form_of(leading)
 }
 
 // The browser keeps a portfolio as JSON.

@@ -12,8 +12,11 @@ table Part | contents: Str {
   best     | "best score"
 }
 
-// The entries that can be read, each as it's written and under its part and its pattern's id.
-data Reading { entries: Map<(Part, Text), Text> = Map(), losses: List<Text> = [] }
+// The JSON of each lead or score, as it's written, under its part and its pattern's id.
+type Entries = Map<(Part, Text), Text>
+
+// The entries that can be read, and the names of those that can't.
+data Reading { entries: Entries = Map(), losses: List<Text> = [] }
 
 // `held` is what the page read before the damage, if it was open then. It fills in the gaps.
 pub fn Salvage.of(text: Str, held: Portfolio) -> Salvage {
@@ -22,9 +25,8 @@ pub fn Salvage.of(text: Str, held: Portfolio) -> Salvage {
 
   var entries = (Reading.of(json.encode(held)) else panic("a portfolio is an object")).entries
   for key, written in reading.entries { entries[key] = written }
-  parts = Part.all.map(part => part.holding(entries.filter((key, _) => key.0 == part).values()))
   Salvage {
-    portfolio: Portfolio.read("\{{parts.join(",")}}") else panic("each entry was read by itself"),
+    portfolio: portfolio_of(entries) else panic("each entry was read by itself"),
     warning: warning_of(reading.losses),
   }
 }
@@ -46,14 +48,28 @@ fn Reading.of(text: Str) -> Reading? {
   reading
 }
 
-fn Reading.add(edit self, part: Part, id: Str, value: Str) {
-  (written, name) = ("{json.quote(id)}:{value}", "{part.contents} of {name_in(id)}")
-  if Portfolio.read("\{{part.holding([written])}}") is none { return @losses.push("the {name}") }
-  if @entries.has((part, id)) { return @losses.push("a second {name}") }
-  @entries[(part, id)] = written
+fn Reading.add(edit self, part: Part, id: Text, written: Text) {
+  key = (part, id)
+  name = "{part.contents} of {name_in(id)}"
+  if portfolio_of(Map.of_pairs([(key, written)])) is none { return @losses.push("the {name}") }
+  if @entries.has(key) { return @losses.push("a second {name}") }
+  @entries[key] = written
 }
 
-fn Part.holding(self, entries: [Text]) -> Text { "\"{@name}\":\{{entries.join(",")}}" }
+// The entries are glued back into JSON, so that Portfolio.read is the only judge of what's damaged.
+// Nor could they be put into a Portfolio one by one, since that only takes a score from a lit
+// window.
+fn portfolio_of(entries: Entries) -> Portfolio? {
+  parts = Part.all.map(part => {
+    own = entries.filter((key, _) => key.0 == part)
+    member(part.name, object(own.map((key, written) => member(key.1, written))))
+  })
+
+  Portfolio.read(object(parts))
+}
+
+fn member(name: Str, written: Str) -> Text { "{json.quote(name)}:{written}" }
+fn object(members: [Text]) -> Text { "\{{members.join(",")}}" }
 
 pub fn name_in(id: Str) -> Text { Pattern.from_id(id)?.name() else "an unknown pattern" }
 

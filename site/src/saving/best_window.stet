@@ -1,31 +1,23 @@
 // The sound window with the least lead that has been handed in for one pattern.
 import json { Json }
-import ../leadwork/pegging { leading_of }
-import ../window/grid { Across, Down }
+import ../bench/work { Work, is_sound }
 import ../window/leading { Leading }
-import ./portfolio { ends_of, ends_read_back, strip_with_ends }
-import ./work { Work, is_sound }
+import ./saved_lead { SavedStrip, restored, saved_form_of }
 
-// A strip is saved as its two ends.
-pub type BestWindow { lead: List<(Across, Down, Across, Down)> }
+pub type BestWindow { lead: List<SavedStrip> }
 
 pub BestWindow is Json
 
-// The lead is laid afresh, so it keeps its rules even if the saved text was edited by hand.
 pub fn BestWindow.leading(self) -> Leading {
   // It comes back as it was, strip for strip.
   claim every kept: Leading {
     if @holds(kept) { result.strips == kept.strips }
-  } by {
-    ends_read_back(kept.strips)
   }
 
-  leading_of(@lead.filter_map(strip_with_ends))
+  restored(@lead)
 }
 
-pub spec fn BestWindow.holds(self, leading: Leading) -> Bool {
-  @lead == leading.strips.map(ends_of)
-}
+pub spec fn BestWindow.holds(self, leading: Leading) -> Bool { @lead == saved_form_of(leading) }
 
 // What to keep in place of `kept`, now that this work has been judged. It's none if that stays.
 pub fn replacement_for(kept: BestWindow?, work: Work) -> BestWindow? {
@@ -54,7 +46,7 @@ pub fn replacement_for(kept: BestWindow?, work: Work) -> BestWindow? {
     if is_sound(best, work.pattern) { return none }
   }
 
-  BestWindow { lead: work.leading.strips.map(ends_of) }
+  BestWindow { lead: saved_form_of(work.leading) }
 }
 
 // The browser keeps it as JSON.
