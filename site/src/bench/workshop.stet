@@ -1,43 +1,20 @@
 // The window that's on the bench, and what's being done to it.
 import router
-import storage
 import extra/undo { History }
-import widgets/toasts
 import ../designs/catalog { Pattern, first_pattern }
 import ../glazier/findings { findings_of }
 import ../glazier/inspection { inspect }
 import ../leadwork/trace/tracing { traced }
-import ../saving/best_window { BestWindow, replacement_for }
-import ../saving/portfolio { Portfolio }
-import ../saving/salvage { Salvage, name_in, warning_of }
+import ../saving/best_windows
+import ../saving/saved_work { saved_work }
 import ../window/leading { Leading }
 import ./hand { Aim, Hand, Tool }
 import ./work { Work }
 
-const portfolio_key = "portfolio"
-
-// At the next save, the slot puts aside any text that it couldn't read.
-live saved = storage.slot(
-  portfolio_key,
-  Portfolio(),
-  from_text: Portfolio.read,
-  on.outside_change: follow_saved_work(),
-)
-
-// The damaged text that's in the slot, and what was rescued from it and hasn't been saved yet.
-var unread: Text? = none
-var rescued: Portfolio? = none
-
-live portfolio = @rescued else @saved.value
-
-// These are records, since a slot has no room for two windows of each pattern. A key has the
-// pattern's id and the bill, so a dearer window can't overwrite one that another tab has just
-// saved.
-live best_windows = storage.records<BestWindow>("best-windows")
-
+live saved = saved_work(on.outside_change: follow_saved_lead())
 live asked_for = Pattern.from_id(router.query("pattern") else "") else first_pattern
 
-var work = Work(@asked_for, @portfolio.leading_for(@asked_for))
+var work = Work(@asked_for, @saved.portfolio.leading_for(@asked_for))
 pub var hand = Hand(:trace)
 var history = History<Leading>.new(max_steps: 200)
 
@@ -64,8 +41,8 @@ pub live shown = match @intent {
 pub live inspection = inspect(@shown, @design.picture)
 pub live is_bare = @leading.strips.is_empty()
 pub live findings = findings_of(@inspection)
-pub live best = @portfolio.best_for(@pattern)
-pub live best_window = cheapest_for(@pattern)?.leading()
+pub live best = @saved.portfolio.best_for(@pattern)
+pub live best_window = best_windows.cheapest_for(@pattern)?.leading()
 pub live can_undo = @history.can_undo()
 pub live can_redo = @history.can_redo()
 
@@ -81,55 +58,17 @@ task follow_address {
   if @asked_for != @pattern { open(@asked_for) }
 }
 
-// The slot doesn't count text that it can't read as an outside change.
-task follow_damage {
-  run while @saved.is_unreadable
-
-  follow_saved_work()
+fn follow_saved_lead() {
+  if not @saved.portfolio.leading_for(@pattern).is_same_as(@leading) { open(@pattern) }
 }
 
-fn follow_saved_work() {
-  look_for_damage()
-  if not @portfolio.leading_for(@pattern).is_same_as(@leading) { open(@pattern) }
+task tell_of_lost_windows {
+  await until not best_windows.is_loading
+  best_windows.warn_of_losses(@saved.portfolio.has_scores())
 }
-
-fn look_for_damage() {
-  text = if @saved.is_unreadable { Storage.get(:local, portfolio_key) } else { none }
-  if text == @unread { return }
-  salvage = text.map(it => Salvage.of(it, @portfolio))
-  (@unread, @rescued) = (text, salvage?.portfolio)
-  if salvage is some(found) { warn(found.warning) }
-}
-
-// The text may have been damaged since it was read, and nothing is saved over it without a word.
-fn save(change: pure fn(edit Portfolio)) {
-  @saved.read_again()
-  look_for_damage()
-  start = @rescued.take()
-  @saved.change(it => {
-    if start is some(portfolio) { it = copy portfolio }
-    change(edit it)
-  })
-}
-
-task tell_of_unread_windows {
-  await until not @best_windows.is_loading
-
-  // With no score, there can't be a window to miss.
-  if @best_windows.is_unavailable and @portfolio.has_scores() {
-    return warn("Your best windows couldn't be read.")
-  }
-
-  // One that can't be read stays where it is, and is missed until its pattern has another.
-  ids = @best_windows.unreadable.map(key => key.cut('/').0)
-  missed = ids.filter(id => keys_for(id).is_empty()).map(id => "the best window of {name_in(id)}")
-  if not missed.is_empty() { warn(warning_of(missed)) }
-}
-
-fn warn(message: Str) { toasts.show(message, kind: :warning, duration: 0s) }
 
 fn open(chosen: Pattern) {
-  @work = Work(chosen, @portfolio.leading_for(chosen))
+  @work = Work(chosen, @saved.portfolio.leading_for(chosen))
   @hand = Hand(if @is_bare { :trace } else { @hand.tool })
   @history.clear()
   return_to_bench()
@@ -145,25 +84,8 @@ pub fn hand_in_or_take_back() {
   @hand = Hand(@hand.tool)
   judged = @work
   if not @is_lit { return }
-  save(it => it.record_score(judged))
-  keep_if_best(judged)
-}
-
-action keep_if_best(judged: Work) {
-  queue if running
-
-  await until not @best_windows.is_loading
-  window = replacement_for(cheapest_for(judged.pattern), judged) else return
-  for key in keys_for(judged.pattern.id()) { @best_windows.remove(key) }
-  @best_windows.set("{judged.pattern.id()}/{judged.leading.millimeters()}", window)
-}
-
-fn keys_for(id: Str) -> List<Text> {
-  @best_windows.all.keys().filter(key => key.starts_with("{id}/"))
-}
-
-fn cheapest_for(chosen: Pattern) -> BestWindow? {
-  keys_for(chosen.id()).map(key => @best_windows.all[key]).min_by(it => it.leading().millimeters())
+  @saved.change(it => it.record_score(judged))
+  best_windows.keep_if_best(judged)
 }
 
 pub fn open_best() {
@@ -228,7 +150,7 @@ fn relead(take next: Leading) {
 // Saving comes first, since it may take in another tab's save, which resets the bench to match.
 fn put_on_bench(lead: Leading) {
   changed = @pattern
-  save(it => it.keep(changed, lead))
+  @saved.change(it => it.keep(changed, lead))
   (@work, @singled_out) = (Work(changed, lead), none)
 }
 
