@@ -4,7 +4,7 @@ import ./templates { Shape }
 const corners = ring([(193, 0), (223, 0), (220, 12), (202, 4)])
 
 fn sample() -> Blank {
-  Blank.of(Template { number: 2, shape: Shape { glass: :sky, corners, halves: 360 } })
+  Blank.of(Template(2, Shape { glass: :sky, corners, halves: 360 }))
 }
 
 test "a blank has 5 mm to spare on every side" {

@@ -18,36 +18,36 @@ pub fn expect_clear_box(least: Vec, most: Vec, corners: [Point]) {
 }
 
 // These are the measures of DejaVu Sans, which is about as large as a sans-serif gets.
-pub fn expect_clear_number(label: Label, corners: [Point]) {
-  (size, middle) = (label.size_on_cartoon(), label.room.center)
-  (half, foot) = (F64("{label.number}".size) * 0.318 * size, middle.y + baseline * size)
+pub fn expect_clear_number(template: Template) {
+  (size, middle) = (size_on_cartoon(template), template.room.center)
+  (half, foot) = (F64("{template.number}".size) * 0.318 * size, middle.y + baseline * size)
   expect size >= 1.7 and half <= 10.0
   expect_clear_box(
     Vec(middle.x - half, foot - 0.93 * size),
     Vec(middle.x + half, foot + 0.24 * size),
-    corners,
+    template.shape.corners,
   )
 }
 
-fn label_for(number: Int, corners: [Point]) -> Label {
-  Label.of(Template { number, shape: Shape { glass: :sky, corners: corners.list(), halves: 0 } })
+fn template_for(number: Int, corners: [Point]) -> Template {
+  Template(number, Shape { glass: :sky, corners: corners.list(), halves: 0 })
 }
 
 test "a number is in the middle of a roomy pane, at full size" {
-  label = label_for(43, ring([(0, 100), (300, 100), (300, 140), (0, 140)]))
-  expect label.room.center == Vec(150.0, 120.0) and label.size_on_cartoon() == 10.0
+  template = template_for(43, ring([(0, 100), (300, 100), (300, 140), (0, 140)]))
+  expect template.room.center == Vec(150.0, 120.0) and size_on_cartoon(template) == 10.0
 }
 
 test "a number clears the lines of the smallest pane that the glazier passes" {
   corners = ring([(0, 0), (30, 0), (15, 8)])
-  expect_clear_number(label_for(each(7, 43, 888, 4000), corners), corners)
-  expect label_for(43, corners).size_on_cartoon() > 2.8
+  expect_clear_number(template_for(each(7, 43, 888, 4000), corners))
+  expect size_on_cartoon(template_for(43, corners)) > 2.8
 }
 
 test "a number clears the lines of any pane that has room enough" (seed: Int) {
   set_time_limit(2m)
   for rim in odd_rims(seed, 60) + odd_rims(seed, 400) {
     if find_cramping(rim) is not none { continue }
-    for number in [8, 88, 888] { expect_clear_number(label_for(number, rim), rim) }
+    for number in [8, 88, 888] { expect_clear_number(template_for(number, rim)) }
   }
 }

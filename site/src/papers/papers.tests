@@ -4,9 +4,11 @@ import ../leadwork/pegging { leading_of }
 import ../testing/book { mended }
 import ../testing/samples { at, ring }
 import ../window/grid { turn }
+import ./blanks { Blank }
 import ./cutter { expect_good_layout }
 import ./labels { expect_clear_number }
-import ./sizes { Stock, every_choice, only }
+import ./order { Order }
+import ./sizes { Sizes, every_choice, only }
 import ./windows { crisscrossed }
 
 fn papers_for(pattern: Pattern) -> Papers { Papers.of(mended(pattern), pattern.design().picture) }
@@ -17,17 +19,22 @@ fn batch_of(glass: Glass, papers: Papers) -> Batch {
 
 // Each piece's number, area, and blank across and down.
 fn listed(batch: Batch) -> List<(Int, F64, Int, Int)> {
-  batch.pieces.map(it => {
+  batch.templates.map(it => {
     (it.number, F64(it.shape.halves) / 2.0, Int(Blank.of(it).across), Int(Blank.of(it).down))
   })
 }
 
-fn bought(batch: Batch) -> Text { batch.sheets.map(it => it.stock.name).join(" ") }
+fn squares_for(papers: Papers) -> Int { Order.of(papers, Sizes.all()).squares() }
+
+fn bought(batch: Batch, papers: Papers) -> Text {
+  purchases = Order.of(papers, Sizes.all()).purchases.filter(it => it.batch == batch)
+  purchases.flat_map(it => it.sheets).map(it => it.stock.name).join(" ")
+}
 
 test "the apprentice's Birds 1 has 12 colors, which go by their lowest numbers" {
   set_time_limit(1m)
   papers = papers_for(first_pattern)
-  expect papers.lead == 6481 and frame_length == 2160 and papers.squares() <= 18
+  expect papers.lead == 6481 and frame_length == 2160 and squares_for(papers) <= 18
   expect papers.batches.map(it => it.glass) == [
     :sky, :lime, :gold, :emerald, :cobalt, :ruby, :turquoise, :amber, :teal, :umber, :violet, :plum,
   ]
@@ -36,18 +43,18 @@ test "the apprentice's Birds 1 has 12 colors, which go by their lowest numbers" 
     panic("there are four")
   }
 
-  expect sky.pieces.map(it => it.number)
+  expect sky.templates.map(it => it.number)
     == [1, 2, 3, 4, 9, 10, 16, 21, 24, 25, 29, 31, 35, 38, 39, 40]
-  expect halves_of(sky.pieces) == 2 * 128_925 and listed(sky)[0] == (1, 12_129.5, 164, 111)
-  expect listed(ruby) is [(12, _, 81, 44)] and bought(ruby) == "small"
-  expect listed(plum) == [(43, 20_213.0, 490, 71)] and bought(plum) == "half"
-  expect lime.pieces.size == 5 and bought(lime) == "small"
+  expect halves_of(sky.templates) == 2 * 128_925 and listed(sky)[0] == (1, 12_129.5, 164, 111)
+  expect listed(ruby) is [(12, _, 81, 44)] and bought(ruby, papers) == "small"
+  expect listed(plum) == [(43, 20_213.0, 490, 71)] and bought(plum, papers) == "half"
+  expect lime.templates.size == 5 and bought(lime, papers) == "small"
 }
 
 test "a pane with a little stray color is listed once, with its whole area" {
   set_time_limit(1m)
   papers = papers_for(Pattern { subject: :fruit, number: 1 })
-  expect papers.pieces.size == 39 and papers.squares() <= 18
+  expect papers.templates.size == 39 and squares_for(papers) <= 18
   expect listed(batch_of(:umber, papers)) == [(39, 25_356.0, 490, 63)]
   expect papers.batches.flat_map(listed).count(it => it.0 == 38) == 1
   expect listed(batch_of(:amber, papers)).any(it => it.0 == 38 and it.1 == 16_710.0)
@@ -56,10 +63,10 @@ test "a pane with a little stray color is listed once, with its whole area" {
 test "the apprentice's Boats 33 has a very small piece" {
   set_time_limit(1m)
   papers = papers_for(Pattern { subject: :boats, number: 33 })
-  expect papers.pieces.size == 40 and papers.squares() <= 14
+  expect papers.templates.size == 40 and squares_for(papers) <= 14
 
   // It has a fourth joint, which is on its long side.
-  expect papers.pieces[1].shape.corners == ring([(193, 0), (223, 0), (220, 12)])
+  expect papers.templates[1].shape.corners == ring([(193, 0), (223, 0), (220, 12)])
   expect turn(at(220, 12), at(202, 4), at(193, 0)) == 0
   expect papers.batches.flat_map(listed).has((2, 180.0, 40, 22))
 }
@@ -84,25 +91,20 @@ fn redrawn(leading: Leading, seed: Int) -> Leading {
 }
 
 fn expect_good_papers(papers: Papers) {
-  expect halves_of(papers.pieces) == 2 * 288_000
-  expect papers.batches.flat_map(it => it.pieces).sorted_by(it => it.number) == papers.pieces
-  for batch in papers.batches {
-    expect_good_layout(batch.pieces.map(Blank.of), batch.sheets, Stock.all)
-  }
+  expect halves_of(papers.templates) == 2 * 288_000
+  expect papers.batches.flat_map(it => it.templates).sorted_by(it => it.number) == papers.templates
 
-  expect papers.laid_out_on(Sizes.all()) == papers
-
-  // Another choice of sizes gives the same list, on other sheets.
-  for wanted in every_choice[1..] {
-    batches = papers.laid_out_on(only(wanted)).batches
-    expect batches.map(it => it.pieces) == papers.batches.map(it => it.pieces)
-    for batch in batches {
-      expect_good_layout(batch.pieces.map(Blank.of), batch.sheets, wanted)
+  // Every choice of sizes gives the same list, on its own sheets.
+  for wanted in every_choice {
+    order = Order.of(papers, only(wanted))
+    expect order.purchases.map(it => it.batch) == papers.batches
+    for purchase in order.purchases {
+      expect_good_layout(purchase.batch.templates.map(Blank.of), purchase.sheets, wanted)
     }
 
     // A sheet is of an unchecked size just when it has a piece that's named as too big.
-    too_big = papers.too_big_for(only(wanted))
-    for sheet in batches.flat_map(it => it.sheets) {
+    too_big = order.too_big()
+    for sheet in order.purchases.flat_map(it => it.sheets) {
       expect wanted.has(sheet.stock) != sheet.blanks.any(it => too_big.has(it.blank.number))
     }
   }
@@ -113,7 +115,7 @@ fn has_good_papers(pattern: Pattern) -> Bool {
   (leading, picture) = (mended(pattern), pattern.design().picture)
   (papers, again) = (Papers.of(leading, picture), redrawn(leading, pattern.number))
   expect_good_papers(papers)
-  for i, piece in papers.pieces { expect_clear_number(papers.labels[i], piece.shape.corners) }
+  for template in papers.templates { expect_clear_number(template) }
   again.strips.size > leading.strips.size and Papers.of(again, picture) == papers
 }
 

@@ -1,5 +1,6 @@
-// The panes of a window, as numbered pieces to cut.
+// Makes a numbered template, to cut the glass by, from each Piece that the glazier has judged.
 import ../glazier/inspection { Piece }
+import ../glazier/room { Room, widest_circle }
 import ../window/glass { Glass }
 import ../window/grid { Point, turn }
 import ../window/triangle { halves_in }
@@ -8,7 +9,12 @@ import ../window/triangle { halves_in }
 // highest point. An area is a whole number of half square millimeters, so it's exact.
 pub data Shape { glass: Glass, corners: List<Point>, halves: Int }
 
-pub data Template { number: Int, shape: Shape }
+// The number is written where the shape has most `room`.
+pub data Template { number: Int, shape: Shape, room: Room }
+
+pub fn Template.new(number: Int, shape: Shape) -> Template {
+  Template { number, shape, room: widest_circle(shape.corners) }
+}
 
 // Every pane is one piece, and the numbers run from 1 by their highest points.
 pub spec fn are_numbered(templates: [Template], pieces: [Piece]) -> Bool {
@@ -28,7 +34,7 @@ pub fn templates_of(pieces: [Piece]) -> List<Template> {
 
   shapes = pieces.map(Shape.of).sorted_by(Shape.rank)
   prove every shape in shapes { shape.corners.size > 0 }
-  templates = List.filled_by(shapes.size, i => Template { number: i + 1, shape: shapes[i] })
+  templates = List.filled_by(shapes.size, i => Template(i + 1, shapes[i]))
   prove identical(templates.map(it => it.shape), shapes)
   proof permutation_sum(shapes, pieces.map(Shape.of), it => it.halves)
   prove templates.sum(it => it.shape.halves) == shapes.sum(it => it.halves)

@@ -1,7 +1,7 @@
 // The drawing that the glass is cut from, in the window's own millimeters.
 import markup
 import ../designs/sketch { Paint }
-import ../papers/labels { baseline, line_width }
+import ../papers/labels { baseline, line_width, size_on_cartoon }
 import ../papers/papers { Papers }
 import ../window/grid { window_height, window_width }
 import ../window/plane { Vec }
@@ -22,8 +22,8 @@ const type_size = 100.0
 
 pub view Cartoon(papers: Papers, paint: List<Paint>, picked: Int?) {
   <svg class="whole-cartoon" viewBox={paper_box} role="img" aria-label="The cartoon">
-    if picked is some(number) {
-      <path class="picked" d="{line_path(papers.pieces[number - 1].shape.corners)}Z"/>
+    if papers.templates.first_where(it => picked == it.number) is some(template) {
+      <path class="picked" d="{line_path(template.shape.corners)}Z"/>
     }
     <Drawing papers={papers} paint={paint}/>
   </svg>
@@ -35,8 +35,12 @@ pub view Drawing(papers: Papers, paint: List<Paint>) {
     <path class="lines" d={lines_path(papers)}/>
     <rect class="edge" width={window_width} height={window_height} stroke-linejoin="miter"/>
   </g>
-  for label in papers.labels key label.number {
-    <Numeral number={label.number} middle={label.room.center} size={label.size_on_cartoon()}/>
+  for template in papers.templates key template.number {
+    <Numeral
+      number={template.number}
+      middle={template.room.center}
+      size={size_on_cartoon(template)}
+    />
   }
 }
 
@@ -54,9 +58,9 @@ pub view Numeral(number: Int, middle: Vec, size: F64) {
 // The same drawing as a file, which opens by itself at true size.
 pub fn cartoon_file(name: Str, papers: Papers, paint: [Paint]) -> Text {
   var numbers = List<Html>()
-  for label in papers.labels {
-    transform = numeral_transform(label.room.center, label.size_on_cartoon())
-    numbers.push("<text transform='{transform}'>{label.number}</text>")
+  for template in papers.templates {
+    transform = numeral_transform(template.room.center, size_on_cartoon(template))
+    numbers.push("<text transform='{transform}'>{template.number}</text>")
   }
 
   drawing: Html = """
@@ -81,7 +85,7 @@ fn numeral_transform(middle: Vec, size: F64) -> Text {
 
 // A sound window has no lead but the edges of its pieces.
 fn lines_path(papers: Papers) -> Text {
-  papers.pieces.map(piece => "{line_path(piece.shape.corners)}Z").join("")
+  papers.templates.map(it => "{line_path(it.shape.corners)}Z").join("")
 }
 
 fn paint_path(paint: [Paint]) -> Text {

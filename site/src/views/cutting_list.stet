@@ -22,22 +22,22 @@ view BatchList(batch: Batch, picked: Int?, on.pick: Int) {
     data_table.column("blank", "Blank, across by down", sortable: false, numeric: true),
   ]
 
-  live entries = batch.pieces.map(piece => {
-    Blank { across, down, .. } = Blank.of(piece)
+  live entries = batch.templates.map(template => {
+    Blank { across, down, .. } = Blank.of(template)
     Entry {
-      number: piece.number,
-      area: area_text(piece.shape.halves),
+      number: template.number,
+      area: area_text(template.shape.halves),
       blank: "{across} by {down} mm",
     }
   })
 
   // A table that isn't in pages only draws the rows in view, and all of these have to print.
-  live one_page = Query { page_size: batch.pieces.size }
+  live one_page = Query { page_size: batch.templates.size }
   live table = data_table.table(@entries, entry => "{entry.number}", @columns, @one_page)
 
   <div class="batch">
     <ColorHeading glass={batch.glass}>
-      "{batch.pieces.size.with_noun("piece", "pieces")}, {area_text(halves_of(batch.pieces))} mm²"
+      "{batch.templates.size.with_noun("piece", "pieces")}, {area_text(halves_of(batch.templates))} mm²"
     </ColorHeading>
     <data_table.Table table={@table} label="{batch.glass.label} pieces" cards={false}>
       view cell(entry, field) {

@@ -1,16 +1,17 @@
 // The sheets of each color, with their blanks laid out.
 import ../papers/blanks { Laid }
-import ../papers/papers { Batch, Papers }
+import ../papers/labels { size_on_sheet }
+import ../papers/order { Order, Purchase }
 import ../papers/sheets { Sheet }
-import ../papers/sizes { Sizes, Stock }
-import ../window/glass { Glass }
+import ../papers/sizes { Stock }
+import ../papers/templates { Template }
 import ../window/plane { Vec }
 import ./cartoon { Numeral }
 import ./cutting_list { ColorHeading }
 import ./svg { curve_path }
 
-pub view GlassToBuy(papers: Papers, sizes: Sizes, picked: Int?) {
-  live too_big = papers.too_big_for(sizes)
+pub view GlassToBuy(order: Order, picked: Int?) {
+  live too_big = order.too_big()
 
   <div role="status">
     if not @too_big.is_empty() {
@@ -18,22 +19,16 @@ pub view GlassToBuy(papers: Papers, sizes: Sizes, picked: Int?) {
     }
   </div>
   <div class="purchases">
-    for batch in papers.batches key batch.glass {
+    for purchase in order.purchases key purchase.batch.glass {
       <div class="purchase">
-        <ColorHeading glass={batch.glass}>{order_for(batch)}</ColorHeading>
+        <ColorHeading glass={purchase.batch.glass}>{tally_of(purchase.sheets)}</ColorHeading>
         <div class="sheets">
-          for i, sheet in batch.sheets key i {
+          for i, sheet in purchase.sheets key i {
             <figure id={if holds(sheet, picked) { "picked-sheet" }} class={sheet.stock.name}>
-              <Layout
-                sheet={sheet}
-                glass={batch.glass}
-                papers={papers}
-                picked={picked}
-                picked_id="picked-blank"
-              />
+              <Layout sheet={sheet} purchase={purchase} picked={picked} picked_id="picked-blank"/>
               <figcaption>
                 {caption_for(sheet.stock)}
-                if not sizes.has(sheet.stock) {
+                if not order.sizes.has(sheet.stock) {
                   <strong class="warning">"Not a size that you chose"</strong>
                 }
               </figcaption>
@@ -46,19 +41,19 @@ pub view GlassToBuy(papers: Papers, sizes: Sizes, picked: Int?) {
 }
 
 // Only the sheet that a piece is cut from.
-pub view SheetOf(number: Int, papers: Papers) {
-  for batch in papers.batches key batch.glass {
-    if batch.sheets.first_where(it => holds(it, number)) is some(sheet) {
-      <Layout sheet={sheet} glass={batch.glass} papers={papers} picked={number}/>
+pub view SheetOf(number: Int, order: Order) {
+  for purchase in order.purchases key purchase.batch.glass {
+    if purchase.sheets.first_where(it => holds(it, number)) is some(sheet) {
+      <Layout sheet={sheet} purchase={purchase} picked={number}/>
     }
   }
 }
 
 fn holds(sheet: Sheet, number: Int?) -> Bool { sheet.blanks.any(it => number == it.blank.number) }
 
-fn order_for(batch: Batch) -> Text {
+fn tally_of(sheets: [Sheet]) -> Text {
   counts = Stock.all.reversed().filter_map(stock => {
-    count = batch.sheets.count(sheet => sheet.stock == stock)
+    count = sheets.count(sheet => sheet.stock == stock)
     if count > 0 {
       some(count.with_noun("{stock.name} sheet", "{stock.name} sheets"))
     } else {
@@ -82,7 +77,9 @@ expect warning_for([7]).starts_with("Piece 7 is too big")
 
 fn caption_for(stock: Stock) -> Text { "{stock.label}, {stock.across} by {stock.down} mm" }
 
-view Layout(sheet: Sheet, glass: Glass, papers: Papers, picked: Int?, picked_id: HtmlName? = none) {
+view Layout(sheet: Sheet, purchase: Purchase, picked: Int?, picked_id: HtmlName? = none) {
+  glass = purchase.batch.glass
+
   <svg
     class="layout"
     viewBox="0 0 {sheet.stock.across} {sheet.stock.down}"
@@ -98,20 +95,18 @@ view Layout(sheet: Sheet, glass: Glass, papers: Papers, picked: Int?, picked_id:
     for laid in sheet.blanks key laid.blank.number {
       is_picked = picked == laid.blank.number
       <g id={if is_picked { picked_id } else { none }} class="blank" class.picked={is_picked}>
-        <BlankDrawing laid={laid} papers={papers}/>
+        <BlankDrawing laid={laid} template={purchase.template_for(laid.blank)}/>
       </g>
     }
   </svg>
 }
 
-view BlankDrawing(laid: Laid, papers: Papers) {
-  (piece, label) = (papers.pieces[laid.blank.number - 1], papers.labels[laid.blank.number - 1])
-
+view BlankDrawing(laid: Laid, template: Template) {
   <rect x={laid.left} y={laid.top} width={laid.width()} height={laid.height()}/>
-  <path d="{curve_path(piece.shape.corners.map(it => laid.place_of(Vec.of(it))))}Z"/>
+  <path d="{curve_path(template.shape.corners.map(it => laid.place_of(Vec.of(it))))}Z"/>
   <Numeral
-    number={label.number}
-    middle={laid.place_of(label.room.center)}
-    size={label.size_on_sheet()}
+    number={template.number}
+    middle={laid.place_of(template.room.center)}
+    size={size_on_sheet(template)}
   />
 }

@@ -4,6 +4,7 @@ import storage
 import extra/zoomable { Zoom, Zoomable }
 import widgets/dialog
 import ../bench/workshop
+import ../papers/order { Order }
 import ../papers/papers { Papers, frame_length, halves_of }
 import ../papers/sizes { Sizes, Stock }
 import ./cartoon { Cartoon, cartoon_file }
@@ -26,8 +27,8 @@ pub view MakeWindow() {
 }
 
 view PapersDialog(on.close) {
-  live on_all_sizes = Papers.of(workshop.leading, workshop.design.picture)
-  live papers = @on_all_sizes.laid_out_on(@sizes.value)
+  live papers = Papers.of(workshop.leading, workshop.design.picture)
+  live order = Order.of(@papers, @sizes.value)
   live name = "{workshop.pattern.subject.label} {workshop.pattern.number}: {workshop.design.title}"
   var picked: Int? = none
   var zoom = Zoom()
@@ -78,7 +79,7 @@ view PapersDialog(on.close) {
       </button>
     </header>
     <div class="summary">
-      <Totals papers={@papers}/>
+      <Totals papers={@papers} order={@order}/>
       <div class="row taking-away">
         <button class="primary" on.click={Window.print()}>
           <Icon name={icons.printer}/>"Print"
@@ -100,35 +101,35 @@ view PapersDialog(on.close) {
         if @picked is some(number) {
           <aside class="whereabouts" aria-label="Where piece {number} is">
             <Cartoon papers={@papers} paint={workshop.design.paint} picked={number}/>
-            <SheetOf number={number} papers={@papers}/>
+            <SheetOf number={number} order={@order}/>
           </aside>
         }
       </section>
       <section class="buying" aria-label="Glass to buy">
         <h3>"Glass to buy"</h3>
         <p class="muted">
-          "{squares_text(@papers)} in all. A small sheet counts as one, a half as two, and a large as four."
+          "{squares_text(@order)} in all. A small sheet counts as one, a half as two, and a large as four."
         </p>
-        <SheetSizes sizes={@sizes.value} on.check={check_size(value.0, value.1)}/>
-        <GlassToBuy papers={@papers} sizes={@sizes.value} picked={@picked}/>
+        <SheetSizes sizes={@order.sizes} on.check={check_size(value.0, value.1)}/>
+        <GlassToBuy order={@order} picked={@picked}/>
       </section>
     </div>
   </dialog.Dialog>
 }
 
-view Totals(papers: Papers) {
+view Totals(papers: Papers, order: Order) {
   <dl class="totals">
     <div>
       <dt>"Pieces"</dt>
       <dd>
-        "{papers.pieces.size.with_commas()} in {papers.batches.size.with_noun("color", "colors")}"
+        "{papers.templates.size.with_commas()} in {papers.batches.size.with_noun("color", "colors")}"
       </dd>
     </div>
-    <div><dt>"Area"</dt><dd>"{area_text(halves_of(papers.pieces))} mm²"</dd></div>
+    <div><dt>"Area"</dt><dd>"{area_text(halves_of(papers.templates))} mm²"</dd></div>
     <div><dt>"Lead"</dt><dd>"{papers.lead.with_commas()} mm"</dd></div>
     <div><dt>"Frame"</dt><dd>"{frame_length.with_commas()} mm"</dd></div>
-    <div><dt>"Glass"</dt><dd>{squares_text(papers)}</dd></div>
+    <div><dt>"Glass"</dt><dd>{squares_text(order)}</dd></div>
   </dl>
 }
 
-fn squares_text(papers: Papers) -> Text { papers.squares().with_noun("square", "squares") }
+fn squares_text(order: Order) -> Text { order.squares().with_noun("square", "squares") }
