@@ -3,14 +3,15 @@
 import ../window/panes { Pane }
 import ../window/picture { Scrap }
 import ../window/plane { Vec, center_of, nearest_whole }
+import ../window/strip { drawn_width }
 import ../window/triangle { Side }
 
 // The millimeters from one tick to the next, give or take a half of that.
 const spacing = 7.0
 
-// How far a tick reaches from the middle of the lead, out of its pane and into it. Lead is drawn
-// 5 mm wide, so both of its edges run on unbroken.
-const tick_ends = [-0.5, 1.7]
+// How far a tick reaches from the middle of the lead, out of its pane and into it. It stops short
+// of both of the lead's edges, so that they run on unbroken.
+const tick_ends = [-0.5, drawn_width / 2.0 - 0.8]
 
 // A corner that's nearer than this to a side was cut off by it.
 const rounding_error = 0.000001

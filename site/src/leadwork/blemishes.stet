@@ -4,11 +4,11 @@ import ../window/leading { Leading }
 import ../window/outline { Outline }
 import ../window/panes { Pane }
 import ../window/runs { run_through }
-import ../window/strip { Strip }
+import ../window/strip { Strip, drawn_width }
 import ./nearness { is_near }
 
-// Lead is drawn 5 mm wide, so it hides this much glass on each side.
-pub const hidden_margin = 2.5
+// Lead hides this much glass on each side.
+pub const hidden_margin = drawn_width / 2.0
 
 // It's no wider, on average, than the lead hides.
 pub fn is_hidden(pane: Pane) -> Bool {

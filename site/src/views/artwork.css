@@ -6,7 +6,7 @@
 .paint .glint { fill: white; stroke: none; }
 
 .leadwork path { fill: none; transition: stroke 1.2s; }
-.lead { stroke: var(--lead); stroke-width: 5; }
+.lead { stroke: var(--lead); }
 .solder { stroke: var(--lead); stroke-width: 8; }
 .sheen { stroke: var(--lead-sheen); stroke-width: 1.2; translate: -0.5px -0.6px; }
 

@@ -7,6 +7,7 @@ import ../window/glass { Glass }
 import ../window/grid { window_height, window_width }
 import ../window/leading { Leading }
 import ../window/outline { Outline }
+import ../window/strip { drawn_width }
 import ./svg { curve_path, dot_radius, dots_path, frame_width, outline_path, strips_path }
 
 const grain_count = 5
@@ -76,7 +77,14 @@ view Frame() {
     <path fill="#3a2717" d="M0 {bottom}l-{w} {w}H{right + w}l-{w} -{w}Z"/>
     <path fill="#503821" d="M0 0l-{w} -{w}V{bottom + w}l{w} -{w}Z"/>
     <rect class="molding" x="-9" y="-9" width={right + 18} height={bottom + 18}/>
-    <rect class="lead" x="-1" y="-1" width={right + 2} height={bottom + 2}/>
+    <rect
+      class="lead"
+      stroke-width={drawn_width}
+      x="-1"
+      y="-1"
+      width={right + 2}
+      height={bottom + 2}
+    />
   </g>
 }
 
@@ -118,7 +126,7 @@ view Lead(leading: Leading) {
   live soldered = leading.joints().filter((_, neighbors) => neighbors.size > 2).keys()
 
   <g class="leadwork">
-    <path class="lead" d={@lines}/>
+    <path class="lead" stroke-width={drawn_width} d={@lines}/>
     <path class="solder" d={dots_path(@soldered)}/>
     <path class="sheen" d={@lines}/>
   </g>

@@ -4,6 +4,10 @@ import ./grid { Point, frame_corners, turn }
 // drawn, and whichever of its two panes you see it from.
 pub data Strip { from: Point, to: Point } where from.is_before(to)
 
+// A strip is judged as a line with no width. It's drawn this many millimeters wide, and hides
+// what's under that.
+pub const drawn_width = 5.0
+
 // This is none if the two points are the same.
 pub fn Strip.between(a: Point, b: Point) -> Strip? {
   if a.is_before(b) { return Strip { from: a, to: b } }

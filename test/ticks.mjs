@@ -1,5 +1,5 @@
 #!/usr/bin/env node
-// Lead with stray color on both sides has to show from end to end, and so does the hatching on it.
+// Lead with stray color on both sides has to show from end to end, and so do the ticks on it.
 import assert from "node:assert/strict";
 import { withPage } from "./support/chromium.mjs";
 
@@ -36,7 +36,7 @@ await withPage("/?pattern=fruit-1", async page => {
   // The lead is 5 mm wide, and the table's edge is at 547.
   for (const edge of [541.85, 546.15]) assert((await colorsAlong(page, edge)).every(isDark), `the lead is broken at ${edge}`);
   const below = await colorsAlong(page, 545);
-  assert(showsEvery(10, below, isPale), "the hatching below the line doesn't show");
-  assert(below.filter(isPale).length < below.length / 4, "the hatching covers the lead");
+  assert(showsEvery(10, below, isPale), "the ticks below the line don't show");
+  assert(below.filter(isPale).length < below.length / 4, "the ticks cover the lead");
   assert(showsEvery(20, below, isChalk), "the seam's chalk doesn't show");
 });
