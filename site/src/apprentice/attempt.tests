@@ -4,8 +4,8 @@ import ../glazier/coins { expect_true_room }
 import ../glazier/ruler { expect_true_notches, expect_true_seams }
 import ../testing/book { par_window }
 
-// The slow models have to agree that the window is sound. slow/every-pattern.sh runs this on the
-// whole book.
+// The slow models have to agree that the window is sound. slow/whole-book.sh runs this on every
+// pattern.
 fn expect_solved(pattern: Pattern) {
   leading = par_window(pattern)
   expect_true_seams(leading)

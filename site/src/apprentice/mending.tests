@@ -1,5 +1,5 @@
 // The apprentice takes over a traced pattern that a player has spoiled.
-// slow/mending.sh tries this on the whole book.
+// slow/whole-book.sh tries this on every pattern.
 import random
 import ../bench/hand { Aim, Hand, Tool }
 import ../designs/catalog { Pattern, Subject }

@@ -110,18 +110,18 @@ fn expect_good_papers(papers: Papers) {
   }
 }
 
-// slow/papers.sh runs this on the whole book.
-fn has_good_papers(pattern: Pattern) -> Bool {
+// slow/whole-book.sh runs this on every pattern.
+fn check_papers_of(pattern: Pattern) {
   (leading, picture) = (mended(pattern), pattern.design().picture)
   (papers, again) = (Papers.of(leading, picture), redrawn(leading, pattern.number))
   expect_good_papers(papers)
   for template in papers.templates { expect_clear_number(template) }
-  again.strips.size > leading.strips.size and Papers.of(again, picture) == papers
+  expect again.strips.size > leading.strips.size and Papers.of(again, picture) == papers
 }
 
 test "the apprentice's windows can be cut, and have the same papers however they're drawn" {
   set_time_limit(3m)
-  expect has_good_papers(Pattern { subject: each(Subject.all), number: each(1, 2) })
+  check_papers_of(Pattern { subject: each(Subject.all), number: each(1, 2) })
 }
 
 test "any window's pieces each have one blank, on a sheet of their color" (seed: Int) {

@@ -1,5 +1,5 @@
 // However new lead meets old lead, it leaves that within 3 mm of where it was.
-// slow/crossing.sh tries the fans on the whole book.
+// slow/whole-book.sh tries the fans on every pattern.
 import ../../designs/catalog { Pattern }
 import ../../testing/book { pattern_named, rng_for }
 import ../../testing/samples { in_a_band, line }

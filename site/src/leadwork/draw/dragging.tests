@@ -1,5 +1,5 @@
 // Going over lead as a player does it: on a traced pattern, with a pointer that snaps.
-// slow/going-over.sh tries each of these on the whole book.
+// slow/whole-book.sh tries each of these on every pattern.
 import random { Rng }
 import ../../bench/hand { Aim, Hand }
 import ../../designs/catalog { Pattern, Subject }

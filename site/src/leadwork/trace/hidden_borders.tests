@@ -1,5 +1,5 @@
 // Tracing a pattern by hand, with nothing to go by but what's on the screen.
-// slow/tracing.sh tries this on the whole book.
+// slow/whole-book.sh tries this on every pattern.
 import random
 import ../../bench/hand { Aim, Hand }
 import ../../designs/catalog { Pattern, Subject }

@@ -1,5 +1,5 @@
 // What Trace must do to any lead that's near a border: put it on the border, once and for all, and
-// harm nothing else. slow/retracing.sh tries the patterns' part of this on the whole book.
+// harm nothing else. slow/whole-book.sh tries the patterns' part of this on every pattern.
 import random { Rng }
 import ../../bench/snapping { snap }
 import ../../designs/catalog { Pattern, Subject }
