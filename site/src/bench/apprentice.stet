@@ -1,6 +1,6 @@
 // The apprentice at the next bench, who leads the same pattern and will lend a hand.
 import widgets/toasts
-import ../apprentice/advice { Advice, advise }
+import ../apprentice/advice { advise }
 import ../apprentice/attempt { Attempt }
 import ../window/strip { Strip }
 import ./workshop

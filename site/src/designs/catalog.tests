@@ -2,7 +2,6 @@ import ../glazier/calipers { expect_true_neck }
 import ../glazier/inspection { inspect }
 import ../glazier/ruler { expect_true_notches, expect_true_seams }
 import ../window/plane { Vec, is_inside }
-import ./sketch { Layer }
 
 test "tracing a pattern gives panes of one color, but never a sound window" {
   design = Pattern { subject: each(Subject.all), number: each(1..=12) }.design()

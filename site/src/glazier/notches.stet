@@ -1,6 +1,6 @@
 // A cutter can't follow a deep inward curve: the score runs on, and the glass cracks.
 import ../window/grid { Point }
-import ../window/measure { is_true_distance, is_within, millimeters_off }
+import ../window/measure { is_true_distance, millimeters_off }
 import ../window/plane { Vec }
 import ../window/triangle { Side }
 import ./bays { Bay, Contour, is_bay, is_no_deeper }

@@ -3,7 +3,7 @@
 import ../window/grid { Point, share_a_frame_side, window_height, window_width }
 import ../window/leading { Leading }
 import ../window/measure { is_within }
-import ../window/routes { Joints, has_links_of, is_linked, route_along, runs_along }
+import ../window/routes { Joints, has_links_of, is_linked, route_along }
 import ../window/strip { Strip, joins, nanometers_per_millimeter, strips_through }
 import ./limits { seam_margin, seam_slack }
 

@@ -7,7 +7,7 @@ import ./flood { is_even_across, number_panes }
 import ./grid { share_a_frame_side, turn }
 import ./leading { Leading }
 import ./parting {
-  any_has_side, has_side, is_lead, is_lead_or_frame, is_one_piece, lifts_out, stops_only_at_lead,
+  any_has_side, is_lead, is_lead_or_frame, is_one_piece, lifts_out, stops_only_at_lead,
 }
 import ./plane { Vec, center_of }
 import ./triangle { Side, Triangle, halves_in }

@@ -4,7 +4,7 @@ import ./leading { Leading }
 import ./mesh { Mesh }
 import ./parting { has_side }
 import ./strip { Strip }
-import ./triangle { Side, Triangle }
+import ./triangle { Side }
 
 // A mesh, with the position of the triangle that each side belongs to.
 pub type Triangulation { pub readonly mesh: Mesh, owners: Map<Int, Size> = Map() }
