@@ -13,12 +13,39 @@ const paper_width = window_width + 2 * border
 const paper_height = window_height + 2 * border
 const paper_box = "{-border} {-border} {paper_width} {paper_height}"
 
-const paint_color = "#888"
-const paint_width = 0.5
 const typeface = "Arial, Helvetica, sans-serif"
 
 // Numbers are set large and then scaled down, since a browser rounds the measures of small type.
 const type_size = 100.0
+
+// A page can't write a view to a file. So the drawing is described here, as strokes and numerals,
+// and `Drawing` and `cartoon_file` only spell those out as SVG.
+data Pen { color: Literal, width: F64 }
+
+// A stroke is in the lead's pen, unless it has its own.
+type Stroke = path(name: Literal, lines: Text, pen: Pen?) | mitered_box(width: Int, height: Int)
+
+const lead_pen = Pen { color: "black", width: F64(line_width) }
+const paint_pen = Pen { color: "#888", width: 0.5 }
+
+fn strokes_of(papers: Papers, paint: [Paint]) -> List<Stroke> {
+  [
+    :path("painted", paint_path(paint), paint_pen),
+    :path("lines", lines_path(papers), none),
+    :mitered_box(window_width, window_height),
+  ]
+}
+
+pub data Numeral { key number: Int, transform: Text }
+
+pub fn Numeral.new(number: Int, middle: Vec, size: F64) -> Numeral {
+  (x, y) = (middle.x.round_to(2), (middle.y + baseline * size).round_to(2))
+  Numeral { number, transform: "translate({x} {y}) scale({(size / type_size).round_to(4)})" }
+}
+
+fn numerals_of(papers: Papers) -> List<Numeral> {
+  papers.templates.map(it => Numeral(it.number, it.room.center, size_on_cartoon(it)))
+}
 
 pub view Cartoon(papers: Papers, paint: List<Paint>, picked: Int?) {
   <svg class="whole-cartoon" viewBox={paper_box} role="img" aria-label="The cartoon">
@@ -30,58 +57,64 @@ pub view Cartoon(papers: Papers, paint: List<Paint>, picked: Int?) {
 }
 
 pub view Drawing(papers: Papers, paint: List<Paint>) {
-  <g fill="none" stroke="black" stroke-width={line_width} stroke-linejoin="round">
-    <path class="painted" stroke={paint_color} stroke-width={paint_width} d={paint_path(paint)}/>
-    <path class="lines" d={lines_path(papers)}/>
-    <rect class="edge" width={window_width} height={window_height} stroke-linejoin="miter"/>
+  <g fill="none" stroke={lead_pen.color} stroke-width={lead_pen.width} stroke-linejoin="round">
+    for i, stroke in strokes_of(papers, paint) key i {
+      match stroke {
+        :path(name, lines, pen) => <path
+          class={name}
+          stroke={pen?.color}
+          stroke-width={pen?.width}
+          d={lines}
+        />
+        :mitered_box(width, height) => <rect
+          class="edge"
+          width={width}
+          height={height}
+          stroke-linejoin="miter"
+        />
+      }
+    }
   </g>
-  for template in papers.templates key template.number {
-    <Numeral
-      number={template.number}
-      middle={template.room.center}
-      size={size_on_cartoon(template)}
-    />
-  }
+  for numeral in numerals_of(papers) { <NumeralText numeral={numeral}/> }
 }
 
-pub view Numeral(number: Int, middle: Vec, size: F64) {
+pub view NumeralText(numeral: Numeral) {
   <text
     font-family={typeface}
     font-size={type_size}
     text-anchor="middle"
-    transform={numeral_transform(middle, size)}
+    transform={numeral.transform}
   >
-    "{number}"
+    "{numeral.number}"
   </text>
 }
 
 // The same drawing as a file, which opens by itself at true size.
 pub fn cartoon_file(name: Str, papers: Papers, paint: [Paint]) -> Text {
-  var numbers = List<Html>()
-  for template in papers.templates {
-    transform = numeral_transform(template.room.center, size_on_cartoon(template))
-    numbers.push("<text transform='{transform}'>{template.number}</text>")
-  }
-
+  strokes = strokes_of(papers, paint).map(Stroke.written)
+  numerals = numerals_of(papers).map(Numeral.written)
   drawing: Html = """
     <svg xmlns="http://www.w3.org/2000/svg" width="{paper_width}mm" height="{paper_height}mm" viewBox="{paper_box}">
     <title>{name}</title>
     <rect x="{-border}" y="{-border}" width="{paper_width}" height="{paper_height}" fill="white"/>
-    <g fill="none" stroke="black" stroke-width="{line_width}" stroke-linecap="round" stroke-linejoin="round">
-    <path stroke="{paint_color}" stroke-width="{paint_width}" d="{paint_path(paint)}"/>
-    <path d="{lines_path(papers)}"/>
-    <rect width="{window_width}" height="{window_height}" stroke-linejoin="miter"/>
-    </g>
-    <g font-family="{typeface}" font-size="{type_size}" text-anchor="middle">{numbers}</g>
+    <g fill="none" stroke="{lead_pen.color}" stroke-width="{lead_pen.width}" stroke-linecap="round" stroke-linejoin="round">
+    {strokes}</g>
+    <g font-family="{typeface}" font-size="{type_size}" text-anchor="middle">{numerals}</g>
     </svg>
     """
   drawing.xml()
 }
 
-fn numeral_transform(middle: Vec, size: F64) -> Text {
-  (x, y) = (middle.x.round_to(2), (middle.y + baseline * size).round_to(2))
-  "translate({x} {y}) scale({(size / type_size).round_to(4)})"
+fn Stroke.written(self) -> Html {
+  match self {
+    :path(_, lines, pen) =>
+      "<path stroke=\"{pen?.color}\" stroke-width=\"{pen?.width}\" d=\"{lines}\"/>\n"
+    :mitered_box(width, height) =>
+      "<rect width=\"{width}\" height=\"{height}\" stroke-linejoin=\"miter\"/>\n"
+  }
 }
+
+fn Numeral.written(self) -> Html { "<text transform='{@transform}'>{@number}</text>" }
 
 // A sound window has no lead but the edges of its pieces.
 fn lines_path(papers: Papers) -> Text {

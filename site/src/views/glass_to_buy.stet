@@ -6,7 +6,7 @@ import ../papers/sheets { Sheet }
 import ../papers/sizes { Stock }
 import ../papers/templates { Template }
 import ../window/plane { Vec }
-import ./cartoon { Numeral }
+import ./cartoon { Numeral, NumeralText }
 import ./cutting_list { ColorHeading }
 import ./svg { curve_path }
 
@@ -102,11 +102,9 @@ view Layout(sheet: Sheet, purchase: Purchase, picked: Int?, picked_id: HtmlName?
 }
 
 view BlankDrawing(laid: Laid, template: Template) {
+  middle = laid.place_of(template.room.center)
+
   <rect x={laid.left} y={laid.top} width={laid.width()} height={laid.height()}/>
   <path d="{curve_path(template.shape.corners.map(it => laid.place_of(Vec.of(it))))}Z"/>
-  <Numeral
-    number={template.number}
-    middle={laid.place_of(template.room.center)}
-    size={size_on_sheet(template)}
-  />
+  <NumeralText numeral={Numeral(template.number, middle, size_on_sheet(template))}/>
 }
