@@ -8,8 +8,6 @@ import ../window/panes { Pane, cut_panes }
 import ../window/runs { runs_of }
 import ../window/strip { Strip }
 
-import ../window/runs as reworking { run_through }
-
 pub fn splinters_in(leading: Leading) -> List<Pane> {
   cut_panes(leading).filter(pane => find_cramping(Outline.of(pane).rim) is not none)
 }

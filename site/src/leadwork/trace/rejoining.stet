@@ -4,12 +4,11 @@ import ../../window/leading { Leading }
 import ../../window/panes { cut_panes }
 import ../../window/plane { Vec }
 import ../../window/routes { joints_of, route_along, route_between }
+import ../../window/runs { run_through, strips_held_at }
 import ../../window/strip { Strip, strips_through }
 import ../blemishes { Stub, is_hidden, loose_ends }
 import ../joining { joined_on }
 import ../nearness { is_near, is_near_any, nearest_on, not_yet_laid, reach_of_a_join }
-
-import ../../window/runs as reworking { run_through, strips_held_at }
 
 // A joint that's nearer than this to a leg would pull the leg's lead aside.
 const shortest_tie = 2.0
