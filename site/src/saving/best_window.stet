@@ -2,7 +2,7 @@
 import json { Json }
 import ../bench/work { Work, is_sound }
 import ../window/leading { Leading }
-import ./saved_lead { SavedStrip, restored, saved_form_of }
+import ./saved_lead { SavedStrip, is_saved_form_of, restored, saved_form_of }
 
 pub type BestWindow { lead: List<SavedStrip> }
 
@@ -17,7 +17,7 @@ pub fn BestWindow.leading(self) -> Leading {
   restored(@lead)
 }
 
-pub spec fn BestWindow.holds(self, leading: Leading) -> Bool { @lead == saved_form_of(leading) }
+pub spec fn BestWindow.holds(self, leading: Leading) -> Bool { is_saved_form_of(@lead, leading) }
 
 // What to keep in place of `kept`, now that this work has been judged. It's none if that stays.
 pub fn replacement_for(kept: BestWindow?, work: Work) -> BestWindow? {

@@ -3,7 +3,7 @@ import json { Json }
 import ../bench/work { Work, is_sound }
 import ../designs/catalog { Pattern }
 import ../window/leading { Leading }
-import ./saved_lead { SavedStrip, restored, saved_form_of }
+import ./saved_lead { SavedStrip, is_saved_form_of, restored, saved_form_of }
 
 // Both maps go by the pattern's id. A score is in millimeters.
 pub type Portfolio { lead: Map<Text, List<SavedStrip>> = Map(), best: Map<Text, Int> = Map() }
@@ -43,7 +43,7 @@ pub fn Portfolio.keep(edit self, pattern: Pattern, leading: Leading) {
 }
 
 pub spec fn Portfolio.holds(self, pattern: Pattern, leading: Leading) -> Bool {
-  @lead.get(pattern.id()) is some(ends) and ends == saved_form_of(leading)
+  @lead.get(pattern.id()) is some(ends) and is_saved_form_of(ends, leading)
 }
 
 // The browser keeps a portfolio as JSON.

@@ -7,13 +7,17 @@ import ../window/strip { Strip }
 // A strip's two ends. It's a tuple so that its JSON is short, as in [0,40,30,0].
 pub type SavedStrip = (Across, Down, Across, Down)
 
+pub spec fn is_saved_form_of(saved: [SavedStrip], leading: Leading) -> Bool {
+  saved == leading.strips.map(ends_of)
+}
+
 pub fn saved_form_of(leading: Leading) -> List<SavedStrip> { leading.strips.map(ends_of) }
 
 // The lead is laid afresh, so it keeps its rules even if the saved text was edited by hand.
 pub fn restored(saved: [SavedStrip]) -> Leading {
   // Lead that was kept comes back as it was, strip for strip.
   claim every kept: Leading {
-    if saved == saved_form_of(kept) { result.strips == kept.strips }
+    if is_saved_form_of(saved, kept) { result.strips == kept.strips }
   } by {
     ends_read_back(kept.strips)
   }
