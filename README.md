@@ -23,8 +23,8 @@ pane turns from paper to glass when it passes. The page opens on Birds 1, so try
 
 1. Press **Trace every border**. "Lead used", which is your *bill*, comes to 5,534 mm.
 2. Press **Have the apprentice mend one** until it's disabled. The window is now sound, and takes 6,481 mm.
-3. Choose **Bend**, and find the tip of the leaf that's 410 mm across and 276 mm down, in a window of 480 by
-   600. Drag the lead there 6 mm straight down, so that the bill reads 6,459 mm.
+3. Choose **Bend**, and find the tip of the upright leaf to the right of the bird. It's 410 mm across and
+   276 mm down, in a window of 480 by 600 mm. Drag it 6 mm straight down, so that the bill reads 6,459 mm.
 4. Press **Hand it to the glazier**. The window is lit, and has two stars for "Journeyman's work".
 
 Any sound window earns a star, less lead than the apprentice's earns two, and 2% less earns three. There
